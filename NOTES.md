@@ -1,0 +1,23 @@
+# Notes
+
+## Open questions about the spec
+1. **What if somebody says their own number in a call?** The relay passes on what's said unchanged,
+   as a telephone does. It can't tell a person's number from a vet's or a microchip's.
+2. **What is a call?** The spec names no telephone network. Phones connect straight to the relay
+   and exchange lines of text, so that no gateway has to be told a real number.
+3. **For whom does an ended introduction's number rest?** Only for its two people. Everyone else
+   may go on using the number, since they can't be confused by it.
+4. **How long is the rest?** 30 days, unless the operator chooses another length.
+5. **May a resting number go back to the introduction that left it?** Yes, if it's the same two
+   people and the same animal, as when an animal returns from a weekend in another home.
+6. **What if an animal moves, and no number is free for an adopter and the new home?** The move
+   stands, since the animal has really gone. That introduction ends, and the coordinator is told.
+
+## Rules that must always hold
+1. I never have two live introductions on the same stand-in number.
+2. The number that I was given reaches the person I was introduced to, and their calls reach me.
+3. The relay never tells anyone my own number.
+4. If I call a number that's resting, I never reach a stranger.
+5. My introduction is refused only when no number is free for both of us.
+6. When an animal changes homes, my calls about it go to its new home, and never to the old one.
+7. An introduction, a move or an ending that was confirmed survives a crash.
