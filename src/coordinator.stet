@@ -1,0 +1,40 @@
+// A coordinator's connection, once it has signed in. A change is confirmed only when it's on disk.
+import error
+import server/listener
+import server/rules
+import ./commands
+import ./refusal { Refusal }
+import ./state { database }
+import ./wire
+
+pub fn serve(edit connection: listener.Connection) {
+  wire.send_line(edit connection, "OK")
+  loop {
+    connection.mark_idle()
+    line = connection.read_line(wire.max_line_size)
+    reply = respond(line) catch reason {
+      // The client may be speaking another protocol, so its later lines mustn't run as commands.
+      if reason is :unknown { return wire.send_line(edit connection, wire.refused(reason)) }
+      wire.refused(reason)
+    }
+
+    wire.send_line(edit connection, reply)
+  }
+}
+
+fn respond(line: [u8]) -> Text {
+  match commands.parse(wire.decode(line)) {
+    :query(query) => commands.answer(database.state(), query)
+    :change(change) => save(change)
+  }
+}
+
+fn save(change: commands.Change) -> Text {
+  database.change(
+    rules.no_caller(),
+    (state, _) => commands.apply(edit state, change),
+  ) catch error.Error(failure) {
+    Log.line("can't save a change: {failure}")
+    fail Refusal.down
+  }
+}

@@ -1,0 +1,40 @@
+// relay --listen HOST:PORT [--data DIR]
+//
+// Lets foster homes and adopters talk through a small pool of stand-in numbers. COORDINATORS holds
+// the coordinators' tokens, as name:token pairs. README.md describes the protocol.
+import cli
+import net
+import system
+import tasks
+import server/config
+import server/listener
+import server/saved_state
+import ./state { database }
+import ./talk
+
+data Options is cli.Cli {
+  listen: net.Address,  // where phones and coordinators connect
+  data: cli.File?,      // the folder that holds what the relay saves (data by default)
+}
+
+fn run_listener(options: Options, coordinators: config.Tokens) {
+  has_listened = listener.serve(
+    options.listen.host,
+    options.listen.port,
+    talk.options,
+    port => Console.line("listening on {options.listen.line_with_port(port)}"),
+    connection => talk.handle_connection(edit connection, coordinators),
+    talk.send_goodbye,
+  )
+  if not has_listened { tasks.quit(1) }
+}
+
+fn main() {
+  system.private_file_modes()
+  options = cli.read<Options>("relay")
+  coordinators = config.tokens_from_env("COORDINATORS")
+  data: Path = options.data?.path() else "data"
+  with saved_state.Store = database.open_in(data, saved_state.Options {}) {
+    database.upkeep().run(() => run_listener(options, coordinators))
+  }
+}

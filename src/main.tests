@@ -1,0 +1,71 @@
+// These tests run the real main on a simulated network, disk and clock.
+import server/scenarios { checkpoint, power_loss, send_sigterm, start, write_bytes }
+
+with scenarios
+
+const token = "a-token-for-the-tests"
+
+fn with_relay(scenario: fn()) {
+  scenarios.run(
+    main,
+    settings: ["--listen", "127.0.0.1:8090", "COORDINATORS=cora:{token}"],
+    scenario,
+  )
+}
+
+// Sends a line on the named connection, which stays open, and returns what arrives.
+fn send(connection: Str, line: Str) -> Text {
+  write_bytes(connection, "{line}\n", 10s).bytes().utf8_lossy().trim_end()
+}
+
+fn sign_in_coordinator(connection: Str) { expect send(connection, "COORDINATOR {token}") == "OK" }
+
+test "nothing runs without the right token" {
+  with_relay(() => {
+    first = each("COORDINATOR wrong", "COORDINATOR", "POOL", "")
+    reply = write_bytes("stranger", "{first}\nADD +15550100\n", 1s)
+    expect reply.bytes() == "ERR denied\n" and reply.is_closed()
+
+    sign_in_coordinator("desk")
+    expect send("desk", "POOL") == "OK 0"
+  })
+}
+
+test "a line that isn't a command closes a coordinator's connection, and a bad argument doesn't" {
+  with_relay(() => {
+    sign_in_coordinator("desk")
+    reply = write_bytes("desk", "ADD 5\nHELLO\nADD +15550100\n", 1s)
+    expect reply.bytes() == "ERR bad\nERR unknown\n" and reply.is_closed()
+  })
+}
+
+test "a line that's too long closes the connection" {
+  with_relay(() => {
+    reply = write_bytes("stranger", "x".repeat(5_000), 1s)
+    expect reply.bytes() == "BYE too_long\n" and reply.is_closed()
+  })
+}
+
+test "the pool survives a power failure" {
+  with_relay(() => {
+    sign_in_coordinator("before")
+    expect send("before", "ADD +15550101") == "OK"
+    expect send("before", "ADD +15550100") == "OK"
+
+    power_loss()
+    start([])
+    sign_in_coordinator("after")
+    expect send("after", "ADD +15550100") == "ERR taken"
+    expect send("after", "POOL") == "OK 2\n+15550100\n+15550101"
+  })
+}
+
+test "a shutdown doesn't wait for an idle client" {
+  with_relay(() => {
+    sign_in_coordinator("desk")
+    since = checkpoint()
+    send_sigterm()
+    expect since.exit_codes() == [0]
+    expect checkpoint().at - since.at < 1000
+  })
+}

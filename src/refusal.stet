@@ -1,0 +1,8 @@
+// Why a request was refused. The client gets "ERR" and the case's name, and none of what it sent.
+pub type Refusal =
+  | unknown  // There's no such command.
+  | bad      // An argument is missing, extra or malformed.
+  | denied   // The sign-in is wrong.
+  | taken    // The name or the number is already in use.
+  | full     // The relay has no room for another.
+  | down     // The relay can't do it now. A change may or may not have been saved.

@@ -1,0 +1,48 @@
+// The start of each connection, whose first line says who is there.
+import net
+import server/auth_throttle
+import server/config
+import server/listener
+import ./coordinator
+import ./refusal { Refusal }
+import ./wire
+
+pub const options: listener.Options = listener.Options {
+  idle_timeout: 10m,
+  request_read_timeout: 30s,
+  shutdown_timeout: 4s,
+  files_per_connection: 0,
+}
+
+type Client = coordinator
+
+pub fn handle_connection(edit connection: listener.Connection, coordinators: config.Tokens) {
+  connection.mark_idle()
+  line = connection.read_line(wire.max_line_size)
+  client = sign_in(connection.socket, line, coordinators) catch reason {
+    return wire.send_line(edit connection, wire.refused(reason))
+  }
+
+  match client {
+    :coordinator => coordinator.serve(edit connection)
+  }
+}
+
+fn sign_in(socket: net.Conn, line: [u8], coordinators: config.Tokens) -> Client {
+  match wire.decode(line).words().list() {
+    ["COORDINATOR", token] => match auth_throttle.verify_token_text(socket, token, coordinators) {
+      :valid(_) => :coordinator
+      :invalid => fail Refusal.denied
+      :try_later => fail Refusal.down
+    }
+    else => fail Refusal.denied
+  }
+}
+
+pub fn send_goodbye(socket: net.Conn, reason: listener.EndReason) {
+  match reason {
+    :full => _ = Net.write(socket, "BYE full\n")
+    :too_long => _ = Net.write(socket, "BYE too_long\n")
+    :draining | :idle | :stopped(_) | :closed | :aborted => {}
+  }
+}

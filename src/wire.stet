@@ -1,0 +1,22 @@
+// What the coordinators' and the phones' sides of the protocol have in common.
+import server/listener
+import ./names { StandIn }
+import ./refusal { Refusal }
+
+pub const max_line_size = 4_096
+
+// A line that isn't UTF-8 is no command.
+pub fn decode(line: [u8]) -> Str { line.utf8() else fail Refusal.unknown }
+
+pub fn stand_in(word: Str) -> StandIn { StandIn.of(word) else fail Refusal.bad }
+
+pub fn refused(reason: Refusal) -> Text { "ERR {reason.name}" }
+
+// A reply of several lines, which begins by saying how many follow.
+pub fn listing(rows: [Text]) -> Text {
+  var reply = "OK {rows.size}"
+  for row in rows { reply.add("\n{row}") }
+  reply
+}
+
+pub fn send_line(edit connection: listener.Connection, line: Str) { connection.send("{line}\n") }
