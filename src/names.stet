@@ -3,6 +3,13 @@
 // A number in the pool.
 pub type StandIn = Text where is_phone_number(it)
 
+// What a person or an animal is called. It has no digits, so it can't give away a number.
+pub type Name = Text where is_name(it)
+
+fn is_name(text: Str) -> Bool {
+  1 <= text.size <= 64 and text.bytes.all(c => c is 'a'..='z' | '-')
+}
+
 // Whether this is a number in international form (E.164), such as +15550100.
 pub fn is_phone_number(text: Str) -> Bool {
   digits = text.strip_prefix("+") else return false

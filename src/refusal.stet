@@ -3,6 +3,7 @@ pub type Refusal =
   | unknown  // There's no such command.
   | bad      // An argument is missing, extra or malformed.
   | denied   // The sign-in is wrong.
+  | missing  // There's no such person.
   | taken    // The name or the number is already in use.
   | full     // The relay has no room for another.
   | down     // The relay can't do it now. A change may or may not have been saved.

@@ -1,6 +1,7 @@
 // What the coordinators' and the phones' sides of the protocol have in common.
 import server/listener
-import ./names { StandIn }
+import ./names { Name, StandIn }
+import ./people { RealNumber }
 import ./refusal { Refusal }
 
 pub const max_line_size = 4_096
@@ -8,6 +9,8 @@ pub const max_line_size = 4_096
 // A line that isn't UTF-8 is no command.
 pub fn decode(line: [u8]) -> Str { line.utf8() else fail Refusal.unknown }
 
+pub fn name(word: Str) -> Name { Name.of(word) else fail Refusal.bad }
+pub fn real_number(word: Str) -> RealNumber { RealNumber.read(word) else fail Refusal.bad }
 pub fn stand_in(word: Str) -> StandIn { StandIn.of(word) else fail Refusal.bad }
 
 pub fn refused(reason: Refusal) -> Text { "ERR {reason.name}" }

@@ -1,0 +1,30 @@
+// A coordinator's desk for tests: it runs requests as the relay does, but with no disk or network.
+import ./commands
+import ./state { State }
+import ./wire
+
+pub data Desk { state: State }
+
+pub fn Desk.new() -> Desk { Desk { state: State.new() } }
+
+pub fn Desk.after(lines: [Str]) -> Desk {
+  var desk = Desk.new()
+  for line in lines { expect desk.send(line).starts_with("OK") }
+  desk
+}
+
+pub fn Desk.send(edit self, line: Str) -> Text {
+  @respond(line) catch reason { wire.refused(reason) }
+}
+
+fn Desk.respond(edit self, line: Str) -> Text {
+  match commands.parse(line) {
+    :query(query) => commands.answer(@state, query)
+    :change(change) => {
+      var draft = copy @state
+      reply = commands.apply(edit draft, change)
+      @state = draft
+      reply
+    }
+  }
+}

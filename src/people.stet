@@ -1,0 +1,57 @@
+// Who is enrolled. A person's own number and their phone's key are hashed as they're read, so the
+// rest of the relay never holds either, and can't send, log or save one.
+import codec
+import sha256
+import server/store
+import ./names { Name }
+import ./refusal { Refusal }
+
+const max_people = 100_000
+
+// Enough to recognize a number, and no more. Only this module can look inside.
+pub type RealNumber { digest: [u8; 32] }
+pub RealNumber is store.Row
+
+pub fn RealNumber.read(text: Str) -> RealNumber? {
+  if names.is_phone_number(text) { RealNumber { digest: sha256.sha256(text) } } else { none }
+}
+
+pub type KeyDigest { digest: [u8; 32] }
+pub KeyDigest is store.Row
+
+pub fn KeyDigest.of(key: Str) -> KeyDigest { KeyDigest { digest: sha256.sha256(key) } }
+
+pub fn new_key() -> Text { codec.hex(Random.bytes(16)) }
+
+// What a phone signs in with.
+pub data Credentials { number: RealNumber, key: KeyDigest }
+
+data Indexes { number: store.Index<[u8; 32]> }
+
+Indexes is store.Indexes<Name, Credentials> {
+  fn add_keys(edit self, _name: Name, row: Credentials) { @number.add_unique(row.number.digest) }
+}
+
+pub type People { rows: store.Table<Name, Credentials, store.InMemory, Indexes> = store.Table() }
+pub People is store.Tables { may edit }
+
+pub fn People.new() -> People { People {} }
+
+pub fn People.has(self, name: Name) -> Bool { @rows.has(name) }
+
+pub fn People.has_number(self, number: RealNumber) -> Bool {
+  @rows.count_by(it => it.number, number.digest) > 0
+}
+
+// A name is never given out twice, since its second owner would get the first one's calls.
+pub fn People.enroll(edit self, name: Name, credentials: Credentials) {
+  if @rows.has(name) or @rows.has_conflict(name, credentials) { fail Refusal.taken }
+  if @rows.size() >= max_people { fail Refusal.full }
+  @rows.insert(name, credentials)
+}
+
+pub fn People.rekey(edit self, name: Name, credentials: Credentials) {
+  if not @rows.has(name) { fail Refusal.missing }
+  if @rows.has_conflict(name, credentials) { fail Refusal.taken }
+  @rows.put(name, credentials)
+}
