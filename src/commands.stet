@@ -1,4 +1,5 @@
 // A coordinator's requests: how each is written, what it does to the State, and its reply.
+import ./lines { Line }
 import ./names { Name, StandIn }
 import ./people { Credentials, KeyDigest, RealNumber }
 import ./refusal { Refusal }
@@ -6,30 +7,45 @@ import ./state { State }
 import ./wire
 
 pub type Request = query(Query) | change(Change)
-pub type Query = pool
+pub type Query = pool | lines(person: Name)
 
 pub type Change =
   | add(StandIn)
   | enroll(person: Name, number: RealNumber)
   | rekey(person: Name, number: RealNumber)
+  | place(animal: Name, home: Name)
+  | introduce(adopter: Name, animal: Name)
 
 pub fn parse(line: Str) -> Request {
   match line.words().list() {
     ["ADD", number] => :change(:add(wire.stand_in(number)))
     ["ENROLL", person, number] => :change(:enroll(wire.name(person), wire.real_number(number)))
     ["REKEY", person, number] => :change(:rekey(wire.name(person), wire.real_number(number)))
+    ["PLACE", animal, home] => :change(:place(wire.name(animal), wire.name(home)))
+    ["INTRODUCE", adopter, animal] => :change(:introduce(wire.name(adopter), wire.name(animal)))
     ["POOL"] => :query(:pool)
+    ["LINES", person] => :query(:lines(wire.name(person)))
     [word, ..] if is_command(word) => fail Refusal.bad
     else => fail Refusal.unknown
   }
 }
 
-fn is_command(word: Str) -> Bool { word is "ADD" | "ENROLL" | "REKEY" | "POOL" }
+fn is_command(word: Str) -> Bool {
+  word is "ADD" | "ENROLL" | "REKEY" | "PLACE" | "INTRODUCE" | "POOL" | "LINES"
+}
 
 pub fn answer(state: State, query: Query) -> Text {
   match query {
     :pool => wire.listing(state.lines.numbers().map(number => "{number}"))
+    :lines(person) => {
+      state.check_enrolled(person)
+      wire.listing(state.lines.of_person(person).map(((number, line)) => describe(number, line)))
+    }
   }
+}
+
+fn describe(number: StandIn, line: Line) -> Text {
+  "{number} {line.side.name} {line.animal} {line.other} live"
 }
 
 // If this fails, the caller has to discard the State, which may be partly edited.
@@ -49,5 +65,10 @@ pub fn apply(edit state: State, change: Change) -> Text {
       state.rekey(person, Credentials { number, key: KeyDigest.of(key) })
       "OK {key}"
     }
+    :place(animal, home) => {
+      state.place(animal, home)
+      "OK"
+    }
+    :introduce(adopter, animal) => "OK {state.introduce(adopter, animal)}"
   }
 }

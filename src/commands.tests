@@ -17,7 +17,7 @@ test "a name and a number each belong to one person" {
   expect desk.send("ENROLL ann +15559003") == "ERR taken"
   expect desk.send("ENROLL cy +15559001") == "ERR taken"
   expect desk.send("REKEY bo +15559001") == "ERR taken"
-  expect desk.send("REKEY cy +15559003") == "ERR missing"
+  expect desk.send("REKEY cy +15559003") == "ERR no_person"
 
   expect desk.send("REKEY ann +15559003").starts_with("OK ")
   expect desk.send("ENROLL cy +15559001").starts_with("OK ")
@@ -35,4 +35,58 @@ test "nobody's own number is also a stand-in" {
   expect desk.send("ADD +15559001") == "ERR taken"
   expect desk.send("ENROLL bo +15550100") == "ERR taken"
   expect desk.send("REKEY ann +15550100") == "ERR taken"
+}
+
+// Two numbers, the adopters ann, bo and cy, and the homes fay (with rex and tom) and gus (with
+// kit).
+fn rescue() -> Desk {
+  var desk = Desk.after(["ADD +15550100", "ADD +15550101"])
+  for i, person in ["ann", "bo", "cy", "fay", "gus"] { desk.run(["ENROLL {person} +1555900{i}"]) }
+  desk.run(["PLACE rex fay", "PLACE tom fay", "PLACE kit gus"])
+  desk
+}
+
+test "people who have nobody in common share a number" {
+  var desk = rescue()
+  expect desk.send("INTRODUCE ann rex") == "OK +15550100"
+  expect desk.send("INTRODUCE bo kit") == "OK +15550100"
+}
+
+test "each of a person's introductions has its own number, even with the same home" {
+  var desk = rescue()
+  expect desk.send("INTRODUCE ann rex") == "OK +15550100"
+  expect desk.send("INTRODUCE ann tom") == "OK +15550101"
+  expect desk.send("LINES fay")
+    == "OK 2\n+15550100 foster rex ann live\n+15550101 foster tom ann live"
+}
+
+test "a foster who is also an adopter doesn't use one number for both" {
+  var desk = rescue()
+  expect desk.send("INTRODUCE ann rex") == "OK +15550100"
+  expect desk.send("INTRODUCE fay kit") == "OK +15550101"
+}
+
+test "an introduction is refused if each has a free number but they have none in common" {
+  var desk = rescue()
+  desk.run(["PLACE pip cy", "INTRODUCE bo kit", "INTRODUCE bo rex", "INTRODUCE ann pip"])
+  expect desk.send("LINES ann") == "OK 1\n+15550100 adopter pip cy live"
+  expect desk.send("LINES fay") == "OK 1\n+15550101 foster rex bo live"
+  expect desk.send("INTRODUCE ann tom") == "ERR exhausted"
+
+  desk.run(["ADD +15550102"])
+  expect desk.send("INTRODUCE ann tom") == "OK +15550102"
+}
+
+test "repeating an introduction takes no second number" {
+  var desk = rescue()
+  for _ in 0..3 { expect desk.send("INTRODUCE ann rex") == "OK +15550100" }
+  expect desk.send("LINES ann") == "OK 1\n+15550100 adopter rex fay live"
+}
+
+test "a request about the wrong person or animal is told why" {
+  var desk = rescue()
+  expect desk.send(each("INTRODUCE zed rex", "PLACE pip zed", "LINES zed")) == "ERR no_person"
+  expect desk.send("INTRODUCE ann pip") == "ERR no_animal"
+  expect desk.send("INTRODUCE fay rex") == "ERR own_animal"
+  expect desk.send("PLACE rex gus") == "ERR taken"
 }

@@ -9,8 +9,13 @@ pub fn Desk.new() -> Desk { Desk { state: State.new() } }
 
 pub fn Desk.after(lines: [Str]) -> Desk {
   var desk = Desk.new()
-  for line in lines { expect desk.send(line).starts_with("OK") }
+  desk.run(lines)
   desk
+}
+
+// Sends requests that all have to succeed.
+pub fn Desk.run(edit self, lines: [Str]) {
+  for line in lines { expect @send(line).starts_with("OK") }
 }
 
 pub fn Desk.send(edit self, line: Str) -> Text {

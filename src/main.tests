@@ -1,4 +1,5 @@
 // These tests run the real main on a simulated network, disk and clock.
+import tasks
 import server/scenarios { checkpoint, power_loss, send_sigterm, start, write_bytes }
 
 with scenarios
@@ -67,5 +68,31 @@ test "a shutdown doesn't wait for an idle client" {
     send_sigterm()
     expect since.exit_codes() == [0]
     expect checkpoint().at - since.at < 1000
+  })
+}
+
+// Sets up two numbers, the adopters ann and bo, and the homes fay (with rex) and gus (with kit).
+fn set_up_rescue() {
+  sign_in_coordinator("desk")
+  for i, person in ["ann", "bo", "fay", "gus"] {
+    expect send("desk", "ENROLL {person} +1555900{i}").starts_with("OK ")
+  }
+
+  for line in ["ADD +15550100", "ADD +15550101", "PLACE rex fay", "PLACE kit gus"] {
+    expect send("desk", line) == "OK"
+  }
+}
+
+test "coordinators who introduce at once never give one home the same number twice" {
+  with_relay(() => {
+    set_up_rescue()
+    adopters = ["ann", "bo", "gus"]
+    for adopter in adopters { sign_in_coordinator("desk-{adopter}") }
+
+    replies = simulate(
+      only: [],
+      () => tasks.map(adopters, adopter => send("desk-{adopter}", "INTRODUCE {adopter} rex")),
+    )
+    expect replies.sorted() == ["ERR exhausted", "OK +15550100", "OK +15550101"]
   })
 }

@@ -51,7 +51,7 @@ pub fn People.enroll(edit self, name: Name, credentials: Credentials) {
 }
 
 pub fn People.rekey(edit self, name: Name, credentials: Credentials) {
-  if not @rows.has(name) { fail Refusal.missing }
+  if not @rows.has(name) { fail Refusal.no_person }
   if @rows.has_conflict(name, credentials) { fail Refusal.taken }
   @rows.put(name, credentials)
 }

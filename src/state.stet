@@ -1,13 +1,18 @@
 // All that the relay saves.
 import server/saved_state
 import server/store
-import ./lines { Lines }
+import ./lines { Introduction, Lines }
 import ./names { Name, StandIn }
 import ./people { Credentials, People, RealNumber }
 import ./refusal { Refusal }
 
+const max_animals = 100_000
+
+data Animal { home: Name }
+
 pub type State {
   pub readonly people: People = People.new(),
+  animals: store.Table<Name, Animal> = store.Table(),
   pub readonly lines: Lines = Lines.new(),
 }
 
@@ -45,4 +50,30 @@ fn State.check_not_in_pool(self, own: RealNumber) {
 
 fn as_real(number: StandIn) -> RealNumber {
   RealNumber.read(number) else panic("a stand-in is a phone number")
+}
+
+pub fn State.check_enrolled(self, person: Name) {
+  if not @people.has(person) { fail Refusal.no_person }
+}
+
+// ## Animals and introductions
+
+fn State.home_of(self, animal: Name) -> Name {
+  @animals.get(animal)?.home else fail Refusal.no_animal
+}
+
+pub fn State.place(edit self, animal: Name, home: Name) {
+  @check_enrolled(home)
+  if @animals.has(animal) { fail Refusal.taken }
+  if @animals.size() >= max_animals { fail Refusal.full }
+  @animals.insert(animal, Animal { home })
+}
+
+// Asking again gives the same number, so it's safe to repeat a request whose reply was lost.
+pub fn State.introduce(edit self, adopter: Name, animal: Name) -> StandIn {
+  @check_enrolled(adopter)
+  foster = @home_of(animal)
+  if adopter == foster { fail Refusal.own_animal }
+  if @lines.number_for(adopter, animal) is some(number) { return number }
+  @lines.open(Introduction { adopter, foster, animal }) else fail Refusal.exhausted
 }
