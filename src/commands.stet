@@ -15,6 +15,8 @@ pub type Change =
   | rekey(person: Name, number: RealNumber)
   | place(animal: Name, home: Name)
   | introduce(adopter: Name, animal: Name)
+  | end(adopter: Name, animal: Name)
+  | discharge(animal: Name)
 
 pub fn parse(line: Str) -> Request {
   match line.words().list() {
@@ -23,6 +25,8 @@ pub fn parse(line: Str) -> Request {
     ["REKEY", person, number] => :change(:rekey(wire.name(person), wire.real_number(number)))
     ["PLACE", animal, home] => :change(:place(wire.name(animal), wire.name(home)))
     ["INTRODUCE", adopter, animal] => :change(:introduce(wire.name(adopter), wire.name(animal)))
+    ["END", adopter, animal] => :change(:end(wire.name(adopter), wire.name(animal)))
+    ["DISCHARGE", animal] => :change(:discharge(wire.name(animal)))
     ["POOL"] => :query(:pool)
     ["LINES", person] => :query(:lines(wire.name(person)))
     [word, ..] if is_command(word) => fail Refusal.bad
@@ -31,25 +35,31 @@ pub fn parse(line: Str) -> Request {
 }
 
 fn is_command(word: Str) -> Bool {
-  word is "ADD" | "ENROLL" | "REKEY" | "PLACE" | "INTRODUCE" | "POOL" | "LINES"
+  word is "ADD" | "ENROLL" | "REKEY" | "PLACE" | "INTRODUCE" | "END" | "DISCHARGE" | "POOL"
+    | "LINES"
 }
 
-pub fn answer(state: State, query: Query) -> Text {
+pub fn answer(state: State, query: Query, now: Moment) -> Text {
   match query {
     :pool => wire.listing(state.lines.numbers().map(number => "{number}"))
     :lines(person) => {
       state.check_enrolled(person)
-      wire.listing(state.lines.of_person(person).map(((number, line)) => describe(number, line)))
+      wire.listing(
+        state.lines.of_person(person).filter_map(((number, line)) => describe(number, line, now))
+      )
     }
   }
 }
 
-fn describe(number: StandIn, line: Line) -> Text {
-  "{number} {line.side.name} {line.animal} {line.other} live"
+// Returns none for a line whose rest is over.
+fn describe(number: StandIn, line: Line, now: Moment) -> Text? {
+  about = "{number} {line.side.name} {line.animal} {line.other}"
+  rests_until = line.rests_until else return "{about} live"
+  if line.is_resting(now) { "{about} resting {rests_until}" } else { none }
 }
 
 // If this fails, the caller has to discard the State, which may be partly edited.
-pub fn apply(edit state: State, change: Change) -> Text {
+pub fn apply(edit state: State, change: Change, now: Moment, rest: Duration) -> Text {
   match change {
     :add(number) => {
       state.add_number(number)
@@ -69,6 +79,11 @@ pub fn apply(edit state: State, change: Change) -> Text {
       state.place(animal, home)
       "OK"
     }
-    :introduce(adopter, animal) => "OK {state.introduce(adopter, animal)}"
+    :introduce(adopter, animal) => "OK {state.introduce(adopter, animal, now)}"
+    :end(adopter, animal) => {
+      state.end(adopter, animal, now + rest)
+      "OK"
+    }
+    :discharge(animal) => "OK {state.discharge(animal, now + rest)}"
   }
 }

@@ -1,4 +1,4 @@
-import ./desk { Desk }
+import ./desk { Desk, rest }
 
 test "a malformed request is told so" {
   var desk = Desk.new()
@@ -89,4 +89,51 @@ test "a request about the wrong person or animal is told why" {
   expect desk.send("INTRODUCE ann pip") == "ERR no_animal"
   expect desk.send("INTRODUCE fay rex") == "ERR own_animal"
   expect desk.send("PLACE rex gus") == "ERR taken"
+}
+
+test "an ended introduction's number rests for its two people, and for nobody else" {
+  var desk = rescue()
+  desk.run(["INTRODUCE ann rex", "END ann rex"])
+  expect desk.send("LINES ann")
+    == "OK 1\n+15550100 adopter rex fay resting 1970-01-02T00:00:00.000Z"
+  expect desk.send("INTRODUCE ann kit") == "OK +15550101"
+  expect desk.send("INTRODUCE bo rex") == "OK +15550101"
+  expect desk.send("INTRODUCE cy kit") == "OK +15550100"
+}
+
+test "a number is free at the very moment that its rest is over" {
+  var desk = rescue()
+  desk.run(["INTRODUCE ann rex", "INTRODUCE bo rex", "END ann rex"])
+  desk.now += rest - 1ms
+  expect desk.send("INTRODUCE cy rex") == "ERR exhausted"
+  desk.now += 1ms
+  expect desk.send("LINES ann") == "OK 0"
+  expect desk.send("INTRODUCE cy rex") == "OK +15550100"
+}
+
+test "only the same two people, about the same animal, can take up a resting number" {
+  var desk = rescue()
+  desk.run(["INTRODUCE ann rex", "INTRODUCE bo rex", "END ann rex"])
+  expect desk.send("INTRODUCE ann tom") == "ERR exhausted"
+  expect desk.send("INTRODUCE ann rex") == "OK +15550100"
+}
+
+test "ending an introduction twice doesn't lengthen its rest, or end the number's next one" {
+  var desk = rescue()
+  desk.run(["INTRODUCE ann rex", "END ann rex"])
+  desk.now += rest - 1ms
+  expect desk.send("END ann rex") == "ERR not_introduced"
+  desk.now += 1ms
+  expect desk.send("INTRODUCE bo rex") == "OK +15550100"
+  expect desk.send(each("END ann rex", "END fay rex")) == "ERR not_introduced"
+  expect desk.send("LINES fay") == "OK 1\n+15550100 foster rex bo live"
+}
+
+test "discharging an animal ends its introductions, and no others" {
+  var desk = rescue()
+  desk.run(["INTRODUCE ann rex", "INTRODUCE bo tom"])
+  expect desk.send("DISCHARGE rex") == "OK 1"
+  expect desk.send("LINES fay")
+    == "OK 2\n+15550100 foster rex ann resting 1970-01-02T00:00:00.000Z\n+15550101 foster tom bo live"
+  expect desk.send(each("INTRODUCE cy rex", "DISCHARGE rex", "END ann rex")) == "ERR no_animal"
 }

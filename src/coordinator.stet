@@ -7,12 +7,12 @@ import ./refusal { Refusal }
 import ./state { database }
 import ./wire
 
-pub fn serve(edit connection: listener.Connection) {
+pub fn serve(edit connection: listener.Connection, rest: Duration) {
   wire.send_line(edit connection, "OK")
   loop {
     connection.mark_idle()
     line = connection.read_line(wire.max_line_size)
-    reply = respond(line) catch reason {
+    reply = respond(line, rest) catch reason {
       // The client may be speaking another protocol, so its later lines mustn't run as commands.
       if reason is :unknown { return wire.send_line(edit connection, wire.refused(reason)) }
       wire.refused(reason)
@@ -22,17 +22,17 @@ pub fn serve(edit connection: listener.Connection) {
   }
 }
 
-fn respond(line: [u8]) -> Text {
+fn respond(line: [u8], rest: Duration) -> Text {
   match commands.parse(wire.decode(line)) {
-    :query(query) => commands.answer(database.state(), query)
-    :change(change) => save(change)
+    :query(query) => commands.answer(database.state(), query, Clock.now())
+    :change(change) => save(change, rest)
   }
 }
 
-fn save(change: commands.Change) -> Text {
+fn save(change: commands.Change, rest: Duration) -> Text {
   database.change(
     rules.no_caller(),
-    (state, _) => commands.apply(edit state, change),
+    (state, tx) => commands.apply(edit state, change, tx.now, rest),
   ) catch error.Error(failure) {
     Log.line("can't save a change: {failure}")
     fail Refusal.down

@@ -3,7 +3,9 @@ import ./commands
 import ./state { State }
 import ./wire
 
-pub data Desk { state: State }
+pub const rest = 24h
+
+pub data Desk { state: State, now: Moment = Moment.epoch() }
 
 pub fn Desk.new() -> Desk { Desk { state: State.new() } }
 
@@ -24,10 +26,10 @@ pub fn Desk.send(edit self, line: Str) -> Text {
 
 fn Desk.respond(edit self, line: Str) -> Text {
   match commands.parse(line) {
-    :query(query) => commands.answer(@state, query)
+    :query(query) => commands.answer(@state, query, @now)
     :change(change) => {
       var draft = copy @state
-      reply = commands.apply(edit draft, change)
+      reply = commands.apply(edit draft, change, @now, rest)
       @state = draft
       reply
     }

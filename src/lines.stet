@@ -13,11 +13,21 @@ pub data Introduction { adopter: Name, foster: Name, animal: Name }
 pub type Side = adopter | foster
 
 // What one number means to one person, who is on this `side` of the introduction.
-pub data Line { side: Side, other: Name, animal: Name }
+pub data Line { side: Side, other: Name, animal: Name, rests_until: Moment? = none }
+
+pub fn Line.is_live(self) -> Bool { @rests_until is none }
+
+pub fn Line.is_resting(self, now: Moment) -> Bool { @rests_until is some(end) and now < end }
+
+// Whether this line keeps its owner from using its number to reach `other` about `animal`.
+fn Line.blocks(self, other: Name, animal: Name, now: Moment) -> Bool {
+  @is_live() or (@is_resting(now) and (@other != other or @animal != animal))
+}
 
 pub type Lines {
   pool: store.Table<StandIn, InPool> = store.Table(),
-  // Each line is found by who is calling and which number they dialed.
+  // Each line is found by who is calling and which number they dialed. One whose rest is over stays
+  // until its number is used again, so a person never has more rows than the pool has numbers.
   pub readonly rows: store.Table<(Name, StandIn), Line> = store.Table(),
 }
 
@@ -42,21 +52,42 @@ pub fn Lines.of_person(self, person: Name) -> List<(StandIn, Line)> {
   @rows.all().under(person).to_list().map(((key, line)) => (key.1, line))
 }
 
-// The number on which this person reaches the animal's home.
-pub fn Lines.number_for(self, adopter: Name, animal: Name) -> StandIn? {
-  @of_person(adopter).first_where(((_, line)) => line.side is :adopter and line.animal == animal)?.0
+// The numbers of a person's live lines about an animal, on one side.
+pub fn Lines.live_numbers(self, person: Name, side: Side, animal: Name) -> List<StandIn> {
+  @of_person(person)
+    .filter(((_, line)) => line.is_live() and line.side == side and line.animal == animal)
+    .map(((number, _)) => number)
 }
 
-fn Lines.is_free(self, number: StandIn, introduction: Introduction) -> Bool {
-  not @rows.has((introduction.adopter, number)) and not @rows.has((introduction.foster, number))
+// The number on which this person reaches the animal's home.
+pub fn Lines.number_for(self, adopter: Name, animal: Name) -> StandIn? {
+  @live_numbers(adopter, :adopter, animal).first()
+}
+
+fn Lines.is_free_for(
+  self,
+  person: Name,
+  number: StandIn,
+  other: Name,
+  animal: Name,
+  now: Moment,
+) -> Bool {
+  line = @rows.get((person, number)) else return true
+  not line.blocks(other, animal, now)
+}
+
+fn Lines.is_free(self, number: StandIn, introduction: Introduction, now: Moment) -> Bool {
+  Introduction { adopter, foster, animal } = introduction
+  @is_free_for(adopter, number, foster, animal, now)
+    and @is_free_for(foster, number, adopter, animal, now)
 }
 
 // ## Changing
 
 // Takes the lowest number that's free for both people, which packs introductions onto few numbers
 // and leaves the most for busy homes. Returns none if there's no such number.
-pub fn Lines.open(edit self, introduction: Introduction) -> StandIn? {
-  number = try @numbers().first_where(number => @is_free(number, introduction))
+pub fn Lines.open(edit self, introduction: Introduction, now: Moment) -> StandIn? {
+  number = try @numbers().first_where(number => @is_free(number, introduction, now))
   @connect(number, introduction)
   number
 }
@@ -65,4 +96,21 @@ fn Lines.connect(edit self, number: StandIn, introduction: Introduction) {
   Introduction { adopter, foster, animal } = introduction
   @rows.put((adopter, number), Line { side: :adopter, other: foster, animal })
   @rows.put((foster, number), Line { side: :foster, other: adopter, animal })
+}
+
+// Ends the introduction that this person has on this number, for both of its people.
+pub fn Lines.end(edit self, person: Name, number: StandIn, rests_until: Moment) {
+  line = @live_line(person, number)
+  @rest(person, number, rests_until)
+  @rest(line.other, number, rests_until)
+}
+
+fn Lines.rest(edit self, person: Name, number: StandIn, rests_until: Moment) {
+  @rows.put((person, number), Line { ..@live_line(person, number), rests_until })
+}
+
+fn Lines.live_line(self, person: Name, number: StandIn) -> Line {
+  line = @rows.get((person, number)) else panic("there's no such line")
+  if not line.is_live() { panic("the line has ended") }
+  line
 }

@@ -1,4 +1,4 @@
-// relay --listen HOST:PORT [--data DIR]
+// relay --listen HOST:PORT [--data DIR] [--rest-days N]
 //
 // Lets foster homes and adopters talk through a small pool of stand-in numbers. COORDINATORS holds
 // the coordinators' tokens, as name:token pairs. README.md describes the protocol.
@@ -12,9 +12,12 @@ import server/saved_state
 import ./state { database }
 import ./talk
 
+type RestDays = Int where 1 <= it <= 3_650
+
 data Options is cli.Cli {
-  listen: net.Address,  // where phones and coordinators connect
-  data: cli.File?,      // the folder that holds what the relay saves (data by default)
+  listen: net.Address,       // where phones and coordinators connect
+  data: cli.File?,           // the folder that holds what the relay saves (data by default)
+  rest_days: RestDays = 30,  // how long the number of an ended introduction rests
 }
 
 fn run_listener(options: Options, coordinators: config.Tokens) {
@@ -23,7 +26,7 @@ fn run_listener(options: Options, coordinators: config.Tokens) {
     options.listen.port,
     talk.options,
     port => Console.line("listening on {options.listen.line_with_port(port)}"),
-    connection => talk.handle_connection(edit connection, coordinators),
+    connection => talk.handle_connection(edit connection, coordinators, 24h * options.rest_days),
     talk.send_goodbye,
   )
   if not has_listened { tasks.quit(1) }

@@ -1,6 +1,8 @@
 // These tests run the real main on a simulated network, disk and clock.
 import tasks
-import server/scenarios { checkpoint, power_loss, send_sigterm, start, write_bytes }
+import server/scenarios {
+  checkpoint, day, move_clock, power_loss, send_sigterm, start, write_bytes,
+}
 
 with scenarios
 
@@ -94,5 +96,26 @@ test "coordinators who introduce at once never give one home the same number twi
       () => tasks.map(adopters, adopter => send("desk-{adopter}", "INTRODUCE {adopter} rex")),
     )
     expect replies.sorted() == ["ERR exhausted", "OK +15550100", "OK +15550101"]
+  })
+}
+
+test "a rest lasts 30 days, even through a restart with a shorter one" {
+  with_relay(() => {
+    set_up_rescue()
+    for line in ["INTRODUCE ann rex", "INTRODUCE bo rex", "END ann rex"] {
+      expect send("desk", line).starts_with("OK")
+    }
+
+    power_loss()
+    start(["--listen", "127.0.0.1:8090", "--rest-days", "1"])
+    sign_in_coordinator("after")
+    move_clock(day * 30 - 1m)
+    expect send("after", "INTRODUCE gus rex") == "ERR exhausted"
+    move_clock(1m)
+    expect send("after", "INTRODUCE gus rex") == "OK +15550100"
+
+    expect send("after", "END gus rex") == "OK"
+    move_clock(day)
+    expect send("after", "INTRODUCE ann rex") == "OK +15550100"
   })
 }

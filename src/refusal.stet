@@ -1,12 +1,13 @@
 // Why a request was refused. The client gets "ERR" and the case's name, and none of what it sent.
 pub type Refusal =
-  | unknown     // There's no such command.
-  | bad         // An argument is missing, extra or malformed.
-  | denied      // The sign-in is wrong.
-  | no_person   // Nobody is enrolled by that name.
-  | no_animal   // No animal is placed by that name.
-  | own_animal  // The adopter is the animal's foster.
-  | exhausted   // No number is free for both people.
-  | taken       // The name or the number is already in use.
-  | full        // The relay has no room for another.
-  | down        // The relay can't do it now. A change may or may not have been saved.
+  | unknown         // There's no such command.
+  | bad             // An argument is missing, extra or malformed.
+  | denied          // The sign-in is wrong.
+  | no_person       // Nobody is enrolled by that name.
+  | no_animal       // No animal is placed by that name.
+  | own_animal      // The adopter is the animal's foster.
+  | not_introduced  // The adopter has no live introduction about that animal.
+  | exhausted       // No number is free for both people.
+  | taken           // The name or the number is already in use.
+  | full            // The relay has no room for another.
+  | down            // The relay can't do it now. A change may or may not have been saved.

@@ -70,10 +70,26 @@ pub fn State.place(edit self, animal: Name, home: Name) {
 }
 
 // Asking again gives the same number, so it's safe to repeat a request whose reply was lost.
-pub fn State.introduce(edit self, adopter: Name, animal: Name) -> StandIn {
+pub fn State.introduce(edit self, adopter: Name, animal: Name, now: Moment) -> StandIn {
   @check_enrolled(adopter)
   foster = @home_of(animal)
   if adopter == foster { fail Refusal.own_animal }
   if @lines.number_for(adopter, animal) is some(number) { return number }
-  @lines.open(Introduction { adopter, foster, animal }) else fail Refusal.exhausted
+  @lines.open(Introduction { adopter, foster, animal }, now) else fail Refusal.exhausted
+}
+
+pub fn State.end(edit self, adopter: Name, animal: Name, rests_until: Moment) {
+  @check_enrolled(adopter)
+  _ = @home_of(animal)
+  number = @lines.number_for(adopter, animal) else fail Refusal.not_introduced
+  @lines.end(adopter, number, rests_until)
+}
+
+// Forgets an animal that has left the rescue. Returns how many introductions that ended.
+pub fn State.discharge(edit self, animal: Name, rests_until: Moment) -> Size {
+  home = @home_of(animal)
+  numbers = @lines.live_numbers(home, :foster, animal)
+  for number in numbers { @lines.end(home, number, rests_until) }
+  @animals.remove(animal)
+  numbers.size
 }

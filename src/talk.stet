@@ -16,7 +16,11 @@ pub const options: listener.Options = listener.Options {
 
 type Client = coordinator
 
-pub fn handle_connection(edit connection: listener.Connection, coordinators: config.Tokens) {
+pub fn handle_connection(
+  edit connection: listener.Connection,
+  coordinators: config.Tokens,
+  rest: Duration,
+) {
   connection.mark_idle()
   line = connection.read_line(wire.max_line_size)
   client = sign_in(connection.socket, line, coordinators) catch reason {
@@ -24,7 +28,7 @@ pub fn handle_connection(edit connection: listener.Connection, coordinators: con
   }
 
   match client {
-    :coordinator => coordinator.serve(edit connection)
+    :coordinator => coordinator.serve(edit connection, rest)
   }
 }
 
