@@ -3,7 +3,7 @@ import ./lines { Line }
 import ./names { Name, StandIn }
 import ./people { Credentials, KeyDigest, RealNumber }
 import ./refusal { Refusal }
-import ./state { State }
+import ./state { Fate, State }
 import ./wire
 
 pub type Request = query(Query) | change(Change)
@@ -16,6 +16,7 @@ pub type Change =
   | place(animal: Name, home: Name)
   | introduce(adopter: Name, animal: Name)
   | end(adopter: Name, animal: Name)
+  | move(animal: Name, to: Name)
   | discharge(animal: Name)
 
 pub fn parse(line: Str) -> Request {
@@ -26,6 +27,7 @@ pub fn parse(line: Str) -> Request {
     ["PLACE", animal, home] => :change(:place(wire.name(animal), wire.name(home)))
     ["INTRODUCE", adopter, animal] => :change(:introduce(wire.name(adopter), wire.name(animal)))
     ["END", adopter, animal] => :change(:end(wire.name(adopter), wire.name(animal)))
+    ["MOVE", animal, to] => :change(:move(wire.name(animal), wire.name(to)))
     ["DISCHARGE", animal] => :change(:discharge(wire.name(animal)))
     ["POOL"] => :query(:pool)
     ["LINES", person] => :query(:lines(wire.name(person)))
@@ -35,7 +37,7 @@ pub fn parse(line: Str) -> Request {
 }
 
 fn is_command(word: Str) -> Bool {
-  word is "ADD" | "ENROLL" | "REKEY" | "PLACE" | "INTRODUCE" | "END" | "DISCHARGE" | "POOL"
+  word is "ADD" | "ENROLL" | "REKEY" | "PLACE" | "INTRODUCE" | "END" | "MOVE" | "DISCHARGE" | "POOL"
     | "LINES"
 }
 
@@ -45,14 +47,15 @@ pub fn answer(state: State, query: Query, now: Moment) -> Text {
     :lines(person) => {
       state.check_enrolled(person)
       wire.listing(
-        state.lines.of_person(person).filter_map(((number, line)) => describe(number, line, now))
+        state.lines.of_person(person)
+          .filter_map(((number, line)) => describe_line(number, line, now))
       )
     }
   }
 }
 
 // Returns none for a line whose rest is over.
-fn describe(number: StandIn, line: Line, now: Moment) -> Text? {
+fn describe_line(number: StandIn, line: Line, now: Moment) -> Text? {
   about = "{number} {line.side.name} {line.animal} {line.other}"
   rests_until = line.rests_until else return "{about} live"
   if line.is_resting(now) { "{about} resting {rests_until}" } else { none }
@@ -84,6 +87,19 @@ pub fn apply(edit state: State, change: Change, now: Moment, rest: Duration) -> 
       state.end(adopter, animal, now + rest)
       "OK"
     }
+    :move(animal, to) => {
+      fates = state.move(animal, to, now, now + rest)
+      wire.listing(fates.map(((adopter, fate)) => "{adopter} {describe_fate(fate)}"))
+    }
     :discharge(animal) => "OK {state.discharge(animal, now + rest)}"
+  }
+}
+
+fn describe_fate(fate: Fate) -> Text {
+  match fate {
+    :kept(number) => "kept {number}"
+    :renumbered(number) => "renumbered {number}"
+    :exhausted => "ended exhausted"
+    :own_animal => "ended own_animal"
   }
 }

@@ -137,3 +137,52 @@ test "discharging an animal ends its introductions, and no others" {
     == "OK 2\n+15550100 foster rex ann resting 1970-01-02T00:00:00.000Z\n+15550101 foster tom bo live"
   expect desk.send(each("INTRODUCE cy rex", "DISCHARGE rex", "END ann rex")) == "ERR no_animal"
 }
+
+test "when an animal moves, its adopters keep their numbers and the old home's rest" {
+  var desk = rescue()
+  desk.run(["INTRODUCE ann rex", "INTRODUCE bo tom"])
+  expect desk.send("MOVE rex gus") == "OK 1\nann kept +15550100"
+  expect desk.send("LINES ann") == "OK 1\n+15550100 adopter rex gus live"
+  expect desk.send("LINES gus") == "OK 1\n+15550100 foster rex ann live"
+  expect desk.send("LINES bo") == "OK 1\n+15550101 adopter tom fay live"
+  expect desk.send("INTRODUCE cy tom") == "ERR exhausted"
+  expect desk.send("INTRODUCE cy rex") == "OK +15550101"
+}
+
+test "an adopter is renumbered if their number is live or resting at the new home" {
+  var desk = rescue()
+  desk.run(["INTRODUCE ann rex", "INTRODUCE bo kit"])
+  if each(false, true) { desk.run(["END bo kit"]) }
+  expect desk.send("MOVE rex gus") == "OK 1\nann renumbered +15550101"
+  expect desk.send("LINES ann")
+    == "OK 2\n+15550100 adopter rex fay resting 1970-01-02T00:00:00.000Z\n+15550101 adopter rex gus live"
+}
+
+test "an adopter who can keep their number doesn't lose it to one who can't" {
+  var desk = rescue()
+  desk.run(["INTRODUCE ann rex", "INTRODUCE bo rex", "INTRODUCE cy kit"])
+  expect desk.send("MOVE rex gus") == "OK 2\nbo kept +15550101\nann ended exhausted"
+  expect desk.send("END ann rex") == "ERR not_introduced"
+}
+
+test "an animal that comes back from a weekend away keeps its numbers" {
+  var desk = rescue()
+  desk.run(["INTRODUCE ann rex", "MOVE rex gus"])
+  expect desk.send("MOVE rex fay") == "OK 1\nann kept +15550100"
+  expect desk.send("LINES fay") == "OK 1\n+15550100 foster rex ann live"
+}
+
+test "an adopter who takes the animal in isn't introduced to themself" {
+  var desk = rescue()
+  desk.run(["INTRODUCE ann rex", "INTRODUCE bo rex"])
+  expect desk.send("MOVE rex ann") == "OK 2\nbo kept +15550101\nann ended own_animal"
+}
+
+test "a move to the same home, or to an unknown one, changes nothing" {
+  var desk = rescue()
+  desk.run(["INTRODUCE ann rex"])
+  expect desk.send("MOVE rex fay") == "OK 0"
+  expect desk.send("MOVE rex zed") == "ERR no_person"
+  expect desk.send("MOVE pip gus") == "ERR no_animal"
+  expect desk.send("LINES ann") == "OK 1\n+15550100 adopter rex fay live"
+}

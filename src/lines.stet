@@ -52,6 +52,12 @@ pub fn Lines.of_person(self, person: Name) -> List<(StandIn, Line)> {
   @rows.all().under(person).to_list().map(((key, line)) => (key.1, line))
 }
 
+pub fn Lines.live_line(self, person: Name, number: StandIn) -> Line {
+  line = @rows.get((person, number)) else panic("there's no such line")
+  if not line.is_live() { panic("the line has ended") }
+  line
+}
+
 // The numbers of a person's live lines about an animal, on one side.
 pub fn Lines.live_numbers(self, person: Name, side: Side, animal: Name) -> List<StandIn> {
   @of_person(person)
@@ -105,12 +111,23 @@ pub fn Lines.end(edit self, person: Name, number: StandIn, rests_until: Moment) 
   @rest(line.other, number, rests_until)
 }
 
-fn Lines.rest(edit self, person: Name, number: StandIn, rests_until: Moment) {
-  @rows.put((person, number), Line { ..@live_line(person, number), rests_until })
+// Passes the introduction that the foster `from` has on this number to the home `to`, so that the
+// adopter keeps the number. Returns false, and changes nothing, if it isn't free for `to`.
+pub fn Lines.redirect(
+  edit self,
+  from: Name,
+  number: StandIn,
+  to: Name,
+  now: Moment,
+  rests_until: Moment,
+) -> Bool {
+  Line { other: adopter, animal, .. } = @live_line(from, number)
+  if not @is_free_for(to, number, adopter, animal, now) { return false }
+  @rest(from, number, rests_until)
+  @connect(number, Introduction { adopter, foster: to, animal })
+  true
 }
 
-fn Lines.live_line(self, person: Name, number: StandIn) -> Line {
-  line = @rows.get((person, number)) else panic("there's no such line")
-  if not line.is_live() { panic("the line has ended") }
-  line
+fn Lines.rest(edit self, person: Name, number: StandIn, rests_until: Moment) {
+  @rows.put((person, number), Line { ..@live_line(person, number), rests_until })
 }

@@ -119,3 +119,22 @@ test "a rest lasts 30 days, even through a restart with a shorter one" {
     expect send("after", "INTRODUCE ann rex") == "OK +15550100"
   })
 }
+
+// This runs many times, with a crash, a power loss or a disk fault at each step in turn.
+test "whatever fails, a move happens whole or not at all, and a confirmed one is kept" {
+  with_relay(() => {
+    set_up_rescue()
+    for line in ["INTRODUCE ann rex", "INTRODUCE bo rex"] {
+      expect send("desk", line).starts_with("OK")
+    }
+
+    reply = simulate(() => send("desk", "MOVE rex gus"))
+
+    sign_in_coordinator("after")
+    both = "OK 2\n+15550100 foster rex ann live\n+15550101 foster rex bo live"
+    (at_fay, at_gus) = (send("after", "LINES fay"), send("after", "LINES gus"))
+    was_saved = at_gus == both and at_fay.count("resting") == 2
+    was_dropped = at_fay == both and at_gus == "OK 0"
+    expect was_saved or (was_dropped and not reply.starts_with("OK"))
+  })
+}

@@ -93,3 +93,40 @@ pub fn State.discharge(edit self, animal: Name, rests_until: Moment) -> Size {
   @animals.remove(animal)
   numbers.size
 }
+
+// What became of one adopter's introduction when its animal moved.
+pub type Fate = kept(StandIn) | renumbered(StandIn) | exhausted | own_animal
+
+// The animal has really gone, so the move stands even if some introductions can't follow it.
+pub fn State.move(
+  edit self,
+  animal: Name,
+  to: Name,
+  now: Moment,
+  rests_until: Moment,
+) -> List<(Name, Fate)> {
+  from = @home_of(animal)
+  @check_enrolled(to)
+  if to == from { return [] }
+  @animals.put(animal, Animal { home: to })
+
+  // Those who can keep their number go first, so that nobody is renumbered onto it.
+  var fates = List<(Name, Fate)>()
+  for number in @lines.live_numbers(from, :foster, animal) {
+    adopter = @lines.live_line(from, number).other
+    if @lines.redirect(from, number, to, now, rests_until) { fates.push((adopter, :kept(number))) }
+  }
+
+  for number in @lines.live_numbers(from, :foster, animal) {
+    adopter = @lines.live_line(from, number).other
+    @lines.end(from, number, rests_until)
+    fates.push((adopter, @reopen(Introduction { adopter, foster: to, animal }, now)))
+  }
+
+  fates
+}
+
+fn State.reopen(edit self, introduction: Introduction, now: Moment) -> Fate {
+  if introduction.adopter == introduction.foster { return :own_animal }
+  :renumbered(@lines.open(introduction, now) else return :exhausted)
+}
