@@ -4,10 +4,13 @@ import ./names { Name, StandIn }
 import ./people { Credentials, KeyDigest, RealNumber }
 import ./refusal { Refusal }
 import ./state { Fate, State }
+import ./usage
 import ./wire
 
+const max_usage_rows = 100
+
 pub type Request = query(Query) | change(Change)
-pub type Query = pool | lines(person: Name)
+pub type Query = pool | lines(person: Name) | usage
 
 pub type Change =
   | add(StandIn)
@@ -31,6 +34,7 @@ pub fn parse(line: Str) -> Request {
     ["DISCHARGE", animal] => :change(:discharge(wire.name(animal)))
     ["POOL"] => :query(:pool)
     ["LINES", person] => :query(:lines(wire.name(person)))
+    ["USAGE"] => :query(:usage)
     [word, ..] if is_command(word) => fail Refusal.bad
     else => fail Refusal.unknown
   }
@@ -38,7 +42,7 @@ pub fn parse(line: Str) -> Request {
 
 fn is_command(word: Str) -> Bool {
   word is "ADD" | "ENROLL" | "REKEY" | "PLACE" | "INTRODUCE" | "END" | "MOVE" | "DISCHARGE" | "POOL"
-    | "LINES"
+    | "LINES" | "USAGE"
 }
 
 pub fn answer(state: State, query: Query, now: Moment) -> Text {
@@ -51,6 +55,10 @@ pub fn answer(state: State, query: Query, now: Moment) -> Text {
           .filter_map(((number, line)) => describe_line(number, line, now))
       )
     }
+    :usage => wire.listing(usage.heaviest(state.lines, now, max_usage_rows).map(row => {
+      free = state.lines.pool_size() - row.held()
+      "{row.person} live={row.live} resting={row.resting} free={free}"
+    }))
   }
 }
 

@@ -186,3 +186,24 @@ test "a move to the same home, or to an unknown one, changes nothing" {
   expect desk.send("MOVE pip gus") == "ERR no_animal"
   expect desk.send("LINES ann") == "OK 1\n+15550100 adopter rex fay live"
 }
+
+test "usage puts those who hold the most numbers first, and counts a resting one until it's free" {
+  var desk = rescue()
+  expect desk.send("USAGE") == "OK 0"
+  desk.run(["INTRODUCE bo rex", "INTRODUCE ann tom", "END bo rex"])
+  expect desk.send("USAGE").lines() == [
+    "OK 3",
+    "fay live=1 resting=1 free=0",
+    "ann live=1 resting=0 free=1",
+    "bo live=0 resting=1 free=1",
+  ]
+
+  desk.now += rest
+  expect desk.send("USAGE") == "OK 2\nann live=1 resting=0 free=1\nfay live=1 resting=0 free=1"
+}
+
+test "a shortened ranking keeps the heaviest, wherever their names come" {
+  var desk = rescue()
+  desk.run(["INTRODUCE ann kit", "INTRODUCE bo kit", "INTRODUCE cy rex"])
+  expect usage.heaviest(desk.state.lines, desk.now, 2).map(row => row.person) == ["gus", "ann"]
+}

@@ -39,6 +39,8 @@ pub fn Lines.new() -> Lines { Lines {} }
 
 pub fn Lines.numbers(self) -> List<StandIn> { @pool.all().keys() }
 
+pub fn Lines.pool_size(self) -> Size { @pool.size() }
+
 pub fn Lines.add_number(edit self, number: StandIn) {
   if @pool.has(number) { fail Refusal.taken }
   if @pool.size() >= max_pool_size { fail Refusal.full }
