@@ -1,10 +1,11 @@
 // A coordinator's connection, once it has signed in. A change is confirmed only when it's on disk.
 import error
+import shared_state
 import server/listener
 import server/rules
 import ./commands
-import ./refusal { Refusal }
 import ./state { database }
+import ./switchboard { Board }
 import ./wire
 
 pub fn serve(edit connection: listener.Connection, rest: Duration) {
@@ -30,11 +31,16 @@ fn respond(line: [u8], rest: Duration) -> Text {
 }
 
 fn save(change: commands.Change, rest: Duration) -> Text {
-  database.change(
+  reply = database.change(
     rules.no_caller(),
     (state, tx) => commands.apply(edit state, change, tx.now, rest),
   ) catch error.Error(failure) {
     Log.line("can't save a change: {failure}")
-    fail Refusal.down
+    wire.refused(:down)
   }
+
+  // Even a change that failed may have been saved.
+  saved = database.state()
+  shared_state.change(Board, (board, tx) => board.review_all(edit tx, saved))
+  reply
 }

@@ -10,6 +10,7 @@ import server/config
 import server/listener
 import server/saved_state
 import ./state { database }
+import ./switchboard { Board }
 import ./talk
 
 type RestDays = Int where 1 <= it <= 3_650
@@ -37,7 +38,8 @@ fn main() {
   options = cli.read<Options>("relay")
   coordinators = config.tokens_from_env("COORDINATORS")
   data: Path = options.data?.path() else "data"
-  with saved_state.Store = database.open_in(data, saved_state.Options {}) {
+  with saved_state.Store = database.open_in(data, saved_state.Options {}),
+      Board = switchboard.new() {
     database.upkeep().run(() => run_listener(options, coordinators))
   }
 }

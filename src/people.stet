@@ -43,6 +43,14 @@ pub fn People.has_number(self, number: RealNumber) -> Bool {
   @rows.count_by(it => it.number, number.digest) > 0
 }
 
+pub fn People.has_key(self, name: Name, key: KeyDigest) -> Bool { @rows.get(name)?.key == key }
+
+// Returns none alike for an unknown number and a wrong key, so that nobody can probe for numbers.
+pub fn People.identify(self, credentials: Credentials) -> Name? {
+  (name, _) = try @rows.find(it => it.number, credentials.number.digest)
+  if @has_key(name, credentials.key) { name } else { none }
+}
+
 // A name is never given out twice, since its second owner would get the first one's calls.
 pub fn People.enroll(edit self, name: Name, credentials: Credentials) {
   if @rows.has(name) or @rows.has_conflict(name, credentials) { fail Refusal.taken }

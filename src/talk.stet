@@ -4,7 +4,11 @@ import server/auth_throttle
 import server/config
 import server/listener
 import ./coordinator
+import ./names { Name }
+import ./people { Credentials, KeyDigest }
+import ./phone
 import ./refusal { Refusal }
+import ./state { database }
 import ./wire
 
 pub const options: listener.Options = listener.Options {
@@ -14,7 +18,7 @@ pub const options: listener.Options = listener.Options {
   files_per_connection: 0,
 }
 
-type Client = coordinator
+type Client = coordinator | phone(person: Name, key: KeyDigest)
 
 pub fn handle_connection(
   edit connection: listener.Connection,
@@ -29,6 +33,7 @@ pub fn handle_connection(
 
   match client {
     :coordinator => coordinator.serve(edit connection, rest)
+    :phone(person, key) => phone.serve(edit connection, person, key)
   }
 }
 
@@ -38,6 +43,11 @@ fn sign_in(socket: net.Conn, line: [u8], coordinators: config.Tokens) -> Client 
       :valid(_) => :coordinator
       :invalid => fail Refusal.denied
       :try_later => fail Refusal.down
+    }
+    ["PHONE", number, key] => {
+      credentials = Credentials { number: wire.real_number(number), key: KeyDigest.of(key) }
+      person = database.state().people.identify(credentials) else fail Refusal.denied
+      :phone(person, credentials.key)
     }
     else => fail Refusal.denied
   }
