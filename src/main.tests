@@ -1,7 +1,7 @@
 // These tests run the real main on a simulated network, disk and clock.
 import tasks
 import server/scenarios {
-  checkpoint, day, move_clock, power_loss, send_sigterm, start, write_bytes,
+  checkpoint, close, day, move_clock, power_loss, send_sigterm, start, write_bytes,
 }
 
 with scenarios
@@ -203,5 +203,130 @@ test "rekeying signs a lost phone out for good, and its owner keeps their introd
     expect receive("lost") == "BYE signed_out"
     expect send("thief", sign_ins["ann"]) == "ERR denied"
     expect send("new", "PHONE +15559777 {key}\nLINES") == "OK\nOK 1\n+15550100 adopter rex"
+  })
+}
+
+// ## Calls
+
+// Sets up the rescue, sends these requests from its desk, and signs in everyone's phone on a
+// connection that's named after them.
+fn with_phones(requests: [Str], scenario: fn()) {
+  with_relay(() => {
+    sign_ins = set_up_rescue()
+    for request in requests { expect send("desk", request).starts_with("OK") }
+    for person, sign_in in sign_ins { expect send(person, sign_in) == "OK" }
+    scenario()
+  })
+}
+
+fn connect_call(caller: Str, number: Str, callee: Str) {
+  expect send(caller, "DIAL {number}") == "OK"
+  expect receive(callee).starts_with("RING {number} ")
+  expect send(callee, "ANSWER {number}") == "OK"
+  expect receive(caller) == "ANSWERED {number}"
+}
+
+test "two calls share one number at the same time, and neither hears the other" {
+  with_phones(["INTRODUCE ann rex", "INTRODUCE bo kit"], () => {
+    connect_call("ann", "+15550100", "fay")
+    connect_call("gus", "+15550100", "bo")
+    expect send("ann", "SAY Is Rex  good with cats? 🐈") == "OK"
+    expect send("bo", "SAY Hello") == "OK"
+    expect receive("fay") == "HEAR Is Rex  good with cats? 🐈"
+    expect receive("gus") == "HEAR Hello"
+
+    expect send("fay", "HANGUP") == "OK"
+    expect receive("ann") == "HUNGUP +15550100"
+    expect send("ann", "SAY Wait") == "ERR no_call"
+    expect send("gus", "SAY Still here") == "OK"
+    expect receive("bo") == "HEAR Still here"
+  })
+}
+
+test "nothing is heard until the one who was rung answers that very call" {
+  with_phones(["INTRODUCE ann rex", "INTRODUCE bo rex"], () => {
+    expect send("ann", "DIAL +15550100") == "OK"
+    expect send("ann", "SAY Hi\nANSWER +15550100\nDIAL +15550100")
+      == "ERR no_call\nERR no_call\nERR in_call"
+    expect send("ann", "HANGUP\nHANGUP") == "OK\nERR no_call"
+    expect send("bo", "DIAL +15550101") == "OK"
+    expect receive("fay") == "RING +15550100 rex\nHUNGUP +15550100\nRING +15550101 rex"
+    expect send("fay", "ANSWER +15550100\nSAY Hi, Ann") == "ERR no_call\nERR no_call"
+    expect receive("bo") == ""
+  })
+}
+
+test "speech can't pass for a notice" {
+  with_phones(["INTRODUCE ann rex"], () => {
+    connect_call("ann", "+15550100", "fay")
+    expect send("ann", "SAY hi\rRING +15550101 kit\nSAY") == "ERR bad\nERR bad"
+    expect receive("fay") == ""
+  })
+}
+
+test "a resting number rings nobody, though other people still use it" {
+  with_phones(["INTRODUCE ann rex", "INTRODUCE bo kit", "END ann rex"], () => {
+    for person in ["ann", "fay"] { expect send(person, "DIAL +15550100") == "ERR resting" }
+    for person in ["ann", "bo", "fay", "gus"] { expect receive(person) == "" }
+    connect_call("bo", "+15550100", "gus")
+
+    move_clock(day * 30)
+    expect send("ann", "DIAL +15550100") == "ERR not_in_service"
+  })
+}
+
+test "dialing doesn't show whether a number is someone's own" {
+  with_phones(["INTRODUCE ann rex"], () => {
+    for number in ["+15559002", "+15559999", "+15550101"] {
+      expect send("ann", "DIAL {number}") == "ERR not_in_service"
+    }
+  })
+}
+
+test "after a move, the same number rings the new home" {
+  with_phones(["INTRODUCE ann rex", "MOVE rex gus"], () => {
+    expect send("fay", "DIAL +15550100") == "ERR resting"
+    connect_call("ann", "+15550100", "gus")
+    expect receive("fay") == ""
+  })
+}
+
+test "an adopter who was renumbered learns the new number by dialing the old one" {
+  with_phones(["INTRODUCE ann rex", "INTRODUCE bo kit", "MOVE rex gus"], () => {
+    expect send("ann", "DIAL +15550100") == "ERR moved +15550101"
+    connect_call("ann", "+15550101", "gus")
+  })
+}
+
+test "a dropped connection hangs up" {
+  with_phones(["INTRODUCE ann rex"], () => {
+    connect_call("ann", "+15550100", "fay")
+    close("fay")
+    expect receive("ann") == "HUNGUP +15550100"
+    expect send("ann", "DIAL +15550100") == "ERR unreachable"
+  })
+}
+
+test "when two adopters ring one home at once, one gets through and the other finds it busy" {
+  with_phones(["INTRODUCE ann rex", "INTRODUCE bo rex"], () => {
+    calls = [("ann", "+15550100"), ("bo", "+15550101")]
+    replies = simulate(
+      only: [],
+      () => tasks.map(calls, ((caller, number)) => send(caller, "DIAL {number}")),
+    )
+    expect replies.sorted() == ["ERR busy", "OK"]
+    expect receive("fay") == "RING {calls[if replies[0] == "OK" { 0 } else { 1 }].1} rex"
+  })
+}
+
+test "a listener who falls behind stays connected, and hears all that was accepted" {
+  with_phones(["INTRODUCE ann rex"], () => {
+    connect_call("ann", "+15550100", "fay")
+    words = "w".repeat(4_000)
+    replies = List.filled_by(30, _ => send("ann", "SAY {words}"))
+    expect replies.last() == "ERR busy"
+    expect receive("fay").lines()
+      == List.filled(replies.count(reply => reply == "OK"), "HEAR {words}")
+    expect send("ann", "SAY Again") == "OK"
   })
 }

@@ -1,19 +1,29 @@
 // A phone's connection, once it has shown its number and key.
 import shared_state { Tx }
 import server/listener
-import ./names { Name }
+import ./names { Name, StandIn }
 import ./people { KeyDigest }
 import ./refusal { Refusal }
+import ./routing
 import ./state { database, State }
 import ./switchboard { Board, Session, Switchboard }
 import ./wire
 
-type Request = lines
+type Request = lines | dial(StandIn) | answer(StandIn) | say(Text) | hang_up
 
 fn parse(line: Str) -> Request {
+  if line.strip_prefix("SAY ") is some(words) {
+    // With a control character, such as CR, speech could pass for a notice from the relay.
+    if words.is_blank() or words.chars.any(c => c.is_unsafe_to_print()) { fail Refusal.bad }
+    return :say(words)
+  }
+
   match line.words().list() {
     ["LINES"] => :lines
-    ["LINES", ..] => fail Refusal.bad
+    ["DIAL", number] => :dial(wire.stand_in(number))
+    ["ANSWER", number] => :answer(wire.stand_in(number))
+    ["HANGUP"] => :hang_up
+    ["LINES" | "DIAL" | "ANSWER" | "SAY" | "HANGUP", ..] => fail Refusal.bad
     else => fail Refusal.unknown
   }
 }
@@ -49,24 +59,43 @@ pub fn serve(edit connection: listener.Connection, person: Name, key: KeyDigest)
       continue
     }
 
-    state = database.state()
-    shared_state.change(
-      Board,
-      (board, tx) => respond(edit board, edit tx, state, online.session, request),
-    )
+    (state, now) = (database.state(), Clock.now())
+    shared_state.change(Board, (board, tx) => {
+      // A coordinator's change may have been saved since the last review.
+      board.review(edit tx, state, person)
+      if not board.is_current(online.session) { return }
+
+      reply = respond(edit board, edit tx, state, person, request, now) catch reason {
+        wire.refused(reason)
+      }
+
+      board.tell(edit tx, person, reply)
+    })
   }
 }
 
-fn respond(edit board: Switchboard, edit tx: Tx, state: State, session: Session, request: Request) {
-  // A coordinator's change may have been saved since the last review.
-  board.review(edit tx, state, session.person)
-  if not board.is_current(session) { return }
-
-  reply = match request {
-    :lines => list_lines(state, session.person)
+fn respond(
+  edit board: Switchboard,
+  edit tx: Tx,
+  state: State,
+  person: Name,
+  request: Request,
+  now: Moment,
+) -> Text {
+  match request {
+    :lines => return list_lines(state, person)
+    :dial(number) => match routing.route(state.lines, person, number, now) {
+      :to(callee, animal) => board.ring(edit tx, person, number, callee, animal)
+      :moved(new_number) => return "ERR moved {new_number}"
+      :resting => fail Refusal.resting
+      :nowhere => fail Refusal.not_in_service
+    }
+    :answer(number) => board.answer(edit tx, person, number)
+    :say(words) => board.say(edit tx, person, words)
+    :hang_up => board.hang_up(edit tx, person)
   }
 
-  board.tell(edit tx, session.person, reply)
+  "OK"
 }
 
 // A phone is told which animal each number is about, but not who is at the other end.

@@ -8,6 +8,12 @@ pub type Refusal =
   | own_animal      // The adopter is the animal's foster.
   | not_introduced  // The adopter has no live introduction about that animal.
   | exhausted       // No number is free for both people.
+  | not_in_service  // The number means nothing to this caller.
+  | resting         // The caller's introduction on this number has ended.
+  | unreachable     // The other person's phone isn't connected.
+  | busy            // The other person is in a call, or has fallen behind in reading.
+  | in_call         // The caller is in a call already.
+  | no_call         // There's no call to answer, speak in or hang up.
   | taken           // The name or the number is already in use.
   | full            // The relay has no room for another.
   | down            // The relay can't do it now. A change may or may not have been saved.

@@ -1,0 +1,20 @@
+// Where a call goes, given who is calling and which number they dialed.
+import ./lines { Lines }
+import ./names { Name, StandIn }
+
+pub type Route =
+  | to(person: Name, animal: Name)
+  | moved(StandIn)  // The number rests, and the caller now reaches that animal's home on this one.
+  | resting
+  | nowhere
+
+pub fn route(lines: Lines, caller: Name, dialed: StandIn, now: Moment) -> Route {
+  line = lines.rows.get((caller, dialed)) else return :nowhere
+  if line.is_live() { return :to(line.other, line.animal) }
+  if not line.is_resting(now) { return :nowhere }
+  if line.side is :adopter and lines.number_for(caller, line.animal) is some(number) {
+    return :moved(number)
+  }
+
+  :resting
+}
