@@ -330,3 +330,50 @@ test "a listener who falls behind stays connected, and hears all that was accept
     expect send("ann", "SAY Again") == "OK"
   })
 }
+
+// ## Changes during a call
+
+test "a call is cut when its introduction ends or its animal moves" {
+  with_phones(["INTRODUCE ann rex"], () => {
+    connect_call("ann", "+15550100", "fay")
+    expect send("desk", each("END ann rex", "DISCHARGE rex", "MOVE rex gus")).starts_with("OK")
+    for person in ["ann", "fay"] {
+      expect receive(person) == "CUT +15550100"
+      expect send(person, "SAY Hello?") == "ERR no_call"
+    }
+
+    expect receive("gus") == ""
+  })
+}
+
+test "a call that was ringing when its introduction ended can't be answered" {
+  with_phones(["INTRODUCE ann rex"], () => {
+    expect send("ann", "DIAL +15550100") == "OK"
+    expect send("desk", "END ann rex") == "OK"
+    expect send("fay", "ANSWER +15550100") == "RING +15550100 rex\nCUT +15550100\nERR no_call"
+  })
+}
+
+test "a change to another introduction leaves a call alone" {
+  with_phones(["INTRODUCE ann rex", "INTRODUCE bo rex", "INTRODUCE bo kit"], () => {
+    connect_call("ann", "+15550100", "fay")
+    for request in ["END bo rex", "DISCHARGE kit"] {
+      expect send("desk", request).starts_with("OK")
+    }
+
+    expect send("ann", "SAY Hello") == "OK"
+    expect receive("fay") == "HEAR Hello"
+  })
+}
+
+test "a call that races with a move is left with the new home or with nobody" {
+  with_phones(["INTRODUCE ann rex"], () => {
+    _ = simulate(
+      only: [],
+      () => tasks.all(() => send("desk", "MOVE rex gus"), () => send("ann", "DIAL +15550100")),
+    )
+
+    rung = (receive("fay"), receive("gus"))
+    expect rung == ("RING +15550100 rex\nCUT +15550100", "") or rung == ("", "RING +15550100 rex")
+  })
+}

@@ -18,3 +18,8 @@ pub fn route(lines: Lines, caller: Name, dialed: StandIn, now: Moment) -> Route 
 
   :resting
 }
+
+// Whether a call between these two people on this number may go on.
+pub fn leads_to(lines: Lines, caller: Name, number: StandIn, other: Name) -> Bool {
+  lines.rows.get((caller, number)) is some(line) and line.is_live() and line.other == other
+}

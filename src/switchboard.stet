@@ -5,6 +5,7 @@ import tasks
 import ./names { Name, StandIn }
 import ./people { KeyDigest }
 import ./refusal { Refusal }
+import ./routing
 import ./state { State }
 
 // A phone with this much unread gets no more rings or speech. Those are refused, and the phone
@@ -113,7 +114,13 @@ fn Switchboard.drop_call(edit self, edit tx: Tx, person: Name, notice: Str) -> C
 // Takes away from one person's phone whatever the saved State no longer allows.
 pub fn Switchboard.review(edit self, edit tx: Tx, state: State, person: Name) {
   phone = @phones.get(person) else return
-  if not state.people.has_key(person, phone.key) { @disconnect(edit tx, person) }
+  if not state.people.has_key(person, phone.key) { return @disconnect(edit tx, person) }
+
+  call = phone.call else return
+  if not routing.leads_to(state.lines, person, call.number, call.other) {
+    _ = @drop_call(edit tx, person, "CUT")
+    @tell(edit tx, person, "CUT {call.number}")
+  }
 }
 
 pub fn Switchboard.review_all(edit self, edit tx: Tx, state: State) {
