@@ -1,7 +1,8 @@
 // These tests run the real main on a simulated network, disk and clock.
 import tasks
 import server/scenarios {
-  checkpoint, close, day, move_clock, power_loss, send_sigterm, start, write_bytes,
+  checkpoint, close, count_writes_containing, day, move_clock, power_loss, send_sigterm,
+  set_disk_fault, start, write_bytes,
 }
 
 with scenarios
@@ -375,5 +376,40 @@ test "a call that races with a move is left with the new home or with nobody" {
 
     rung = (receive("fay"), receive("gus"))
     expect rung == ("RING +15550100 rex\nCUT +15550100", "") or rung == ("", "RING +15550100 rex")
+  })
+}
+
+// ## Privacy
+
+test "a person's own number and key reach no reply, no log and no file" {
+  with_relay(() => {
+    since = checkpoint()
+    sign_ins = set_up_rescue()
+    var heard = ""
+    for person, sign_in in sign_ins { heard.add(send(person, sign_in)) }
+
+    // These include each place where a real number could be typed by mistake.
+    for (connection, line) in [
+      ("desk", "INTRODUCE ann rex\nLINES ann\nLINES fay\nUSAGE\nPOOL"),
+      ("desk", "ADD +15559002\nENROLL eve +15559002\nREKEY ann +15559002\nLINES +15559002"),
+      ("ann", "LINES\nDIAL +15559002\nANSWER +15559002\nDIAL +15550100"),
+      ("fay", "ANSWER +15550100\nSAY Hello"),
+      ("desk", "MOVE rex gus\nPOOL\nPLACE +15559002 fay"),
+      ("fay", "DIAL +15550100\n+15559000"),
+      ("ann", "LINES"),
+      ("stranger", "PHONE +15559002 wrong"),
+    ] {
+      heard.add(send(connection, line))
+    }
+
+    set_disk_fault(:full)
+    expect send("desk", "ENROLL eve +15559009") == "ERR down"
+
+    // The searches do find a stand-in number.
+    expect heard.contains("5550100") and count_writes_containing("5550100") > 0
+    for secret in ["555900", sign_ins["ann"].last_bytes(32)] {
+      expect not heard.contains(secret)
+      expect since.places_reached(secret) == [] and count_writes_containing(secret) == 0
+    }
   })
 }
