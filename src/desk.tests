@@ -1,4 +1,5 @@
 // A coordinator's desk for tests: it runs requests as the relay does, but with no disk or network.
+import server/saved_state
 import ./commands
 import ./state { State }
 import ./wire
@@ -30,8 +31,16 @@ fn Desk.respond(edit self, line: Str) -> Text {
     :change(change) => {
       var draft = copy @state
       reply = commands.apply(edit draft, change, @now, rest)
+      expect broken_rule(@state, draft, @now) is none
       @state = draft
       reply
     }
   }
+}
+
+// The rule for which the store would refuse this change, if there is one.
+pub fn broken_rule(before: State, after: State, now: Moment) -> Text? {
+  var tx = saved_state.fake_tx("", now)
+  saved_state.run_rules(before, after, edit tx)
+  (try tx.broken_rule).text()
 }
