@@ -1,0 +1,171 @@
+#!/usr/bin/env python3
+"""Runs the built relay at its limits, on real sockets and a real disk.
+
+PROGRAM is the relay and PORT is a free port. It prints how long each part takes.
+"""
+import contextlib
+import os
+import socket
+import subprocess
+import time
+from concurrent.futures import ThreadPoolExecutor
+
+PORT = int(os.environ["PORT"])
+TOKEN = "a-token-for-this-script"
+POOL, PEOPLE, ANIMALS, CALLS, DESKS = 1_000, 100_000, 100_000, 400, 64
+
+
+def spelled(n):
+    return "".join(chr(ord("a") + int(digit)) for digit in f"{n:06}")
+
+
+def person(n):
+    return spelled(n).ljust(64, "p")
+
+
+def animal(n):
+    return spelled(n).ljust(64, "z")
+
+
+def own_number(n):
+    return f"+441{n:012}"
+
+
+def stand_in(n):
+    return f"+1555{n:011}"
+
+
+class Client:
+    def __init__(self, sign_in):
+        self.socket = socket.create_connection(("127.0.0.1", PORT), timeout=120)
+        self.lines = self.socket.makefile("r", encoding="utf-8")
+        self.expect(sign_in, "OK")
+
+    def read(self):
+        return self.lines.readline().rstrip("\n")
+
+    def ask(self, line):
+        self.socket.sendall(f"{line}\n".encode())
+        return self.read()
+
+    def expect(self, line, expected):
+        reply = self.ask(line)
+        assert reply == expected, (line, reply, expected)
+
+    def listing(self, line):
+        return [self.read() for _ in range(int(self.ask(line).removeprefix("OK ")))]
+
+
+def desk():
+    return Client(f"COORDINATOR {TOKEN}")
+
+
+def in_bulk(lines):
+    """Shares the requests among many coordinators, and returns what follows each OK."""
+    def work(start):
+        client = desk()
+        return [client.ask(line) for line in lines[start::DESKS]]
+
+    with ThreadPoolExecutor(DESKS) as workers:
+        shares = list(workers.map(work, range(DESKS)))
+    replies = [shares[i % DESKS][i // DESKS] for i in range(len(lines))]
+    assert all(reply.startswith("OK") for reply in replies), {r for r in replies if r[:2] != "OK"}
+    return [reply[3:] for reply in replies]
+
+
+@contextlib.contextmanager
+def timed(what):
+    start = time.monotonic()
+    yield
+    print(f"{time.monotonic() - start:7.3f} s  {what}", flush=True)
+
+
+@contextlib.contextmanager
+def relay():
+    command = [os.environ["PROGRAM"], "--listen", f"127.0.0.1:{PORT}"]
+    environment = {**os.environ, "COORDINATORS": f"cora:{TOKEN}"}
+    process = subprocess.Popen(command, env=environment, stdout=subprocess.PIPE)
+    try:
+        with timed("start"):
+            assert process.stdout.readline().startswith(b"listening")
+        yield process
+    finally:
+        process.kill()
+        process.wait()
+
+
+def fill():
+    """Fills every table, with animal n at person n's home. Returns the people's keys."""
+    with timed("enroll"):
+        keys = in_bulk([f"ENROLL {person(n)} {own_number(n)}" for n in range(PEOPLE)])
+    with timed("place"):
+        in_bulk([f"PLACE {animal(n)} {person(n)}" for n in range(ANIMALS)])
+    with timed("add numbers"):
+        in_bulk([f"ADD {stand_in(n)}" for n in range(POOL)])
+    with timed("rekey, which looks through the whole pool"):
+        keys[0] = in_bulk([f"REKEY {person(0)} {own_number(0)}"])[0]
+    for line in ["ADD +19990000", "ENROLL extra +19990000", f"PLACE extra {person(0)}"]:
+        desk().expect(line, "ERR full")
+    return keys
+
+
+def exhaust_and_move():
+    with timed("give one home every number"):
+        numbers = in_bulk([f"INTRODUCE {person(10 + n)} {animal(0)}" for n in range(POOL)])
+    assert sorted(numbers) == [stand_in(n) for n in range(POOL)]
+    client = desk()
+    client.expect(f"INTRODUCE {person(2)} {animal(0)}", "ERR exhausted")
+
+    # The new home has only one number free, so each of the rest searches the whole pool.
+    in_bulk([f"INTRODUCE {person(10 + POOL + n)} {animal(1)}" for n in range(POOL - 1)])
+    with timed("move to a home that's nearly full"):
+        fates = [row.split()[1] for row in client.listing(f"MOVE {animal(0)} {person(1)}")]
+    assert fates == ["kept"] + ["ended"] * (POOL - 1)
+    with timed("move to an empty home"):
+        assert len(client.listing(f"MOVE {animal(1)} {person(2)}")) == POOL - 1
+    assert len(client.listing(f"LINES {person(1)}")) == POOL
+    with timed("discharge"):
+        client.expect(f"DISCHARGE {animal(1)}", f"OK {POOL - 1}")
+
+
+def share_one_number(keys):
+    pairs = [(n, n + 1) for n in range(10 + 2 * POOL, PEOPLE, 2)]
+    with timed("introduce everyone else in pairs"):
+        numbers = in_bulk([f"INTRODUCE {person(a)} {animal(f)}" for a, f in pairs])
+    assert set(numbers) == {stand_in(0)}
+
+    def sign_in(pair):
+        return [Client(f"PHONE {own_number(n)} {keys[n]}") for n in pair]
+
+    with timed("sign in phones"), ThreadPoolExecutor(DESKS) as workers:
+        calls = list(workers.map(sign_in, pairs[:CALLS]))
+    speeches = [str(i).ljust(4_092, ".") for i in range(CALLS)]
+    with timed(f"hold {CALLS} calls at once on one number"):
+        for (adopter, foster), (_, home) in zip(calls, pairs):
+            adopter.expect(f"DIAL {stand_in(0)}", "OK")
+            assert foster.read() == f"RING {stand_in(0)} {animal(home)}"
+            foster.expect(f"ANSWER {stand_in(0)}", "OK")
+            assert adopter.read() == f"ANSWERED {stand_in(0)}"
+        for (adopter, _), speech in zip(calls, speeches):
+            adopter.expect(f"SAY {speech}", "OK")
+        for (_, foster), speech in zip(calls, speeches):
+            assert foster.read() == f"HEAR {speech}"
+    with timed("end one of them"):
+        desk().expect(f"END {person(pairs[0][0])} {animal(pairs[0][1])}", "OK")
+    assert [phone.read() for phone in calls[0]] == [f"CUT {stand_in(0)}"] * 2
+
+
+with relay():
+    keys = fill()
+    exhaust_and_move()
+    share_one_number(keys)
+    with timed("usage"):
+        usage = desk().listing("USAGE")
+    assert len(usage) == 100 and usage[0] == f"{person(0)} live=0 resting={POOL} free=0"
+
+# The first relay was killed, so this one shows what reached the disk.
+with relay() as process:
+    assert desk().listing("USAGE") == usage
+    with timed("stop"):
+        process.terminate()
+        assert process.wait(30) == 0
