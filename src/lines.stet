@@ -35,6 +35,68 @@ pub Lines is store.Tables { may edit }
 
 pub fn Lines.new() -> Lines { Lines {} }
 
+// ## What the claims say
+// These are written from the spec's words, and share nothing with the code below.
+
+// Every live line has a twin on the same number, by which the other person calls back. So a line
+// that was written over by a second introduction would show as a first one that had lost its twin.
+pub spec fn Lines.are_paired(self) -> Bool {
+  every person: Name, number: StandIn {
+    if @rows.row((person, number)) is some(line) and line.rests_until is none {
+      @rows.row((line.other, number)) is some(twin)
+        and twin.rests_until is none
+        and twin.other == person
+        and twin.animal == line.animal
+        and twin.side != line.side
+    }
+  }
+}
+
+pub spec fn Lines.is_live_on(
+  self,
+  number: StandIn,
+  person: Name,
+  side: Side,
+  animal: Name,
+) -> Bool {
+  @rows.row((person, number)) is some(line)
+    and line.rests_until is none
+    and line.side == side
+    and line.animal == animal
+}
+
+// A person could take up a number, to talk to `other` about `animal`, with no risk of confusion.
+pub spec fn Lines.could_use(
+  self,
+  person: Name,
+  number: StandIn,
+  other: Name,
+  animal: Name,
+  now: Moment,
+) -> Bool {
+  line = @rows.row((person, number)) else return true
+  end = line.rests_until else return false
+  end <= now or (line.other == other and line.animal == animal)
+}
+
+pub spec fn Lines.suits_both(
+  self,
+  number: StandIn,
+  adopter: Name,
+  foster: Name,
+  animal: Name,
+  now: Moment,
+) -> Bool {
+  @pool.row(number) is not none
+    and @could_use(adopter, number, foster, animal, now)
+    and @could_use(foster, number, adopter, animal, now)
+}
+
+pub spec fn Lines.joins(self, number: StandIn, adopter: Name, foster: Name, animal: Name) -> Bool {
+  @rows.row((adopter, number)) == Line { side: :adopter, other: foster, animal }
+    and @rows.row((foster, number)) == Line { side: :foster, other: adopter, animal }
+}
+
 // ## The pool
 
 pub fn Lines.numbers(self) -> List<StandIn> { @pool.all().keys() }
@@ -51,6 +113,11 @@ pub fn Lines.add_number(edit self, number: StandIn) {
 
 // A person's lines, in the order of their numbers.
 pub fn Lines.of_person(self, person: Name) -> List<(StandIn, Line)> {
+  claim every (number, line) in result { @rows.row((person, number)) == line }
+  claim every number: StandIn {
+    if @rows.row((person, number)) is some(line) { result.has((number, line)) }
+  }
+
   @rows.all().under(person).to_list().map(((key, line)) => (key.1, line))
 }
 
@@ -62,6 +129,10 @@ pub fn Lines.live_line(self, person: Name, number: StandIn) -> Line {
 
 // The numbers of a person's live lines about an animal, on one side.
 pub fn Lines.live_numbers(self, person: Name, side: Side, animal: Name) -> List<StandIn> {
+  claim every number: StandIn {
+    result.has(number) == @is_live_on(number, person, side, animal)
+  }
+
   @of_person(person)
     .filter(((_, line)) => line.is_live() and line.side == side and line.animal == animal)
     .map(((number, _)) => number)
@@ -95,6 +166,27 @@ fn Lines.is_free(self, number: StandIn, introduction: Introduction, now: Moment)
 // Takes the lowest number that's free for both people, which packs introductions onto few numbers
 // and leaves the most for busy homes. Returns none if there's no such number.
 pub fn Lines.open(edit self, introduction: Introduction, now: Moment) -> StandIn? {
+  spec adopter = introduction.adopter
+  spec foster = introduction.foster
+  spec animal = introduction.animal
+
+  claim if result is none {
+    identical(self, old self)
+      and every number: StandIn { not @suits_both(number, adopter, foster, animal, now) }
+  }
+
+  claim if result is some(number) {
+    (old self).suits_both(number, adopter, foster, animal, now)
+      and (adopter == foster or @joins(number, adopter, foster, animal))
+  }
+
+  claim every person: Name, number: StandIn {
+    (result == number and (person == adopter or person == foster))
+      or @rows.row((person, number)) == (old @rows).row((person, number))
+  }
+
+  claim if (old self).are_paired() and adopter != foster { @are_paired() }
+
   number = try @numbers().first_where(number => @is_free(number, introduction, now))
   @connect(number, introduction)
   number
@@ -108,6 +200,11 @@ fn Lines.connect(edit self, number: StandIn, introduction: Introduction) {
 
 // Ends the introduction that this person has on this number, for both of its people.
 pub fn Lines.end(edit self, person: Name, number: StandIn, rests_until: Moment) {
+  claim (old @rows).row((person, number)) is some(was)
+    and @rows.row((person, number))?.rests_until == rests_until
+    and @rows.row((was.other, number))?.rests_until == rests_until
+  claim if (old self).are_paired() { @are_paired() }
+
   line = @live_line(person, number)
   @rest(person, number, rests_until)
   @rest(line.other, number, rests_until)
@@ -123,6 +220,8 @@ pub fn Lines.redirect(
   now: Moment,
   rests_until: Moment,
 ) -> Bool {
+  claim if (old self).are_paired() { @are_paired() }
+
   Line { other: adopter, animal, .. } = @live_line(from, number)
   if not @is_free_for(to, number, adopter, animal, now) { return false }
   @rest(from, number, rests_until)

@@ -9,6 +9,12 @@ pub type Route =
   | nowhere
 
 pub fn route(lines: Lines, caller: Name, dialed: StandIn, now: Moment) -> Route {
+  // A call is put through exactly when the caller's line is live, and to the person at its end.
+  claim match lines.rows.row((caller, dialed)) {
+    some(line) if line.rests_until is none => result == :to(line.other, line.animal)
+    else => result is not :to(_, _)
+  }
+
   line = lines.rows.get((caller, dialed)) else return :nowhere
   if line.is_live() { return :to(line.other, line.animal) }
   if not line.is_resting(now) { return :nowhere }
@@ -22,4 +28,14 @@ pub fn route(lines: Lines, caller: Name, dialed: StandIn, now: Moment) -> Route 
 // Whether a call between these two people on this number may go on.
 pub fn leads_to(lines: Lines, caller: Name, number: StandIn, other: Name) -> Bool {
   lines.rows.get((caller, number)) is some(line) and line.is_live() and line.other == other
+}
+
+// Whoever I reach on a number reaches me on it, and nobody else can reach me on it.
+pub proof fn a_number_means_one_person(lines: Lines, me: Name, number: StandIn, now: Moment) {
+  require lines.are_paired()
+
+  claim every caller: Name, animal: Name {
+    (route(lines, caller, number, now) == :to(me, animal))
+      == (route(lines, me, number, now) == :to(caller, animal))
+  }
 }

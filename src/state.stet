@@ -48,6 +48,10 @@ pub State is saved_state.Stored {
     })
 
     tx.guard_rule("calls about an animal go to its home", lines_lead_home and old_homes_are_clear)
+
+    if not tx.skips_proof {
+      proved require if before.lines.are_paired() { after.lines.are_paired() }
+    }
   }
 }
 
@@ -125,6 +129,18 @@ pub fn State.place(edit self, animal: Name, home: Name) {
 
 // Asking again gives the same number, so it's safe to repeat a request whose reply was lost.
 pub fn State.introduce(edit self, adopter: Name, animal: Name, now: Moment) -> StandIn {
+  // If the request makes sense, it's refused exactly when it needs a number and none suits both.
+  claim if @people.has(adopter)
+      and @animals.row(animal) is some(placed)
+      and placed.home != adopter {
+    succeeds == any number: StandIn {
+      (old @lines).is_live_on(number, adopter, :adopter, animal)
+        or (old @lines).suits_both(number, adopter, placed.home, animal, now)
+    }
+  }
+
+  claim if succeeds { @lines.is_live_on(result, adopter, :adopter, animal) }
+
   @check_enrolled(adopter)
   foster = @home_of(animal)
   if adopter == foster { fail Refusal.own_animal }
@@ -181,6 +197,16 @@ pub fn State.move(
 }
 
 fn State.reopen(edit self, introduction: Introduction, now: Moment) -> Fate {
+  claim if result is :exhausted {
+    every number: StandIn {
+      not @lines.suits_both(
+        number, introduction.adopter, introduction.foster, introduction.animal, now,
+      )
+    }
+  }
+
   if introduction.adopter == introduction.foster { return :own_animal }
   :renumbered(@lines.open(introduction, now) else return :exhausted)
 }
+
+pub proof fn new_state_is_valid() { claim State.new().lines.are_paired() }
