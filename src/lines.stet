@@ -97,6 +97,14 @@ pub spec fn Lines.joins(self, number: StandIn, adopter: Name, foster: Name, anim
     and @rows.row((foster, number)) == Line { side: :foster, other: adopter, animal }
 }
 
+// Every line is as it was, apart from those of these people on this number.
+pub spec fn Lines.differs_only_for(self, before: Lines, changed: StandIn, people: [Name]) -> Bool {
+  every person: Name, number: StandIn {
+    (number == changed and people.has(person))
+      or @rows.row((person, number)) == before.rows.row((person, number))
+  }
+}
+
 // ## The pool
 
 pub fn Lines.numbers(self) -> List<StandIn> { @pool.all().keys() }
@@ -180,11 +188,7 @@ pub fn Lines.open(edit self, introduction: Introduction, now: Moment) -> StandIn
       and (adopter == foster or @joins(number, adopter, foster, animal))
   }
 
-  claim every person: Name, number: StandIn {
-    (result == number and (person == adopter or person == foster))
-      or @rows.row((person, number)) == (old @rows).row((person, number))
-  }
-
+  claim if result is some(number) { @differs_only_for(old self, number, [adopter, foster]) }
   claim if (old self).are_paired() and adopter != foster { @are_paired() }
 
   number = try @numbers().first_where(number => @is_free(number, introduction, now))
@@ -203,6 +207,7 @@ pub fn Lines.end(edit self, person: Name, number: StandIn, rests_until: Moment) 
   claim (old @rows).row((person, number)) is some(was)
     and @rows.row((person, number))?.rests_until == rests_until
     and @rows.row((was.other, number))?.rests_until == rests_until
+    and @differs_only_for(old self, number, [person, was.other])
   claim if (old self).are_paired() { @are_paired() }
 
   line = @live_line(person, number)
@@ -220,6 +225,19 @@ pub fn Lines.redirect(
   now: Moment,
   rests_until: Moment,
 ) -> Bool {
+  claim (old @rows).row((from, number)) is some(was)
+    and result == (old self).could_use(to, number, was.other, was.animal, now)
+    and if result {
+      @differs_only_for(old self, number, [from, to, was.other])
+    } else {
+      identical(self, old self)
+    }
+
+  claim if result and (old self).are_paired() and (old @rows).row((from, number)) is some(was) {
+    @joins(number, was.other, to, was.animal)
+      and @rows.row((from, number))?.rests_until == rests_until
+  }
+
   claim if (old self).are_paired() { @are_paired() }
 
   Line { other: adopter, animal, .. } = @live_line(from, number)

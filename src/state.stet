@@ -50,7 +50,25 @@ pub State is saved_state.Stored {
     tx.guard_rule("calls about an animal go to its home", lines_lead_home and old_homes_are_clear)
 
     if not tx.skips_proof {
-      proved require if before.lines.are_paired() { after.lines.are_paired() }
+      proved require if before.is_valid() { after.is_valid() }
+    }
+  }
+}
+
+// Lines are paired, and the foster in each live introduction is its animal's home.
+spec fn State.is_valid(self) -> Bool {
+  @lines.are_paired() and every person: Name, number: StandIn, animal: Name {
+    if @lines.is_live_on(number, person, :foster, animal) { @animals.row(animal)?.home == person }
+  }
+}
+
+pub proof fn new_state_is_valid() { claim State.new().is_valid() }
+
+// The same, partway through taking an animal from a home, which may still have lines about it.
+spec fn State.is_valid_but_for(self, leaving: Name, old_home: Name) -> Bool {
+  @lines.are_paired() and every person: Name, number: StandIn, animal: Name {
+    if @lines.is_live_on(number, person, :foster, animal) {
+      @animals.row(animal)?.home == person or (animal == leaving and person == old_home)
     }
   }
 }
@@ -140,6 +158,7 @@ pub fn State.introduce(edit self, adopter: Name, animal: Name, now: Moment) -> S
   }
 
   claim if succeeds { @lines.is_live_on(result, adopter, :adopter, animal) }
+  claim if (old self).is_valid() and succeeds { @is_valid() }
 
   @check_enrolled(adopter)
   foster = @home_of(animal)
@@ -149,6 +168,8 @@ pub fn State.introduce(edit self, adopter: Name, animal: Name, now: Moment) -> S
 }
 
 pub fn State.end(edit self, adopter: Name, animal: Name, rests_until: Moment) {
+  claim if (old self).is_valid() and succeeds { @is_valid() }
+
   @check_enrolled(adopter)
   _ = @home_of(animal)
   number = @lines.number_for(adopter, animal) else fail Refusal.not_introduced
@@ -157,9 +178,19 @@ pub fn State.end(edit self, adopter: Name, animal: Name, rests_until: Moment) {
 
 // Forgets an animal that has left the rescue. Returns how many introductions that ended.
 pub fn State.discharge(edit self, animal: Name, rests_until: Moment) -> Size {
+  claim if (old self).is_valid() and succeeds { @is_valid() }
+
   home = @home_of(animal)
   numbers = @lines.live_numbers(home, :foster, animal)
-  for number in numbers { @lines.end(home, number, rests_until) }
+  for at, number in numbers {
+    invariant if (old self).is_valid() { @is_valid() }
+    invariant every left: StandIn {
+      if @lines.is_live_on(left, home, :foster, animal) { numbers[at..].has(left) }
+    }
+
+    @lines.end(home, number, rests_until)
+  }
+
   @animals.remove(animal)
   numbers.size
 }
@@ -175,6 +206,8 @@ pub fn State.move(
   now: Moment,
   rests_until: Moment,
 ) -> List<(Name, Fate)> {
+  claim if (old self).is_valid() and succeeds { @is_valid() }
+
   from = @home_of(animal)
   @check_enrolled(to)
   if to == from { return [] }
@@ -183,11 +216,29 @@ pub fn State.move(
   // Those who can keep their number go first, so that nobody is renumbered onto it.
   var fates = List<(Name, Fate)>()
   for number in @lines.live_numbers(from, :foster, animal) {
+    invariant @animals.row(animal)?.home == to
+    invariant if (old self).is_valid() {
+      every n: StandIn {
+        if @lines.rows.row((from, n)) is some(line) and line.rests_until is none {
+          (old @lines.rows).row((from, n)) == line
+        }
+      }
+    }
+
+    invariant if (old self).is_valid() { @is_valid_but_for(animal, from) }
+
     adopter = @lines.live_line(from, number).other
     if @lines.redirect(from, number, to, now, rests_until) { fates.push((adopter, :kept(number))) }
   }
 
-  for number in @lines.live_numbers(from, :foster, animal) {
+  numbers = @lines.live_numbers(from, :foster, animal)
+  for at, number in numbers {
+    invariant @animals.row(animal)?.home == to
+    invariant if (old self).is_valid() { @is_valid_but_for(animal, from) }
+    invariant every left: StandIn {
+      if @lines.is_live_on(left, from, :foster, animal) { numbers[at..].has(left) }
+    }
+
     adopter = @lines.live_line(from, number).other
     @lines.end(from, number, rests_until)
     fates.push((adopter, @reopen(Introduction { adopter, foster: to, animal }, now)))
@@ -197,6 +248,15 @@ pub fn State.move(
 }
 
 fn State.reopen(edit self, introduction: Introduction, now: Moment) -> Fate {
+  claim identical(@animals, old @animals)
+  claim if (old @lines).are_paired() { @lines.are_paired() }
+  claim every person: Name, number: StandIn, animal: Name {
+    if @lines.is_live_on(number, person, :foster, animal) {
+      (old @lines).is_live_on(number, person, :foster, animal)
+        or (person == introduction.foster and animal == introduction.animal)
+    }
+  }
+
   claim if result is :exhausted {
     every number: StandIn {
       not @lines.suits_both(
@@ -208,5 +268,3 @@ fn State.reopen(edit self, introduction: Introduction, now: Moment) -> Fate {
   if introduction.adopter == introduction.foster { return :own_animal }
   :renumbered(@lines.open(introduction, now) else return :exhausted)
 }
-
-pub proof fn new_state_is_valid() { claim State.new().lines.are_paired() }
