@@ -178,6 +178,7 @@ pub fn Lines.open(edit self, introduction: Introduction, now: Moment) -> StandIn
   spec foster = introduction.foster
   spec animal = introduction.animal
 
+  // It gives up only when no number suits both, and takes only one that does.
   claim if result is none {
     identical(self, old self)
       and every number: StandIn { not @suits_both(number, adopter, foster, animal, now) }

@@ -216,7 +216,7 @@ pub fn State.move(
   // Those who can keep their number go first, so that nobody is renumbered onto it.
   var fates = List<(Name, Fate)>()
   for number in @lines.live_numbers(from, :foster, animal) {
-    invariant @animals.row(animal)?.home == to
+    // What's still live at the old home is untouched, so `number` is still about this animal.
     invariant if (old self).is_valid() {
       every n: StandIn {
         if @lines.rows.row((from, n)) is some(line) and line.rests_until is none {
@@ -233,7 +233,6 @@ pub fn State.move(
 
   numbers = @lines.live_numbers(from, :foster, animal)
   for at, number in numbers {
-    invariant @animals.row(animal)?.home == to
     invariant if (old self).is_valid() { @is_valid_but_for(animal, from) }
     invariant every left: StandIn {
       if @lines.is_live_on(left, from, :foster, animal) { numbers[at..].has(left) }
