@@ -16,6 +16,7 @@ pub const options: listener.Options = listener.Options {
   request_read_timeout: 30s,
   shutdown_timeout: 4s,
   files_per_connection: 0,
+  memory_per_connection: 64 << 10,  // A phone has an outbox as well as its buffers.
 }
 
 type Client = coordinator | phone(person: Name, key: KeyDigest)
