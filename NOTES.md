@@ -21,3 +21,17 @@
 5. My introduction is refused only when no number is free for both of us.
 6. When an animal changes homes, my calls about it go to its new home, and never to the old one.
 7. An introduction, a move or an ending that was confirmed survives a crash.
+
+## Other rules
+- An introduction gets the lowest number that's free for both people.
+- In a move, those who can keep their number do so first. The rest are then given new ones, in the
+  order of their old numbers.
+- The old home's number rests after a move, and so does a renumbered adopter's old one. Dialing it
+  gives the adopter the new number only until that rest is over.
+- A rest's end is fixed when it begins, by the machine's clock. Changing `--rest-days` doesn't move
+  it, and a clock that's set forward shortens it.
+- A phone isn't told of a new introduction or a move unless a call is cut. It can ask with `LINES`.
+- A call rings until it's answered or either side hangs up. Missed calls aren't kept.
+- A coordinator who is silent for ten minutes is disconnected. A phone may be silent for ever.
+- Every coordinator may do everything. A coordinator can tell that a number is enrolled, since
+  enrolling it again is refused, but is never shown one.
