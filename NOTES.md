@@ -12,6 +12,10 @@
    people and the same animal, as when an animal returns from a weekend in another home.
 6. **What if an animal moves, and no number is free for an adopter and the new home?** The move
    stands, since the animal has really gone. That introduction ends, and the coordinator is told.
+7. **Should a move look for the renumbering that carries the most introductions?** For now it
+   doesn't. With four numbers, say that the new home holds the first two, ann the first, and bo the
+   second and the fourth. Ann gets the third and bo's introduction ends, though the fourth for ann
+   and the third for bo would carry both.
 
 ## Rules that must always hold
 1. I never have two live introductions on the same stand-in number.

@@ -52,6 +52,11 @@ digits, so that it can't carry a number. There's room for 1,000 stand-ins, 100,0
 | `USAGE` | Lists the 100 people who hold the most numbers, as in `fay live=2 resting=1 free=0`. |
 | `LINES name` | Lists what a person holds, as in `+15550100 foster rex ann live`, or with `resting` and until when. |
 
+In a move, each adopter keeps their number if it's free for the new home. The others are taken in
+the order of their old numbers, and each gets the lowest number that's then free for both. So an
+introduction can end as `exhausted` though another way of sharing out the numbers would have
+carried it along.
+
 After `ERR down` or no reply, a change may or may not have been saved. `LINES` shows which, and
 `REKEY` replaces a key that never arrived.
 
@@ -88,8 +93,8 @@ or resting number to a stranger. The first two proved rules are checked again th
   only the hash. Numbers are short enough to guess from a hash, so keep the data folder private.
   What people choose to say in a call is passed on unchanged.
 - Signing in, and that ringing, speech and cutting a call follow the lookup above.
-- That a move carries along every introduction that it can, how long a rest lasts, and the usage
-  report. These, and every lookup, are compared with a plain model on random histories.
+- Which number each adopter gets in a move, how long a rest lasts, and the usage report.
+  These, and every lookup, are compared with a plain model on random histories.
 - That confirmed changes survive crashes and disk faults, and that clients can act at once.
 
 ## The code

@@ -165,6 +165,19 @@ test "an adopter who can keep their number doesn't lose it to one who can't" {
   expect desk.send("END ann rex") == "ERR not_introduced"
 }
 
+// The fourth number for ann and the third for bo would have carried both (NOTES.md, question 7).
+test "a move renumbers in order, even if another choice would have carried everyone" {
+  var desk = rescue()
+  desk.run(["ADD +15550102", "ADD +15550103", "ENROLL di +15559005", "ENROLL ed +15559006"])
+  desk.run(["INTRODUCE cy kit", "INTRODUCE di kit", "INTRODUCE ann rex", "INTRODUCE bo rex"])
+
+  // Bo takes the fourth number too, at a home whose first three are in use.
+  desk.run(["PLACE pip ed", "INTRODUCE cy pip", "INTRODUCE di pip", "INTRODUCE fay pip"])
+  expect desk.send("INTRODUCE bo pip") == "OK +15550103"
+
+  expect desk.send("MOVE rex gus") == "OK 2\nann renumbered +15550102\nbo ended exhausted"
+}
+
 test "an animal that comes back from a weekend away keeps its numbers" {
   var desk = rescue()
   desk.run(["INTRODUCE ann rex", "MOVE rex gus"])
