@@ -1,9 +1,10 @@
 // A coordinator's requests: how each is written, what it does to the State, and its reply.
 import ./lines { Line }
+import ./moves { Fate }
 import ./names { Name, StandIn }
 import ./people { Credentials, KeyDigest, RealNumber }
 import ./refusal { Refusal }
-import ./state { Fate, State }
+import ./state { State }
 import ./usage
 import ./wire
 

@@ -65,6 +65,35 @@ pub spec fn Lines.is_live_on(
     and line.animal == animal
 }
 
+// No adopter has two live numbers about one animal, so ending one leaves no way to call its home.
+pub spec fn Lines.has_no_duplicates(self) -> Bool {
+  every adopter: Name, animal: Name, first: StandIn, second: StandIn {
+    if @is_live_on(first, adopter, :adopter, animal)
+        and @is_live_on(second, adopter, :adopter, animal) {
+      first == second
+    }
+  }
+}
+
+pub spec fn Lines.is_sound(self) -> Bool { @are_paired() and @has_no_duplicates() }
+
+// This line is as it was `before`, except that it now rests until then.
+pub spec fn Lines.has_rested(
+  self,
+  before: Lines,
+  person: Name,
+  number: StandIn,
+  rests_until: Moment,
+) -> Bool {
+  before.rows.row((person, number)) is some(was)
+    and @rows.row((person, number)) == Line { ..was, rests_until }
+}
+
+// Whether this person has a live line on this number, on either side, about this animal.
+pub spec fn Lines.is_about(self, person: Name, number: StandIn, animal: Name) -> Bool {
+  @is_live_on(number, person, :adopter, animal) or @is_live_on(number, person, :foster, animal)
+}
+
 // A person could take up a number, to talk to `other` about `animal`, with no risk of confusion.
 pub spec fn Lines.could_use(
   self,
@@ -104,6 +133,8 @@ pub spec fn Lines.differs_only_for(self, before: Lines, changed: StandIn, people
       or @rows.row((person, number)) == before.rows.row((person, number))
   }
 }
+
+pub spec fn Lines.has_same_pool(self, before: Lines) -> Bool { identical(@pool, before.pool) }
 
 // ## The pool
 
@@ -206,8 +237,8 @@ fn Lines.connect(edit self, number: StandIn, introduction: Introduction) {
 // Ends the introduction that this person has on this number, for both of its people.
 pub fn Lines.end(edit self, person: Name, number: StandIn, rests_until: Moment) {
   claim (old @rows).row((person, number)) is some(was)
-    and @rows.row((person, number))?.rests_until == rests_until
-    and @rows.row((was.other, number))?.rests_until == rests_until
+    and @has_rested(old self, person, number, rests_until)
+    and @has_rested(old self, was.other, number, rests_until)
     and @differs_only_for(old self, number, [person, was.other])
   claim if (old self).are_paired() { @are_paired() }
 
@@ -235,8 +266,7 @@ pub fn Lines.redirect(
     }
 
   claim if result and (old self).are_paired() and (old @rows).row((from, number)) is some(was) {
-    @joins(number, was.other, to, was.animal)
-      and @rows.row((from, number))?.rests_until == rests_until
+    @joins(number, was.other, to, was.animal) and @has_rested(old self, from, number, rests_until)
   }
 
   claim if (old self).are_paired() { @are_paired() }

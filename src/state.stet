@@ -2,6 +2,7 @@
 import server/saved_state
 import server/store
 import ./lines { Introduction, Line, Lines }
+import ./moves { Fate, Move }
 import ./names { Name, StandIn }
 import ./people { Credentials, People, RealNumber }
 import ./refusal { Refusal }
@@ -55,21 +56,19 @@ pub State is saved_state.Stored {
   }
 }
 
-// Lines are paired, and the foster in each live introduction is its animal's home.
+// Lines are paired, no introduction is there twice, and the foster in each is its animal's home.
 spec fn State.is_valid(self) -> Bool {
-  @lines.are_paired() and every person: Name, number: StandIn, animal: Name {
+  @lines.is_sound() and every person: Name, number: StandIn, animal: Name {
     if @lines.is_live_on(number, person, :foster, animal) { @animals.row(animal)?.home == person }
   }
 }
 
 pub proof fn new_state_is_valid() { claim State.new().is_valid() }
 
-// The same, partway through taking an animal from a home, which may still have lines about it.
-spec fn State.is_valid_but_for(self, leaving: Name, old_home: Name) -> Bool {
-  @lines.are_paired() and every person: Name, number: StandIn, animal: Name {
-    if @lines.is_live_on(number, person, :foster, animal) {
-      @animals.row(animal)?.home == person or (animal == leaving and person == old_home)
-    }
+// The people, the pool and every other animal's home are as they were.
+spec fn State.keeps_all_but(self, before: State, animal: Name) -> Bool {
+  identical(@people, before.people) and @lines.has_same_pool(before.lines) and every other: Name {
+    other == animal or @animals.row(other) == before.animals.row(other)
   }
 }
 
@@ -160,6 +159,16 @@ pub fn State.introduce(edit self, adopter: Name, animal: Name, now: Moment) -> S
   claim if succeeds { @lines.is_live_on(result, adopter, :adopter, animal) }
   claim if (old self).is_valid() and succeeds { @is_valid() }
 
+  // It changes no line, or else just two, on a number that was free for both people.
+  claim identical(self, State { ..old self, lines: @lines })
+  claim @lines.has_same_pool(old @lines)
+  claim if succeeds and not identical(@lines, old @lines) {
+    @animals.row(animal) is some(placed)
+      and (old @lines).suits_both(result, adopter, placed.home, animal, now)
+      and @lines.joins(result, adopter, placed.home, animal)
+      and @lines.differs_only_for(old @lines, result, [adopter, placed.home])
+  }
+
   @check_enrolled(adopter)
   foster = @home_of(animal)
   if adopter == foster { fail Refusal.own_animal }
@@ -168,6 +177,25 @@ pub fn State.introduce(edit self, adopter: Name, animal: Name, now: Moment) -> S
 }
 
 pub fn State.end(edit self, adopter: Name, animal: Name, rests_until: Moment) {
+  claim succeeds
+    == (@people.has(adopter)
+      and @animals.row(animal) is not none
+      and any number: StandIn { (old @lines).is_live_on(number, adopter, :adopter, animal) })
+
+  // Both of this introduction's lines begin to rest, and nothing else changes.
+  claim if (old self).is_valid() and succeeds {
+    every person: Name, number: StandIn {
+      if (old @lines).is_live_on(number, adopter, :adopter, animal)
+          and (person == adopter or person == @animals.row(animal)?.home) {
+        @lines.has_rested(old @lines, person, number, rests_until)
+      } else {
+        @lines.rows.row((person, number)) == (old @lines.rows).row((person, number))
+      }
+    }
+  }
+
+  claim identical(self, State { ..old self, lines: @lines })
+  claim @lines.has_same_pool(old @lines)
   claim if (old self).is_valid() and succeeds { @is_valid() }
 
   @check_enrolled(adopter)
@@ -178,12 +206,34 @@ pub fn State.end(edit self, adopter: Name, animal: Name, rests_until: Moment) {
 
 // Forgets an animal that has left the rescue. Returns how many introductions that ended.
 pub fn State.discharge(edit self, animal: Name, rests_until: Moment) -> Size {
+  claim succeeds == ((old @animals).row(animal) is not none)
+  claim @animals.row(animal) is none and @keeps_all_but(old self, animal)
+
+  // Every live line about this animal begins to rest, and no other line changes.
+  claim if (old self).is_valid() and succeeds {
+    every person: Name, number: StandIn {
+      if (old @lines).is_about(person, number, animal) {
+        @lines.has_rested(old @lines, person, number, rests_until)
+      } else {
+        @lines.rows.row((person, number)) == (old @lines.rows).row((person, number))
+      }
+    }
+  }
+
   claim if (old self).is_valid() and succeeds { @is_valid() }
 
   home = @home_of(animal)
   numbers = @lines.live_numbers(home, :foster, animal)
   for at, number in numbers {
     invariant if (old self).is_valid() { @is_valid() }
+    invariant if (old self).is_valid() {
+      every person: Name, n: StandIn {
+        @lines.rows.row((person, n)) == (old @lines.rows).row((person, n))
+          or ((old @lines).is_about(person, n, animal)
+            and @lines.has_rested(old @lines, person, n, rests_until))
+      }
+    }
+
     invariant every left: StandIn {
       if @lines.is_live_on(left, home, :foster, animal) { numbers[at..].has(left) }
     }
@@ -195,9 +245,6 @@ pub fn State.discharge(edit self, animal: Name, rests_until: Moment) -> Size {
   numbers.size
 }
 
-// What became of one adopter's introduction when its animal moved.
-pub type Fate = kept(StandIn) | renumbered(StandIn) | exhausted | own_animal
-
 // The animal has really gone, so the move stands even if some introductions can't follow it.
 pub fn State.move(
   edit self,
@@ -206,64 +253,27 @@ pub fn State.move(
   now: Moment,
   rests_until: Moment,
 ) -> List<(Name, Fate)> {
+  require now < rests_until
+
+  claim succeeds == ((old @animals).row(animal) is not none and @people.has(to))
+  claim if succeeds {
+    @animals.row(animal)?.home == to and @keeps_all_but(old self, animal)
+  }
+
+  claim if (old self).is_valid() and succeeds and (old @animals).row(animal)?.home is some(from) {
+    if from == to {
+      identical(self, old self)
+    } else {
+      move = Move { animal, from, to, now, rests_until }
+      move.carries_adopters(old @lines, @lines) and move.leaves_others_alone(old @lines, @lines)
+    }
+  }
+
   claim if (old self).is_valid() and succeeds { @is_valid() }
 
   from = @home_of(animal)
   @check_enrolled(to)
   if to == from { return [] }
   @animals.put(animal, Animal { home: to })
-
-  // Those who can keep their number go first, so that nobody is renumbered onto it.
-  var fates = List<(Name, Fate)>()
-  for number in @lines.live_numbers(from, :foster, animal) {
-    // What's still live at the old home is untouched, so `number` is still about this animal.
-    invariant if (old self).is_valid() {
-      every n: StandIn {
-        if @lines.rows.row((from, n)) is some(line) and line.rests_until is none {
-          (old @lines.rows).row((from, n)) == line
-        }
-      }
-    }
-
-    invariant if (old self).is_valid() { @is_valid_but_for(animal, from) }
-
-    adopter = @lines.live_line(from, number).other
-    if @lines.redirect(from, number, to, now, rests_until) { fates.push((adopter, :kept(number))) }
-  }
-
-  numbers = @lines.live_numbers(from, :foster, animal)
-  for at, number in numbers {
-    invariant if (old self).is_valid() { @is_valid_but_for(animal, from) }
-    invariant every left: StandIn {
-      if @lines.is_live_on(left, from, :foster, animal) { numbers[at..].has(left) }
-    }
-
-    adopter = @lines.live_line(from, number).other
-    @lines.end(from, number, rests_until)
-    fates.push((adopter, @reopen(Introduction { adopter, foster: to, animal }, now)))
-  }
-
-  fates
-}
-
-fn State.reopen(edit self, introduction: Introduction, now: Moment) -> Fate {
-  claim identical(@animals, old @animals)
-  claim if (old @lines).are_paired() { @lines.are_paired() }
-  claim every person: Name, number: StandIn, animal: Name {
-    if @lines.is_live_on(number, person, :foster, animal) {
-      (old @lines).is_live_on(number, person, :foster, animal)
-        or (person == introduction.foster and animal == introduction.animal)
-    }
-  }
-
-  claim if result is :exhausted {
-    every number: StandIn {
-      not @lines.suits_both(
-        number, introduction.adopter, introduction.foster, introduction.animal, now,
-      )
-    }
-  }
-
-  if introduction.adopter == introduction.foster { return :own_animal }
-  :renumbered(@lines.open(introduction, now) else return :exhausted)
+  Move { animal, from, to, now, rests_until }.carry_out(edit @lines)
 }
