@@ -1,5 +1,5 @@
 // A coordinator's requests: how each is written, what it does to the State, and its reply.
-import ./lines { Line }
+import ./lines { Line, Rest }
 import ./moves { Fate }
 import ./names { Name, StandIn }
 import ./people { Credentials, KeyDigest, RealNumber }
@@ -71,7 +71,7 @@ fn describe_line(number: StandIn, line: Line, now: Moment) -> Text? {
 }
 
 // If this fails, the caller has to discard the State, which may be partly edited.
-pub fn apply(edit state: State, change: Change, now: Moment, rest: Duration) -> Text {
+pub fn apply(edit state: State, change: Change, now: Moment, rest: Rest) -> Text {
   match change {
     :add(number) => {
       state.add_number(number)

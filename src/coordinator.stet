@@ -4,11 +4,12 @@ import shared_state
 import server/listener
 import server/rules
 import ./commands
+import ./lines { Rest }
 import ./state { database }
 import ./switchboard { Board }
 import ./wire
 
-pub fn serve(edit connection: listener.Connection, rest: Duration) {
+pub fn serve(edit connection: listener.Connection, rest: Rest) {
   wire.send_line(edit connection, "OK")
   loop {
     connection.mark_idle()
@@ -23,14 +24,14 @@ pub fn serve(edit connection: listener.Connection, rest: Duration) {
   }
 }
 
-fn respond(line: [u8], rest: Duration) -> Text {
+fn respond(line: [u8], rest: Rest) -> Text {
   match commands.parse(wire.decode(line)) {
     :query(query) => commands.answer(database.state(), query, Clock.now())
     :change(change) => save(change, rest)
   }
 }
 
-fn save(change: commands.Change, rest: Duration) -> Text {
+fn save(change: commands.Change, rest: Rest) -> Text {
   reply = database.change(
     rules.no_caller(),
     (state, tx) => commands.apply(edit state, change, tx.now, rest),

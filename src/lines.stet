@@ -10,6 +10,9 @@ data InPool {}
 
 pub data Introduction { adopter: Name, foster: Name, animal: Name }
 
+// How long an ended introduction's number rests.
+pub type Rest = Duration where 0s < it <= 24h * 3_650
+
 pub type Side = adopter | foster
 
 // What one number means to one person, who is on this `side` of the introduction.
@@ -131,6 +134,25 @@ pub spec fn Lines.differs_only_for(self, before: Lines, changed: StandIn, people
   every person: Name, number: StandIn {
     (number == changed and people.has(person))
       or @rows.row((person, number)) == before.rows.row((person, number))
+  }
+}
+
+// A number that's live or resting for someone goes on meaning the same animal and the same person.
+// Only an adopter's live line may pass to another home, and a line that ends begins a rest.
+pub spec fn Lines.spares_strangers(self, after: Lines, now: Moment) -> Bool {
+  every person: Name, number: StandIn {
+    if @rows.row((person, number)) is some(was)
+        and (was.rests_until is not some(end) or now < end) {
+      after.rows.row((person, number)) is some(line)
+        and line.animal == was.animal
+        and match (was.rests_until, line.rests_until) {
+          (none, none) =>
+            line.side == was.side and (line.other == was.other or was.side is :adopter)
+          (none, some(new_end)) => line.other == was.other and now < new_end
+          (some(_), none) => line.other == was.other
+          (some(_), some(_)) => line == was
+        }
+    }
   }
 }
 

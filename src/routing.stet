@@ -15,6 +15,12 @@ pub fn route(lines: Lines, caller: Name, dialed: StandIn, now: Moment) -> Route 
     else => result is not :to(_, _)
   }
 
+  // A caller is only ever told of a number that's their own, about the same animal.
+  claim if result is :moved(number) {
+    lines.rows.row((caller, dialed)) is some(line)
+      and lines.is_live_on(number, caller, :adopter, line.animal)
+  }
+
   line = lines.rows.get((caller, dialed)) else return :nowhere
   if line.is_live() { return :to(line.other, line.animal) }
   if not line.is_resting(now) { return :nowhere }

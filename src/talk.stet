@@ -4,6 +4,7 @@ import server/auth_throttle
 import server/config
 import server/listener
 import ./coordinator
+import ./lines { Rest }
 import ./names { Name }
 import ./people { Credentials, KeyDigest }
 import ./phone
@@ -24,7 +25,7 @@ type Client = coordinator | phone(person: Name, key: KeyDigest)
 pub fn handle_connection(
   edit connection: listener.Connection,
   coordinators: config.Tokens,
-  rest: Duration,
+  rest: Rest,
 ) {
   connection.mark_idle()
   line = connection.read_line(wire.max_line_size)
