@@ -33,7 +33,7 @@ fn run_listener(options: Options, coordinators: config.Tokens) {
   if not has_listened { tasks.quit(1) }
 }
 
-fn main() {
+pub fn main() {
   system.private_file_modes()
   options = cli.read<Options>("relay")
   coordinators = config.tokens_from_env("COORDINATORS")

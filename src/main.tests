@@ -4,25 +4,9 @@ import server/scenarios {
   checkpoint, close, count_writes_containing, day, move_clock, power_loss, send_sigterm,
   set_disk_fault, start, write_bytes,
 }
+import ./scene { receive, send, sign_in_coordinator, with_relay }
 
 with scenarios
-
-const token = "a-token-for-the-tests"
-
-fn with_relay(scenario: fn()) {
-  scenarios.run(
-    main,
-    settings: ["--listen", "127.0.0.1:8090", "COORDINATORS=cora:{token}"],
-    scenario,
-  )
-}
-
-// Sends a line on the named connection, which stays open, and returns what arrives.
-fn send(connection: Str, line: Str) -> Text {
-  write_bytes(connection, "{line}\n", 10s).bytes().utf8_lossy().trim_end()
-}
-
-fn sign_in_coordinator(connection: Str) { expect send(connection, "COORDINATOR {token}") == "OK" }
 
 test "nothing runs without the right token" {
   with_relay(() => {
@@ -150,11 +134,6 @@ test "whatever fails, a move happens whole or not at all, and a confirmed one is
 }
 
 // ## Phones
-
-// Returns the notices that have arrived on a connection.
-fn receive(connection: Str) -> Text {
-  write_bytes(connection, "", 1s).bytes().utf8_lossy().trim_end()
-}
 
 test "a wrong key, someone else's key and an unknown number get the same answer" {
   with_relay(() => {

@@ -4,9 +4,9 @@ import sim
 import ./desk { Desk, rest }
 import ./routing { Route }
 
-const pool: List<Text> = ["+15550100", "+15550101", "+15550102"]
-const people: List<Text> = ["ann", "bo", "cy", "di", "ed"]
-const animals: List<Text> = ["rex", "tom", "kit"]
+pub const pool: List<Text> = ["+15550100", "+15550101", "+15550102"]
+pub const people: List<Text> = ["ann", "bo", "cy", "di", "ed"]
+pub const animals: List<Text> = ["rex", "tom", "kit"]
 
 // A time during which two people could call each other on a number.
 data Spell { adopter: Text, foster: Text, animal: Text, number: Text, ended: Moment? = none }
@@ -17,11 +17,15 @@ fn Spell.other(self, person: Str) -> Text {
   if person == @adopter { @foster } else { @adopter }
 }
 
-type Model {
+pub type Model {
   homes: Map<Text, Text> = Map(),
   history: List<Spell> = [],
   now: Moment = Moment.epoch(),
 }
+
+pub fn Model.new() -> Model { Model {} }
+
+pub fn Model.pass(edit self, time: Duration) { @now += time }
 
 // The spell that a person still connects with this number.
 fn Model.remembered(self, person: Str, number: Str) -> Spell? {
@@ -121,7 +125,7 @@ fn Model.move(edit self, animal: Str, to: Str) -> Text {
   reply
 }
 
-fn Model.usage(self) -> Text {
+pub fn Model.usage(self) -> Text {
   var rows = List<(Int, Text)>()
   for person in people {
     held = pool.filter_map(number => @remembered(person, number))
@@ -134,7 +138,7 @@ fn Model.usage(self) -> Text {
   "OK {rows.size}" + rows.sorted().map(row => row.1).join("")
 }
 
-fn Model.dial(self, caller: Str, number: Str) -> Route {
+pub fn Model.dial(self, caller: Str, number: Str) -> Route {
   spell = @remembered(caller, number) else return :nowhere
   if spell.ended is none { return :to(spell.other(caller), spell.animal) }
   if spell.adopter == caller and @number_of(caller, spell.animal) is some(current) {
@@ -144,20 +148,48 @@ fn Model.dial(self, caller: Str, number: Str) -> Route {
   :resting
 }
 
+// What a person's phone lists.
+pub fn Model.lines(self, person: Str) -> Text {
+  live = @history.filter(spell => spell.has(person) and spell.ended is none)
+  rows = live.map(spell => {
+    side = if spell.adopter == person { "adopter" } else { "foster" }
+    "\n{spell.number} {side} {spell.animal}"
+  })
+
+  "OK {rows.size}" + rows.sorted().join("")
+}
+
+pub fn Model.change(edit self, request: Str) -> Text {
+  match request.words().list() {
+    ["INTRODUCE", adopter, animal] => @introduce(adopter, animal)
+    ["END", adopter, animal] => @end(adopter, animal)
+    ["MOVE", animal, home] => @move(animal, home)
+    ["PLACE", animal, home] => @place(animal, home)
+    ["DISCHARGE", animal] => @discharge(animal)
+    else => panic("the model has no such request")
+  }
+}
+
 // ## The comparison
 
+pub fn random_change() -> Text {
+  (person, animal) = (sim.one_of(people), sim.one_of(animals))
+  match Sim.below(14) {
+    0..=5 => "INTRODUCE {person} {animal}"
+    6..=7 => "END {person} {animal}"
+    8..=10 => "MOVE {animal} {person}"
+    11..=12 => "PLACE {animal} {person}"
+    else => "DISCHARGE {animal}"
+  }
+}
+
 fn take_random_step(edit desk: Desk, edit model: Model) {
-  (person, animal) = (people[Sim.below(people.size)], animals[Sim.below(animals.size)])
-  match Sim.below(16) {
-    0..=5 => expect desk.send("INTRODUCE {person} {animal}") == model.introduce(person, animal)
-    6..=7 => expect desk.send("END {person} {animal}") == model.end(person, animal)
-    8..=10 => expect desk.send("MOVE {animal} {person}") == model.move(animal, person)
-    11..=12 => expect desk.send("PLACE {animal} {person}") == model.place(animal, person)
-    13 => expect desk.send("DISCHARGE {animal}") == model.discharge(animal)
-    else => {
-      desk.now += rest / 2
-      model.now = desk.now
-    }
+  if Sim.below(8) == 0 {
+    desk.now += rest / 2
+    model.pass(rest / 2)
+  } else {
+    request = random_change()
+    expect desk.send(request) == model.change(request)
   }
 }
 

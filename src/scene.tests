@@ -1,0 +1,27 @@
+// Helpers for the tests that run the real main on a simulated network, disk and clock.
+import server/scenarios { write_bytes }
+import ./main
+
+pub const token = "a-token-for-the-tests"
+
+pub fn with_relay(flags: [Str] = [], scenario: fn()) {
+  scenarios.run(
+    main.main,
+    settings: ["--listen", "127.0.0.1:8090", "COORDINATORS=cora:{token}"] + flags,
+    scenario,
+  )
+}
+
+// Sends a line on the named connection, which stays open, and returns what arrives.
+pub fn send(connection: Str, line: Str) -> Text {
+  write_bytes(connection, "{line}\n", 10s).bytes().utf8_lossy().trim_end()
+}
+
+// Returns the notices that have arrived on a connection.
+pub fn receive(connection: Str) -> Text {
+  write_bytes(connection, "", 1s).bytes().utf8_lossy().trim_end()
+}
+
+pub fn sign_in_coordinator(connection: Str) {
+  expect send(connection, "COORDINATOR {token}") == "OK"
+}
