@@ -58,6 +58,7 @@ fn Exchange.take_step(edit self, connection: Str, line: Str) {
       @cut_calls()
     }
     else => {
+      if line == "DROP" { _ = @sent.swap_remove(connection) }  // It reads no more.
       person = @connections.keys().first_where(name => @connections[name] == connection) else return
       if line == "DROP" { return @disconnect(person) }
       @send(connection, @respond(person, line))

@@ -2,14 +2,12 @@
 import sim
 import server/scenarios { move_clock }
 import ./call_model { Exchange, Step }
-import ./clients { Clients }
+import ./clients { Clients, own_number }
 import ./desk { rest }
 import ./model { people }
 import ./scene { with_relay }
 
 with scenarios
-
-fn own_number(n: Int) -> Text { "+1555900{n}" }
 
 fn take_step(edit clients: Clients, edit exchange: Exchange, step: Step) {
   expect clients.take_together([step]) == exchange.play([step])

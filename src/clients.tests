@@ -6,18 +6,23 @@ import ./model { people, pool }
 import ./scene { send, sign_in_coordinator }
 
 pub type Clients {
-  own_number: fn(Int) -> Text,        // Gives the number for the nth enrollment or rekeying.
+  own_number: fn(Str, Int) -> Text,   // A person's number, after this many rekeyings.
   sign_ins: List<(Text, Text)> = [],  // Each person and sign-in line, in the order they were given.
   open: Set<Text> = Set(),
 }
 
+// Every other rekeying keeps the number, so that only the key tells the old phone from the new.
+pub fn own_number(person: Str, rekeyings: Int) -> Text {
+  "+15559{people.find_where(name => name == person) else panic("who?")}0{rekeyings / 2}"
+}
+
 // Fills the pool and enrolls everyone, on a connection named "desk".
-pub fn Clients.new(take own_number: fn(Int) -> Text) -> Clients {
+pub fn Clients.new(take own_number: fn(Str, Int) -> Text) -> Clients {
   var clients = Clients { own_number }
   clients.add_desk("desk")
   for number in pool { expect send("desk", "ADD {number}") == "OK" }
   for person in people {
-    number = clients.next_number()
+    number = clients.next_number(person)
     clients.keep_key(person, number, send("desk", "ENROLL {person} {number}"))
   }
 
@@ -29,14 +34,13 @@ pub fn Clients.add_desk(edit self, connection: Str) {
   @open.add(connection)
 }
 
+pub fn Clients.is_open(self, connection: Str) -> Bool { @open.has(connection) }
+
 // Takes these steps at the same time, each on its own connection. Returns what every connection was
 // sent, including those that only listened.
 pub fn Clients.take_together(edit self, steps: [Step]) -> Transcript {
-  numbers = List.filled_by(steps.size, i => (@own_number)(@sign_ins.size + i))
   replies = tasks.map_index(steps.size, i => {
-    if steps[i].line != "DROP" {
-      return exchange(steps[i].connection, @spell_out(steps[i], numbers[i]))
-    }
+    if steps[i].line != "DROP" { return exchange(steps[i].connection, @spell_out(steps[i])) }
 
     close(steps[i].connection)
     Received { text: "", is_closed: true }
@@ -46,7 +50,7 @@ pub fn Clients.take_together(edit self, steps: [Step]) -> Transcript {
   for i, step in steps {
     var reply = copy replies[i]
     if step.line.strip_prefix("REKEY ") is some(person) {
-      @keep_key(person, numbers[i], reply.text.trim_end())
+      @keep_key(person, @next_number(person), reply.text.trim_end())
       reply.text = "OK\n"
     }
 
@@ -68,9 +72,9 @@ fn exchange(connection: Str, text: Str) -> Received {
   Received { text: reply.bytes().utf8_lossy(), is_closed: reply.is_closed() }
 }
 
-fn Clients.spell_out(self, step: Step, new_number: Str) -> Text {
+fn Clients.spell_out(self, step: Step) -> Text {
   match step.line.words().list() {
-    ["REKEY", person] => "REKEY {person} {new_number}\n"
+    ["REKEY", person] => "REKEY {person} {@next_number(person)}\n"
     ["PHONE", person, key] => {
       given = @sign_ins.filter(((name, _)) => name == person)
       given[(key.to_int() else panic("a key is a number")) - 1].1 + "\n"
@@ -79,7 +83,9 @@ fn Clients.spell_out(self, step: Step, new_number: Str) -> Text {
   }
 }
 
-fn Clients.next_number(self) -> Text { (@own_number)(@sign_ins.size) }
+fn Clients.next_number(self, person: Str) -> Text {
+  (@own_number)(person, @sign_ins.count(((name, _)) => name == person))
+}
 
 fn Clients.keep_key(edit self, person: Str, number: Str, reply: Str) {
   key = reply.strip_prefix("OK ") else panic("no key")
