@@ -1,6 +1,5 @@
 // A coordinator's connection, once it has signed in. A change is confirmed only when it's on disk.
 import error
-import shared_state
 import server/listener
 import server/rules
 import ./commands
@@ -41,7 +40,6 @@ fn save(change: commands.Change, rest: Rest) -> Text {
   }
 
   // Even a change that failed may have been saved.
-  saved = database.state()
-  shared_state.change(Board, (board, tx) => board.review_all(edit tx, saved))
+  switchboard.change((board, tx, saved) => board.review_all(edit tx, saved))
   reply
 }

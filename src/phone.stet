@@ -5,11 +5,11 @@ import ./names { Name, StandIn }
 import ./people { KeyDigest }
 import ./refusal { Refusal }
 import ./routing
-import ./state { database, State }
+import ./state { State }
 import ./switchboard { Board, Session, Switchboard }
 import ./wire
 
-type Request = lines | dial(StandIn) | answer(StandIn) | say(Text) | hang_up
+pub type Request = lines | dial(StandIn) | answer(StandIn) | say(Text) | hang_up
 
 fn parse(line: Str) -> Request {
   if line.strip_prefix("SAY ") is some(words) {
@@ -59,19 +59,37 @@ pub fn serve(edit connection: listener.Connection, person: Name, key: KeyDigest)
       continue
     }
 
-    (state, now) = (database.state(), Clock.now())
-    shared_state.change(Board, (board, tx) => {
-      // A coordinator's change may have been saved since the last review.
-      board.review(edit tx, state, person)
-      if not board.is_current(online.session) { return }
-
-      reply = respond(edit board, edit tx, state, person, request, now) catch reason {
-        wire.refused(reason)
-      }
-
-      board.tell(edit tx, person, reply)
+    now = Clock.now()
+    switchboard.change((board, tx, state) => {
+      handle(edit board, edit tx, state, online.session, request, now)
     })
   }
+}
+
+pub fn handle(
+  edit board: Switchboard,
+  edit tx: Tx,
+  state: State,
+  session: Session,
+  request: Request,
+  now: Moment,
+) {
+  // A coordinator's change may have been saved since the last review, so this looks again at each
+  // phone that the request could reach.
+  person = session.person
+  board.review(edit tx, state, person)
+  if board.partner_of(person) is some(partner) { board.review(edit tx, state, partner) }
+  if request is :dial(number) and state.lines.rows.get((person, number)) is some(line) {
+    board.review(edit tx, state, line.other)
+  }
+
+  if not board.is_current(session) { return }
+
+  reply = respond(edit board, edit tx, state, person, request, now) catch reason {
+    wire.refused(reason)
+  }
+
+  board.tell(edit tx, person, reply)
 }
 
 fn respond(

@@ -6,7 +6,7 @@ import ./names { Name, StandIn }
 import ./people { KeyDigest }
 import ./refusal { Refusal }
 import ./routing
-import ./state { State }
+import ./state { database, State }
 
 // A phone with this much unread gets no more rings or speech. Those are refused, and the phone
 // stays connected, so that nobody can knock another person off by talking fast.
@@ -29,9 +29,22 @@ pub type Switchboard { phones: Table<Name, Phone> = Table(), last_session_id: In
 
 fn Switchboard.visit_tables(edit self, edit visitor: Visitor) { @phones.visit(edit visitor) }
 
+pub fn Switchboard.new() -> Switchboard { Switchboard {} }
+
 pub fn new() -> SharedState<Switchboard> {
-  shared_state.new(Switchboard {}, Switchboard.visit_tables)
+  shared_state.new(Switchboard.new(), Switchboard.visit_tables)
 }
+
+// Changes the switchboard, going by the State as it's saved at that very moment. If a task could
+// wait between the two, an old State might ring a home that the animal has left, or cut a new call.
+pub fn change(f: pure fn(edit Switchboard, edit Tx, State)) {
+  without_waiting(() => {
+    state = database.state()
+    shared_state.change(Board, (board, tx) => f(edit board, edit tx, state))
+  })
+}
+
+fn without_waiting(f: nonblocking fn()) { f() }
 
 // ## Sessions
 
@@ -97,6 +110,8 @@ pub fn Switchboard.say(edit self, edit tx: Tx, person: Name, words: Str) {
 pub fn Switchboard.hang_up(edit self, edit tx: Tx, person: Name) {
   _ = @drop_call(edit tx, person, "HUNGUP") else fail Refusal.no_call
 }
+
+pub fn Switchboard.partner_of(self, person: Name) -> Name? { @call_of(person)?.other }
 
 fn Switchboard.call_of(self, person: Name) -> Call? { (try @phones.get(person)).call }
 

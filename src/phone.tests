@@ -1,0 +1,67 @@
+// A change is saved a moment before its coordinator reviews the switchboard. These tests stop the
+// relay in that moment, which a scene can't do.
+import ./desk { Desk }
+
+const number = "+15550100"
+
+// Ann has been introduced to rex, at fay's, and both of their phones are signed in.
+type Relay { desk: Desk, board: Switchboard, sessions: Map<Text, Session> = Map() }
+
+fn Relay.new() -> Relay {
+  var relay = Relay { desk: Desk.after(["ADD {number}"]), board: Switchboard.new() }
+  var tx = Tx.for_test()
+  for i, person in ["ann", "fay", "gus"] {
+    key = KeyDigest.of(relay.desk.send("ENROLL {person} +1555900{i}").trim_prefix("OK "))
+    relay.sessions[person] = relay.board.sign_in(edit tx, person, key)
+  }
+
+  relay.desk.run(["PLACE rex fay", "INTRODUCE ann rex"])
+  relay
+}
+
+fn Relay.send(edit self, person: Str, line: Str) -> Text {
+  var tx = Tx.for_test()
+  handle(edit @board, edit tx, @desk.state, @sessions[person], parse(line), @desk.now)
+  @receive(person)
+}
+
+fn Relay.receive(edit self, person: Str) -> Text {
+  (@board.take_outbox(@sessions[person]) else "BYE signed_out").trim_end()
+}
+
+fn in_a_call() -> Relay {
+  var relay = Relay.new()
+  expect relay.send("ann", "DIAL {number}") == "OK"
+  expect relay.send("fay", "ANSWER {number}") == "RING {number} rex\nOK"
+  expect relay.receive("ann") == "ANSWERED {number}"
+  relay
+}
+
+test "nothing is heard once an ending or a move has been saved" {
+  var relay = in_a_call()
+  relay.desk.run([each("END ann rex", "DISCHARGE rex", "MOVE rex gus")])
+  (speaker, listener) = each(("ann", "fay"), ("fay", "ann"))
+  expect relay.send(speaker, "SAY Hello?") == "CUT {number}\nERR no_call"
+  expect relay.receive(listener) == "CUT {number}"
+}
+
+test "a lost phone can't speak once its rekeying has been saved" {
+  var relay = in_a_call()
+  relay.desk.run(["REKEY fay +15559777"])
+  expect relay.send("fay", "SAY Hello?") == "BYE signed_out"
+  expect relay.receive("ann") == "HUNGUP {number}"
+}
+
+test "a lost phone hears nothing once its rekeying has been saved" {
+  var relay = in_a_call()
+  relay.desk.run(["REKEY fay +15559777"])
+  expect relay.send("ann", "SAY Hello?") == "HUNGUP {number}\nERR no_call"
+  expect relay.receive("fay") == "BYE signed_out"
+}
+
+test "a lost phone isn't rung once its rekeying has been saved" {
+  var relay = Relay.new()
+  relay.desk.run(["REKEY fay +15559777"])
+  expect relay.send("ann", "DIAL {number}") == "ERR unreachable"
+  expect relay.receive("fay") == "BYE signed_out"
+}
