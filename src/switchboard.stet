@@ -17,15 +17,23 @@ pub shared port Board = SharedState<Switchboard>
 // One sign-in of one phone. It stops being current if its person signs in again or is rekeyed.
 pub type Session { pub readonly person: Name, id: Int }
 
-type Stage = dialing | ringing | talking
+pub type Stage = dialing | ringing | talking
 
 // One end of a call. The phone of `other` always has the other end.
-data Call { number: StandIn, other: Name, stage: Stage }
+pub data Call { number: StandIn, other: Name, stage: Stage }
 
 // Replies go through the outbox along with notices, so that a phone sees events in their order.
 data Phone { session_id: Int, key: KeyDigest, call: Call? = none, outbox: Text = "" }
 
 pub type Switchboard { phones: Table<Name, Phone> = Table(), last_session_id: Int = 0 }
+  // A call's two ends always match, so nobody is left in half of one.
+  claim every person: Name {
+    if @phones.get(person) is some(phone) and phone.call is some(call) {
+      @phones.get(call.other) is some(far)
+        and far.call == Call { number: call.number, other: person, stage: far_stage(call.stage) }
+        and call.other != person
+    }
+  }
 
 fn Switchboard.visit_tables(edit self, edit visitor: Visitor) { @phones.visit(edit visitor) }
 
@@ -46,10 +54,62 @@ pub fn change(f: pure fn(edit Switchboard, edit Tx, State)) {
 
 fn without_waiting(f: nonblocking fn()) { f() }
 
+// ## What the claims say
+
+spec fn far_stage(stage: Stage) -> Stage {
+  match stage {
+    :dialing => :ringing
+    :ringing => :dialing
+    :talking => :talking
+  }
+}
+
+pub spec fn Switchboard.end_of(self, person: Name) -> Call? { (try @phones.get(person)).call }
+
+// This person's phone has been sent this one line since `before`, and is now at this end of a call.
+pub spec fn Switchboard.was_sent(
+  self,
+  before: Switchboard,
+  person: Name,
+  line: [u8],
+  call: Call?,
+) -> Bool {
+  before.phones.get(person) is some(was)
+    and @phones.get(person) is some(phone)
+    and phone.session_id == was.session_id
+    and phone.key == was.key
+    and phone.call == call
+    and phone.outbox.bytes == was.outbox.bytes + line + ['\n']
+}
+
+// This person's phone has been sent nothing since `before`, and is now at this end of a call.
+pub spec fn Switchboard.was_set(self, before: Switchboard, person: Name, call: Call?) -> Bool {
+  before.phones.get(person) is some(was) and @phones.get(person) == Phone { ..was, call }
+}
+
+// Every phone is as it was, and has been sent nothing, apart from those of these people.
+pub spec fn Switchboard.differs_only_for(self, before: Switchboard, people: [Name]) -> Bool {
+  every person: Name {
+    people.has(person) or @phones.get(person) == before.phones.get(person)
+  }
+}
+
+// If this person was in a call, its other end has been sent this notice. Nobody else has been sent
+// anything.
+pub spec fn Switchboard.has_dropped(self, before: Switchboard, person: Name, notice: Str) -> Bool {
+  call = before.end_of(person) else return @differs_only_for(before, [person])
+  @was_sent(before, call.other, notice.bytes + " ".bytes + call.number.bytes, none)
+    and @differs_only_for(before, [person, call.other])
+}
+
 // ## Sessions
 
 // The newer sign-in wins, since the older one may be a connection that died without a word.
 pub fn Switchboard.sign_in(edit self, edit tx: Tx, person: Name, key: KeyDigest) -> Session {
+  claim result.person == person and @is_current(result) and @end_of(person) is none
+  claim @phones.get(person) is some(phone) and phone.key == key and phone.outbox == ""
+  claim @has_dropped(old self, person, "HUNGUP")
+
   @disconnect(edit tx, person)
   @last_session_id += 1
   @phones.put(person, Phone { session_id: @last_session_id, key })
@@ -57,6 +117,12 @@ pub fn Switchboard.sign_in(edit self, edit tx: Tx, person: Name, key: KeyDigest)
 }
 
 pub fn Switchboard.sign_out(edit self, edit tx: Tx, session: Session) {
+  claim if (old self).is_current(session) {
+    @phones.get(session.person) is none and @has_dropped(old self, session.person, "HUNGUP")
+  } else {
+    identical(self, old self)
+  }
+
   if @is_current(session) { @disconnect(edit tx, session.person) }
 }
 
@@ -65,6 +131,8 @@ pub fn Switchboard.is_current(self, session: Session) -> Bool {
 }
 
 fn Switchboard.disconnect(edit self, edit tx: Tx, person: Name) {
+  claim @phones.get(person) is none and @has_dropped(old self, person, "HUNGUP")
+
   _ = @drop_call(edit tx, person, "HUNGUP")
   @phones.remove(person)
   tx.wake_all(news_for(person))
@@ -81,6 +149,22 @@ pub fn Switchboard.ring(
   callee: Name,
   animal: Name,
 ) {
+  require caller != callee
+
+  claim succeeds
+    == ((old self).end_of(caller) is none
+      and (old @phones).get(callee) is some(phone)
+      and phone.call is none
+      and phone.outbox.size < max_backlog)
+  claim if succeeds {
+    notice = "RING ".bytes + number.bytes + " ".bytes + animal.bytes
+    @was_sent(old self, callee, notice, Call { number, other: caller, stage: :ringing })
+      and @was_set(old self, caller, Call { number, other: callee, stage: :dialing })
+      and @differs_only_for(old self, [caller, callee])
+  } else {
+    identical(self, old self)
+  }
+
   if @call_of(caller) is not none { fail Refusal.in_call }
   phone = @phones.get(callee) else fail Refusal.unreachable
   if phone.call is not none or phone.is_behind() { fail Refusal.busy }
@@ -92,6 +176,19 @@ pub fn Switchboard.ring(
 
 // The phone names the number, or it could pick up a later call than the one that it saw ring.
 pub fn Switchboard.answer(edit self, edit tx: Tx, person: Name, number: StandIn) {
+  claim succeeds
+    == ((old self).end_of(person) is some(call)
+      and call.stage is :ringing
+      and call.number == number)
+  claim if succeeds and (old self).end_of(person)?.other is some(other) {
+    notice = "ANSWERED ".bytes + number.bytes
+    @was_sent(old self, other, notice, Call { number, other: person, stage: :talking })
+      and @was_set(old self, person, Call { number, other, stage: :talking })
+      and @differs_only_for(old self, [person, other])
+  } else {
+    identical(self, old self)
+  }
+
   call = @call_of(person) else fail Refusal.no_call
   if call.stage is not :ringing or call.number != number { fail Refusal.no_call }
 
@@ -101,6 +198,18 @@ pub fn Switchboard.answer(edit self, edit tx: Tx, person: Name, number: StandIn)
 }
 
 pub fn Switchboard.say(edit self, edit tx: Tx, person: Name, words: Str) {
+  claim succeeds
+    == ((old self).end_of(person) is some(call)
+      and call.stage is :talking
+      and (old @phones).get(call.other) is some(far)
+      and far.outbox.size < max_backlog)
+  claim if succeeds and (old self).end_of(person)?.other is some(other) {
+    @was_sent(old self, other, "HEAR ".bytes + words.bytes, (old self).end_of(other))
+      and @differs_only_for(old self, [other])
+  } else {
+    identical(self, old self)
+  }
+
   call = @call_of(person) else fail Refusal.no_call
   if call.stage is not :talking { fail Refusal.no_call }
   if @phones.at(call.other).is_behind() { fail Refusal.busy }
@@ -108,6 +217,13 @@ pub fn Switchboard.say(edit self, edit tx: Tx, person: Name, words: Str) {
 }
 
 pub fn Switchboard.hang_up(edit self, edit tx: Tx, person: Name) {
+  claim succeeds == ((old self).end_of(person) is not none)
+  claim if succeeds {
+    @was_set(old self, person, none) and @has_dropped(old self, person, "HUNGUP")
+  } else {
+    identical(self, old self)
+  }
+
   _ = @drop_call(edit tx, person, "HUNGUP") else fail Refusal.no_call
 }
 
@@ -117,6 +233,13 @@ fn Switchboard.call_of(self, person: Name) -> Call? { (try @phones.get(person)).
 
 // Ends a person's call, if they're in one, and sends the other end this notice.
 fn Switchboard.drop_call(edit self, edit tx: Tx, person: Name, notice: Str) -> Call? {
+  claim result == (old self).end_of(person)
+  claim if result is not none {
+    @was_set(old self, person, none) and @has_dropped(old self, person, notice)
+  } else {
+    identical(self, old self)
+  }
+
   call = try @call_of(person)
   @phones.at_to_edit(person).call = none
   @phones.at_to_edit(call.other).call = none
@@ -151,6 +274,9 @@ pub fn news_for(person: Name) -> tasks.Notify { news.derive_from_text(person) }
 fn Phone.is_behind(self) -> Bool { @outbox.size >= max_backlog }
 
 pub fn Switchboard.tell(edit self, edit tx: Tx, person: Name, line: Str) {
+  claim @was_sent(old self, person, line.bytes, (old self).end_of(person))
+  claim @differs_only_for(old self, [person])
+
   @phones.at_to_edit(person).outbox.add("{line}\n")
   tx.wake_all(news_for(person))
 }
@@ -161,6 +287,15 @@ pub fn Switchboard.has_news(self, session: Session) -> Bool {
 
 // Returns none if the session is over.
 pub fn Switchboard.take_outbox(edit self, session: Session) -> Text? {
+  // A connection gets its own person's lines, each of them once, and only while it's signed in.
+  claim if (old self).is_current(session) and (old @phones).get(session.person) is some(was) {
+    result == was.outbox
+      and @phones.get(session.person) == Phone { ..was, outbox: "" }
+      and @differs_only_for(old self, [session.person])
+  } else {
+    result is none and identical(self, old self)
+  }
+
   if not @is_current(session) { return none }
   replace(edit @phones.at_to_edit(session.person).outbox, "")
 }
