@@ -68,6 +68,10 @@ pub spec fn Lines.is_live_on(
     and line.animal == animal
 }
 
+pub spec fn Lines.connects(self, person: Name, number: StandIn, other: Name) -> Bool {
+  @rows.row((person, number)) is some(line) and line.rests_until is none and line.other == other
+}
+
 // No adopter has two live numbers about one animal, so ending one leaves no way to call its home.
 pub spec fn Lines.has_no_duplicates(self) -> Bool {
   every adopter: Name, animal: Name, first: StandIn, second: StandIn {

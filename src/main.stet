@@ -9,9 +9,16 @@ import tasks
 import server/config
 import server/listener
 import server/saved_state
+import ./phone
 import ./state { database }
 import ./switchboard { Board }
 import ./talk
+
+// Every ring, answer and word goes through the one function that's proved to send it to the right
+// phone.
+claim never uses switchboard.Switchboard.ring except [phone.respond]
+claim never uses switchboard.Switchboard.answer except [phone.respond]
+claim never uses switchboard.Switchboard.say except [phone.respond]
 
 type RestDays = Int where 1 <= it <= 3_650
 

@@ -43,10 +43,18 @@ pub fn People.has_number(self, number: RealNumber) -> Bool {
   @rows.count_by(it => it.number, number.digest) > 0
 }
 
-pub fn People.has_key(self, name: Name, key: KeyDigest) -> Bool { @rows.get(name)?.key == key }
+pub spec fn People.key_of(self, name: Name) -> KeyDigest? { @rows.row(name)?.key }
+
+pub fn People.has_key(self, name: Name, key: KeyDigest) -> Bool {
+  claim result == (@key_of(name) == key)
+
+  @rows.get(name)?.key == key
+}
 
 // Returns none alike for an unknown number and a wrong key, so that nobody can probe for numbers.
 pub fn People.identify(self, credentials: Credentials) -> Name? {
+  claim if result is some(name) { @rows.row(name) == credentials }
+
   (name, _) = try @rows.find(it => it.number, credentials.number.digest)
   if @has_key(name, credentials.key) { name } else { none }
 }

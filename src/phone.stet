@@ -6,7 +6,7 @@ import ./people { KeyDigest }
 import ./refusal { Refusal }
 import ./routing
 import ./state { State }
-import ./switchboard { Board, Session, Switchboard }
+import ./switchboard { Board, Call, Session, Switchboard }
 import ./wire
 
 pub type Request = lines | dial(StandIn) | answer(StandIn) | say(Text) | hang_up
@@ -92,6 +92,26 @@ pub fn handle(
   board.tell(edit tx, person, reply)
 }
 
+spec fn number_used(board: Switchboard, person: Name, request: Request) -> StandIn? {
+  match request {
+    :lines => none
+    :dial(number) | :answer(number) => number
+    :say(_) | :hang_up => board.end_of(person)?.number
+  }
+}
+
+// What the other party is sent for a request, as README.md gives it.
+spec fn notice(state: State, person: Name, number: StandIn, request: Request) -> [u8] {
+  line = state.lines.rows.row((person, number)) else return []
+  match request {
+    :lines => []
+    :dial(_) => "RING ".bytes + number.bytes + " ".bytes + line.animal.bytes
+    :answer(_) => "ANSWERED ".bytes + number.bytes
+    :say(words) => "HEAR ".bytes + words.bytes
+    :hang_up => "HUNGUP".bytes + " ".bytes + number.bytes
+  }
+}
+
 fn respond(
   edit board: Switchboard,
   edit tx: Tx,
@@ -100,6 +120,37 @@ fn respond(
   request: Request,
   now: Moment,
 ) -> Text {
+  proved require board.is_undisputed(state, person)
+  proved require if request is :dial(number)
+      and state.lines.rows.row((person, number)) is some(line) {
+    board.is_allowed(state, line.other)
+  }
+
+  // A request reaches nobody else, or just one phone. That's at the other end of the sender's live
+  // line, it has its person's present key, and it's sent the one notice that the request calls for.
+  claim every other: Name {
+    other == person
+      or board.is_unchanged(old board, other)
+      or (number_used(old board, person, request) is some(number)
+        and state.lines.connects(person, number, other)
+        and board.has_current_key(state, other)
+        and board.was_sent(
+          old board,
+          other,
+          notice(state, person, number, request),
+          board.end_of(other),
+        ))
+  }
+
+  // A call to a live line is put through, unless one of the two phones can't take it.
+  claim if request is :dial(number)
+      and state.lines.rows.row((person, number)) is some(line)
+      and line.rests_until is none
+      and (old board).end_of(person) is none
+      and (old board).can_be_rung(line.other) {
+    succeeds and board.end_of(line.other) == Call { number, other: person, stage: :ringing }
+  }
+
   match request {
     :lines => return list_lines(state, person)
     :dial(number) => match routing.route(state.lines, person, number, now) {

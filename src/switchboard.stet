@@ -87,11 +87,17 @@ pub spec fn Switchboard.was_set(self, before: Switchboard, person: Name, call: C
   before.phones.get(person) is some(was) and @phones.get(person) == Phone { ..was, call }
 }
 
+pub spec fn Switchboard.can_be_rung(self, person: Name) -> Bool {
+  @phones.get(person) is some(phone) and phone.call is none and phone.outbox.size < max_backlog
+}
+
+pub spec fn Switchboard.is_unchanged(self, before: Switchboard, person: Name) -> Bool {
+  @phones.get(person) == before.phones.get(person)
+}
+
 // Every phone is as it was, and has been sent nothing, apart from those of these people.
 pub spec fn Switchboard.differs_only_for(self, before: Switchboard, people: [Name]) -> Bool {
-  every person: Name {
-    people.has(person) or @phones.get(person) == before.phones.get(person)
-  }
+  every person: Name { people.has(person) or @is_unchanged(before, person) }
 }
 
 // If this person was in a call, its other end has been sent this notice. Nobody else has been sent
@@ -100,6 +106,23 @@ pub spec fn Switchboard.has_dropped(self, before: Switchboard, person: Name, not
   call = before.end_of(person) else return @differs_only_for(before, [person])
   @was_sent(before, call.other, notice.bytes + " ".bytes + call.number.bytes, none)
     and @differs_only_for(before, [person, call.other])
+}
+
+// This person's phone signed in with the key that they have now.
+pub spec fn Switchboard.has_current_key(self, state: State, person: Name) -> Bool {
+  @phones.get(person) is some(phone) and state.people.key_of(person) == phone.key
+}
+
+// If this person's phone is signed in, the State allows that, and any call that it's in.
+pub spec fn Switchboard.is_allowed(self, state: State, person: Name) -> Bool {
+  phone = @phones.get(person) else return true
+  @has_current_key(state, person)
+    and (phone.call is not some(call) or state.lines.connects(person, call.number, call.other))
+}
+
+pub spec fn Switchboard.is_undisputed(self, state: State, person: Name) -> Bool {
+  @is_allowed(state, person)
+    and (@end_of(person) is not some(call) or @is_allowed(state, call.other))
 }
 
 // ## Sessions
@@ -151,11 +174,7 @@ pub fn Switchboard.ring(
 ) {
   require caller != callee
 
-  claim succeeds
-    == ((old self).end_of(caller) is none
-      and (old @phones).get(callee) is some(phone)
-      and phone.call is none
-      and phone.outbox.size < max_backlog)
+  claim succeeds == ((old self).end_of(caller) is none and (old self).can_be_rung(callee))
   claim if succeeds {
     notice = "RING ".bytes + number.bytes + " ".bytes + animal.bytes
     @was_sent(old self, callee, notice, Call { number, other: caller, stage: :ringing })
@@ -251,6 +270,24 @@ fn Switchboard.drop_call(edit self, edit tx: Tx, person: Name, notice: Str) -> C
 
 // Takes away from one person's phone whatever the saved State no longer allows.
 pub fn Switchboard.review(edit self, edit tx: Tx, state: State, person: Name) {
+  claim if (old self).is_allowed(state, person) {
+    identical(self, old self)
+  } else if (old self).has_current_key(state, person) {
+    (old self).end_of(person) is some(call)
+      and @was_sent(old self, person, "CUT ".bytes + call.number.bytes, none)
+      and @has_dropped(old self, person, "CUT")
+  } else {
+    @phones.get(person) is none and @has_dropped(old self, person, "HUNGUP")
+  }
+
+  claim every other: Name {
+    if other == person or (old self).is_allowed(state, other) { @is_allowed(state, other) }
+  }
+
+  claim every other: Name {
+    @end_of(other) is none or @end_of(other) == (old self).end_of(other)
+  }
+
   phone = @phones.get(person) else return
   if not state.people.has_key(person, phone.key) { return @disconnect(edit tx, person) }
 
@@ -262,7 +299,25 @@ pub fn Switchboard.review(edit self, edit tx: Tx, state: State, person: Name) {
 }
 
 pub fn Switchboard.review_all(edit self, edit tx: Tx, state: State) {
-  for person in @phones.keys() { @review(edit tx, state, person) }
+  claim every person: Name { @is_allowed(state, person) }
+
+  // It leaves a phone alone if that's allowed, and so is the other end of its call.
+  claim every person: Name {
+    if (old self).is_undisputed(state, person) { @is_unchanged(old self, person) }
+  }
+
+  people = @phones.keys()
+  prove every person: Name { @phones.get(person) is none or people.has(person) }
+  for at, person in people {
+    invariant every other: Name { @is_allowed(state, other) or people[at..].has(other) }
+    invariant every other: Name {
+      if (old self).is_undisputed(state, other) {
+        @is_undisputed(state, other) and @is_unchanged(old self, other)
+      }
+    }
+
+    @review(edit tx, state, person)
+  }
 }
 
 // ## Outboxes
