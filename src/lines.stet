@@ -160,6 +160,8 @@ pub spec fn Lines.spares_strangers(self, after: Lines, now: Moment) -> Bool {
   }
 }
 
+pub spec fn Lines.is_in_pool(self, number: StandIn) -> Bool { @pool.row(number) is not none }
+
 pub spec fn Lines.has_same_pool(self, before: Lines) -> Bool { identical(@pool, before.pool) }
 
 // ## The pool

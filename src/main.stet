@@ -10,6 +10,7 @@ import server/config
 import server/listener
 import server/saved_state
 import ./phone
+import ./privacy
 import ./state { database }
 import ./switchboard { Board }
 import ./talk

@@ -40,8 +40,12 @@ pub fn People.new() -> People { People {} }
 pub fn People.has(self, name: Name) -> Bool { @rows.has(name) }
 
 pub fn People.has_number(self, number: RealNumber) -> Bool {
+  claim every name: Name { result or @number_of(name) != number }
+
   @rows.count_by(it => it.number, number.digest) > 0
 }
+
+pub spec fn People.number_of(self, name: Name) -> RealNumber? { @rows.row(name)?.number }
 
 pub spec fn People.key_of(self, name: Name) -> KeyDigest? { @rows.row(name)?.key }
 

@@ -1,6 +1,7 @@
 // A phone's connection, once it has shown its number and key.
 import shared_state { Tx }
 import server/listener
+import ./lines { Lines }
 import ./names { Name, StandIn }
 import ./people { KeyDigest }
 import ./refusal { Refusal }
@@ -66,7 +67,8 @@ pub fn serve(edit connection: listener.Connection, person: Name, key: KeyDigest)
   }
 }
 
-pub fn handle(
+// It's inline so that the proof in privacy.stet can see all that it does.
+pub inline fn handle(
   edit board: Switchboard,
   edit tx: Tx,
   state: State,
@@ -152,7 +154,7 @@ fn respond(
   }
 
   match request {
-    :lines => return list_lines(state, person)
+    :lines => return list_lines(state.lines, person)
     :dial(number) => match routing.route(state.lines, person, number, now) {
       :to(callee, animal) => board.ring(edit tx, person, number, callee, animal)
       :moved(new_number) => return "ERR moved {new_number}"
@@ -168,7 +170,7 @@ fn respond(
 }
 
 // A phone is told which animal each number is about, but not who is at the other end.
-fn list_lines(state: State, person: Name) -> Text {
-  live = state.lines.of_person(person).filter(((_, line)) => line.is_live())
+fn list_lines(lines: Lines, person: Name) -> Text {
+  live = lines.of_person(person).filter(((_, line)) => line.is_live())
   wire.listing(live.map(((number, line)) => "{number} {line.side.name} {line.animal}"))
 }

@@ -53,6 +53,7 @@ pub State is saved_state.Stored {
     if not tx.skips_proof {
       proved require if before.is_valid() { after.is_valid() }
       proved require if before.is_valid() { before.lines.spares_strangers(after.lines, tx.now) }
+      proved require if before.hides_own_numbers() { after.hides_own_numbers() }
     }
   }
 }
@@ -64,7 +65,18 @@ spec fn State.is_valid(self) -> Bool {
   }
 }
 
-pub proof fn new_state_is_valid() { claim State.new().is_valid() }
+// Stand-ins are shown to everyone, so none may be a person's own number.
+spec fn State.hides_own_numbers(self) -> Bool {
+  every number: StandIn, person: Name {
+    if @lines.is_in_pool(number) and @people.number_of(person) is some(own) {
+      RealNumber.read(number) != own
+    }
+  }
+}
+
+pub proof fn new_state_is_valid() {
+  claim State.new().is_valid() and State.new().hides_own_numbers()
+}
 
 // The people, the pool and every other animal's home are as they were.
 spec fn State.keeps_all_but(self, before: State, animal: Name) -> Bool {
@@ -103,7 +115,6 @@ fn State.is_at_home(self, person: Name, line: Line) -> Bool {
 }
 
 // ## Numbers and people
-// Stand-ins are shown to everyone, so none may be a person's own number.
 
 pub fn State.add_number(edit self, number: StandIn) {
   if @people.has_number(as_real(number)) { fail Refusal.taken }
