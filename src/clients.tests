@@ -36,6 +36,8 @@ pub fn Clients.add_desk(edit self, connection: Str) {
 
 pub fn Clients.is_open(self, connection: Str) -> Bool { @open.has(connection) }
 
+pub fn Clients.keys(self) -> List<Text> { @sign_ins.map(((_, line)) => "{line.last_bytes(32)}") }
+
 // Takes these steps at the same time, each on its own connection. Returns what every connection was
 // sent, including those that only listened.
 pub fn Clients.take_together(edit self, steps: [Step]) -> Transcript {
@@ -75,7 +77,7 @@ fn exchange(connection: Str, text: Str) -> Received {
 fn Clients.spell_out(self, step: Step) -> Text {
   match step.line.words().list() {
     ["REKEY", person] => "REKEY {person} {@next_number(person)}\n"
-    ["PHONE", person, key] => {
+    ["PHONE", person, key] if people.has(person) => {
       given = @sign_ins.filter(((name, _)) => name == person)
       given[(key.to_int() else panic("a key is a number")) - 1].1 + "\n"
     }
