@@ -2,7 +2,7 @@
 import tasks
 import server/scenarios {
   checkpoint, close, count_writes_containing, day, move_clock, power_loss, send_sigterm,
-  set_disk_fault, start, write_bytes,
+  set_disk_fault, start, wait, write_bytes,
 }
 import ./scene { receive, send, sign_in_coordinator, with_relay }
 
@@ -133,6 +133,32 @@ test "whatever fails, a move happens whole or not at all, and a confirmed one is
   })
 }
 
+// The states of a person's lines, as in "live resting".
+fn line_states(person: Str) -> Text {
+  rows = send("after", "LINES {person}").lines()
+  rows[1..].map(row => "{row.words().get(4) else panic("a row has a state")}").join(" ")
+}
+
+test "whatever fails, an introduction or an ending is whole, and a confirmed one is kept" {
+  with_relay(() => {
+    _ = set_up_rescue()
+    expect send("desk", "INTRODUCE ann rex") == "OK +15550100"
+    (request, outcome) = each(
+      ("INTRODUCE bo rex", "live, live, live live"),
+      ("END ann rex", "resting, , resting"),
+      ("DISCHARGE rex", "resting, , resting"),
+    )
+
+    reply = simulate(() => send("desk", request))
+    power_loss()
+    start([])
+
+    sign_in_coordinator("after")
+    states = ["ann", "bo", "fay"].map(person => line_states(person)).join(", ")
+    expect states == outcome or (states == "live, , live" and not reply.starts_with("OK"))
+  })
+}
+
 // ## Phones
 
 test "a wrong key, someone else's key and an unknown number get the same answer" {
@@ -183,6 +209,20 @@ test "rekeying signs a lost phone out for good, and its owner keeps their introd
     expect receive("lost") == "BYE signed_out"
     expect send("thief", sign_ins["ann"]) == "ERR denied"
     expect send("new", "PHONE +15559777 {key}\nLINES") == "OK\nOK 1\n+15550100 adopter rex"
+  })
+}
+
+test "whatever fails, a lost phone can't sign in after a confirmed rekeying" {
+  with_relay(() => {
+    sign_ins = set_up_rescue()
+    reply = simulate(() => send("desk", "REKEY ann +15559000"))
+    power_loss()
+    start([])
+
+    if reply.strip_prefix("OK ") is some(key) {
+      expect send("thief", sign_ins["ann"]) == "ERR denied"
+      expect send("ann", "PHONE +15559000 {key}") == "OK"
+    }
   })
 }
 
@@ -343,6 +383,28 @@ test "a change to another introduction leaves a call alone" {
 
     expect send("ann", "SAY Hello") == "OK"
     expect receive("fay") == "HEAR Hello"
+  })
+}
+
+test "an ending that a full disk refuses doesn't cut the call" {
+  with_phones(["INTRODUCE ann rex"], () => {
+    connect_call("ann", "+15550100", "fay")
+    set_disk_fault(:full)
+    expect send("desk", "END ann rex") == "ERR down"
+    expect send("ann", "SAY Hello") == "OK"
+    expect receive("fay") == "HEAR Hello"
+  })
+}
+
+test "a rekeying signs the lost phone out even if its coordinator leaves before it's saved" {
+  with_phones(["INTRODUCE ann rex"], () => {
+    connect_call("ann", "+15550100", "fay")
+    set_disk_fault(:slow(20s))
+    expect write_bytes("desk", "REKEY fay +15559777\n", 1s).bytes() == ""
+    close("desk")
+    wait(2m)
+    expect receive("fay") == "BYE signed_out"
+    expect receive("ann") == "HUNGUP +15550100"
   })
 }
 

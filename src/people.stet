@@ -40,7 +40,7 @@ pub fn People.new() -> People { People {} }
 pub fn People.has(self, name: Name) -> Bool { @rows.has(name) }
 
 pub fn People.has_number(self, number: RealNumber) -> Bool {
-  claim every name: Name { result or @number_of(name) != number }
+  claim result == any name: Name { @number_of(name) == number }
 
   @rows.count_by(it => it.number, number.digest) > 0
 }
