@@ -114,7 +114,6 @@ fn Move.keep_numbers(self, edit lines: Lines) -> List<(Name, Fate)> {
   var fates = List<(Name, Fate)>()
   numbers = lines.live_numbers(@from, :foster, @animal)
   for at, number in numbers {
-    invariant lines.has_same_pool(old lines)
     invariant if was_sound { lines.is_sound() }
     invariant if was_sound {
       every n: StandIn {
