@@ -420,6 +420,24 @@ test "a call that races with a move is left with the new home or with nobody" {
   })
 }
 
+// Two changes can be saved together, and a call is judged by where they leave its introduction.
+test "a call whose introduction is ended and renewed at once is cut at both ends or at neither" {
+  with_phones(["INTRODUCE ann rex"], () => {
+    connect_call("ann", "+15550100", "fay")
+    sign_in_coordinator("desk-b")
+    replies = simulate(
+      only: [],
+      () => tasks.all(() => send("desk", "END ann rex"), () => send("desk-b", "INTRODUCE ann rex")),
+    )
+    expect replies == ("OK", "OK +15550100")
+
+    is_live = send("desk", "LINES ann").ends_with("live")
+    seen = (send("ann", "SAY Hello"), receive("fay"))
+    expect seen == ("CUT +15550100\nERR no_call", "CUT +15550100")
+      or (is_live and seen == ("OK", "HEAR Hello"))
+  })
+}
+
 // ## Privacy
 
 test "a person's own number and key reach no reply, no log and no file" {
