@@ -73,32 +73,73 @@ gets `BYE signed_out` if its person is rekeyed or signs in elsewhere. Any client
 or `BYE too_long`.
 
 ## What's proved
-These take the store's tables on trust.
-- After every change, each of a person's numbers has at most one live introduction, and it leads
-  both ways: whoever I reach on a number reaches me on it, and nobody else does.
-- After every change, the foster in each live introduction is its animal's present home.
-- Looking up a dialed number gives a person exactly when the caller's introduction on it is live.
-  So a resting number leads to nobody.
+The proofs take the libraries' tables on trust, and say nothing of a request that panics.
+
+**After every saved change,** whichever command made it:
+- Each of a person's numbers has at most one live introduction, and it leads both ways: whoever I
+  reach on a number reaches me on it, and nobody else does. No adopter has two about one animal.
+- The foster in each live introduction is its animal's present home.
+- A number that was live or resting for someone still means the same animal and the same person to
+  them, except that an adopter's live number may follow its animal to a new home. A line that ends
+  begins a rest, and a rest ends early only if the same two people take it up for the same animal.
+- No stand-in is an enrolled person's own number.
+
+**Of each command.** These stop at what it does to the data. Reading the request, saving it and
+wording the reply are only tested.
 - Introducing an enrolled adopter to someone else's animal is refused exactly when they aren't
-  introduced already and no number is free for both people. That's apart from a failure to save.
-- Opening or redirecting an introduction never gives a person a number that's live for them, or
-  that's resting from a different person or animal.
+  introduced already and no number is free for both people. It changes nobody else's lines.
+- An ending is accepted exactly when there's such a live introduction. It rests that one's two
+  lines, and changes nothing else.
+- A discharge rests every live line about its animal, and changes no other line or animal.
+- A move of a placed animal to an enrolled person is always accepted. If that's a new home, the old
+  one's lines about it rest, and each adopter keeps their number if it was free for the new one.
+  Otherwise that number rests, and they get another unless they are the new home or, once the move
+  is over, no number is free for both. Nobody else is introduced, and no line that's live or
+  resting for another animal changes.
+
+**Of calls.** These start where a signed-in phone's request is carried out, and stop at each phone's
+queue of lines to be sent. They leave out the reply to the request itself.
+- A call's two ends always name each other, on the same number and at matching stages.
+- A request sends `RING`, `ANSWERED` or `HEAR` to at most one other phone. That one is at the other
+  end of the sender's live line on that number, and has its person's present key. So a resting
+  number rings nobody, and an old home or a rekeyed phone is sent no more speech.
+- Dialing a live number rings the other phone if it's signed in, isn't far behind in reading, and
+  neither is in a call. Only the phone that was rung can answer, and nothing is heard until then.
+- After a review of the switchboard, every call is on a live introduction and every phone has its
+  person's present key. A phone is left alone if that was already true of it and of the other end
+  of its call. That a review follows each coordinator's change is only tested.
+
+**Of people's own numbers.** Swapping anyone's number for an unused one makes no difference to what
+a signed-in phone's request or a review of a phone sends to any phone, or to the replies to `POOL`,
+`LINES` and `USAGE`. This leaves out signing in, the coordinators' changes, the log and timing.
 
 ## What's checked as it runs
-A change isn't saved if it would end an introduction with no rest, cut a rest short or give a live
-or resting number to a stranger. The first two proved rules are checked again then too.
+A change isn't saved if it would unpair an introduction, lead it to the wrong home, end it with no
+rest, cut a rest short or give a live or resting number to a stranger. This repeats most of the first
+three proved rules, in separate code. That it never refuses a fair change is only tested.
 
 ## What's only tested
-- That no reply, log or file has a real number. The relay hashes each one as it's read, and keeps
-  only the hash. Numbers are short enough to guess from a hash, so keep the data folder private.
-  What people choose to say in a call is passed on unchanged.
-- Signing in, and that ringing, speech and cutting a call follow the lookup above.
-- Which number each adopter gets in a move, how long a rest lasts, and the usage report.
-  These, and every lookup, are compared with a plain model on random histories.
-- That confirmed changes survive crashes and disk faults, and that clients can act at once.
+- That signing in and the coordinators' changes give no number away. Two relays whose people have
+  different numbers play the same random histories, guesses included, and have to send the same to
+  every connection. `ADD`, `ENROLL` and `REKEY` do tell a coordinator that a number is in use, and
+  what people choose to say in a call is passed on unchanged.
+- That no log or file has a real number, by searching them after one scripted conversation. The
+  relay hashes each one as it's read, and keeps only the hash. Numbers are short enough to guess
+  from a hash, so keep the data folder private.
+- Which number an introduction gets, the order of renumbering, a move's listing, how long a rest
+  lasts, and the usage report. These are compared with a plain model on random histories.
+- Signing in and out, each reply to a phone, and that queued lines reach the right connection. All
+  that the running relay sends is compared with a plain model of calls on random histories.
+- That clients can act at once. Endings, discharges, moves, rekeyings and a second coordinator are
+  raced with calls, and rekeyings with sign-ins. What's sent has to fit some order of the requests,
+  apart from the two cases in NOTES.md, of a phone that's signed out and a change that's undone.
+- That a confirmed introduction, move, ending or rekeying survives crashes and disk faults.
 
 ## The code
-In src/, lines.stet assigns numbers, state.stet has the rules for every change, routing.stet looks
-up a dialed number, and switchboard.stet holds the calls. talk.stet signs a connection in, and hands
-it to coordinator.stet (with commands.stet) or phone.stet. test/largest.py runs the built relay at
-its limits.
+In src/, lines.stet assigns numbers, moves.stet carries them to a new home, state.stet has the rules
+for every change, routing.stet looks up a dialed number, and switchboard.stet holds the calls.
+talk.stet signs a connection in, and hands it to coordinator.stet (with commands.stet) or
+phone.stet. privacy.stet is only proofs.
+
+The plain models are in model.tests and call_model.tests, and calls.tests, races.tests and
+privacy.tests run the real main by them. test/largest.py runs the built relay at its limits.

@@ -1,4 +1,4 @@
-// Proves that what the relay sends doesn't depend on anyone's own number. Each function does one
+// Proves that calls and queries don't depend on anyone's own number. Each function does one
 // thing twice, before and after a person's number is swapped for another, and compares the results.
 // Nothing calls this code: `stet prove` proves it.
 import shared_state { Tx }

@@ -64,6 +64,7 @@ spec fn far_stage(stage: Stage) -> Stage {
   }
 }
 
+// This person's end of their call.
 pub spec fn Switchboard.end_of(self, person: Name) -> Call? { (try @phones.get(person)).call }
 
 // This person's phone has been sent this one line since `before`, and is now at this end of a call.
@@ -120,6 +121,7 @@ pub spec fn Switchboard.is_allowed(self, state: State, person: Name) -> Bool {
     and (phone.call is not some(call) or state.lines.connects(person, call.number, call.other))
 }
 
+// The same goes for both this person's phone and the other end of its call.
 pub spec fn Switchboard.is_undisputed(self, state: State, person: Name) -> Bool {
   @is_allowed(state, person)
     and (@end_of(person) is not some(call) or @is_allowed(state, call.other))
