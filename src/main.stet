@@ -9,6 +9,8 @@ import tasks
 import server/config
 import server/listener
 import server/saved_state
+import ./commands
+import ./people
 import ./phone
 import ./privacy
 import ./state { database }
@@ -20,6 +22,10 @@ import ./talk
 claim never uses switchboard.Switchboard.ring except [phone.respond]
 claim never uses switchboard.Switchboard.answer except [phone.respond]
 claim never uses switchboard.Switchboard.say except [phone.respond]
+
+// Only a coordinator's change may search for a person's number. Even a search whose answer is kept
+// back shows whether the number is enrolled, by how long it takes.
+claim never uses people.People.owner_of except [commands.apply]
 
 type RestDays = Int where 1 <= it <= 3_650
 

@@ -39,10 +39,12 @@ pub fn People.new() -> People { People {} }
 
 pub fn People.has(self, name: Name) -> Bool { @rows.has(name) }
 
-pub fn People.has_number(self, number: RealNumber) -> Bool {
-  claim result == any name: Name { @number_of(name) == number }
+// Every search by number goes through here, so that main.stet can say who may make one.
+pub fn People.owner_of(self, number: RealNumber) -> Name? {
+  claim every name: Name { (result == name) == (@number_of(name) == number) }
 
-  @rows.count_by(it => it.number, number.digest) > 0
+  (name, _) = try @rows.find(it => it.number, number.digest)
+  name
 }
 
 pub spec fn People.number_of(self, name: Name) -> RealNumber? { @rows.row(name)?.number }
@@ -59,19 +61,19 @@ pub fn People.has_key(self, name: Name, key: KeyDigest) -> Bool {
 pub fn People.identify(self, credentials: Credentials) -> Name? {
   claim if result is some(name) { @rows.row(name) == credentials }
 
-  (name, _) = try @rows.find(it => it.number, credentials.number.digest)
+  name = try @owner_of(credentials.number)
   if @has_key(name, credentials.key) { name } else { none }
 }
 
 // A name is never given out twice, since its second owner would get the first one's calls.
 pub fn People.enroll(edit self, name: Name, credentials: Credentials) {
-  if @rows.has(name) or @rows.has_conflict(name, credentials) { fail Refusal.taken }
+  if @rows.has(name) or @owner_of(credentials.number) is not none { fail Refusal.taken }
   if @rows.size() >= max_people { fail Refusal.full }
   @rows.insert(name, credentials)
 }
 
 pub fn People.rekey(edit self, name: Name, credentials: Credentials) {
   if not @rows.has(name) { fail Refusal.no_person }
-  if @rows.has_conflict(name, credentials) { fail Refusal.taken }
+  if @owner_of(credentials.number) is some(owner) and owner != name { fail Refusal.taken }
   @rows.put(name, credentials)
 }

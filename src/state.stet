@@ -117,7 +117,7 @@ fn State.is_at_home(self, person: Name, line: Line) -> Bool {
 // ## Numbers and people
 
 pub fn State.add_number(edit self, number: StandIn) {
-  if @people.has_number(as_real(number)) { fail Refusal.taken }
+  if @people.owner_of(as_real(number)) is not none { fail Refusal.taken }
   @lines.add_number(number)
 }
 
