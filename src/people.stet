@@ -26,10 +26,13 @@ pub fn new_key() -> Text { codec.hex(Random.bytes(16)) }
 // What a phone signs in with.
 pub data Credentials { number: RealNumber, key: KeyDigest }
 
-data Indexes { number: store.Index<[u8; 32]> }
+data Indexes { number: store.Index<[u8; 32]>, key: store.Index<[u8; 32]> }
 
 Indexes is store.Indexes<Name, Credentials> {
-  fn add_keys(edit self, _name: Name, row: Credentials) { @number.add_unique(row.number.digest) }
+  fn add_keys(edit self, _name: Name, row: Credentials) {
+    @number.add_unique(row.number.digest)
+    @key.add_unique(row.key.digest)
+  }
 }
 
 pub type People { rows: store.Table<Name, Credentials, store.InMemory, Indexes> = store.Table() }
@@ -57,12 +60,13 @@ pub fn People.has_key(self, name: Name, key: KeyDigest) -> Bool {
   @rows.get(name)?.key == key
 }
 
-// Returns none alike for an unknown number and a wrong key, so that nobody can probe for numbers.
+// It searches by the key, so that neither its answer nor its time tells a caller whether somebody
+// else has that number.
 pub fn People.identify(self, credentials: Credentials) -> Name? {
-  claim if result is some(name) { @rows.row(name) == credentials }
+  claim every name: Name { (result == name) == (@rows.row(name) == credentials) }
 
-  name = try @owner_of(credentials.number)
-  if @has_key(name, credentials.key) { name } else { none }
+  (name, saved) = try @rows.find(it => it.key, credentials.key.digest)
+  if saved.number == credentials.number { name } else { none }
 }
 
 // A name is never given out twice, since its second owner would get the first one's calls.
