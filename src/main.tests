@@ -1,7 +1,7 @@
 // These tests run the real main on a simulated network, disk and clock.
 import tasks
 import server/scenarios {
-  checkpoint, close, count_writes_containing, day, move_clock, power_loss, send_sigterm,
+  checkpoint, close, count_writes_containing, day, kill, move_clock, power_loss, send_sigterm,
   set_disk_fault, start, wait, write_bytes,
 }
 import ./scene { receive, send, sign_in_coordinator, with_relay }
@@ -45,6 +45,21 @@ test "the pool survives a power failure" {
     sign_in_coordinator("after")
     expect send("after", "ADD +15550100") == "ERR taken"
     expect send("after", "POOL") == "OK 2\n+15550100\n+15550101"
+  })
+}
+
+test "a saved change is confirmed at once, though more requests are waiting behind it" {
+  with_relay(() => {
+    sign_in_coordinator("desk")
+    set_disk_fault(:slow(3s))
+    reply = write_bytes("desk", "ENROLL ann +15559000\nENROLL bo +15559001\n", 5s)
+    key = reply.bytes().utf8_lossy().trim_end().strip_prefix("OK ")
+    expect key is not none
+
+    kill()
+    set_disk_fault(:ok)
+    start([])
+    expect send("ann", "PHONE +15559000 {key else ""}") == "OK"
   })
 }
 
