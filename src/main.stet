@@ -16,6 +16,7 @@ import ./privacy
 import ./state { database }
 import ./switchboard { Board }
 import ./talk
+import ./wire
 
 // Every ring, answer and word goes through the one function that's proved to send it to the right
 // phone.
@@ -26,6 +27,9 @@ claim never uses switchboard.Switchboard.say except [phone.respond]
 // Only a coordinator's change may search for a person's number. Even a search whose answer is kept
 // back shows whether the number is enrolled, by how long it takes.
 claim never uses people.People.owner_of except [commands.apply]
+
+// Nothing that's sent is held back.
+claim never uses listener.Connection.send except [wire.send]
 
 type RestDays = Int where 1 <= it <= 3_650
 

@@ -46,7 +46,7 @@ pub fn serve(edit connection: listener.Connection, person: Name, key: KeyDigest)
   loop {
     outbox = shared_state.change(Board, (board, _) => board.take_outbox(online.session))
       else return wire.send_line(edit connection, "BYE signed_out")
-    connection.send(outbox)
+    wire.send(edit connection, outbox)
     connection.mark_idle()
     line = connection.read_line_or(
       wire.max_line_size,

@@ -22,4 +22,15 @@ pub fn listing(rows: [Text]) -> Text {
   reply
 }
 
-pub fn send_line(edit connection: listener.Connection, line: Str) { connection.send("{line}\n") }
+// Leaves nothing held back in the listener, where it would wait behind the client's next requests.
+pub fn send(edit connection: listener.Connection, text: Str) {
+  claim if succeeds {
+    after listener.Connection.send returned _ { listener.Connection.flush returned _ }
+  }
+
+  connection.send(text)
+}
+
+pub fn send_line(edit connection: listener.Connection, line: Str) {
+  send(edit connection, "{line}\n")
+}
