@@ -29,6 +29,7 @@ pub fn send(edit connection: listener.Connection, text: Str) {
   }
 
   connection.send(text)
+  connection.flush()
 }
 
 pub fn send_line(edit connection: listener.Connection, line: Str) {
