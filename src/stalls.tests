@@ -1,0 +1,68 @@
+// Phones that stop reading, for each way that one can fall behind.
+import server/scenarios { wait, write_bytes_until }
+import ./call_model { Step }
+import ./clients { Clients, own_number }
+import ./scene { send, with_relay }
+
+with scenarios
+
+// How much the simulated network holds for a client that isn't reading.
+const network_buffer = 64 << 10
+
+type Flood = speech | rings | replies | refusals | replies_then_junk | replies_then_long_line
+
+// Ann has been introduced to rex, at di's. Both are signed in, on connections with their names.
+fn set_up() -> Clients {
+  var clients = Clients.new(own_number)
+  for (connection, line) in [
+    ("desk", "PLACE rex di"),
+    ("desk", "INTRODUCE ann rex"),
+    ("ann", "PHONE ann 1"),
+    ("di", "PHONE di 1"),
+  ] {
+    _ = clients.take_together([Step { connection, line }])
+  }
+
+  clients
+}
+
+// Leaves the relay with more for di's phone than the network holds.
+fn stall(flood: Flood) {
+  match flood {
+    :speech => {
+      expect send("ann", "DIAL +15550100") == "OK"
+      expect send("di", "ANSWER +15550100").ends_with("OK")
+      repeat_until_busy("SAY {"w".repeat(4_000)}")
+    }
+    :rings => repeat_until_busy("DIAL +15550100\nHANGUP\n".repeat(200).trim_end())
+    :replies => send_without_reading("LINES\n".repeat(6_000))
+    :refusals => send_without_reading("SAY\n".repeat(14_000))
+
+    // These end with a line that closes the connection, while replies are still waiting.
+    :replies_then_junk => send_without_reading("LINES\n".repeat(2_650) + "JUNK\nJUNK\n")
+    :replies_then_long_line => send_without_reading("LINES\n".repeat(2_650) + "x".repeat(5_000))
+  }
+}
+
+fn repeat_until_busy(requests: Str) {
+  while not send("ann", requests).contains("ERR busy") {}
+}
+
+fn send_without_reading(requests: Str) {
+  _ = write_bytes_until("di", requests, 0s, _ => true)
+  wait(1s)
+}
+
+test "a phone that's signed out is disconnected, however far behind it is" {
+  with_relay(() => {
+    var clients = set_up()
+    stall(each(Flood.all))
+    (connection, line) = each(("desk", "REKEY di +15559777"), ("new", clients.sign_in_line("di")))
+    expect send(connection, line).starts_with("OK")
+    wait(2s)
+
+    // It finds only what was already on its way.
+    rest = write_bytes_until("di", "", 10s, reply => reply.is_closed())
+    expect rest.is_closed() and rest.bytes().size <= network_buffer
+  })
+}
