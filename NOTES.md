@@ -37,7 +37,8 @@
 - A phone isn't told of a new introduction or a move unless a call is cut. It can ask with `LINES`.
 - If two coordinators' changes are saved together, and the second undoes the first, as when one ends
   an introduction and the other makes it again, its call may go on uncut.
-- A phone that's signed out isn't sent the lines that were still waiting for it.
+- A phone that's signed out isn't sent the lines that were still waiting for it. If it isn't reading,
+  it's disconnected after a second, with no `BYE`.
 - A call rings until it's answered or either side hangs up. Missed calls aren't kept.
 - A coordinator who is silent for ten minutes is disconnected. A phone may be silent for ever.
 - Every coordinator may do everything. A coordinator can tell that a number is enrolled, since

@@ -1,5 +1,6 @@
 // A phone's connection, once it has shown its number and key.
 import shared_state { Tx }
+import tasks
 import server/listener
 import ./lines { Lines }
 import ./names { Name, StandIn }
@@ -9,6 +10,9 @@ import ./routing
 import ./state { State }
 import ./switchboard { Board, Call, Session, Switchboard }
 import ./wire
+
+// How long a phone that's been signed out has to take its last lines.
+const goodbye_time = 1s
 
 pub type Request = lines | dial(StandIn) | answer(StandIn) | say(Text) | hang_up
 
@@ -41,17 +45,28 @@ pub fn serve(edit connection: listener.Connection, person: Name, key: KeyDigest)
     session: shared_state.change(Board, (board, tx) => board.sign_in(edit tx, person, key)),
   }
 
+  // A phone that has stopped reading can't be told to go, and mustn't keep its connection.
+  tasks.cancel_when(
+    () => converse(edit connection, online.session),
+    () => {
+      switchboard.wait_for_sign_out(online.session)
+      _ = tasks.sleep(goodbye_time)
+    },
+  )
+}
+
+fn converse(edit connection: listener.Connection, session: Session) {
   wire.send_line(edit connection, "OK")
   connection.idle_timeout = forever  // A phone waits for calls. TCP keepalive drops a dead one.
   loop {
-    outbox = shared_state.change(Board, (board, _) => board.take_outbox(online.session))
+    outbox = shared_state.change(Board, (board, _) => board.take_outbox(session))
       else return wire.send_line(edit connection, "BYE signed_out")
     wire.send(edit connection, outbox)
     connection.mark_idle()
     line = connection.read_line_or(
       wire.max_line_size,
-      switchboard.news_for(person),
-      () => shared_state.read(Board, board => board.has_news(online.session)),
+      switchboard.news_for(session.person),
+      () => shared_state.read(Board, board => board.has_news(session)),
     ) else continue
 
     request = parse(wire.decode(line)) catch reason {
@@ -62,7 +77,7 @@ pub fn serve(edit connection: listener.Connection, person: Name, key: KeyDigest)
 
     now = Clock.now()
     switchboard.change((board, tx, state) => {
-      handle(edit board, edit tx, state, online.session, request, now)
+      handle(edit board, edit tx, state, session, request, now)
     })
   }
 }

@@ -161,6 +161,15 @@ fn Switchboard.disconnect(edit self, edit tx: Tx, person: Name) {
   _ = @drop_call(edit tx, person, "HUNGUP")
   @phones.remove(person)
   tx.wake_all(news_for(person))
+  tx.wake_all(sign_outs.derive_from_text(person))
+}
+
+const sign_outs = tasks.Notify.new()
+
+// Returns once the session is over, or the task is canceled.
+pub fn wait_for_sign_out(session: Session) {
+  _ = sign_outs.derive_from_text(session.person)
+    .wait_until(forever, () => shared_state.read(Board, board => not board.is_current(session)))
 }
 
 // ## Calls
