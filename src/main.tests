@@ -360,6 +360,7 @@ test "a listener who falls behind stays connected, and hears all that was accept
     words = "w".repeat(4_000)
     replies = List.filled_by(30, _ => send("ann", "SAY {words}"))
     expect replies.last() == "ERR busy"
+    wait(2m)
     expect receive("fay").lines()
       == List.filled(replies.count(reply => reply == "OK"), "HEAR {words}")
     expect send("ann", "SAY Again") == "OK"
