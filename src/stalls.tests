@@ -1,5 +1,5 @@
 // Phones that stop reading, for each way that one can fall behind.
-import server/scenarios { wait, write_bytes_until }
+import server/scenarios { wait, write_bytes, write_bytes_until }
 import ./call_model { Step }
 import ./clients { Clients, own_number }
 import ./scene { send, with_relay }
@@ -64,5 +64,19 @@ test "a phone that's signed out is disconnected, however far behind it is" {
     // It finds only what was already on its way.
     rest = write_bytes_until("di", "", 10s, reply => reply.is_closed())
     expect rest.is_closed() and rest.bytes().size <= network_buffer
+  })
+}
+
+test "a phone stays signed in, however far behind it is" {
+  with_relay(() => {
+    _ = set_up()
+    flood = each(Flood.all)
+    stall(flood)
+    wait(2h, jumps: 10)
+
+    // It's sent the rest once it reads, and only its own last line can close the connection.
+    rest = write_bytes("di", "", 10s)
+    expect rest.bytes().size > network_buffer
+    expect rest.is_closed() == (flood is :replies_then_junk | :replies_then_long_line)
   })
 }
