@@ -41,5 +41,6 @@
   it's disconnected after a second, with no `BYE`.
 - A call rings until it's answered or either side hangs up. Missed calls aren't kept.
 - A coordinator who is silent for ten minutes is disconnected. A phone may be silent for ever.
+- A phone may stop reading for ever too. Once it's far behind, its own requests wait until it reads.
 - Every coordinator may do everything. A coordinator can tell that a number is enrolled, since
   enrolling it again is refused, but is never shown one.

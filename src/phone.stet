@@ -57,7 +57,10 @@ pub fn serve(edit connection: listener.Connection, person: Name, key: KeyDigest)
 
 fn converse(edit connection: listener.Connection, session: Session) {
   wire.send_line(edit connection, "OK")
-  connection.idle_timeout = forever  // A phone waits for calls. TCP keepalive drops a dead one.
+
+  // A phone may be silent, or stop reading, for as long as it likes. TCP drops a dead one.
+  connection.idle_timeout = forever
+  connection.write_timeout = forever
   loop {
     outbox = shared_state.change(Board, (board, _) => board.take_outbox(session))
       else return wire.send_line(edit connection, "BYE signed_out")

@@ -1,5 +1,5 @@
 // Phones that stop reading, for each way that one can fall behind.
-import server/scenarios { wait, write_bytes, write_bytes_until }
+import server/scenarios { checkpoint, send_sigterm, wait, write_bytes, write_bytes_until }
 import ./call_model { Step }
 import ./clients { Clients, own_number }
 import ./scene { send, with_relay }
@@ -78,5 +78,16 @@ test "a phone stays signed in, however far behind it is" {
     rest = write_bytes("di", "", 10s)
     expect rest.bytes().size > network_buffer
     expect rest.is_closed() == (flood is :replies_then_junk | :replies_then_long_line)
+  })
+}
+
+test "a phone that's far behind doesn't hold up a shutdown" {
+  with_relay(() => {
+    _ = set_up()
+    stall(each(Flood.all))
+    since = checkpoint()
+    send_sigterm()
+    expect since.exit_codes() == [0]
+    expect checkpoint().at - since.at < 5_000
   })
 }
