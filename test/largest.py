@@ -4,6 +4,7 @@
 PROGRAM is the relay and PORT is a free port. It prints how long each part takes.
 """
 import contextlib
+import math
 import os
 import socket
 import subprocess
@@ -74,10 +75,12 @@ def in_bulk(lines):
 
 
 @contextlib.contextmanager
-def timed(what):
+def timed(what, limit=math.inf):
     start = time.monotonic()
     yield
-    print(f"{time.monotonic() - start:7.3f} s  {what}", flush=True)
+    seconds = time.monotonic() - start
+    print(f"{seconds:7.3f} s  {what}", flush=True)
+    assert seconds < limit, f"{what}: over {limit} s"
 
 
 @contextlib.contextmanager
@@ -137,7 +140,8 @@ def share_one_number(keys):
     def sign_in(pair):
         return [Client(f"PHONE {own_number(n)} {keys[n]}") for n in pair]
 
-    with timed("sign in phones"), ThreadPoolExecutor(DESKS) as workers:
+    # The coordinators' long, busy connections mustn't have slowed the way in for others.
+    with timed("sign in phones", limit=4), ThreadPoolExecutor(DESKS) as workers:
         calls = list(workers.map(sign_in, pairs[:CALLS]))
     speeches = [str(i).ljust(4_092, ".") for i in range(CALLS)]
     with timed(f"hold {CALLS} calls at once on one number"):
