@@ -18,6 +18,7 @@ pub const options: listener.Options = listener.Options {
   shutdown_timeout: 4s,
   files_per_connection: 0,
   memory_per_connection: 64 << 10,  // A phone has an outbox as well as its buffers.
+  queues_new_callers: false,        // Signing in is cheap, however much earlier sessions have done.
 }
 
 type Client = coordinator | phone(person: Name, key: KeyDigest)
