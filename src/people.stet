@@ -40,7 +40,11 @@ pub People is store.Tables { may edit }
 
 pub fn People.new() -> People { People {} }
 
-pub fn People.has(self, name: Name) -> Bool { @rows.has(name) }
+pub fn People.has(self, name: Name) -> Bool {
+  claim result == (@number_of(name) is not none)
+
+  @rows.has(name)
+}
 
 // Every search by number goes through here, so that main.stet can say who may make one.
 pub fn People.owner_of(self, number: RealNumber) -> Name? {
@@ -53,6 +57,12 @@ pub fn People.owner_of(self, number: RealNumber) -> Name? {
 pub spec fn People.number_of(self, name: Name) -> RealNumber? { @rows.row(name)?.number }
 
 pub spec fn People.key_of(self, name: Name) -> KeyDigest? { @rows.row(name)?.key }
+
+// This person now has these credentials, and everyone else's are as they were.
+pub spec fn People.has_given(self, before: People, name: Name, credentials: Credentials) -> Bool {
+  @rows.row(name) == credentials
+    and every other: Name { other == name or @rows.row(other) == before.rows.row(other) }
+}
 
 pub fn People.has_key(self, name: Name, key: KeyDigest) -> Bool {
   claim result == (@key_of(name) == key)
@@ -71,12 +81,23 @@ pub fn People.identify(self, credentials: Credentials) -> Name? {
 
 // A name is never given out twice, since its second owner would get the first one's calls.
 pub fn People.enroll(edit self, name: Name, credentials: Credentials) {
+  claim if succeeds {
+    not (old self).has(name) and @has_given(old self, name, credentials)
+  }
+
   if @rows.has(name) or @owner_of(credentials.number) is not none { fail Refusal.taken }
   if @rows.size() >= max_people { fail Refusal.full }
   @rows.insert(name, credentials)
 }
 
 pub fn People.rekey(edit self, name: Name, credentials: Credentials) {
+  claim succeeds
+    == ((old self).has(name) and every other: Name {
+      other == name or (old self).number_of(other) != credentials.number
+    })
+
+  claim if succeeds { @has_given(old self, name, credentials) }
+
   if not @rows.has(name) { fail Refusal.no_person }
   if @owner_of(credentials.number) is some(owner) and owner != name { fail Refusal.taken }
   @rows.put(name, credentials)

@@ -15,8 +15,11 @@ pub data Swap { person: Name, key: KeyDigest, number: RealNumber }
 
 // Returns none if that isn't the person's key, or if the number is in use.
 fn Swap.applied_to(self, state: State) -> State? {
+  // The proofs below would say nothing if this gave up, or left the number as it was.
+  claim if state.people.key_of(@person) == @key and state.is_unused(@number) { result is not none }
   claim if result is some(swapped) {
-    identical(swapped.lines, state.lines)
+    swapped.people.number_of(@person) == @number
+      and identical(swapped.lines, state.lines)
       and every name: Name { swapped.people.key_of(name) == state.people.key_of(name) }
   }
 

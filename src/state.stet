@@ -74,6 +74,13 @@ spec fn State.hides_own_numbers(self) -> Bool {
   }
 }
 
+// This number is neither a stand-in nor anyone's own.
+pub spec fn State.is_unused(self, number: RealNumber) -> Bool {
+  every person: Name { @people.number_of(person) != number } and every stand_in: StandIn {
+    if @lines.is_in_pool(stand_in) { RealNumber.read(stand_in) != number }
+  }
+}
+
 pub proof fn new_state_is_valid() {
   claim State.new().is_valid() and State.new().hides_own_numbers()
 }
@@ -122,11 +129,21 @@ pub fn State.add_number(edit self, number: StandIn) {
 }
 
 pub fn State.enroll(edit self, name: Name, credentials: Credentials) {
+  claim if succeeds {
+    not (old @people).has(name) and @people.has_given(old @people, name, credentials)
+  }
+
+  claim identical(self, State { ..old self, people: @people })
+
   @check_not_in_pool(credentials.number)
   @people.enroll(name, credentials)
 }
 
 pub fn State.rekey(edit self, name: Name, credentials: Credentials) {
+  claim if (old @people).has(name) and (old self).is_unused(credentials.number) { succeeds }
+  claim if succeeds { @people.has_given(old @people, name, credentials) }
+  claim identical(self, State { ..old self, people: @people })
+
   @check_not_in_pool(credentials.number)
   @people.rekey(name, credentials)
 }
