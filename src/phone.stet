@@ -105,11 +105,11 @@ pub inline fn handle(
 
   if not board.is_current(session) { return }
 
-  reply = respond(edit board, edit tx, state, person, request, now) catch reason {
+  reply = respond(edit board, edit tx, state, session, request, now) catch reason {
     wire.refused(reason)
   }
 
-  board.tell(edit tx, person, reply)
+  board.reply(edit tx, session, reply)
 }
 
 spec fn number_used(board: Switchboard, person: Name, request: Request) -> StandIn? {
@@ -136,15 +136,19 @@ fn respond(
   edit board: Switchboard,
   edit tx: Tx,
   state: State,
-  person: Name,
+  session: Session,
   request: Request,
   now: Moment,
 ) -> Text {
-  proved require board.is_undisputed(state, person)
+  spec person = session.person
+
+  proved require board.is_current(session) and board.is_undisputed(state, session.person)
   proved require if request is :dial(number)
-      and state.lines.rows.row((person, number)) is some(line) {
+      and state.lines.rows.row((session.person, number)) is some(line) {
     board.is_allowed(state, line.other)
   }
+
+  claim board.is_current(session)
 
   // A request reaches nobody else, or just one phone. That's at the other end of the sender's live
   // line, it has its person's present key, and it's sent the one notice that the request calls for.
@@ -172,16 +176,16 @@ fn respond(
   }
 
   match request {
-    :lines => return list_lines(state.lines, person)
-    :dial(number) => match routing.route(state.lines, person, number, now) {
-      :to(callee, animal) => board.ring(edit tx, person, number, callee, animal)
+    :lines => return list_lines(state.lines, session.person)
+    :dial(number) => match routing.route(state.lines, session.person, number, now) {
+      :to(callee, animal) => board.ring(edit tx, session.person, number, callee, animal)
       :moved(new_number) => return "ERR moved {new_number}"
       :resting => fail Refusal.resting
       :nowhere => fail Refusal.not_in_service
     }
-    :answer(number) => board.answer(edit tx, person, number)
-    :say(words) => board.say(edit tx, person, words)
-    :hang_up => board.hang_up(edit tx, person)
+    :answer(number) => board.answer(edit tx, session.person, number)
+    :say(words) => board.say(edit tx, session.person, words)
+    :hang_up => board.hang_up(edit tx, session.person)
   }
 
   "OK"

@@ -339,7 +339,17 @@ pub fn news_for(person: Name) -> tasks.Notify { news.derive_from_text(person) }
 
 fn Phone.is_behind(self) -> Bool { @outbox.size >= max_backlog }
 
-pub fn Switchboard.tell(edit self, edit tx: Tx, person: Name, line: Str) {
+// Other modules can write only to the phone whose session they hold.
+pub fn Switchboard.reply(edit self, edit tx: Tx, session: Session, line: Str) {
+  proved require @is_current(session)
+
+  claim @was_sent(old self, session.person, line.bytes, (old self).end_of(session.person))
+  claim @differs_only_for(old self, [session.person])
+
+  @tell(edit tx, session.person, line)
+}
+
+fn Switchboard.tell(edit self, edit tx: Tx, person: Name, line: Str) {
   claim @was_sent(old self, person, line.bytes, (old self).end_of(person))
   claim @differs_only_for(old self, [person])
 
