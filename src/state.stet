@@ -167,6 +167,12 @@ fn State.home_of(self, animal: Name) -> Name {
 }
 
 pub fn State.place(edit self, animal: Name, home: Name) {
+  claim if succeeds {
+    @people.has(home) and (old @animals).row(animal) is none and @animals.row(animal)?.home == home
+  }
+
+  claim @keeps_all_but(old self, animal) and identical(@lines, old @lines)
+
   @check_enrolled(home)
   if @animals.has(animal) { fail Refusal.taken }
   if @animals.size() >= max_animals { fail Refusal.full }
@@ -185,7 +191,11 @@ pub fn State.introduce(edit self, adopter: Name, animal: Name, now: Moment) -> S
     }
   }
 
-  claim if succeeds { @lines.is_live_on(result, adopter, :adopter, animal) }
+  // A line for a name that isn't enrolled would pass to whoever is given that name later.
+  claim if succeeds {
+    @people.has(adopter) and @lines.is_live_on(result, adopter, :adopter, animal)
+  }
+
   claim if (old self).is_valid() and succeeds { @is_valid() }
 
   // It changes no line, or else just two, on a number that was free for both people.
