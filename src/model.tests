@@ -185,8 +185,9 @@ pub fn random_change() -> Text {
 
 fn take_random_step(edit desk: Desk, edit model: Model) {
   if Sim.below(8) == 0 {
-    desk.now += rest / 2
-    model.pass(rest / 2)
+    time = sim.one_of([rest / 2, rest / 2, rest, -rest / 2])  // A clock can be set back.
+    desk.now += time
+    model.pass(time)
   } else {
     request = random_change()
     expect desk.send(request) == model.change(request)
