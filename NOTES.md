@@ -16,6 +16,23 @@
    doesn't. With four numbers, say that the new home holds the first two, ann the first, and bo the
    second and the fourth. Ann gets the third and bo's introduction ends, though the fourth for ann
    and the third for bo would carry both.
+8. **Must people's numbers be safe from someone who has the data folder, or a backup?** For now they
+   aren't. Each is saved as a plain hash, so trying every likely number finds them all. A keyed hash
+   would stop that, but needs a secret that's kept elsewhere, and a `REKEY` of everyone.
+9. **May a coordinator test a guess at someone's number?** For now, yes. `ADD` and `ENROLL` refuse a
+   number that's enrolled, and `REKEY` accepts it only for its owner, which shows whose it is. Hiding
+   that would mean letting two people have one number, and a stand-in be someone's own.
+10. **Is an animal that's placed under a discharged one's name the same animal?** For now, yes. So an
+    adopter who is introduced to the new rex may get the old one's resting number, or be told that
+    it has `moved`. The alternative is to refuse the name until those rests are over.
+11. **Should a ring time out?** For now it doesn't, so one adopter can keep an unattended phone busy
+    for all the others, until a coordinator ends that introduction.
+12. **Should `HANGUP` name its number, as `ANSWER` does?** For now it doesn't, so one that's sent just
+    as the other side hangs up can decline the next caller.
+13. **Should `END` and `REKEY` work on a full disk?** For now they get `ERR down`, so a lost phone
+    goes on working until there's room. The store has a reserve that they could be let use.
+14. **Should a person be removable?** For now nobody is, so the hash of their number is kept for
+    ever, and the 100,000 places are never freed.
 
 ## Rules that must always hold
 1. I never have two live introductions on the same stand-in number.
@@ -27,7 +44,8 @@
 7. An introduction, a move or an ending that was confirmed survives a crash.
 
 ## Other rules
-- An introduction gets the lowest number that's free for both people.
+- An introduction gets the lowest number that's free for both people. Numbers are compared digit by
+  digit from the left, whatever their length.
 - In a move, those who can keep their number do so first. The rest are then given new ones, in the
   order of their old numbers.
 - The old home's number rests after a move, and so does a renumbered adopter's old one. Dialing it
@@ -42,5 +60,5 @@
 - A call rings until it's answered or either side hangs up. Missed calls aren't kept.
 - A coordinator who is silent for ten minutes is disconnected. A phone may be silent for ever.
 - A phone may stop reading for ever too. Once it's far behind, its own requests wait until it reads.
-- Every coordinator may do everything. A coordinator can tell that a number is enrolled, since
-  enrolling it again is refused, but is never shown one.
+- Every coordinator may do everything, but is never shown a person's number.
+- A number that someone has given up by a `REKEY` may be enrolled again, or added to the pool.

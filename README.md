@@ -11,7 +11,8 @@ Coordinators and phones connect over TCP and speak lines of text. What it saves 
 
 `COORDINATORS` holds comma-separated `name:token` pairs. `--data DIR` names another folder, and
 `--rest-days N` (1 to 3,650, and 30 by default) is how long an ended introduction's number rests.
-The relay has no TLS, so put a TLS proxy in front of it on any network that you don't trust.
+The relay has no TLS, so put a TLS proxy in front of it on any network that you don't trust. Have
+the proxy limit each address's connections, since to the relay they all come from one.
 
 ## A first call
 Open three connections, as with `nc 127.0.0.1 7000`. The keys that you get will differ.
@@ -86,10 +87,12 @@ The proofs take the libraries' tables on trust, and say nothing of a request tha
 
 **Of each command.** These stop at what it does to the data. Reading the request, saving it and
 wording the reply are only tested.
+- Enrolling or rekeying sets one person's number and key, and changes nothing else. No name is
+  enrolled twice, and only an enrolled person can be introduced to an animal or given one.
 - Introducing an enrolled adopter to someone else's animal is refused exactly when they aren't
   introduced already and no number is free for both people. It changes nobody else's lines.
-- An ending is accepted exactly when there's such a live introduction. It rests that one's two
-  lines, and changes nothing else.
+- An ending for an enrolled adopter is accepted exactly when there's such a live introduction. It
+  rests that one's two lines, and changes nothing else.
 - A discharge rests every live line about its animal, and changes no other line or animal.
 - A move of a placed animal to an enrolled person is always accepted. If that's a new home, the old
   one's lines about it rest, and each adopter keeps their number if it was free for the new one.
@@ -98,7 +101,8 @@ wording the reply are only tested.
   resting for another animal changes.
 
 **Of calls.** These start where a signed-in phone's request is carried out, and stop at each phone's
-queue of lines to be sent. They leave out the reply to the request itself.
+queue of lines to be sent. They leave out what the reply to the request says.
+- A request is carried out only for a phone that's still signed in.
 - A call's two ends always name each other, on the same number and at matching stages.
 - A request sends `RING`, `ANSWERED` or `HEAR` to at most one other phone. That one is at the other
   end of the sender's live line on that number, and has its person's present key. So a resting
@@ -113,6 +117,10 @@ queue of lines to be sent. They leave out the reply to the request itself.
 a signed-in phone's request or a review of a phone sends to any phone, or to the replies to `POOL`,
 `LINES` and `USAGE`. This leaves out signing in, the coordinators' changes, the log and timing.
 
+**Of signing in.** A number and a key identify a person exactly when both are that person's present
+ones, going by their hashes. The compiler also checks that only a coordinator's change calls the
+function that searches for a number.
+
 ## What's checked as it runs
 A change isn't saved if it would unpair an introduction, lead it to the wrong home, end it with no
 rest, cut a rest short or give a live or resting number to a stranger. This repeats most of the first
@@ -123,6 +131,8 @@ three proved rules, in separate code. That it never refuses a fair change is onl
   different numbers play the same random histories, guesses included, and have to send the same to
   every connection. `ADD`, `ENROLL` and `REKEY` do tell a coordinator that a number is in use, and
   what people choose to say in a call is passed on unchanged.
+- That how long a failed sign-in takes doesn't show whether its number is enrolled. slow/timing.py
+  measures that, and has to be run by hand.
 - That no log or file has a real number, by searching them after one scripted conversation. The
   relay hashes each one as it's read, and keeps only the hash. Numbers are short enough to guess
   from a hash, so keep the data folder private.
@@ -130,6 +140,8 @@ three proved rules, in separate code. That it never refuses a fair change is onl
   lasts, and the usage report. These are compared with a plain model on random histories.
 - Signing in and out, each reply to a phone, and that queued lines reach the right connection. All
   that the running relay sends is compared with a plain model of calls on random histories.
+- That a phone which stops reading keeps its connection while it's signed in, and loses it once it's
+  signed out.
 - That clients can act at once. Endings, discharges, moves, rekeyings and a second coordinator are
   raced with calls, and rekeyings with sign-ins. What's sent has to fit some order of the requests,
   apart from the two cases in NOTES.md, of a phone that's signed out and a change that's undone.
@@ -142,4 +154,5 @@ talk.stet signs a connection in, and hands it to coordinator.stet (with commands
 phone.stet. privacy.stet is only proofs.
 
 The plain models are in model.tests and call_model.tests, and calls.tests, races.tests and
-privacy.tests run the real main by them. test/largest.py runs the built relay at its limits.
+privacy.tests run the real main by them. stalls.tests has phones that stop reading. test/largest.py
+runs the built relay at its limits, and test/stalled.py tries to use up its connections.
