@@ -58,8 +58,9 @@ the order of their old numbers, and each gets the lowest number that's then free
 introduction can end as `exhausted` though another way of sharing out the numbers would have
 carried it along.
 
-After `ERR down` or no reply, a change may or may not have been saved. `LINES` shows which, and
-`REKEY` replaces a key that never arrived.
+After `ERR down` or no reply, a change may or may not have been saved, or may still be on its way to
+the disk. Once a later change has been saved, `LINES` shows which. `REKEY` replaces a key that never
+arrived.
 
 | After `PHONE number key` | What it does | The other phone gets |
 |-|-|-|

@@ -129,23 +129,38 @@ test "a rest lasts 30 days, even through a restart with a shorter one" {
   })
 }
 
-// This runs many times, with a crash, a power loss or a disk fault at each step in turn.
-test "whatever fails, a move happens whole or not at all, and a confirmed one is kept" {
+fn check_move_is_whole(replay: Str = "") {
   with_relay(() => {
     _ = set_up_rescue()
     for line in ["INTRODUCE ann rex", "INTRODUCE bo rex"] {
       expect send("desk", line).starts_with("OK")
     }
 
-    reply = simulate(() => send("desk", "MOVE rex gus"))
+    reply = simulate(replay: replay, () => send("desk", "MOVE rex gus"))
 
     sign_in_coordinator("after")
+
+    // The move may still be on its way to the disk, and could land between the two listings. A
+    // later change is confirmed only once it has.
+    expect send("after", "ADD +15550199") == "OK"
+
     both = "OK 2\n+15550100 foster rex ann live\n+15550101 foster rex bo live"
     (at_fay, at_gus) = (send("after", "LINES fay"), send("after", "LINES gus"))
     was_saved = at_gus == both and at_fay.count("resting") == 2
     was_dropped = at_fay == both and at_gus == "OK 0"
     expect was_saved or (was_dropped and not reply.starts_with("OK"))
   })
+}
+
+// This runs many times, with a crash, a power loss or a disk fault at each step in turn.
+test "whatever fails, a move happens whole or not at all, and a confirmed one is kept" {
+  check_move_is_whole()
+}
+
+test "a move is whole if its coordinator is cut off while a slow disk saves it" {
+  check_move_is_whole(
+    "random_fault(step, 1), random_fault(step, 2), random_fault(step, 5), order(3770521472), dice(137324)"
+  )
 }
 
 // The states of a person's lines, as in "live resting".
