@@ -20,15 +20,15 @@
    aren't. Each is saved as a plain hash, so trying every likely number finds them all. A keyed hash
    would stop that, but needs a secret that's kept elsewhere, and a `REKEY` of everyone.
 9. **May a coordinator test a guess at someone's number?** For now, yes. `ADD` and `ENROLL` refuse a
-   number that's enrolled, and `REKEY` accepts it only for its owner, which shows whose it is. Hiding
-   that would mean letting two people have one number, and a stand-in be someone's own.
-10. **Is an animal that's placed under a discharged one's name the same animal?** For now, yes. So an
-    adopter who is introduced to the new rex may get the old one's resting number, or be told that
-    it has `moved`. The alternative is to refuse the name until those rests are over.
+   number that's enrolled, and `REKEY` accepts it only for its owner, which shows whose it is.
+   Hiding that would mean letting two people have one number, and a stand-in be someone's own.
+10. **Is an animal that's placed under a discharged one's name the same animal?** For now, yes. So
+    an adopter who is introduced to the new rex may get the old one's resting number, or be told
+    that it has `moved`. The alternative is to refuse the name until those rests are over.
 11. **Should a ring time out?** For now it doesn't, so one adopter can keep an unattended phone busy
     for all the others, until a coordinator ends that introduction.
-12. **Should `HANGUP` name its number, as `ANSWER` does?** For now it doesn't, so one that's sent just
-    as the other side hangs up can decline the next caller.
+12. **Should `HANGUP` name its number, as `ANSWER` does?** For now it doesn't, so one that's sent
+    just as the other side hangs up can decline the next caller.
 13. **Should `END` and `REKEY` work on a full disk?** For now they get `ERR down`, so a lost phone
     goes on working until there's room. The store has a reserve that they could be let use.
 14. **Should a person be removable?** For now nobody is, so the hash of their number is kept for
@@ -55,8 +55,8 @@
 - A phone isn't told of a new introduction or a move unless a call is cut. It can ask with `LINES`.
 - If two coordinators' changes are saved together, and the second undoes the first, as when one ends
   an introduction and the other makes it again, its call may go on uncut.
-- A phone that's signed out isn't sent the lines that were still waiting for it. If it isn't reading,
-  it's disconnected after a second, with no `BYE`.
+- A phone that's signed out isn't sent the lines that were still waiting for it. If it isn't
+  reading, it's disconnected after a second, with no `BYE`.
 - A call rings until it's answered or either side hangs up. Missed calls aren't kept.
 - A coordinator who is silent for ten minutes is disconnected. A phone may be silent for ever.
 - A phone may stop reading for ever too. Once it's far behind, its own requests wait until it reads.

@@ -124,8 +124,8 @@ function that searches for a number.
 
 ## What's checked as it runs
 A change isn't saved if it would unpair an introduction, lead it to the wrong home, end it with no
-rest, cut a rest short or give a live or resting number to a stranger. This repeats most of the first
-three proved rules, in separate code. That it never refuses a fair change is only tested.
+rest, cut a rest short or give a live or resting number to a stranger. This repeats most of the
+first three proved rules, in separate code. That it never refuses a fair change is only tested.
 
 ## What's only tested
 - That signing in and the coordinators' changes give no number away. Two relays whose people have
