@@ -1,7 +1,9 @@
 # Notes
 
 ## Open questions about the spec
-None.
+1. **Should `DISCHARGE` get `ERR down` on a full disk?** The ticket that let `END` and `REKEY` work
+   there says that other changes do, "as now". But a discharge already worked, since the store lets
+   a change that removes a row use its reserve. For now it still does.
 
 ## Rules that must always hold
 1. I never have two live introductions on the same stand-in number.
@@ -48,7 +50,7 @@ None.
 - Every coordinator may do everything, but is never shown a person's number.
 - A coordinator can test a guess at a number. `ADD` and `ENROLL` refuse one that's enrolled, and
   `REKEY` accepts it only for its owner, which shows whose it is.
-- `END` and `REKEY` work on a full disk for as long as the store's reserve lasts. Other changes get
-  `ERR down`.
+- `END` and `REKEY` work on a full disk for as long as the store's reserve lasts, and so does
+  `DISCHARGE`. Other changes get `ERR down`.
 - Nobody can be removed, so the 100,000 places are never freed.
 - A number that someone has given up by a `REKEY` may be enrolled again, or added to the pool.

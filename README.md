@@ -60,7 +60,8 @@ carried it along.
 
 After `ERR down` or no reply, a change may or may not have been saved, or may still be on its way to
 the disk. Once a later change has been saved, `LINES` shows which. `REKEY` replaces a key that never
-arrived.
+arrived. On a full disk, `END`, `REKEY` and `DISCHARGE` work for as long as the store's small
+reserve lasts, and other changes get `ERR down`.
 
 | After `PHONE number key` | What it does | The other phone gets |
 |-|-|-|
@@ -147,6 +148,7 @@ first three proved rules, in separate code. That it never refuses a fair change 
   raced with calls, and rekeyings with sign-ins. What's sent has to fit some order of the requests,
   apart from the two cases in NOTES.md, of a phone that's signed out and a change that's undone.
 - That a confirmed introduction, move, ending or rekeying survives crashes and disk faults.
+- Which changes work on a full disk, which is a simulated one.
 
 ## The code
 In src/, lines.stet assigns numbers, moves.stet carries them to a new home, state.stet has the rules

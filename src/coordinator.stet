@@ -31,10 +31,11 @@ fn respond(line: [u8], rest: Rest) -> Text {
 }
 
 fn save(change: commands.Change, rest: Rest) -> Text {
-  reply = database.change(
-    rules.no_caller(),
-    (state, tx) => commands.apply(edit state, change, tx.now, rest),
-  ) catch error.Error(failure) {
+  reply = database.change(rules.no_caller(), (state, tx) => {
+    // These are how a coordinator stops a nuisance or a lost phone, so they may use the reserve.
+    if change is :end(_, _) | :rekey(_, _) { tx.allow_when_full() }
+    commands.apply(edit state, change, tx.now, rest)
+  }) catch error.Error(failure) {
     Log.line("can't save a change: {failure}")
     wire.refused(:down)
   }

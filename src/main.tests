@@ -4,7 +4,7 @@ import server/scenarios {
   checkpoint, close, count_writes_containing, day, kill, move_clock, power_loss, send_sigterm,
   set_disk_fault, start, wait, write_bytes,
 }
-import ./scene { receive, send, sign_in_coordinator, with_relay }
+import ./scene { receive, send, set_free_bytes, sign_in_coordinator, with_relay }
 
 with scenarios
 
@@ -417,6 +417,7 @@ test "a change to another introduction leaves a call alone" {
   })
 }
 
+// On this full disk every write fails, even one to the reserve.
 test "an ending that a full disk refuses doesn't cut the call" {
   with_phones(["INTRODUCE ann rex"], () => {
     connect_call("ann", "+15550100", "fay")
@@ -466,6 +467,59 @@ test "a call whose introduction is ended and renewed at once is cut at both ends
     seen = (send("ann", "SAY Hello"), receive("fay"))
     expect seen == ("CUT +15550100\nERR no_call", "CUT +15550100")
       or (is_live and seen == ("OK", "HEAR Hello"))
+  })
+}
+
+// ## A full disk
+
+test "an ending and a rekeying work on a full disk, and survive a crash" {
+  with_phones(["INTRODUCE ann rex", "INTRODUCE bo rex"], () => {
+    set_free_bytes(0)
+    expect send("desk", "PLACE tom fay") == "ERR down"
+    expect send("desk", "END bo rex") == "OK"
+    key = new_key("REKEY ann +15559000")
+    expect receive("ann") == "BYE signed_out"
+
+    if each(false, true) { kill() } else { power_loss() }
+    if each(false, true) { set_free_bytes(1 << 30) }
+    start([])
+    expect send("new", "PHONE +15559000 {key}") == "OK"
+    sign_in_coordinator("after")
+    expect line_states("bo") == "resting"
+    expect send("after", "END ann rex") == "OK"
+  })
+}
+
+test "a change that only adds is refused by a full disk, even beside an ending or after one" {
+  with_phones(["INTRODUCE ann rex", "INTRODUCE bo rex"], () => {
+    sign_in_coordinator("desk-b")
+    other = each(
+      "ADD +15550199",
+      "ENROLL eve +15559009",
+      "PLACE tom fay",
+      "INTRODUCE ann kit",
+      "MOVE rex gus",
+    )
+
+    set_free_bytes(0)
+    replies = simulate(
+      only: [],
+      () => tasks.all(() => send("desk", "END bo rex"), () => send("desk-b", other)),
+    )
+    expect replies == ("OK", "ERR down")
+    expect send("desk", other) == "ERR down"
+    wait(1m)
+    expect send("desk", other) == "ERR down"
+    expect send("desk", "END ann rex") == "OK"
+  })
+}
+
+// The store lets any small change that removes a row use its reserve (NOTES.md).
+test "a discharge works on a full disk" {
+  with_phones(["INTRODUCE ann rex", "INTRODUCE bo rex"], () => {
+    set_free_bytes(0)
+    expect send("desk", "PLACE tom fay") == "ERR down"
+    expect send("desk", "DISCHARGE rex") == "OK 2"
   })
 }
 

@@ -1,5 +1,5 @@
 // Helpers for the tests that run the real main on a simulated network, disk and clock.
-import server/scenarios { write_bytes }
+import server/scenarios { main_host, write_bytes }
 import ./main
 
 pub const token = "a-token-for-the-tests"
@@ -24,4 +24,9 @@ pub fn receive(connection: Str) -> Text {
 
 pub fn sign_in_coordinator(connection: Str) {
   expect send(connection, "COORDINATOR {token}") == "OK"
+}
+
+// Unlike `set_disk_fault(:full)`, this leaves the store the use of its reserve.
+pub fn set_free_bytes(bytes: Int) {
+  main_host().edit_disk(disk => { disk.free_bytes = bytes })
 }
