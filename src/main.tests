@@ -306,6 +306,21 @@ test "nothing is heard until the one who was rung answers that very call" {
   })
 }
 
+test "a late hang-up doesn't decline the next caller" {
+  with_phones(["INTRODUCE ann rex", "INTRODUCE bo rex"], () => {
+    connect_call("ann", "+15550100", "fay")
+    expect send("ann", "HANGUP +15550100") == "OK"
+    expect send("bo", "DIAL +15550101") == "OK"
+    expect receive("fay") == "HUNGUP +15550100\nRING +15550101 rex"
+
+    expect send("fay", "HANGUP +15550100") == "ERR no_call"
+    expect send("fay", "HANGUP 12\nHANGUP +15550101 now") == "ERR bad\nERR bad"
+    expect receive("bo") == ""
+    expect send("fay", "ANSWER +15550101\nHANGUP") == "OK\nOK"
+    expect receive("bo") == "ANSWERED +15550101\nHUNGUP +15550101"
+  })
+}
+
 test "speech can't pass for a notice" {
   with_phones(["INTRODUCE ann rex"], () => {
     connect_call("ann", "+15550100", "fay")
