@@ -82,6 +82,7 @@ fn Exchange.respond(edit self, person: Str, line: Str) -> Text {
       @tell(open.other(person), "HEAR {word}")
     }
     ["HANGUP"] if call is not none => @hang_up(person)
+    ["HANGUP", number] if call?.number == number => @hang_up(person)
     else => return "ERR no_call"
   }
 
@@ -157,7 +158,7 @@ pub fn Exchange.random_step(self, unused: Str) -> Step {
 
   live = pool.filter(number => @rescue.dial(person, number) is :to(_, _))
   number = sim.one_of(if live.is_empty() or Sim.below(4) == 0 { pool } else { live })
-  match Sim.below(32) {
+  match Sim.below(35) {
     0..=8 => Step { connection: "desk", line: random_change() }
     9..=15 => Step { connection, line: "DIAL {number}" }
     16..=21 => Step { connection, line: "ANSWER {number}" }
@@ -166,6 +167,7 @@ pub fn Exchange.random_step(self, unused: Str) -> Step {
     28 => Step { connection, line: "LINES" }
     29 => Step { connection, line: "DROP" }
     30 => Step { connection: "desk", line: "REKEY {person}" }
+    31..=33 => Step { connection, line: "HANGUP {number}" }
     else => sign_in
   }
 }

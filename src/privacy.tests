@@ -28,7 +28,7 @@ fn random_history() -> List<Step> {
     if step.line.starts_with("PHONE") {
       steps.push(Step { connection: "stranger-{n}", line: "PHONE {guess} wrong" })
     } else if step.connection != "desk" and Sim.below(4) == 0 {
-      steps.push(Step { ..step, line: "{sim.one_of(["DIAL", "ANSWER"])} {guess}" })
+      steps.push(Step { ..step, line: "{sim.one_of(["DIAL", "ANSWER", "HANGUP"])} {guess}" })
     }
 
     _ = exchange.play([step])

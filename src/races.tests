@@ -106,6 +106,11 @@ test "a change races with speech" {
   race(talking, [each(changes), "ann> SAY hi", each("di> SAY hello", "di> DROP")])
 }
 
+test "a hang-up that names its call races with that call's end, and with the next caller" {
+  ending = each("ann> HANGUP +15550100", "ann> DROP", "desk> END ann rex")
+  race(each(ringing, talking), [ending, "bo> DIAL +15550101", "di> HANGUP +15550100"])
+}
+
 test "a rekeying races with a sign-in by the old key, and a call" {
   race(each([], talking), [
     "desk> REKEY di",
