@@ -69,7 +69,11 @@ reserve lasts, and other changes get `ERR down`.
 | `DIAL number` | Rings the other party. A renumbered adopter gets `ERR moved new-number`. | `RING number animal` |
 | `ANSWER number` | Picks up. | `ANSWERED number` |
 | `SAY words` | Speaks. It gets `ERR busy` while the listener is far behind. | `HEAR words` |
-| `HANGUP` | Ends or declines a call, as a dropped connection does too. | `HUNGUP number` |
+| `HANGUP number` | Ends or declines a call on that number, or else gets `ERR no_call`. | `HUNGUP number` |
+| `HANGUP` | Ends or declines any call, as a dropped connection does too. | `HUNGUP number` |
+
+Give `HANGUP` its number. A bare one that's sent just as the other side hangs up can decline the
+next caller.
 
 Both phones get `CUT number` if their introduction ends or its animal moves during a call. A phone
 gets `BYE signed_out` if its person is rekeyed or signs in elsewhere. Any client may get `BYE full`
@@ -111,6 +115,8 @@ queue of lines to be sent. They leave out what the reply to the request says.
   number rings nobody, and an old home or a rekeyed phone is sent no more speech.
 - Dialing a live number rings the other phone if it's signed in, isn't far behind in reading, and
   neither is in a call. Only the phone that was rung can answer, and nothing is heard until then.
+- A hang-up that names a number ends the sender's call if it's on that number, and never ends a call
+  on another.
 - After a review of the switchboard, every call is on a live introduction and every phone has its
   person's present key. A phone is left alone if that was already true of it and of the other end
   of its call. That a review follows each coordinator's change is only tested.

@@ -14,7 +14,7 @@ import ./wire
 // How long a phone that's been signed out has to take its last lines.
 const goodbye_time = 1s
 
-pub type Request = lines | dial(StandIn) | answer(StandIn) | say(Text) | hang_up
+pub type Request = lines | dial(StandIn) | answer(StandIn) | say(Text) | hang_up(StandIn?)
 
 fn parse(line: Str) -> Request {
   if line.strip_prefix("SAY ") is some(words) {
@@ -27,7 +27,8 @@ fn parse(line: Str) -> Request {
     ["LINES"] => :lines
     ["DIAL", number] => :dial(wire.stand_in(number))
     ["ANSWER", number] => :answer(wire.stand_in(number))
-    ["HANGUP"] => :hang_up
+    ["HANGUP"] => :hang_up(none)
+    ["HANGUP", number] => :hang_up(wire.stand_in(number))
     ["LINES" | "DIAL" | "ANSWER" | "SAY" | "HANGUP", ..] => fail Refusal.bad
     else => fail Refusal.unknown
   }
@@ -115,8 +116,8 @@ pub inline fn handle(
 spec fn number_used(board: Switchboard, person: Name, request: Request) -> StandIn? {
   match request {
     :lines => none
-    :dial(number) | :answer(number) => number
-    :say(_) | :hang_up => board.end_of(person)?.number
+    :dial(number) | :answer(number) | :hang_up(some(number)) => number
+    :say(_) | :hang_up(none) => board.end_of(person)?.number
   }
 }
 
@@ -128,7 +129,7 @@ spec fn notice(state: State, person: Name, number: StandIn, request: Request) ->
     :dial(_) => "RING ".bytes + number.bytes + " ".bytes + line.animal.bytes
     :answer(_) => "ANSWERED ".bytes + number.bytes
     :say(words) => "HEAR ".bytes + words.bytes
-    :hang_up => "HUNGUP".bytes + " ".bytes + number.bytes
+    :hang_up(_) => "HUNGUP".bytes + " ".bytes + number.bytes
   }
 }
 
@@ -175,6 +176,13 @@ fn respond(
     succeeds and board.end_of(line.other) == Call { number, other: person, stage: :ringing }
   }
 
+  // A hang-up that names a number leaves alone every call on another.
+  claim if request is :hang_up(some(number)) {
+    every anyone: Name {
+      (old board).end_of(anyone)?.number == number or board.is_unchanged(old board, anyone)
+    }
+  }
+
   match request {
     :lines => return list_lines(state.lines, session.person)
     :dial(number) => match routing.route(state.lines, session.person, number, now) {
@@ -185,7 +193,7 @@ fn respond(
     }
     :answer(number) => board.answer(edit tx, session.person, number)
     :say(words) => board.say(edit tx, session.person, words)
-    :hang_up => board.hang_up(edit tx, session.person)
+    :hang_up(number) => board.hang_up(edit tx, session.person, number)
   }
 
   "OK"

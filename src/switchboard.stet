@@ -246,15 +246,19 @@ pub fn Switchboard.say(edit self, edit tx: Tx, person: Name, words: Str) {
   @tell(edit tx, call.other, "HEAR {words}")
 }
 
-pub fn Switchboard.hang_up(edit self, edit tx: Tx, person: Name) {
-  claim succeeds == ((old self).end_of(person) is not none)
+// A phone that names no number could decline a later call than the one that it meant to end.
+pub fn Switchboard.hang_up(edit self, edit tx: Tx, person: Name, number: StandIn?) {
+  claim succeeds
+    == ((old self).end_of(person) is some(call) and (number is none or number == call.number))
   claim if succeeds {
     @was_set(old self, person, none) and @has_dropped(old self, person, "HUNGUP")
   } else {
     identical(self, old self)
   }
 
-  _ = @drop_call(edit tx, person, "HUNGUP") else fail Refusal.no_call
+  call = @call_of(person) else fail Refusal.no_call
+  if number is some(named) and named != call.number { fail Refusal.no_call }
+  _ = @drop_call(edit tx, person, "HUNGUP")
 }
 
 pub fn Switchboard.partner_of(self, person: Name) -> Name? { @call_of(person)?.other }
