@@ -11,6 +11,7 @@ Coordinators and phones connect over TCP and speak lines of text. What it saves 
 
 `COORDINATORS` holds comma-separated `name:token` pairs. `--data DIR` names another folder, and
 `--rest-days N` (1 to 3,650, and 30 by default) is how long an ended introduction's number rests.
+`--ring-seconds N` (1 to 600, and 60 by default) is how long a call rings.
 The relay has no TLS, so put a TLS proxy in front of it on any network that you don't trust. Have
 the proxy limit each address's connections, since to the relay they all come from one.
 
@@ -75,6 +76,9 @@ reserve lasts, and other changes get `ERR down`.
 Give `HANGUP` its number. A bare one that's sent just as the other side hangs up can decline the
 next caller.
 
+A call that has rung for its time ends. The caller gets `UNANSWERED number`, the other phone gets
+`HUNGUP number`, and both are free.
+
 Both phones get `CUT number` if their introduction ends or its animal moves during a call. A phone
 gets `BYE signed_out` if its person is rekeyed or signs in elsewhere. Any client may get `BYE full`
 or `BYE too_long`.
@@ -117,6 +121,9 @@ queue of lines to be sent. They leave out what the reply to the request says.
   neither is in a call. Only the phone that was rung can answer, and nothing is heard until then.
 - A hang-up that names a number ends the sender's call if it's on that number, and never ends a call
   on another.
+- Timing a ring out ends a call exactly when it's unanswered and past the deadline that its own
+  `DIAL` was given. It tells both phones, and touches no other. That the deadline is `--ring-seconds`
+  away, and that the timer goes off then, is only tested.
 - After a review of the switchboard, every call is on a live introduction and every phone has its
   person's present key. A phone is left alone if that was already true of it and of the other end
   of its call. That a review follows each coordinator's change is only tested.

@@ -13,7 +13,13 @@ pub data Step { connection: Text, line: Text }
 // What each connection was sent. One that was sent nothing has no entry.
 pub type Transcript = Map<Text, Text>
 
-data Call { caller: Text, callee: Text, number: Text, is_answered: Bool = false }
+data Call {
+  caller: Text,
+  callee: Text,
+  number: Text,
+  is_answered: Bool = false,
+  age: Duration = 0s,
+}
 
 fn Call.has(self, person: Str) -> Bool { person == @caller or person == @callee }
 
@@ -32,6 +38,17 @@ pub type Exchange {
 pub fn Exchange.new() -> Exchange { Exchange {} }
 
 pub fn Exchange.pass(edit self, time: Duration) { @rescue.pass(time) }
+
+// Returns what the connections are sent while nobody does anything for this long.
+pub fn Exchange.wait(edit self, time: Duration, ring_time: Duration) -> Transcript {
+  for edit call in @calls { call.age += time }
+  for call in @calls.filter(call => not call.is_answered and call.age >= ring_time) {
+    @tell(call.caller, "UNANSWERED {call.number}")
+    @hang_up(call.caller)
+  }
+
+  @play([])
+}
 
 // Returns what the connections are sent if these steps are taken one at a time.
 pub fn Exchange.play(edit self, steps: [Step]) -> Transcript {

@@ -1,4 +1,4 @@
-// relay --listen HOST:PORT [--data DIR] [--rest-days N]
+// relay --listen HOST:PORT [--data DIR] [--rest-days N] [--ring-seconds N]
 //
 // Lets foster homes and adopters talk through a small pool of stand-in numbers. COORDINATORS holds
 // the coordinators' tokens, as name:token pairs. README.md describes the protocol.
@@ -32,20 +32,23 @@ claim never uses people.People.owner_of except [commands.apply]
 claim never uses listener.Connection.send except [wire.send]
 
 type RestDays = Int where 1 <= it <= 3_650
+type RingSeconds = Int where 1 <= it <= 600
 
 data Options is cli.Cli {
-  listen: net.Address,       // where phones and coordinators connect
-  data: cli.File?,           // the folder that holds what the relay saves (data by default)
-  rest_days: RestDays = 30,  // how long the number of an ended introduction rests
+  listen: net.Address,             // where phones and coordinators connect
+  data: cli.File?,                 // the folder that holds what the relay saves (data by default)
+  rest_days: RestDays = 30,        // how long the number of an ended introduction rests
+  ring_seconds: RingSeconds = 60,  // how long a call rings before it ends unanswered
 }
 
 fn run_listener(options: Options, coordinators: config.Tokens) {
+  (rest, ring_time) = (24h * options.rest_days, 1s * options.ring_seconds)
   has_listened = listener.serve(
     options.listen.host,
     options.listen.port,
     talk.options,
     port => Console.line("listening on {options.listen.line_with_port(port)}"),
-    connection => talk.handle_connection(edit connection, coordinators, 24h * options.rest_days),
+    connection => talk.handle_connection(edit connection, coordinators, rest, ring_time),
     talk.send_goodbye,
   )
   if not has_listened { tasks.quit(1) }

@@ -1,8 +1,8 @@
 // These tests run the real main on a simulated network, disk and clock.
 import tasks
 import server/scenarios {
-  checkpoint, close, count_writes_containing, day, kill, move_clock, power_loss, send_sigterm,
-  set_disk_fault, start, wait, write_bytes,
+  checkpoint, close, count_writes_containing, day, kill, move_clock, power_loss, run_command,
+  send_sigterm, set_disk_fault, start, wait, write_bytes,
 }
 import ./scene { receive, send, set_free_bytes, sign_in_coordinator, with_relay }
 
@@ -260,8 +260,8 @@ test "whatever fails, a lost phone can't sign in after a confirmed rekeying" {
 
 // Sets up the rescue, sends these requests from its desk, and signs in everyone's phone on a
 // connection that's named after them.
-fn with_phones(requests: [Str], scenario: fn()) {
-  with_relay(() => {
+fn with_phones(requests: [Str], flags: [Str] = [], scenario: fn()) {
+  with_relay(flags, () => {
     sign_ins = set_up_rescue()
     for request in requests { expect send("desk", request).starts_with("OK") }
     for person, sign_in in sign_ins { expect send(person, sign_in) == "OK" }
@@ -394,6 +394,91 @@ test "a listener who falls behind stays connected, and hears all that was accept
     expect receive("fay").lines()
       == List.filled(replies.count(reply => reply == "OK"), "HEAR {words}")
     expect send("ann", "SAY Again") == "OK"
+  })
+}
+
+// ## Rings that aren't answered
+
+const short_rings: [Str] = ["--ring-seconds", "2"]
+
+test "a ring ends on time, and leaves both phones free" {
+  (flags, ms) = each((short_rings, 2_000), ([], 60_000), (["--ring-seconds", "600"], 600_000))
+  with_phones(["INTRODUCE ann rex", "INTRODUCE bo rex"], flags, () => {
+    dialed_at = checkpoint().at
+    expect send("ann", "DIAL +15550100") == "OK"
+    expect send("bo", "DIAL +15550101") == "ERR busy"
+    expect write_bytes("ann", "", 20m).bytes() == "UNANSWERED +15550100\n"
+
+    // A read returns 100 ms after its reply.
+    expect ms <= checkpoint().at - 100 - dialed_at < ms + 1_000
+    expect receive("fay") == "RING +15550100 rex\nHUNGUP +15550100"
+    expect send("fay", "ANSWER +15550100") == "ERR no_call"
+    (caller, number) = each(("bo", "+15550101"), ("ann", "+15550100"))
+    connect_call(caller, number, "fay")
+  })
+}
+
+test "each ring has its own full time, and an answered call has no limit" {
+  with_phones(["INTRODUCE ann rex"], short_rings, () => {
+    expect send("ann", "DIAL +15550100") == "OK"
+    wait(1.4s)
+    expect send("ann", "HANGUP\nDIAL +15550100") == "OK\nOK"
+    wait(1.4s)
+    expect send("fay", "ANSWER +15550100")
+      == "RING +15550100 rex\nHUNGUP +15550100\nRING +15550100 rex\nOK"
+    wait(4s)
+    expect send("ann", "SAY hello") == "ANSWERED +15550100\nOK"
+    expect receive("fay") == "HEAR hello"
+  })
+}
+
+test "a ring that's cut doesn't time out as well" {
+  with_phones(["INTRODUCE ann rex"], short_rings, () => {
+    expect send("ann", "DIAL +15550100") == "OK"
+    expect send("desk", "END ann rex") == "OK"
+    wait(3s)
+    expect receive("ann") == "CUT +15550100"
+    expect receive("fay") == "RING +15550100 rex\nCUT +15550100"
+  })
+}
+
+test "changing the date doesn't change how long a call rings" {
+  with_phones(["INTRODUCE ann rex"], () => {
+    expect send("ann", "DIAL +15550100") == "OK"
+    move_clock(each(day, -day))
+    wait(58s)
+    expect receive("ann") == ""
+    wait(1s)
+    expect receive("ann") == "UNANSWERED +15550100"
+  })
+}
+
+test "an answer that races the limit connects both phones or neither" {
+  with_phones(["INTRODUCE ann rex"], short_rings, () => {
+    delay = each(1_999ms, 2_000ms, 2_001ms, 2_002ms)
+    (_, answer) = simulate(
+      only: [],
+      () => tasks.all(
+        () => send("ann", "DIAL +15550100"),
+        () => {
+          wait(delay)
+          send("fay", "ANSWER +15550100")
+        },
+      ),
+    )
+
+    wait(3s)
+    seen = (answer.trim_prefix("RING +15550100 rex\n"), send("ann", "SAY hi"), receive("fay"))
+    expect seen == ("OK", "ANSWERED +15550100\nOK", "HEAR hi")
+      or seen == ("HUNGUP +15550100\nERR no_call", "UNANSWERED +15550100\nERR no_call", "")
+  })
+}
+
+test "the relay doesn't start with a ring's time that's out of range" {
+  with_relay(() => {
+    send_sigterm()
+    result = run_command("--listen 127.0.0.1:8090 --ring-seconds {each(0, 601)}")
+    expect result.exit_code == 2 and result.stderr.contains("--ring-seconds")
   })
 }
 

@@ -41,22 +41,28 @@ fn sign_out(session: Session) {
   shared_state.change(Board, (board, tx) => board.sign_out(edit tx, session))
 }
 
-pub fn serve(edit connection: listener.Connection, person: Name, key: KeyDigest) {
+pub fn serve(
+  edit connection: listener.Connection,
+  person: Name,
+  key: KeyDigest,
+  ring_time: Duration,
+) {
   online = Online {
     session: shared_state.change(Board, (board, tx) => board.sign_in(edit tx, person, key)),
   }
 
-  // A phone that has stopped reading can't be told to go, and mustn't keep its connection.
+  // The second task goes on while the phone isn't reading. Its rings still have to end then, and if
+  // it's signed out, it can't be told to go and mustn't keep its connection.
   tasks.cancel_when(
-    () => converse(edit connection, online.session),
+    () => converse(edit connection, online.session, ring_time),
     () => {
-      switchboard.wait_for_sign_out(online.session)
+      switchboard.time_rings_until_sign_out(online.session)
       _ = tasks.sleep(goodbye_time)
     },
   )
 }
 
-fn converse(edit connection: listener.Connection, session: Session) {
+fn converse(edit connection: listener.Connection, session: Session, ring_time: Duration) {
   wire.send_line(edit connection, "OK")
 
   // A phone may be silent, or stop reading, for as long as it likes. TCP drops a dead one.
@@ -79,9 +85,9 @@ fn converse(edit connection: listener.Connection, session: Session) {
       continue
     }
 
-    now = Clock.now()
+    (now, ring_until) = (Clock.now(), Clock.monotonic() + ring_time)
     switchboard.change((board, tx, state) => {
-      handle(edit board, edit tx, state, session, request, now)
+      handle(edit board, edit tx, state, session, request, now, ring_until)
     })
   }
 }
@@ -94,6 +100,7 @@ pub inline fn handle(
   session: Session,
   request: Request,
   now: Moment,
+  ring_until: MonotonicTime,  // When a call that this request dials stops ringing.
 ) {
   // A coordinator's change may have been saved since the last review, so this looks again at each
   // phone that the request could reach.
@@ -106,7 +113,7 @@ pub inline fn handle(
 
   if not board.is_current(session) { return }
 
-  reply = respond(edit board, edit tx, state, session, request, now) catch reason {
+  reply = respond(edit board, edit tx, state, session, request, now, ring_until) catch reason {
     wire.refused(reason)
   }
 
@@ -140,6 +147,7 @@ fn respond(
   session: Session,
   request: Request,
   now: Moment,
+  ring_until: MonotonicTime,
 ) -> Text {
   spec person = session.person
 
@@ -173,7 +181,8 @@ fn respond(
       and line.rests_until is none
       and (old board).end_of(person) is none
       and (old board).can_be_rung(line.other) {
-    succeeds and board.end_of(line.other) == Call { number, other: person, stage: :ringing }
+    succeeds
+      and board.end_of(line.other) == Call { number, other: person, stage: :ringing(ring_until) }
   }
 
   // A hang-up that names a number leaves alone every call on another.
@@ -186,7 +195,7 @@ fn respond(
   match request {
     :lines => return list_lines(state.lines, session.person)
     :dial(number) => match routing.route(state.lines, session.person, number, now) {
-      :to(callee, animal) => board.ring(edit tx, session.person, number, callee, animal)
+      :to(callee, animal) => board.ring(edit tx, session.person, number, callee, animal, ring_until)
       :moved(new_number) => return "ERR moved {new_number}"
       :resting => fail Refusal.resting
       :nowhere => fail Refusal.not_in_service

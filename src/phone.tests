@@ -21,7 +21,8 @@ fn Relay.new() -> Relay {
 
 fn Relay.send(edit self, person: Str, line: Str) -> Text {
   var tx = Tx.for_test()
-  handle(edit @board, edit tx, @desk.state, @sessions[person], parse(line), @desk.now)
+  ring_until = MonotonicTime.distant_future()
+  handle(edit @board, edit tx, @desk.state, @sessions[person], parse(line), @desk.now, ring_until)
   @receive(person)
 }
 

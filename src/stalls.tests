@@ -2,7 +2,7 @@
 import server/scenarios { checkpoint, send_sigterm, wait, write_bytes, write_bytes_until }
 import ./call_model { Step }
 import ./clients { Clients, own_number }
-import ./scene { send, with_relay }
+import ./scene { receive, send, with_relay }
 
 with scenarios
 
@@ -35,12 +35,13 @@ fn stall(flood: Flood) {
       repeat_until_busy("SAY {"w".repeat(4_000)}")
     }
     :rings => repeat_until_busy("DIAL +15550100\nHANGUP\n".repeat(200).trim_end())
-    :replies => send_without_reading("LINES\n".repeat(6_000))
-    :refusals => send_without_reading("SAY\n".repeat(14_000))
+    :replies => send_without_reading("di", "LINES\n".repeat(6_000))
+    :refusals => send_without_reading("di", "SAY\n".repeat(14_000))
 
     // These end with a line that closes the connection, while replies are still waiting.
-    :replies_then_junk => send_without_reading("LINES\n".repeat(2_650) + "JUNK\nJUNK\n")
-    :replies_then_long_line => send_without_reading("LINES\n".repeat(2_650) + "x".repeat(5_000))
+    :replies_then_junk => send_without_reading("di", "LINES\n".repeat(2_650) + "JUNK\nJUNK\n")
+    :replies_then_long_line =>
+      send_without_reading("di", "LINES\n".repeat(2_650) + "x".repeat(5_000))
   }
 }
 
@@ -48,8 +49,8 @@ fn repeat_until_busy(requests: Str) {
   while not send("ann", requests).contains("ERR busy") {}
 }
 
-fn send_without_reading(requests: Str) {
-  _ = write_bytes_until("di", requests, 0s, _ => true)
+fn send_without_reading(phone: Str, requests: Str) {
+  _ = write_bytes_until(phone, requests, 0s, _ => true)
   wait(1s)
 }
 
@@ -78,6 +79,25 @@ test "a phone stays signed in, however far behind it is" {
     rest = write_bytes("di", "", 10s)
     expect rest.bytes().size > network_buffer
     expect rest.is_closed() == (flood is :replies_then_junk | :replies_then_long_line)
+  })
+}
+
+test "a ring ends on time, though neither phone is reading" {
+  with_relay(() => {
+    var clients = set_up()
+    expect send("desk", "PLACE kit ann\nINTRODUCE bo kit") == "OK\nOK +15550101"
+    expect send("bo", clients.sign_in_line("bo")) == "OK"
+    expect send("ann", "DIAL +15550100") == "OK"
+    expect send("di", "LINES").starts_with("RING")
+    for phone in ["ann", "di"] { send_without_reading(phone, "LINES\n".repeat(6_000)) }
+
+    // Both tasks are stuck in a write, with nothing waiting in their outboxes.
+    wait(57s)
+    expect send("bo", "DIAL +15550101") == "ERR busy"
+    wait(1s)
+    expect send("bo", "DIAL +15550101") == "OK"
+    expect receive("ann").contains("\nUNANSWERED +15550100\nRING +15550101 kit\n")
+    expect receive("di").contains("\nHUNGUP +15550100\n")
   })
 }
 

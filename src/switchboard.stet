@@ -17,7 +17,8 @@ pub shared port Board = SharedState<Switchboard>
 // One sign-in of one phone. It stops being current if its person signs in again or is rekeyed.
 pub type Session { pub readonly person: Name, id: Int }
 
-pub type Stage = dialing | ringing | talking
+// Only a call that hasn't been answered has a time limit.
+pub type Stage = dialing(until: MonotonicTime) | ringing(until: MonotonicTime) | talking
 
 // One end of a call. The phone of `other` always has the other end.
 pub data Call { number: StandIn, other: Name, stage: Stage }
@@ -58,8 +59,8 @@ fn without_waiting(f: nonblocking fn()) { f() }
 
 spec fn far_stage(stage: Stage) -> Stage {
   match stage {
-    :dialing => :ringing
-    :ringing => :dialing
+    :dialing(until) => :ringing(until)
+    :ringing(until) => :dialing(until)
     :talking => :talking
   }
 }
@@ -161,15 +162,7 @@ fn Switchboard.disconnect(edit self, edit tx: Tx, person: Name) {
   _ = @drop_call(edit tx, person, "HUNGUP")
   @phones.remove(person)
   tx.wake_all(news_for(person))
-  tx.wake_all(sign_outs.derive_from_text(person))
-}
-
-const sign_outs = tasks.Notify.new()
-
-// Returns once the session is over, or the task is canceled.
-pub fn wait_for_sign_out(session: Session) {
-  _ = sign_outs.derive_from_text(session.person)
-    .wait_until(forever, () => shared_state.read(Board, board => not board.is_current(session)))
+  tx.wake_all(timer_of(person))
 }
 
 // ## Calls
@@ -182,14 +175,15 @@ pub fn Switchboard.ring(
   number: StandIn,
   callee: Name,
   animal: Name,
+  until: MonotonicTime,
 ) {
   require caller != callee
 
   claim succeeds == ((old self).end_of(caller) is none and (old self).can_be_rung(callee))
   claim if succeeds {
     notice = "RING ".bytes + number.bytes + " ".bytes + animal.bytes
-    @was_sent(old self, callee, notice, Call { number, other: caller, stage: :ringing })
-      and @was_set(old self, caller, Call { number, other: callee, stage: :dialing })
+    @was_sent(old self, callee, notice, Call { number, other: caller, stage: :ringing(until) })
+      and @was_set(old self, caller, Call { number, other: callee, stage: :dialing(until) })
       and @differs_only_for(old self, [caller, callee])
   } else {
     identical(self, old self)
@@ -199,16 +193,17 @@ pub fn Switchboard.ring(
   phone = @phones.get(callee) else fail Refusal.unreachable
   if phone.call is not none or phone.is_behind() { fail Refusal.busy }
 
-  @phones.at_to_edit(caller).call = Call { number, other: callee, stage: :dialing }
-  @phones.at_to_edit(callee).call = Call { number, other: caller, stage: :ringing }
+  @phones.at_to_edit(caller).call = Call { number, other: callee, stage: :dialing(until) }
+  @phones.at_to_edit(callee).call = Call { number, other: caller, stage: :ringing(until) }
   @tell(edit tx, callee, "RING {number} {animal}")
+  tx.wake_all(timer_of(caller))
 }
 
 // The phone names the number, or it could pick up a later call than the one that it saw ring.
 pub fn Switchboard.answer(edit self, edit tx: Tx, person: Name, number: StandIn) {
   claim succeeds
     == ((old self).end_of(person) is some(call)
-      and call.stage is :ringing
+      and call.stage is :ringing(_)
       and call.number == number)
   claim if succeeds and (old self).end_of(person)?.other is some(other) {
     notice = "ANSWERED ".bytes + number.bytes
@@ -220,7 +215,7 @@ pub fn Switchboard.answer(edit self, edit tx: Tx, person: Name, number: StandIn)
   }
 
   call = @call_of(person) else fail Refusal.no_call
-  if call.stage is not :ringing or call.number != number { fail Refusal.no_call }
+  if call.stage is not :ringing(_) or call.number != number { fail Refusal.no_call }
 
   @phones.at_to_edit(person).call = Call { ..call, stage: :talking }
   @phones.at_to_edit(call.other).call = Call { number, other: person, stage: :talking }
@@ -279,6 +274,54 @@ fn Switchboard.drop_call(edit self, edit tx: Tx, person: Name, notice: Str) -> C
   @phones.at_to_edit(call.other).call = none
   @tell(edit tx, call.other, "{notice} {call.number}")
   call
+}
+
+// ## Rings that aren't answered
+
+const timers = tasks.Notify.new()
+
+fn timer_of(person: Name) -> tasks.Notify { timers.derive_from_text(person) }
+
+// Ends each call that this phone dials, once it has rung for its time. Returns when the session is
+// over, or the task is canceled.
+pub fn time_rings_until_sign_out(session: Session) {
+  caller = session.person
+  while not tasks.is_canceled() and shared_state.read(Board, board => board.is_current(session)) {
+    now = Clock.monotonic()
+    deadline = shared_state.change(Board, (board, tx) => {
+      board.time_out(edit tx, caller, now)
+      board.ring_deadline(caller)
+    })
+
+    _ = timer_of(caller).wait_until(
+      if deadline is some(until) { until - now } else { forever },
+      () => shared_state.read(
+        Board,
+        board => not board.is_current(session) or board.ring_deadline(caller) != deadline,
+      ),
+    )
+  }
+}
+
+fn Switchboard.ring_deadline(self, caller: Name) -> MonotonicTime? {
+  if @call_of(caller)?.stage is some(:dialing(until)) { until } else { none }
+}
+
+// The deadline is the call's own, so a timer that was set for an earlier call can't end this one.
+fn Switchboard.time_out(edit self, edit tx: Tx, caller: Name, now: MonotonicTime) {
+  claim if (old self).end_of(caller) is some(call)
+      and call.stage is :dialing(until)
+      and until <= now {
+    @was_sent(old self, caller, "UNANSWERED ".bytes + call.number.bytes, none)
+      and @has_dropped(old self, caller, "HUNGUP")
+  } else {
+    identical(self, old self)
+  }
+
+  if @ring_deadline(caller) is some(until) and until <= now {
+    call = @drop_call(edit tx, caller, "HUNGUP") else panic("it's dialing")
+    @tell(edit tx, caller, "UNANSWERED {call.number}")
+  }
 }
 
 // ## Keeping up with the coordinators

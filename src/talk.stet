@@ -27,6 +27,7 @@ pub fn handle_connection(
   edit connection: listener.Connection,
   coordinators: config.Tokens,
   rest: Rest,
+  ring_time: Duration,
 ) {
   connection.mark_idle()
   line = connection.read_line(wire.max_line_size)
@@ -36,7 +37,7 @@ pub fn handle_connection(
 
   match client {
     :coordinator => coordinator.serve(edit connection, rest)
-    :phone(person, key) => phone.serve(edit connection, person, key)
+    :phone(person, key) => phone.serve(edit connection, person, key, ring_time)
   }
 }
 
