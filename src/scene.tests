@@ -3,11 +3,13 @@ import server/scenarios { main_host, write_bytes }
 import ./main
 
 pub const token = "a-token-for-the-tests"
+pub const secret = "a-32-byte-secret-for-these-tests"
 
 pub fn with_relay(flags: [Str] = [], scenario: fn()) {
   scenarios.run(
     main.main,
-    settings: ["--listen", "127.0.0.1:8090", "COORDINATORS=cora:{token}"] + flags,
+    settings: ["--listen", "127.0.0.1:8090", "COORDINATORS=cora:{token}", "NUMBER_SECRET={secret}"]
+      + flags,
     scenario,
   )
 }
