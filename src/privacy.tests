@@ -1,10 +1,10 @@
 // Plays one history on two real relays, whose people have different numbers.
 import sim
-import server/scenarios
+import server/scenarios { checkpoint, stored_rows }
 import ./call_model { Exchange, Step }
 import ./clients { Clients, own_number }
 import ./model
-import ./scene { with_relay }
+import ./scene { other_secret, secret, with_relay }
 
 with scenarios
 
@@ -53,4 +53,35 @@ test "every connection is sent the same, whatever the people's own numbers are" 
   steps = random_history()
   first = sim.in_own_run(() => all_that_is_sent(steps, own_number).into_bytes())
   expect all_that_is_sent(steps, other_number) == first.utf8_lossy()
+}
+
+// Each field that's saved after any of the steps, and each word of the log.
+fn all_that_is_kept(steps: [Step], take numbers: fn(Str, Int) -> Text, key: Str) -> Set<Text> {
+  kept = sim.in_own_run(() => {
+    var text = ""
+    with_relay(["NUMBER_SECRET={key}"], () => {
+      since = checkpoint()
+      var clients = Clients.new(copy numbers)
+      for step in steps {
+        _ = clients.take_together([step])
+        for row in stored_rows() { text.add("{row.key} {row.value} ") }
+      }
+
+      text.add(since.log_lines().join(" "))
+    })
+
+    text.into_bytes()
+  })
+
+  // A row's value is JSON, so its quotes part its fields.
+  Set.of(kept.utf8_lossy().replace(`"`, " ").words().map(word => "{word}"))
+}
+
+// Anything else that changes with a number would let a guess be tested without the secret.
+test "whatever is kept that depends on a number also depends on the secret" (_run: u32) {
+  steps = random_history().filter(step => step.connection == "desk")
+  kept = all_that_is_kept(steps, own_number, secret)
+  about_numbers = kept.difference(all_that_is_kept(steps, other_number, secret))
+  expect about_numbers.size >= model.people.size
+  expect about_numbers.intersection(all_that_is_kept(steps, own_number, other_secret)).keys() == []
 }

@@ -4,6 +4,7 @@ import ./main
 
 pub const token = "a-token-for-the-tests"
 pub const secret = "a-32-byte-secret-for-these-tests"
+pub const other_secret = "a-32-byte-secret-for-these-testz"
 
 pub fn with_relay(flags: [Str] = [], scenario: fn()) {
   scenarios.run(
