@@ -52,5 +52,7 @@
   `REKEY` accepts it only for its owner, which shows whose it is.
 - `END` and `REKEY` work on a full disk for as long as the store's reserve lasts, and so does
   `DISCHARGE`. Other changes get `ERR down`.
+- A start with the wrong secret changes nothing that's saved, though the store may repack its files
+  as it opens them. With a missing or short one, the folder isn't opened at all.
 - Nobody can be removed, so the 100,000 places are never freed.
 - A number that someone has given up by a `REKEY` may be enrolled again, or added to the pool.

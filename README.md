@@ -7,6 +7,8 @@ other party, so one number can serve any number of introductions that have no pe
 Coordinators and phones connect over TCP and speak lines of text. What it saves is in `./data`.
 
     stet build
+    (umask 077; set -C; openssl rand -hex 32 > ~/relay-secret)    # only once
+    export NUMBER_SECRET=$(cat ~/relay-secret)
     COORDINATORS=cora:put-a-long-random-token-here tmp/main --listen 127.0.0.1:7000
 
 `COORDINATORS` holds comma-separated `name:token` pairs. `--data DIR` names another folder, and
@@ -14,6 +16,21 @@ Coordinators and phones connect over TCP and speak lines of text. What it saves 
 `--ring-seconds N` (1 to 600, and 60 by default) is how long a call rings.
 The relay has no TLS, so put a TLS proxy in front of it on any network that you don't trust. Have
 the proxy limit each address's connections, since to the relay they all come from one.
+
+## The secret
+People's numbers are saved as hashes that are keyed with `NUMBER_SECRET`, so without it nobody can
+test a guess against the data folder. It has to be at least 32 bytes, and random, as above. If it's
+missing, too short, or not the one that the folder has been used with, the relay says so and exits
+with 2, and the saved data is as it was.
+
+- **The secret can't be changed.** A folder takes it at its first start, for good.
+- **Keep a copy of it, apart from the backups.** Without it, neither the folder nor any backup can
+  be used. Whoever has both it and a backup can find the numbers.
+- **Older backups still give numbers away,** if they were made before the folder had a secret. Make
+  a new one, and destroy those.
+
+A folder from an earlier relay needs nothing but the secret, and nobody needs a `REKEY`. The earlier
+relay won't start on it afterward.
 
 ## A first call
 Open three connections, as with `nc 127.0.0.1 7000`. The keys that you get will differ.
@@ -93,12 +110,17 @@ The proofs take the libraries' tables on trust, and say nothing of a request tha
 - A number that was live or resting for someone still means the same animal and the same person to
   them, except that an adopter's live number may follow its animal to a new home. A line that ends
   begins a rest, and a rest ends early only if the same two people take it up for the same animal.
-- No stand-in is an enrolled person's own number.
+
+**No stand-in is an enrolled person's own number.** Each command keeps that true, and so does giving
+an old folder its secret. The compiler checks that nothing else saves a change. That they're all
+given the folder's own secret is only tested.
 
 **Of each command.** These stop at what it does to the data. Reading the request, saving it and
 wording the reply are only tested.
 - Enrolling or rekeying sets one person's number and key, and changes nothing else. No name is
   enrolled twice, and only an enrolled person can be introduced to an animal or given one.
+- Giving an old folder its secret keys each person's number with it, and changes no name, phone's
+  key, animal, introduction or rest.
 - Introducing an enrolled adopter to someone else's animal is refused exactly when they aren't
   introduced already and no number is free for both people. It changes nobody else's lines.
 - An ending for an enrolled adopter is accepted exactly when there's such a live introduction. It
@@ -148,9 +170,12 @@ first three proved rules, in separate code. That it never refuses a fair change 
   what people choose to say in a call is passed on unchanged.
 - That how long a failed sign-in takes doesn't show whether its number is enrolled. slow/timing.py
   measures that, and has to be run by hand.
-- That no log or file has a real number, by searching them after one scripted conversation. The
-  relay hashes each one as it's read, and keeps only the hash. Numbers are short enough to guess
-  from a hash, so keep the data folder private.
+- That no log or file has the secret, a real number or its plain hash, by searching them after
+  scripted conversations. On random histories, whatever is saved or logged that changes with a
+  number also has to change with the secret. The compiler does refuse a row that holds a
+  `RealNumber`, and lets only secret.stet read the secret.
+- That the relay starts only with its folder's secret, and that an old folder loses nothing to a
+  wrong one, or to a crash or a disk fault in its first start.
 - Which number an introduction gets, the order of renumbering, a move's listing, how long a rest
   lasts, and the usage report. These are compared with a plain model on random histories.
 - Signing in and out, each reply to a phone, and that queued lines reach the right connection. All
@@ -167,8 +192,10 @@ first three proved rules, in separate code. That it never refuses a fair change 
 In src/, lines.stet assigns numbers, moves.stet carries them to a new home, state.stet has the rules
 for every change, routing.stet looks up a dialed number, and switchboard.stet holds the calls.
 talk.stet signs a connection in, and hands it to coordinator.stet (with commands.stet) or
-phone.stet. privacy.stet is only proofs.
+phone.stet. secret.stet reads the secret, and folder.stet ties the data folder to it. privacy.stet
+is only proofs.
 
 The plain models are in model.tests and call_model.tests, and calls.tests, races.tests and
-privacy.tests run the real main by them. stalls.tests has phones that stop reading. test/largest.py
-runs the built relay at its limits, and test/stalled.py tries to use up its connections.
+privacy.tests run the real main by them. stalls.tests has phones that stop reading, and folder.tests
+starts on old_folder/, which the relay wrote before it had a secret. test/largest.py runs the built
+relay at its limits, and test/stalled.py tries to use up its connections.

@@ -17,6 +17,7 @@ import tempfile
 import time
 
 TOKEN = "a-token-for-this-script"
+SECRET = "a-32-byte-secret-for-this-script"
 PEOPLE, SUSPECTS, TRIES = 2_000, 12, 3_000
 
 
@@ -66,7 +67,7 @@ with tempfile.TemporaryDirectory() as folder:
     relay = subprocess.Popen(
         [os.path.abspath(sys.argv[1]), "--listen", "127.0.0.1:0"],
         cwd=folder,
-        env={**os.environ, "COORDINATORS": f"cora:{TOKEN}"},
+        env={**os.environ, "COORDINATORS": f"cora:{TOKEN}", "NUMBER_SECRET": SECRET},
         stdout=subprocess.PIPE,
     )
     try:

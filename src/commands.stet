@@ -2,8 +2,9 @@
 import ./lines { Line, Rest }
 import ./moves { Fate }
 import ./names { Name, StandIn }
-import ./people { Credentials, KeyDigest, RealNumber }
+import ./people { KeyDigest, RealNumber }
 import ./refusal { Refusal }
+import ./secret { Secret }
 import ./state { State }
 import ./usage
 import ./wire
@@ -71,20 +72,23 @@ fn describe_line(number: StandIn, line: Line, now: Moment) -> Text? {
 }
 
 // If this fails, the caller has to discard the State, which may be partly edited.
-pub fn apply(edit state: State, change: Change, now: Moment, rest: Rest) -> Text {
+pub fn apply(edit state: State, change: Change, now: Moment, rest: Rest, secret: Secret) -> Text {
+  claim if (old state).hides_own_numbers(secret) and succeeds { state.hides_own_numbers(secret) }
+  claim state.fingerprint == old state.fingerprint
+
   match change {
     :add(number) => {
-      state.add_number(number)
+      state.add_number(number, secret)
       "OK"
     }
     :enroll(person, number) => {
       key = people.new_key()
-      state.enroll(person, Credentials { number, key: KeyDigest.of(key) })
+      state.enroll(person, number, KeyDigest.of(key), secret)
       "OK {key}"
     }
     :rekey(person, number) => {
       key = people.new_key()
-      state.rekey(person, Credentials { number, key: KeyDigest.of(key) })
+      state.rekey(person, number, KeyDigest.of(key), secret)
       "OK {key}"
     }
     :place(animal, home) => {

@@ -4,16 +4,17 @@ import server/listener
 import server/rules
 import ./commands
 import ./lines { Rest }
+import ./secret { Secret }
 import ./state { database }
 import ./switchboard { Board }
 import ./wire
 
-pub fn serve(edit connection: listener.Connection, rest: Rest) {
+pub fn serve(edit connection: listener.Connection, rest: Rest, secret: Secret) {
   wire.send_line(edit connection, "OK")
   loop {
     connection.mark_idle()
     line = connection.read_line(wire.max_line_size)
-    reply = respond(line, rest) catch reason {
+    reply = respond(line, rest, secret) catch reason {
       // The client may be speaking another protocol, so its later lines mustn't run as commands.
       if reason is :unknown { return wire.send_line(edit connection, wire.refused(reason)) }
       wire.refused(reason)
@@ -23,18 +24,18 @@ pub fn serve(edit connection: listener.Connection, rest: Rest) {
   }
 }
 
-fn respond(line: [u8], rest: Rest) -> Text {
+fn respond(line: [u8], rest: Rest, secret: Secret) -> Text {
   match commands.parse(wire.decode(line)) {
     :query(query) => commands.answer(database.state(), query, Clock.now())
-    :change(change) => save(change, rest)
+    :change(change) => save(change, rest, secret)
   }
 }
 
-fn save(change: commands.Change, rest: Rest) -> Text {
+fn save(change: commands.Change, rest: Rest, secret: Secret) -> Text {
   reply = database.change(rules.no_caller(), (state, tx) => {
     // These are how a coordinator stops a nuisance or a lost phone, so they may use the reserve.
     if change is :end(_, _) | :rekey(_, _) { tx.allow_when_full() }
-    commands.apply(edit state, change, tx.now, rest)
+    commands.apply(edit state, change, tx.now, rest, secret)
   }) catch error.Error(failure) {
     Log.line("can't save a change: {failure}")
     wire.refused(:down)

@@ -1,6 +1,7 @@
 // A coordinator's desk for tests: it runs requests as the relay does, but with no disk or network.
 import server/saved_state
 import ./commands
+import ./secret { Secret }
 import ./state { State }
 import ./wire
 
@@ -30,7 +31,8 @@ fn Desk.respond(edit self, line: Str) -> Text {
     :query(query) => commands.answer(@state, query, @now)
     :change(change) => {
       var draft = copy @state
-      reply = commands.apply(edit draft, change, @now, rest)
+      secret = Secret.of("s".repeat(32)) else panic("it's long enough")
+      reply = commands.apply(edit draft, change, @now, rest, secret)
       expect broken_rule(@state, draft, @now) is none
       @state = draft
       reply

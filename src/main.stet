@@ -1,7 +1,8 @@
 // relay --listen HOST:PORT [--data DIR] [--rest-days N] [--ring-seconds N]
 //
 // Lets foster homes and adopters talk through a small pool of stand-in numbers. COORDINATORS holds
-// the coordinators' tokens, as name:token pairs. README.md describes the protocol.
+// the coordinators' tokens, as name:token pairs, and NUMBER_SECRET keys the saved hashes of
+// people's numbers. README.md describes the protocol.
 import cli
 import net
 import system
@@ -10,9 +11,12 @@ import server/config
 import server/listener
 import server/saved_state
 import ./commands
+import ./coordinator
+import ./folder
 import ./people
 import ./phone
 import ./privacy
+import ./secret { Secret }
 import ./state { database }
 import ./switchboard { Board }
 import ./talk
@@ -28,6 +32,9 @@ claim never uses switchboard.Switchboard.say except [phone.respond]
 // back shows whether the number is enrolled, by how long it takes.
 claim never uses people.People.owner_of except [commands.apply]
 
+// Only these save anything, and what each does to the State has claims about people's numbers.
+claim never uses saved_state.Database.change except [coordinator.save, folder.bind_to]
+
 // Nothing that's sent is held back.
 claim never uses listener.Connection.send except [wire.send]
 
@@ -41,14 +48,20 @@ data Options is cli.Cli {
   ring_seconds: RingSeconds = 60,  // how long a call rings before it ends unanswered
 }
 
-fn run_listener(options: Options, coordinators: config.Tokens) {
+fn run_listener(options: Options, coordinators: config.Tokens, number_secret: Secret) {
   (rest, ring_time) = (24h * options.rest_days, 1s * options.ring_seconds)
   has_listened = listener.serve(
     options.listen.host,
     options.listen.port,
     talk.options,
     port => Console.line("listening on {options.listen.line_with_port(port)}"),
-    connection => talk.handle_connection(edit connection, coordinators, rest, ring_time),
+    connection => talk.handle_connection(
+      edit connection,
+      coordinators,
+      number_secret,
+      rest,
+      ring_time,
+    ),
     talk.send_goodbye,
   )
   if not has_listened { tasks.quit(1) }
@@ -58,9 +71,13 @@ pub fn main() {
   system.private_file_modes()
   options = cli.read<Options>("relay")
   coordinators = config.tokens_from_env("COORDINATORS")
+  number_secret = secret.from_settings()
   data: Path = options.data?.path() else "data"
   with saved_state.Store = database.open_in(data, saved_state.Options {}),
       Board = switchboard.new() {
-    database.upkeep().run(() => run_listener(options, coordinators))
+    database.upkeep().run(() => {
+      folder.bind_to(number_secret)
+      run_listener(options, coordinators, number_secret)
+    })
   }
 }

@@ -1,19 +1,29 @@
 // Who is enrolled. A person's own number and their phone's key are hashed as they're read, so the
-// rest of the relay never holds either, and can't send, log or save one.
+// rest of the relay never holds either, and can't send, log or save one. A number is short enough
+// to guess from its hash, so that's keyed with the secret before it's saved.
 import codec
 import sha256
 import server/store
 import ./names { Name }
 import ./refusal { Refusal }
+import ./secret { Secret }
 
 const max_people = 100_000
 
-// Enough to recognize a number, and no more. Only this module can look inside.
+// Enough to recognize a number, and no more. Only this module can look inside, and the store can't
+// save one.
 pub type RealNumber { digest: [u8; 32] }
-pub RealNumber is store.Row
 
 pub fn RealNumber.read(text: Str) -> RealNumber? {
   if names.is_phone_number(text) { RealNumber { digest: sha256.sha256(text) } } else { none }
+}
+
+// Without the secret, this says nothing about its number.
+pub type KeyedNumber { digest: [u8; 32] }
+pub KeyedNumber is store.Row
+
+pub fn RealNumber.keyed(self, secret: Secret) -> KeyedNumber {
+  KeyedNumber { digest: secret.hash(@digest) }
 }
 
 pub type KeyDigest { digest: [u8; 32] }
@@ -24,7 +34,7 @@ pub fn KeyDigest.of(key: Str) -> KeyDigest { KeyDigest { digest: sha256.sha256(k
 pub fn new_key() -> Text { codec.hex(Random.bytes(16)) }
 
 // What a phone signs in with.
-pub data Credentials { number: RealNumber, key: KeyDigest }
+pub data Credentials { number: KeyedNumber, key: KeyDigest }
 
 data Indexes { number: store.Index<[u8; 32]>, key: store.Index<[u8; 32]> }
 
@@ -35,7 +45,15 @@ Indexes is store.Indexes<Name, Credentials> {
   }
 }
 
-pub type People { rows: store.Table<Name, Credentials, store.InMemory, Indexes> = store.Table() }
+// A person as the relay saved them before it had a secret. Nothing makes one now.
+data PlainHash { digest: [u8; 32] }
+data Unkeyed { number: PlainHash, key: KeyDigest }
+
+pub type People {
+  keyed: store.Table<Name, Credentials, store.InMemory, Indexes> = store.Table(),
+  rows: store.Table<Name, Unkeyed> = store.Table(),  // This is empty after a folder's first start.
+}
+
 pub People is store.Tables { may edit }
 
 pub fn People.new() -> People { People {} }
@@ -43,39 +61,40 @@ pub fn People.new() -> People { People {} }
 pub fn People.has(self, name: Name) -> Bool {
   claim result == (@number_of(name) is not none)
 
-  @rows.has(name)
+  @keyed.has(name)
 }
 
 // Every search by number goes through here, so that main.stet can say who may make one.
-pub fn People.owner_of(self, number: RealNumber) -> Name? {
+pub fn People.owner_of(self, number: KeyedNumber) -> Name? {
   claim every name: Name { (result == name) == (@number_of(name) == number) }
 
-  (name, _) = try @rows.find(it => it.number, number.digest)
+  (name, _) = try @keyed.find(it => it.number, number.digest)
   name
 }
 
-pub spec fn People.number_of(self, name: Name) -> RealNumber? { @rows.row(name)?.number }
+pub spec fn People.number_of(self, name: Name) -> KeyedNumber? { @keyed.row(name)?.number }
 
-pub spec fn People.key_of(self, name: Name) -> KeyDigest? { @rows.row(name)?.key }
+pub spec fn People.key_of(self, name: Name) -> KeyDigest? { @keyed.row(name)?.key }
 
 // This person now has these credentials, and everyone else's are as they were.
 pub spec fn People.has_given(self, before: People, name: Name, credentials: Credentials) -> Bool {
-  @rows.row(name) == credentials
-    and every other: Name { other == name or @rows.row(other) == before.rows.row(other) }
+  @keyed.row(name) == credentials and every other: Name {
+    other == name or @keyed.row(other) == before.keyed.row(other)
+  }
 }
 
 pub fn People.has_key(self, name: Name, key: KeyDigest) -> Bool {
   claim result == (@key_of(name) == key)
 
-  @rows.get(name)?.key == key
+  @keyed.get(name)?.key == key
 }
 
 // It searches by the key, so that neither its answer nor its time tells a caller whether somebody
 // else has that number.
 pub fn People.identify(self, credentials: Credentials) -> Name? {
-  claim every name: Name { (result == name) == (@rows.row(name) == credentials) }
+  claim every name: Name { (result == name) == (@keyed.row(name) == credentials) }
 
-  (name, saved) = try @rows.find(it => it.key, credentials.key.digest)
+  (name, saved) = try @keyed.find(it => it.key, credentials.key.digest)
   if saved.number == credentials.number { name } else { none }
 }
 
@@ -85,9 +104,9 @@ pub fn People.enroll(edit self, name: Name, credentials: Credentials) {
     not (old self).has(name) and @has_given(old self, name, credentials)
   }
 
-  if @rows.has(name) or @owner_of(credentials.number) is not none { fail Refusal.taken }
-  if @rows.size() >= max_people { fail Refusal.full }
-  @rows.insert(name, credentials)
+  if @keyed.has(name) or @owner_of(credentials.number) is not none { fail Refusal.taken }
+  if @keyed.size() >= max_people { fail Refusal.full }
+  @keyed.insert(name, credentials)
 }
 
 pub fn People.rekey(edit self, name: Name, credentials: Credentials) {
@@ -98,7 +117,36 @@ pub fn People.rekey(edit self, name: Name, credentials: Credentials) {
 
   claim if succeeds { @has_given(old self, name, credentials) }
 
-  if not @rows.has(name) { fail Refusal.no_person }
+  if not @keyed.has(name) { fail Refusal.no_person }
   if @owner_of(credentials.number) is some(owner) and owner != name { fail Refusal.taken }
-  @rows.put(name, credentials)
+  @keyed.put(name, credentials)
+}
+
+// ## People who were saved before there was a secret
+
+pub spec fn People.unkeyed_number_of(self, name: Name) -> RealNumber? {
+  RealNumber { digest: (try @rows.row(name)).number.digest }
+}
+
+// Each of them has the same number and key as before, and everyone else is as they were.
+pub spec fn People.has_keyed(self, before: People, secret: Secret) -> Bool {
+  every name: Name {
+    @rows.row(name) is none
+      and if before.unkeyed_number_of(name) is some(number) {
+        @number_of(name) == number.keyed(secret) and @key_of(name) == before.rows.row(name)?.key
+      } else {
+        @keyed.row(name) == before.keyed.row(name)
+      }
+  }
+}
+
+pub fn People.key_old_numbers(edit self, secret: Secret) {
+  claim @has_keyed(old self, secret)
+
+  for (name, person) in @rows.all().to_list() {
+    number = RealNumber { digest: person.number.digest }
+    @keyed.put(name, Credentials { number: number.keyed(secret), key: person.key })
+  }
+
+  @rows.clear()
 }

@@ -4,28 +4,33 @@
 import shared_state { Tx }
 import ./commands { Query }
 import ./names { Name }
-import ./people { Credentials, KeyDigest, RealNumber }
+import ./people { KeyDigest, RealNumber }
 import ./phone { Request }
+import ./secret { Secret }
 import ./state { State }
 import ./switchboard { Session, Switchboard }
 import ./wire
 
-// A person, the key that they have, and a number that they might have had instead.
-pub data Swap { person: Name, key: KeyDigest, number: RealNumber }
+// A person, the key that they have, and a number that they might have had instead, under any
+// secret.
+pub data Swap { person: Name, key: KeyDigest, number: RealNumber, secret: Secret }
 
 // Returns none if that isn't the person's key, or if the number is in use.
 fn Swap.applied_to(self, state: State) -> State? {
   // The proofs below would say nothing if this gave up, or left the number as it was.
-  claim if state.people.key_of(@person) == @key and state.is_unused(@number) { result is not none }
+  claim if state.people.key_of(@person) == @key and state.is_unused(@number, @secret) {
+    result is not none
+  }
+
   claim if result is some(swapped) {
-    swapped.people.number_of(@person) == @number
+    swapped.people.number_of(@person) == @number.keyed(@secret)
       and identical(swapped.lines, state.lines)
       and every name: Name { swapped.people.key_of(name) == state.people.key_of(name) }
   }
 
   if not state.people.has_key(@person, @key) { return none }
   var swapped = copy state
-  swapped.rekey(@person, Credentials { number: @number, key: @key }) catch _ { return none }
+  swapped.rekey(@person, @number, @key, @secret) catch _ { return none }
   swapped
 }
 

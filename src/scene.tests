@@ -6,9 +6,10 @@ pub const token = "a-token-for-the-tests"
 pub const secret = "a-32-byte-secret-for-these-tests"
 pub const other_secret = "a-32-byte-secret-for-these-testz"
 
-pub fn with_relay(flags: [Str] = [], scenario: fn()) {
+pub fn with_relay(flags: [Str] = [], autostart: Bool = true, scenario: fn()) {
   scenarios.run(
     main.main,
+    autostart,
     settings: ["--listen", "127.0.0.1:8090", "COORDINATORS=cora:{token}", "NUMBER_SECRET={secret}"]
       + flags,
     scenario,

@@ -4,8 +4,9 @@ import server/store
 import ./lines { Introduction, Line, Lines }
 import ./moves { Fate, Move }
 import ./names { Name, StandIn }
-import ./people { Credentials, People, RealNumber }
+import ./people { Credentials, KeyDigest, People, RealNumber }
 import ./refusal { Refusal }
+import ./secret { Fingerprint, Secret }
 
 const max_animals = 100_000
 
@@ -15,6 +16,7 @@ pub type State {
   pub readonly people: People = People.new(),
   animals: store.Table<Name, Animal> = store.Table(),
   pub readonly lines: Lines = Lines.new(),
+  pub readonly fingerprint: Fingerprint? = none,  // Of the secret that keys the people's numbers.
 }
 
 pub State is store.Tables
@@ -53,7 +55,6 @@ pub State is saved_state.Stored {
     if not tx.skips_proof {
       proved require if before.is_valid() { after.is_valid() }
       proved require if before.is_valid() { before.lines.spares_strangers(after.lines, tx.now) }
-      proved require if before.hides_own_numbers() { after.hides_own_numbers() }
     }
   }
 }
@@ -65,24 +66,30 @@ spec fn State.is_valid(self) -> Bool {
   }
 }
 
-// Stand-ins are shown to everyone, so none may be a person's own number.
-spec fn State.hides_own_numbers(self) -> Bool {
-  every number: StandIn, person: Name {
-    if @lines.is_in_pool(number) and @people.number_of(person) is some(own) {
-      RealNumber.read(number) != own
+// Stand-ins are shown to everyone, so none may be a person's own number. The rules above aren't
+// given the secret, so this is claimed of each change where it's made.
+pub spec fn State.hides_own_numbers(self, secret: Secret) -> Bool {
+  every person: Name {
+    if @people.number_of(person) is some(saved) {
+      any own: RealNumber { own.keyed(secret) == saved and not @is_stand_in(own) }
     }
   }
 }
 
-// This number is neither a stand-in nor anyone's own.
-pub spec fn State.is_unused(self, number: RealNumber) -> Bool {
-  every person: Name { @people.number_of(person) != number } and every stand_in: StandIn {
-    if @lines.is_in_pool(stand_in) { RealNumber.read(stand_in) != number }
+spec fn State.is_stand_in(self, number: RealNumber) -> Bool {
+  any stand_in: StandIn {
+    @lines.is_in_pool(stand_in) and RealNumber.read(stand_in) == number
   }
 }
 
-pub proof fn new_state_is_valid() {
-  claim State.new().is_valid() and State.new().hides_own_numbers()
+// This number is neither a stand-in nor anyone's own.
+pub spec fn State.is_unused(self, number: RealNumber, secret: Secret) -> Bool {
+  not @is_stand_in(number)
+    and every person: Name { @people.number_of(person) != number.keyed(secret) }
+}
+
+pub proof fn new_state_is_valid(secret: Secret) {
+  claim State.new().is_valid() and State.new().hides_own_numbers(secret)
 }
 
 // The people, the pool and every other animal's home are as they were.
@@ -123,29 +130,47 @@ fn State.is_at_home(self, person: Name, line: Line) -> Bool {
 
 // ## Numbers and people
 
-pub fn State.add_number(edit self, number: StandIn) {
-  if @people.owner_of(as_real(number)) is not none { fail Refusal.taken }
+// It's all one change, so a crash leaves every number keyed with this secret, or none of them.
+pub fn State.take_secret(edit self, secret: Secret) {
+  claim @fingerprint == secret.fingerprint() and @people.has_keyed(old @people, secret)
+  claim identical(self, State { ..old self, people: @people, fingerprint: @fingerprint })
+  claim if (old self).hides_own_numbers(secret) and every person: Name {
+    (old @people).unkeyed_number_of(person) is not some(own) or not (old self).is_stand_in(own)
+  } {
+    @hides_own_numbers(secret)
+  }
+
+  @people.key_old_numbers(secret)
+  @fingerprint = secret.fingerprint()
+}
+
+pub fn State.add_number(edit self, number: StandIn, secret: Secret) {
+  if @people.owner_of(as_real(number).keyed(secret)) is not none { fail Refusal.taken }
   @lines.add_number(number)
 }
 
-pub fn State.enroll(edit self, name: Name, credentials: Credentials) {
+pub fn State.enroll(edit self, name: Name, number: RealNumber, key: KeyDigest, secret: Secret) {
+  spec credentials = Credentials { number: number.keyed(secret), key }
+
   claim if succeeds {
     not (old @people).has(name) and @people.has_given(old @people, name, credentials)
   }
 
   claim identical(self, State { ..old self, people: @people })
 
-  @check_not_in_pool(credentials.number)
-  @people.enroll(name, credentials)
+  @check_not_in_pool(number)
+  @people.enroll(name, Credentials { number: number.keyed(secret), key })
 }
 
-pub fn State.rekey(edit self, name: Name, credentials: Credentials) {
-  claim if (old @people).has(name) and (old self).is_unused(credentials.number) { succeeds }
+pub fn State.rekey(edit self, name: Name, number: RealNumber, key: KeyDigest, secret: Secret) {
+  spec credentials = Credentials { number: number.keyed(secret), key }
+
+  claim if (old @people).has(name) and (old self).is_unused(number, secret) { succeeds }
   claim if succeeds { @people.has_given(old @people, name, credentials) }
   claim identical(self, State { ..old self, people: @people })
 
-  @check_not_in_pool(credentials.number)
-  @people.rekey(name, credentials)
+  @check_not_in_pool(number)
+  @people.rekey(name, Credentials { number: number.keyed(secret), key })
 }
 
 fn State.check_not_in_pool(self, own: RealNumber) {

@@ -9,6 +9,7 @@ import ./names { Name }
 import ./people { Credentials, KeyDigest }
 import ./phone
 import ./refusal { Refusal }
+import ./secret { Secret }
 import ./state { database }
 import ./wire
 
@@ -26,22 +27,23 @@ type Client = coordinator | phone(person: Name, key: KeyDigest)
 pub fn handle_connection(
   edit connection: listener.Connection,
   coordinators: config.Tokens,
+  secret: Secret,
   rest: Rest,
   ring_time: Duration,
 ) {
   connection.mark_idle()
   line = connection.read_line(wire.max_line_size)
-  client = sign_in(connection.socket, line, coordinators) catch reason {
+  client = sign_in(connection.socket, line, coordinators, secret) catch reason {
     return wire.send_line(edit connection, wire.refused(reason))
   }
 
   match client {
-    :coordinator => coordinator.serve(edit connection, rest)
+    :coordinator => coordinator.serve(edit connection, rest, secret)
     :phone(person, key) => phone.serve(edit connection, person, key, ring_time)
   }
 }
 
-fn sign_in(socket: net.Conn, line: [u8], coordinators: config.Tokens) -> Client {
+fn sign_in(socket: net.Conn, line: [u8], coordinators: config.Tokens, secret: Secret) -> Client {
   match wire.decode(line).words().list() {
     ["COORDINATOR", token] => match auth_throttle.verify_token_text(socket, token, coordinators) {
       :valid(_) => :coordinator
@@ -49,7 +51,8 @@ fn sign_in(socket: net.Conn, line: [u8], coordinators: config.Tokens) -> Client 
       :try_later => fail Refusal.down
     }
     ["PHONE", number, key] => {
-      credentials = Credentials { number: wire.real_number(number), key: KeyDigest.of(key) }
+      keyed = wire.real_number(number).keyed(secret)
+      credentials = Credentials { number: keyed, key: KeyDigest.of(key) }
       person = database.state().people.identify(credentials) else fail Refusal.denied
       :phone(person, credentials.key)
     }

@@ -13,6 +13,7 @@ from concurrent.futures import ThreadPoolExecutor
 
 PORT = int(os.environ["PORT"])
 TOKEN = "a-token-for-this-script"
+SECRET = "a-32-byte-secret-for-this-script"
 POOL, PEOPLE, ANIMALS, CALLS, DESKS = 1_000, 100_000, 100_000, 400, 64
 
 
@@ -86,7 +87,7 @@ def timed(what, limit=math.inf):
 @contextlib.contextmanager
 def relay():
     command = [os.environ["PROGRAM"], "--listen", f"127.0.0.1:{PORT}"]
-    environment = {**os.environ, "COORDINATORS": f"cora:{TOKEN}"}
+    environment = {**os.environ, "COORDINATORS": f"cora:{TOKEN}", "NUMBER_SECRET": SECRET}
     process = subprocess.Popen(command, env=environment, stdout=subprocess.PIPE)
     try:
         with timed("start"):

@@ -11,6 +11,7 @@ import time
 
 PORT = int(os.environ["PORT"])
 TOKEN = "a-token-for-this-script"
+SECRET = "a-32-byte-secret-for-this-script"
 FILES = 256  # The relay has room for fewer connections than this.
 
 
@@ -47,7 +48,7 @@ def set_up():
 
 relay = subprocess.Popen(
     [os.environ["PROGRAM"], "--listen", f"127.0.0.1:{PORT}"],
-    env={**os.environ, "COORDINATORS": f"cora:{TOKEN}"},
+    env={**os.environ, "COORDINATORS": f"cora:{TOKEN}", "NUMBER_SECRET": SECRET},
     stdout=subprocess.PIPE,
     preexec_fn=lambda: resource.setrlimit(resource.RLIMIT_NOFILE, (FILES, FILES)),
 )
