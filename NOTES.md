@@ -54,5 +54,7 @@
   `DISCHARGE`. Other changes get `ERR down`.
 - A start with the wrong secret changes nothing that's saved, though the store may repack its files
   as it opens them. With a missing or short one, the folder isn't opened at all.
+- A folder's first start with a secret deletes any `state.before.*` files, which the store leaves
+  after a forced rollback, since they may hold plain hashes.
 - Nobody can be removed, so the 100,000 places are never freed.
 - A number that someone has given up by a `REKEY` may be enrolled again, or added to the pool.

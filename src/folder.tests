@@ -2,9 +2,12 @@
 import sha256
 import server/scenarios {
   checkpoint, close, count_writes_containing, kill, main_host, power_loss, read_file_bytes,
-  remove_file, run_command, send_sigterm, start, stored_rows, write_file,
+  remove_file, run_command, send_sigterm, set_disk_fault, start, start_command, stored_rows, wait,
+  write_file,
 }
-import ./scene { other_secret, receive, secret, send, sign_in_coordinator, with_relay }
+import ./scene {
+  other_secret, receive, secret, send, set_free_bytes, sign_in_coordinator, with_relay,
+}
 
 with scenarios
 
@@ -76,11 +79,16 @@ fn with_old_folder(scenario: fn()) {
     send_sigterm()
     for name in ["state.0", "state.1", "state.end", "state.room"] { remove_file("data/{name}") }
     for (name, contents) in old_folder { write_file("data/{name}", contents) }
+    write_file("data/state.before.1", old_folder[0].1)  // A forced rollback leaves such a copy.
     scenario()
   })
 }
 
+const old_numbers: [Str] = ["+15559001", "+15559002", "+15559003", "+15559004"]
+
 fn expect_old_rescue() {
+  for number in old_numbers { expect files_with_hash_of(number) == [] }
+
   expect send("ann", "PHONE +15559004 0ddd301c320d396a36d9b6d0f449d5b4") == "OK"
   expect send("fay", "PHONE +15559002 6d81b8f64a17a5f35a1bc5612f8af7c2") == "OK"
   expect send("bo", "PHONE +15559003 1f09f7ba56927dc44808affdeda18540") == "OK"
@@ -99,6 +107,7 @@ test "an old folder takes the secret at its first start, and everything is as it
   with_old_folder(() => {
     expect_refusal("")
     for (name, contents) in old_folder { expect read_file_bytes("data/{name}") == contents }
+    for number in old_numbers { expect files_with_hash_of(number) != [] }
 
     start([])
     expect_old_rescue()
@@ -119,5 +128,40 @@ test "whatever fails in an old folder's first start, the next one finishes the j
     power_loss()
     start([])
     expect_old_rescue()
+  })
+}
+
+test "a first start that was cut short has taken its secret for good, or not at all" {
+  with_old_folder(() => {
+    set_disk_fault(:error_after(each(0..12)), optional: true)
+    first = start_command("--listen 127.0.0.1:8090")
+    wait(1s)
+    first.signal(:kill)
+    set_disk_fault(:ok)
+
+    second = start_command("NUMBER_SECRET={other_secret} --listen 127.0.0.1:8090")
+    if second.wait_for_exit(1s) is some(code) {
+      expect code == 2 and second.stderr().contains("NUMBER_SECRET")
+      start([])
+    }
+
+    expect_old_rescue()
+  })
+}
+
+test "an old folder isn't served from a full disk until its plain hashes can be erased" {
+  with_old_folder(() => {
+    set_free_bytes(0)
+    result = run_command("--listen 127.0.0.1:8090")
+    expect result.exit_code == 1 and result.stdout == ""
+
+    set_free_bytes(1 << 30)
+    start([])
+    expect_old_rescue()
+
+    // The store has its reserve again.
+    set_free_bytes(0)
+    sign_in_coordinator("desk")
+    expect send("desk", "PLACE tom fay\nEND ann rex") == "ERR down\nOK"
   })
 }

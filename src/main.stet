@@ -76,7 +76,7 @@ pub fn main() {
   with saved_state.Store = database.open_in(data, saved_state.Options {}),
       Board = switchboard.new() {
     database.upkeep().run(() => {
-      folder.bind_to(number_secret)
+      folder.bind_to(number_secret, data)
       run_listener(options, coordinators, number_secret)
     })
   }

@@ -17,6 +17,7 @@ pub type State {
   animals: store.Table<Name, Animal> = store.Table(),
   pub readonly lines: Lines = Lines.new(),
   pub readonly fingerprint: Fingerprint? = none,  // Of the secret that keys the people's numbers.
+  pub readonly are_plain_hashes_erased: Bool = false,  // From the files, as well as from the rows.
 }
 
 pub State is store.Tables
@@ -142,6 +143,12 @@ pub fn State.take_secret(edit self, secret: Secret) {
 
   @people.key_old_numbers(secret)
   @fingerprint = secret.fingerprint()
+}
+
+pub fn State.note_plain_hashes_erased(edit self) {
+  claim identical(self, State { ..old self, are_plain_hashes_erased: true })
+
+  @are_plain_hashes_erased = true
 }
 
 pub fn State.add_number(edit self, number: StandIn, secret: Secret) {
