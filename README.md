@@ -30,10 +30,10 @@ with 2, and the saved data is as it was.
   a new one, and destroy those.
 
 A folder from an earlier relay needs nothing but the secret, and nobody needs a `REKEY`. Its first
-start rewrites it without the plain hashes before the relay listens, so it needs some free disk. If
-that start is killed, the next one finishes the job. The earlier relay won't start on the folder
-afterward. Erasing doesn't wipe the disk's freed blocks or its snapshots, and doesn't touch files
-that you put in the folder yourself.
+start rewrites it without the plain hashes before the relay listens, which at 100,000 people takes
+about 2 s, 30 MB of free disk and a memory limit of 256 MB. If that start fails or is killed, the
+next one finishes the job. The earlier relay won't start on the folder afterward. Erasing doesn't
+wipe the disk's freed blocks or its snapshots, or touch files that you put in the folder yourself.
 
 ## A first call
 Open three connections, as with `nc 127.0.0.1 7000`. The keys that you get will differ.
@@ -179,7 +179,7 @@ first three proved rules, in separate code. That it never refuses a fair change 
   `RealNumber`, and lets only secret.stet read the secret.
 - That the relay starts only with its folder's secret, and that an old folder loses nothing to a
   wrong one, or to a crash or a disk fault in its first start. Its files are then searched for the
-  plain hashes.
+  plain hashes. slow/upgrade.py does that with the built relay at 100,000 people, and is run by hand.
 - Which number an introduction gets, the order of renumbering, a move's listing, how long a rest
   lasts, and the usage report. These are compared with a plain model on random histories.
 - Signing in and out, each reply to a phone, and that queued lines reach the right connection. All
