@@ -185,9 +185,9 @@ fn respond(
       and board.end_of(line.other) == Call { number, other: person, stage: :ringing(ring_until) }
   }
 
-  // A hang-up that names a number leaves alone every call on another.
+  // A hang-up that names a number ends the sender's call on it, and leaves alone any on another.
   claim if request is :hang_up(some(number)) {
-    every anyone: Name {
+    board.end_of(person)?.number != number and every anyone: Name {
       (old board).end_of(anyone)?.number == number or board.is_unchanged(old board, anyone)
     }
   }
