@@ -147,8 +147,8 @@ queue of lines to be sent. They leave out what the reply to the request says.
 - A hang-up that names a number ends the sender's call if it's on that number, and never ends a call
   on another.
 - Timing a ring out ends a call exactly when it's unanswered and past the deadline that its own
-  `DIAL` was given. It tells both phones, and touches no other. That the deadline is `--ring-seconds`
-  away, and that the timer goes off then, is only tested.
+  `DIAL` was given. It tells both phones, and touches no other. That the deadline is
+  `--ring-seconds` away, and that the timer goes off then, is only tested.
 - After a review of the switchboard, every call is on a live introduction and every phone has its
   person's present key. A phone is left alone if that was already true of it and of the other end
   of its call. That a review follows each coordinator's change is only tested.
@@ -179,7 +179,8 @@ first three proved rules, in separate code. That it never refuses a fair change 
   `RealNumber`, and lets only secret.stet read the secret.
 - That the relay starts only with its folder's secret, and that an old folder loses nothing to a
   wrong one, or to a crash or a disk fault in its first start. Its files are then searched for the
-  plain hashes. slow/upgrade.py does that with the built relay at 100,000 people, and is run by hand.
+  plain hashes. slow/upgrade.py does that with the built relay at 100,000 people, and is run by
+  hand.
 - Which number an introduction gets, the order of renumbering, a move's listing, how long a rest
   lasts, and the usage report. These are compared with a plain model on random histories.
 - Signing in and out, each reply to a phone, and that queued lines reach the right connection. All
