@@ -1,9 +1,10 @@
 # Notes
 
 ## Open questions about the spec
-1. **Should `DISCHARGE` get `ERR down` on a full disk?** The ticket that let `END` and `REKEY` work
-   there says that other changes do, "as now". But a discharge already worked, since the store lets
-   a change that removes a row use its reserve. For now it still does.
+1. **Should a home keep a discharged animal's messages if that name is placed again and moves?** The
+   new rex counts as the same animal, so rule 11 could be read to forbid it. But a move takes only
+   the messages on the introductions that it affects, so for now the old ones stay until their rest
+   is over.
 
 ## Rules that must always hold
 1. I never have two live introductions on the same stand-in number.
@@ -17,11 +18,17 @@
 9. A hang-up that names a number never ends a call on another, and a ring's time limit never ends
    any call but that unanswered one.
 10. Neither a wrong secret nor a crash during the first start loses anything that was confirmed.
+11. What I write is shown only to the other party of that introduction: never to a home that the
+    animal has since moved from, to anyone who's given the number later, or to a coordinator.
+12. A confirmed message is there exactly once, through moves and crashes, until it's cleared or is
+    deleted by an ending, a move, the end of its number's rest or that number's being taken up again.
+13. Someone who has the data folder and the log, but not the secret, can't read a message or confirm
+    a guess at its words, beyond their length.
 
 ## Other rules
 - A call is lines of text between phones that connect straight to the relay, so that no gateway has
   to be told a real number.
-- What's said in a call is passed on unchanged, even if it's somebody's own number.
+- What's said in a call or a message is passed on unchanged, even if it's somebody's own number.
 - An ended introduction's number rests only for its two people, and for 30 days unless the operator
   chooses another length. The same two may take it up again for the same animal.
 - An animal that's placed under a discharged one's name counts as the same animal. So an adopter who
@@ -36,7 +43,8 @@
   gives the adopter the new number only until that rest is over.
 - A rest's end is fixed when it begins, by the machine's clock. Changing `--rest-days` doesn't move
   it, and a clock that's set forward shortens it.
-- A phone isn't told of a new introduction or a move unless a call is cut. It can ask with `LINES`.
+- A phone isn't told of a new introduction or a move unless a call is cut or the move brings it
+  messages. It can ask with `LINES`.
 - If two coordinators' changes are saved together, and the second undoes the first, as when one ends
   an introduction and the other makes it again, its call may go on uncut.
 - A phone that's signed out isn't sent the lines that were still waiting for it. If it isn't
@@ -50,8 +58,11 @@
 - Every coordinator may do everything, but is never shown a person's number.
 - A coordinator can test a guess at a number. `ADD` and `ENROLL` refuse one that's enrolled, and
   `REKEY` accepts it only for its owner, which shows whose it is.
-- `END` and `REKEY` work on a full disk for as long as the store's reserve lasts, and so does
-  `DISCHARGE`. Other changes get `ERR down`.
+- `END`, `REKEY`, `DISCHARGE` and `CLEAR` work on a full disk for as long as the store's reserve
+  lasts. `TEXT` and other changes get `ERR down`.
+- A resting number's messages are deleted when it's taken up again for their recipient. Other
+  people's use of that number leaves them alone.
+- A `TEXT` that races a move or an ending is wholly before it or wholly after.
 - A start with the wrong secret changes nothing that's saved, though the store may repack its files
   as it opens them. With a missing or short one, the folder isn't opened at all.
 - A folder's first start with a secret deletes any `state.before.*` files, which the store leaves
