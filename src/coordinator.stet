@@ -33,8 +33,8 @@ fn respond(line: [u8], rest: Rest, secret: Secret) -> Text {
 
 fn save(change: commands.Change, rest: Rest, secret: Secret) -> Text {
   reply = database.change(rules.no_caller(), (state, tx) => {
-    // These are how a coordinator stops a nuisance or a lost phone, so they may use the reserve.
-    if change is :end(_, _) | :rekey(_, _) { tx.allow_when_full() }
+    // These are how a coordinator stops calls or a lost phone, so they may use the reserve.
+    if change is :end(_, _) | :discharge(_) | :rekey(_, _) { tx.allow_when_full() }
     commands.apply(edit state, change, tx.now, rest, secret)
   }) catch error.Error(failure) {
     Log.line("can't save a change: {failure}")

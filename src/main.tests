@@ -614,7 +614,6 @@ test "a change that only adds is refused by a full disk, even beside an ending o
   })
 }
 
-// The store lets any small change that removes a row use its reserve (NOTES.md).
 test "a discharge works on a full disk" {
   with_phones(["INTRODUCE ann rex", "INTRODUCE bo rex"], () => {
     set_free_bytes(0)
