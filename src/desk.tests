@@ -7,6 +7,8 @@ import ./wire
 
 pub const rest = 24h
 
+pub fn desk_secret() -> Secret { Secret.of("s".repeat(32)) else panic("it's long enough") }
+
 pub data Desk { state: State, now: Moment = Moment.epoch() }
 
 pub fn Desk.new() -> Desk { Desk { state: State.new() } }
@@ -31,8 +33,7 @@ fn Desk.respond(edit self, line: Str) -> Text {
     :query(query) => commands.answer(@state, query, @now)
     :change(change) => {
       var draft = copy @state
-      secret = Secret.of("s".repeat(32)) else panic("it's long enough")
-      reply = commands.apply(edit draft, change, @now, rest, secret)
+      reply = commands.apply(edit draft, change, @now, rest, desk_secret())
       expect broken_rule(@state, draft, @now) is none
       @state = draft
       reply

@@ -13,6 +13,7 @@ import server/saved_state
 import ./commands
 import ./coordinator
 import ./folder
+import ./messages
 import ./people
 import ./phone
 import ./privacy
@@ -33,7 +34,15 @@ claim never uses switchboard.Switchboard.say except [phone.respond]
 claim never uses people.People.owner_of except [commands.apply]
 
 // Only these save anything, and what each does to the State has claims about people's numbers.
-claim never uses saved_state.Database.change except [coordinator.save, folder.bind_to]
+claim never uses saved_state.Database.change except [
+  coordinator.save,
+  folder.bind_to,
+  messages.save,
+]
+
+// A message's words are decrypted only for the inbox of a phone that asks for it.
+claim never uses secret.Secret.decrypt except [messages.list_inbox]
+claim never uses messages.list_inbox except [phone.respond]
 
 // Nothing that's sent is held back.
 claim never uses listener.Connection.send except [wire.send]

@@ -3,10 +3,12 @@ import shared_state { Tx }
 import tasks
 import server/listener
 import ./lines { Lines }
+import ./messages { Change, Words }
 import ./names { Name, StandIn }
 import ./people { KeyDigest }
 import ./refusal { Refusal }
 import ./routing
+import ./secret { Secret }
 import ./state { State }
 import ./switchboard { Board, Call, Session, Switchboard }
 import ./wire
@@ -14,24 +16,34 @@ import ./wire
 // How long a phone that's been signed out has to take its last lines.
 const goodbye_time = 1s
 
-pub type Request = lines | dial(StandIn) | answer(StandIn) | say(Text) | hang_up(StandIn?)
+// A request is carried out at once, and a change has to wait for the disk.
+pub type Command = request(Request) | change(Change)
+pub type Request = lines | inbox | dial(StandIn) | answer(StandIn) | say(Text) | hang_up(StandIn?)
 
-fn parse(line: Str) -> Request {
-  if line.strip_prefix("SAY ") is some(words) {
-    // With a control character, such as CR, speech could pass for a notice from the relay.
-    if words.is_blank() or words.chars.any(c => c.is_unsafe_to_print()) { fail Refusal.bad }
-    return :say(words)
+pub fn parse(line: Str) -> Command {
+  if line.strip_prefix("SAY ") is some(words) { return :request(:say(speech(words))) }
+  if line.strip_prefix("TEXT ") is some(arguments) {
+    (number, rest) = arguments.cut(' ')
+    words = Words.of(speech(rest else fail Refusal.bad)) else fail Refusal.bad
+    return :change(:text(wire.stand_in(number), words))
   }
 
   match line.words().list() {
-    ["LINES"] => :lines
-    ["DIAL", number] => :dial(wire.stand_in(number))
-    ["ANSWER", number] => :answer(wire.stand_in(number))
-    ["HANGUP"] => :hang_up(none)
-    ["HANGUP", number] => :hang_up(wire.stand_in(number))
-    ["LINES" | "DIAL" | "ANSWER" | "SAY" | "HANGUP", ..] => fail Refusal.bad
+    ["LINES"] => :request(:lines)
+    ["INBOX"] => :request(:inbox)
+    ["DIAL", number] => :request(:dial(wire.stand_in(number)))
+    ["ANSWER", number] => :request(:answer(wire.stand_in(number)))
+    ["HANGUP"] => :request(:hang_up(none))
+    ["HANGUP", number] => :request(:hang_up(wire.stand_in(number)))
+    ["LINES" | "INBOX" | "DIAL" | "ANSWER" | "SAY" | "HANGUP" | "TEXT", ..] => fail Refusal.bad
     else => fail Refusal.unknown
   }
+}
+
+// With a control character, such as CR, words could pass for a notice from the relay.
+fn speech(words: Str) -> Str {
+  if words.is_blank() or words.chars.any(c => c.is_unsafe_to_print()) { fail Refusal.bad }
+  words
 }
 
 // However the connection ends, even in a panic, this signs its phone out.
@@ -46,6 +58,7 @@ pub fn serve(
   person: Name,
   key: KeyDigest,
   ring_time: Duration,
+  secret: Secret,
 ) {
   online = Online {
     session: shared_state.change(Board, (board, tx) => board.sign_in(edit tx, person, key)),
@@ -54,7 +67,7 @@ pub fn serve(
   // The second task goes on while the phone isn't reading. Its rings still have to end then, and if
   // it's signed out, it can't be told to go and mustn't keep its connection.
   tasks.cancel_when(
-    () => converse(edit connection, online.session, ring_time),
+    () => converse(edit connection, online.session, key, ring_time, secret),
     () => {
       switchboard.time_rings_until_sign_out(online.session)
       _ = tasks.sleep(goodbye_time)
@@ -62,7 +75,13 @@ pub fn serve(
   )
 }
 
-fn converse(edit connection: listener.Connection, session: Session, ring_time: Duration) {
+fn converse(
+  edit connection: listener.Connection,
+  session: Session,
+  key: KeyDigest,
+  ring_time: Duration,
+  secret: Secret,
+) {
   wire.send_line(edit connection, "OK")
 
   // A phone may be silent, or stop reading, for as long as it likes. TCP drops a dead one.
@@ -79,17 +98,34 @@ fn converse(edit connection: listener.Connection, session: Session, ring_time: D
       () => shared_state.read(Board, board => board.has_news(session)),
     ) else continue
 
-    request = parse(wire.decode(line)) catch reason {
+    command = parse(wire.decode(line)) catch reason {
       wire.send_line(edit connection, wire.refused(reason))
       if reason is :unknown { return }
       continue
     }
 
-    (now, ring_until) = (Clock.now(), Clock.monotonic() + ring_time)
-    switchboard.change((board, tx, state) => {
-      handle(edit board, edit tx, state, session, request, now, ring_until)
-    })
+    match command {
+      :change(change) => save(session, key, change, secret)
+      :request(request) => {
+        (now, ring_until) = (Clock.now(), Clock.monotonic() + ring_time)
+        switchboard.change((board, tx, state) => {
+          handle(edit board, edit tx, state, session, request, now, ring_until, secret)
+        })
+      }
+    }
   }
+}
+
+fn save(session: Session, key: KeyDigest, change: Change, secret: Secret) {
+  if not shared_state.read(Board, board => board.is_current(session)) { return }
+  reply = messages.save(session.person, key, change, secret) catch reason { wire.refused(reason) }
+
+  // A phone that has been rekeyed meanwhile is about to be told that it's signed out.
+  switchboard.change((board, tx, state) => {
+    if board.is_current(session) and state.people.has_key(session.person, key) {
+      board.reply(edit tx, session, reply)
+    }
+  })
 }
 
 // It's inline so that the proof in privacy.stet can see all that it does.
@@ -101,6 +137,7 @@ pub inline fn handle(
   request: Request,
   now: Moment,
   ring_until: MonotonicTime,  // When a call that this request dials stops ringing.
+  secret: Secret,
 ) {
   // A coordinator's change may have been saved since the last review, so this looks again at each
   // phone that the request could reach.
@@ -113,7 +150,16 @@ pub inline fn handle(
 
   if not board.is_current(session) { return }
 
-  reply = respond(edit board, edit tx, state, session, request, now, ring_until) catch reason {
+  reply = respond(
+    edit board,
+    edit tx,
+    state,
+    session,
+    request,
+    now,
+    ring_until,
+    secret,
+  ) catch reason {
     wire.refused(reason)
   }
 
@@ -122,7 +168,7 @@ pub inline fn handle(
 
 spec fn number_used(board: Switchboard, person: Name, request: Request) -> StandIn? {
   match request {
-    :lines => none
+    :lines | :inbox => none
     :dial(number) | :answer(number) | :hang_up(some(number)) => number
     :say(_) | :hang_up(none) => board.end_of(person)?.number
   }
@@ -132,7 +178,7 @@ spec fn number_used(board: Switchboard, person: Name, request: Request) -> Stand
 spec fn notice(state: State, person: Name, number: StandIn, request: Request) -> [u8] {
   line = state.lines.rows.row((person, number)) else return []
   match request {
-    :lines => []
+    :lines | :inbox => []
     :dial(_) => "RING ".bytes + number.bytes + " ".bytes + line.animal.bytes
     :answer(_) => "ANSWERED ".bytes + number.bytes
     :say(words) => "HEAR ".bytes + words.bytes
@@ -148,6 +194,7 @@ fn respond(
   request: Request,
   now: Moment,
   ring_until: MonotonicTime,
+  secret: Secret,
 ) -> Text {
   spec person = session.person
 
@@ -194,6 +241,7 @@ fn respond(
 
   match request {
     :lines => return list_lines(state.lines, session.person)
+    :inbox => return messages.list_inbox(state, session.person, secret)
     :dial(number) => match routing.route(state.lines, session.person, number, now) {
       :to(callee, animal) => board.ring(edit tx, session.person, number, callee, animal, ring_until)
       :moved(new_number) => return "ERR moved {new_number}"

@@ -1,6 +1,6 @@
 // A change is saved a moment before its coordinator reviews the switchboard. These tests stop the
 // relay in that moment, which a scene can't do.
-import ./desk { Desk }
+import ./desk { Desk, desk_secret }
 
 const number = "+15550100"
 
@@ -22,7 +22,9 @@ fn Relay.new() -> Relay {
 fn Relay.send(edit self, person: Str, line: Str) -> Text {
   var tx = Tx.for_test()
   ring_until = MonotonicTime.distant_future()
-  handle(edit @board, edit tx, @desk.state, @sessions[person], parse(line), @desk.now, ring_until)
+  :request(request) = parse(line) else panic("a change needs a store")
+  session = @sessions[person]
+  handle(edit @board, edit tx, @desk.state, session, request, @desk.now, ring_until, desk_secret())
   @receive(person)
 }
 

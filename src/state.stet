@@ -2,11 +2,12 @@
 import server/saved_state
 import server/store
 import ./lines { Introduction, Line, Lines }
+import ./mail { Mail }
 import ./moves { Fate, Move }
 import ./names { Name, StandIn }
 import ./people { Credentials, KeyDigest, People, RealNumber }
 import ./refusal { Refusal }
-import ./secret { Fingerprint, Secret }
+import ./secret { Encrypted, Fingerprint, Secret }
 
 const max_animals = 100_000
 
@@ -16,6 +17,7 @@ pub type State {
   pub readonly people: People = People.new(),
   animals: store.Table<Name, Animal> = store.Table(),
   pub readonly lines: Lines = Lines.new(),
+  pub readonly mail: Mail = Mail.new(),
   pub readonly fingerprint: Fingerprint? = none,  // Of the secret that keys the people's numbers.
   pub readonly are_plain_hashes_erased: Bool = false,  // From the files, as well as from the rows.
 }
@@ -347,4 +349,16 @@ pub fn State.move(
   if to == from { return [] }
   @animals.put(animal, Animal { home: to })
   Move { animal, from, to, now, rests_until }.carry_out(edit @lines)
+}
+
+// ## Messages
+
+pub fn State.leave_message(
+  edit self,
+  writer: Name,
+  number: StandIn,
+  take words: Encrypted,
+  now: Moment,
+) {
+  @mail.leave(@lines, writer, number, words, now)
 }

@@ -39,7 +39,7 @@ pub fn handle_connection(
 
   match client {
     :coordinator => coordinator.serve(edit connection, rest, secret)
-    :phone(person, key) => phone.serve(edit connection, person, key, ring_time)
+    :phone(person, key) => phone.serve(edit connection, person, key, ring_time, secret)
   }
 }
 

@@ -1,0 +1,55 @@
+// A phone's requests about messages. A change is confirmed only when it's on disk.
+import error
+import server/rules
+import ./names { Name, StandIn }
+import ./people { KeyDigest }
+import ./refusal { Refusal }
+import ./routing
+import ./secret { Secret }
+import ./state { database, State }
+import ./wire
+
+const max_inbox_rows = 100
+
+pub type Words = Text where it.size <= 500
+
+pub type Change = text(StandIn, Words)
+
+pub fn save(person: Name, key: KeyDigest, change: Change, secret: Secret) -> Text {
+  database.change(rules.no_caller(), (state, tx) => {
+    apply(edit state, person, key, change, tx.now, secret)
+  }) catch error.Error(failure) {
+    Log.line("can't save a phone's change: {failure}")
+    wire.refused(:down)
+  }
+}
+
+pub fn apply(
+  edit state: State,
+  person: Name,
+  key: KeyDigest,
+  change: Change,
+  now: Moment,
+  secret: Secret,
+) -> Text {
+  // A rekeying may have come just before this change, and not have reached the switchboard yet.
+  if not state.people.has_key(person, key) { fail Refusal.denied }
+
+  match change {
+    :text(number, words) => match routing.route(state.lines, person, number, now) {
+      :to(_, _) => state.leave_message(person, number, secret.encrypt(words), now)
+      :moved(new_number) => return "ERR moved {new_number}"
+      :resting => fail Refusal.resting
+      :nowhere => fail Refusal.not_in_service
+    }
+  }
+
+  "OK"
+}
+
+pub fn list_inbox(state: State, person: Name, secret: Secret) -> Text {
+  wire.listing(state.mail.inbox(person, max_inbox_rows).map(((id, message)) => {
+    words = secret.decrypt(message.words) else panic("the folder's own secret encrypted them")
+    "{id} {message.number} {message.animal} {message.from.name} {message.left_at} {words}"
+  }))
+}

@@ -1,0 +1,135 @@
+// Messages, through the real main on a simulated network, disk and clock.
+import sha256
+import time
+import server/scenarios { checkpoint, close, count_writes_containing, kill, main_host, start }
+import ./scene { receive, send, sign_in_coordinator, with_relay }
+
+with scenarios
+
+const everyone: List<Text> = ["ann", "fay", "bo", "cy", "gus"]
+
+// The line that each person's phone signs in with.
+type Rescue { sign_ins: Map<Text, Text> = Map() }
+
+// Rex is at fay's. Ann is introduced to him on +15550100, and bo on +15550101. Everyone is signed
+// in on a connection with their own name.
+fn with_rescue(scenario: fn(Rescue)) {
+  with_relay(() => {
+    var rescue = Rescue {}
+    sign_in_coordinator("desk")
+    for i, person in everyone {
+      key = send("desk", "ENROLL {person} +1555900{i + 1}").trim_prefix("OK ")
+      rescue.sign_ins[person] = "PHONE +1555900{i + 1} {key}"
+      expect send(person, rescue.sign_ins[person]) == "OK"
+    }
+
+    run([
+      "ADD +15550100", "ADD +15550101", "PLACE rex fay", "INTRODUCE ann rex", "INTRODUCE bo rex",
+    ])
+    scenario(rescue)
+  })
+}
+
+// Sends requests from the desk that all have to succeed.
+fn run(requests: [Str]) {
+  for request in requests { expect send("desk", request).starts_with("OK") }
+}
+
+// Starts the relay after a crash, and signs everyone in again.
+fn Rescue.start_again(self) {
+  start([])
+  for connection in everyone + ["desk"] { _ = receive(connection) }  // It finds that it's closed.
+  sign_in_coordinator("desk")
+  for person, sign_in in @sign_ins { expect send(person, sign_in) == "OK" }
+}
+
+// The rows of a listing, with TIME for each time. It passes over any notices that came first.
+fn listing(connection: Str, request: Str) -> List<Text> {
+  _ = receive(connection)
+  lines = send(connection, request).lines()
+  expect lines[0] == "OK {lines.size - 1}"
+  lines[1..].map(row => {
+    row.split(' ').map(word => if is_time(word) { "TIME" } else { "{word}" }).join(" ")
+  })
+}
+
+fn is_time(word: Str) -> Bool {
+  word.size == "2027-01-07T15:54:11.463Z".size and time.parse(word) is not none
+}
+
+fn inbox(person: Str) -> List<Text> { listing(person, "INBOX") }
+
+fn text(person: Str, number: Str, words: Str) {
+  _ = receive(person)
+  expect send(person, "TEXT {number} {words}") == "OK"
+}
+
+// ## Sending and reading
+
+// The store escapes a few bytes, so a part of a hash counts.
+fn is_in_a_file(bytes: [u8]) -> Bool {
+  main_host().edit_disk(disk => {
+    disk.files.any((_, contents) => bytes.chunks(8).any(part => contents.contains(part)))
+  })
+}
+
+test "messages wait for a phone that's off, through a crash, and no file or log gives them away" {
+  with_rescue(rescue => {
+    since = checkpoint()
+    close("fay")
+    text("ann", "+15550100", "Is Rex good with cats?")
+    text("bo", "+15550101", "Ring me on +15559003")
+    kill()
+    rescue.start_again()
+
+    expect inbox("fay") == [
+      "1 +15550100 rex adopter TIME Is Rex good with cats?",
+      "2 +15550101 rex adopter TIME Ring me on +15559003",
+    ]
+    expect send("fay", "INBOX") == send("fay", "INBOX")
+    expect inbox("ann") == []
+
+    expect is_in_a_file(sha256.sha256(rescue.sign_ins["bo"].last_bytes(32)))  // The search works.
+    for words in ["Is Rex good with cats?", "Ring me on +15559003", "+15559003"] {
+      expect count_writes_containing(words) == 0 and since.places_reached(words) == []
+      expect not is_in_a_file(sha256.sha256(words))
+    }
+  })
+}
+
+test "the words are kept as they were written" {
+  with_rescue(_ => {
+    expect send("fay", "TEXT +15550100  two  spaces 🐈 \nTEXT +15550100 {"é".repeat(250)}")
+      == "OK\nOK"
+    expect inbox("ann") == [
+      "1 +15550100 rex foster TIME  two  spaces 🐈 ",
+      "2 +15550100 rex foster TIME {"é".repeat(250)}",
+    ]
+  })
+}
+
+test "a malformed request is refused before its number is looked up" {
+  with_rescue(_ => {
+    for number in ["+15550100", "+15550101"] {
+      for words in ["", " ", "   ", " hi\rMAIL", " {"w".repeat(501)}", " {"é".repeat(251)}"] {
+        expect send("ann", "TEXT {number}{words}") == "ERR bad"
+      }
+    }
+
+    for line in ["TEXT", "TEXT 15550100 hi", "TEXT hi", "INBOX fay"] {
+      expect send("ann", line) == "ERR bad"
+    }
+
+    expect send("ann", "TEXT +15550101 hi") == "ERR not_in_service"
+    expect inbox("fay") == []
+  })
+}
+
+test "a person has room for twenty messages on each number" {
+  with_rescue(_ => {
+    for _ in 0..20 { text("ann", "+15550100", "w".repeat(500)) }
+    expect send("ann", "TEXT +15550100 more") == "ERR full"
+    text("bo", "+15550101", "hi")
+    text("fay", "+15550100", "hi")
+  })
+}
