@@ -22,6 +22,9 @@ pub data Message {
   words: Encrypted,
 }
 
+// The numbers on which one change has brought a person messages.
+pub data Delivery { to: Name, animal: Name, numbers: List<StandIn> }
+
 data Indexes { line: store.Index<(Name, StandIn)> }
 
 Indexes is store.Indexes<(Name, Int), Message> {
@@ -68,6 +71,11 @@ pub fn Mail.leave(
 
   from: Sender = if line.side is :adopter { :adopter } else { :foster }
   @add(line.other, Message { number, animal: line.animal, writer, from, left_at: now, words })
+}
+
+pub fn Mail.clear(edit self, person: Name, id: Int) {
+  if not @rows.has((person, id)) { fail Refusal.no_message }
+  @rows.remove((person, id))
 }
 
 fn Mail.add(edit self, person: Name, take message: Message) {

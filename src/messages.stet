@@ -1,26 +1,28 @@
 // A phone's requests about messages. A change is confirmed only when it's on disk.
 import error
 import server/rules
+import ./mail { Delivery }
 import ./names { Name, StandIn }
 import ./people { KeyDigest }
 import ./refusal { Refusal }
 import ./routing
 import ./secret { Secret }
 import ./state { database, State }
-import ./wire
+import ./wire { Outcome }
 
 const max_inbox_rows = 100
 
 pub type Words = Text where it.size <= 500
 
-pub type Change = text(StandIn, Words)
+pub type Change = text(StandIn, Words) | clear(id: Int)
 
-pub fn save(person: Name, key: KeyDigest, change: Change, secret: Secret) -> Text {
+pub fn save(person: Name, key: KeyDigest, change: Change, secret: Secret) -> Outcome {
   database.change(rules.no_caller(), (state, tx) => {
+    if change is :clear(_) { tx.allow_when_full() }
     apply(edit state, person, key, change, tx.now, secret)
   }) catch error.Error(failure) {
     Log.line("can't save a phone's change: {failure}")
-    wire.refused(:down)
+    Outcome { reply: wire.refused(:down) }
   }
 }
 
@@ -31,20 +33,25 @@ pub fn apply(
   change: Change,
   now: Moment,
   secret: Secret,
-) -> Text {
+) -> Outcome {
   // A rekeying may have come just before this change, and not have reached the switchboard yet.
   if not state.people.has_key(person, key) { fail Refusal.denied }
 
   match change {
     :text(number, words) => match routing.route(state.lines, person, number, now) {
-      :to(_, _) => state.leave_message(person, number, secret.encrypt(words), now)
-      :moved(new_number) => return "ERR moved {new_number}"
+      :to(to, animal) => {
+        state.leave_message(person, number, secret.encrypt(words), now)
+        Outcome { reply: "OK", delivery: Delivery { to, animal, numbers: [number] } }
+      }
+      :moved(new_number) => Outcome { reply: "ERR moved {new_number}" }
       :resting => fail Refusal.resting
       :nowhere => fail Refusal.not_in_service
     }
+    :clear(id) => {
+      state.clear_message(person, id)
+      Outcome { reply: "OK" }
+    }
   }
-
-  "OK"
 }
 
 pub fn list_inbox(state: State, person: Name, secret: Secret) -> Text {

@@ -131,5 +131,71 @@ test "a person has room for twenty messages on each number" {
     expect send("ann", "TEXT +15550100 more") == "ERR full"
     text("bo", "+15550101", "hi")
     text("fay", "+15550100", "hi")
+
+    _ = receive("fay")
+    expect send("fay", "CLEAR 1") == "OK"
+    text("ann", "+15550100", "more")
+    expect inbox("fay").last() == "22 +15550100 rex adopter TIME more"
+  })
+}
+
+test "a message doesn't disturb a call, only its owner can clear it, and its id isn't reused" {
+  with_rescue(rescue => {
+    expect send("bo", "DIAL +15550101") == "OK"
+    expect send("fay", "ANSWER +15550101") == "RING +15550101 rex\nOK"
+    text("ann", "+15550100", "one")
+    expect send("fay", "SAY Go on") == "MAIL +15550100 rex\nOK"
+    expect receive("bo") == "ANSWERED +15550101\nHEAR Go on"
+
+    expect send("ann", "CLEAR 1") == "ERR no_message"
+    expect send("fay", "CLEAR x") == "ERR bad"
+    expect send("fay", "CLEAR 1") == "OK"
+    expect send("fay", "CLEAR 1") == "ERR no_message"
+
+    kill()
+    rescue.start_again()
+    text("ann", "+15550100", "two")
+    key = send("desk", "REKEY fay +15559002").trim_prefix("OK ")
+    expect receive("fay") == "MAIL +15550100 rex\nBYE signed_out"
+    expect send("new", "PHONE +15559002 {key}") == "OK"
+    expect inbox("new") == ["2 +15550100 rex adopter TIME two"]
+  })
+}
+
+test "an id is 1 to 18 digits" {
+  with_rescue(_ => {
+    text("fay", "+15550100", "hi")
+    expect receive("ann") == "MAIL +15550100 rex"
+    for id in ["", "+1", "-1", "1.0", "1 1", "1_0", "0".repeat(18) + "1"] {
+      expect send("ann", "CLEAR {id}") == "ERR bad"
+    }
+
+    for id in ["0", "9".repeat(18)] { expect send("ann", "CLEAR {id}") == "ERR no_message" }
+    expect send("ann", "CLEAR {"0".repeat(17)}1") == "OK"
+  })
+}
+
+test "a phone that's far behind isn't told of a message, which waits for it all the same" {
+  with_rescue(_ => {
+    expect send("bo", "DIAL +15550101") == "OK"
+    expect send("fay", "ANSWER +15550101").ends_with("OK")
+    while send("bo", "SAY {"w".repeat(4_000)}") != "ERR busy" {}
+    text("ann", "+15550100", "hi")
+    expect not receive("fay").contains("MAIL")
+    expect inbox("fay") == ["1 +15550100 rex adopter TIME hi"]
+  })
+}
+
+test "an inbox lists the first hundred" {
+  with_rescue(_ => {
+    for i, animal in ["a", "b", "c", "d", "e", "f"] {
+      run(["ADD +1555020{i}", "PLACE {animal} fay", "INTRODUCE ann {animal}"])
+      expect send("ann", "TEXT +1555020{i} hi\n".repeat(20).trim_end()).count("OK") == 20
+    }
+
+    ids = inbox("fay").map(row => row.cut(' ').0.to_int() else panic("a row begins with its id"))
+    expect ids == List.filled_by(100, i => i + 1)
+    expect send("fay", "CLEAR 50") == "OK"
+    expect inbox("fay").last() == "101 +15550205 f adopter TIME hi"
   })
 }

@@ -11,10 +11,12 @@ import ./routing
 import ./secret { Secret }
 import ./state { State }
 import ./switchboard { Board, Call, Session, Switchboard }
-import ./wire
+import ./wire { Outcome }
 
 // How long a phone that's been signed out has to take its last lines.
 const goodbye_time = 1s
+
+const max_id_size = 18
 
 // A request is carried out at once, and a change has to wait for the disk.
 pub type Command = request(Request) | change(Change)
@@ -35,7 +37,11 @@ pub fn parse(line: Str) -> Command {
     ["ANSWER", number] => :request(:answer(wire.stand_in(number)))
     ["HANGUP"] => :request(:hang_up(none))
     ["HANGUP", number] => :request(:hang_up(wire.stand_in(number)))
-    ["LINES" | "INBOX" | "DIAL" | "ANSWER" | "SAY" | "HANGUP" | "TEXT", ..] => fail Refusal.bad
+    ["CLEAR", id] if id.size <= max_id_size => {
+      :change(:clear(id.parse_digits(10) else fail Refusal.bad))
+    }
+    ["LINES" | "INBOX" | "DIAL" | "ANSWER" | "SAY" | "HANGUP" | "TEXT" | "CLEAR", ..] =>
+      fail Refusal.bad
     else => fail Refusal.unknown
   }
 }
@@ -118,12 +124,16 @@ fn converse(
 
 fn save(session: Session, key: KeyDigest, change: Change, secret: Secret) {
   if not shared_state.read(Board, board => board.is_current(session)) { return }
-  reply = messages.save(session.person, key, change, secret) catch reason { wire.refused(reason) }
+  outcome = messages.save(session.person, key, change, secret) catch reason {
+    Outcome { reply: wire.refused(reason) }
+  }
 
-  // A phone that has been rekeyed meanwhile is about to be told that it's signed out.
   switchboard.change((board, tx, state) => {
+    if outcome.delivery is some(delivery) { board.announce(edit tx, state, delivery) }
+
+    // A phone that has been rekeyed meanwhile is about to be told that it's signed out.
     if board.is_current(session) and state.people.has_key(session.person, key) {
-      board.reply(edit tx, session, reply)
+      board.reply(edit tx, session, outcome.reply)
     }
   })
 }

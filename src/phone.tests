@@ -1,6 +1,7 @@
 // A change is saved a moment before its coordinator reviews the switchboard. These tests stop the
 // relay in that moment, which a scene can't do.
 import ./desk { Desk, desk_secret }
+import ./mail { Delivery }
 
 const number = "+15550100"
 
@@ -67,4 +68,21 @@ test "a lost phone isn't rung once its rekeying has been saved" {
   relay.desk.run(["REKEY fay +15559777"])
   expect relay.send("ann", "DIAL {number}") == "ERR unreachable"
   expect relay.receive("fay") == "BYE signed_out"
+}
+
+test "a lost phone reads no message and is told of none once its rekeying has been saved" {
+  var relay = Relay.new(), tx = Tx.for_test()
+  relay.desk.run(["REKEY fay +15559777"])
+  delivery = Delivery { to: "fay", animal: "rex", numbers: [number] }
+  relay.board.announce(edit tx, relay.desk.state, delivery)
+  expect relay.receive("fay") == ""
+  expect relay.send("fay", "INBOX") == "BYE signed_out"
+}
+
+test "a lost phone can't leave or clear a message once its rekeying has been saved" {
+  var desk = Relay.new().desk
+  lost = KeyDigest.of(desk.send("REKEY fay +15559777").trim_prefix("OK "))
+  desk.run(["REKEY fay +15559777"])
+  change = each(Change.text(number, "hi"), Change.clear(1))
+  expect messages.apply(edit desk.state, "fay", lost, change, desk.now, desk_secret()) fails :denied
 }

@@ -14,6 +14,7 @@ pub type Refusal =
   | busy            // The other person is in a call, or has fallen behind in reading.
   | in_call         // The caller is in a call already.
   | no_call         // There's no call to answer, speak in or hang up.
+  | no_message      // The caller has no message with that id.
   | taken           // The name or the number is already in use.
   | full            // The relay has no room for another.
   | down            // The relay can't do it now. A change may or may not have been saved.

@@ -362,3 +362,5 @@ pub fn State.leave_message(
 ) {
   @mail.leave(@lines, writer, number, words, now)
 }
+
+pub fn State.clear_message(edit self, person: Name, id: Int) { @mail.clear(person, id) }

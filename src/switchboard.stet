@@ -2,14 +2,16 @@
 // restart, phones sign in again.
 import shared_state { SharedState, Table, Tx, Visitor }
 import tasks
+import ./mail { Delivery }
 import ./names { Name, StandIn }
 import ./people { KeyDigest }
 import ./refusal { Refusal }
 import ./routing
 import ./state { database, State }
 
-// A phone with this much unread gets no more rings or speech. Those are refused, and the phone
-// stays connected, so that nobody can knock another person off by talking fast.
+// A phone with this much unread gets no more rings, speech or news of messages. The first two are
+// refused, and the phone stays connected, so that nobody can knock another person off by talking
+// fast.
 const max_backlog = 16 << 10
 
 pub shared port Board = SharedState<Switchboard>
@@ -375,6 +377,17 @@ pub fn Switchboard.review_all(edit self, edit tx: Tx, state: State) {
     }
 
     @review(edit tx, state, person)
+  }
+}
+
+// ## Messages
+
+// A phone gets all of a delivery's notices or none, even if those alone would put it far behind.
+pub fn Switchboard.announce(edit self, edit tx: Tx, state: State, delivery: Delivery) {
+  phone = @phones.get(delivery.to) else return
+  if phone.is_behind() or not state.people.has_key(delivery.to, phone.key) { return }
+  for number in delivery.numbers {
+    @tell(edit tx, delivery.to, "MAIL {number} {delivery.animal}")
   }
 }
 

@@ -1,10 +1,14 @@
 // What the coordinators' and the phones' sides of the protocol have in common.
 import server/listener
+import ./mail { Delivery }
 import ./names { Name, StandIn }
 import ./people { RealNumber }
 import ./refusal { Refusal }
 
 pub const max_line_size = 4_096
+
+// What has to be sent once a change is saved.
+pub data Outcome { reply: Text, delivery: Delivery? = none }
 
 // A line that isn't UTF-8 is no command.
 pub fn decode(line: [u8]) -> Str { line.utf8() else fail Refusal.unknown }
