@@ -37,6 +37,9 @@ pub type Mail {
   // Each message is found by its recipient and its id.
   pub readonly rows: store.Table<(Name, Int), Message, store.InMemory, Indexes> = store.Table(),
   last_ids: store.Table<Name, LastId> = store.Table(),
+  // No message expires before this. When each one does is left to its line, so that a discharge
+  // rewrites no message, and is still small enough for the store's reserve.
+  next_expiry: Moment? = none,
 }
 
 pub Mail is store.Tables { may edit }
@@ -45,9 +48,46 @@ pub fn Mail.new() -> Mail { Mail {} }
 
 // ## Reading
 
+// When this person's messages on this number expire. It's none while the line is live.
+fn expiry(lines: Lines, person: Name, number: StandIn) -> Moment? {
+  (lines.rows.get((person, number)) else panic("a message is on a line")).rests_until
+}
+
+// Such a message counts as deleted, though its row stays until `delete_expired` runs.
+fn has_expired(lines: Lines, person: Name, message: Message, now: Moment) -> Bool {
+  expiry(lines, person, message.number) is some(end) and end <= now
+}
+
+pub fn Mail.may_have_expired(self, now: Moment) -> Bool { @next_expiry is some(end) and end <= now }
+
 // A person's first messages, with their ids.
-pub fn Mail.inbox(self, person: Name, limit: Size) -> List<(Int, Message)> {
-  @rows.all().under(person).limit(limit).to_list().map(((key, message)) => (key.1, message))
+pub fn Mail.inbox(
+  self,
+  lines: Lines,
+  person: Name,
+  now: Moment,
+  limit: Size,
+) -> List<(Int, Message)> {
+  var found = List<(Int, Message)>()
+  for row in @rows.all().under(person) {
+    if found.size == limit { break }
+    message = row.value()
+    if not has_expired(lines, person, message, now) { found.push((row.key().1, message)) }
+  }
+
+  found
+}
+
+fn Mail.has_room(self, lines: Lines, now: Moment) -> Bool {
+  if @rows.size() < max_messages { return true }
+  if not @may_have_expired(now) { return false }
+
+  var kept = 0
+  for row in @rows.all() {
+    if not has_expired(lines, row.key().0, row.value(), now) { kept += 1 }
+  }
+
+  kept < max_messages
 }
 
 fn Mail.count_on(self, person: Name, number: StandIn) -> Int {
@@ -67,15 +107,25 @@ pub fn Mail.leave(
 ) {
   line = lines.live_line(writer, number)
   if @count_on(line.other, number) >= max_on_one_number { fail Refusal.full }
-  if @rows.size() >= max_messages { fail Refusal.full }
+  if not @has_room(lines, now) { fail Refusal.full }
 
   from: Sender = if line.side is :adopter { :adopter } else { :foster }
   @add(line.other, Message { number, animal: line.animal, writer, from, left_at: now, words })
 }
 
-pub fn Mail.clear(edit self, person: Name, id: Int) {
-  if not @rows.has((person, id)) { fail Refusal.no_message }
+pub fn Mail.clear(edit self, lines: Lines, person: Name, id: Int, now: Moment) {
+  message = @rows.get((person, id)) else fail Refusal.no_message
+  if has_expired(lines, person, message, now) { fail Refusal.no_message }
   @rows.remove((person, id))
+}
+
+pub fn Mail.delete_on(edit self, person: Name, number: StandIn) {
+  for key in @rows.all_with_key(it => it.line, (person, number)).keys() { @rows.remove(key) }
+}
+
+// Call this when a line that keeps its messages begins to rest.
+pub fn Mail.note_rest(edit self, rests_until: Moment) {
+  if @next_expiry is not some(end) or rests_until < end { @next_expiry = rests_until }
 }
 
 fn Mail.add(edit self, person: Name, take message: Message) {

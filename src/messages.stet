@@ -48,14 +48,14 @@ pub fn apply(
       :nowhere => fail Refusal.not_in_service
     }
     :clear(id) => {
-      state.clear_message(person, id)
+      state.clear_message(person, id, now)
       Outcome { reply: "OK" }
     }
   }
 }
 
-pub fn list_inbox(state: State, person: Name, secret: Secret) -> Text {
-  wire.listing(state.mail.inbox(person, max_inbox_rows).map(((id, message)) => {
+pub fn list_inbox(state: State, person: Name, now: Moment, secret: Secret) -> Text {
+  wire.listing(state.mail.inbox(state.lines, person, now, max_inbox_rows).map(((id, message)) => {
     words = secret.decrypt(message.words) else panic("the folder's own secret encrypted them")
     "{id} {message.number} {message.animal} {message.from.name} {message.left_at} {words}"
   }))

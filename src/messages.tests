@@ -1,7 +1,9 @@
 // Messages, through the real main on a simulated network, disk and clock.
 import sha256
 import time
-import server/scenarios { checkpoint, close, count_writes_containing, kill, main_host, start }
+import server/scenarios {
+  checkpoint, close, count_writes_containing, day, kill, main_host, move_clock, start,
+}
 import ./scene { receive, send, sign_in_coordinator, with_relay }
 
 with scenarios
@@ -197,5 +199,52 @@ test "an inbox lists the first hundred" {
     expect ids == List.filled_by(100, i => i + 1)
     expect send("fay", "CLEAR 50") == "OK"
     expect inbox("fay").last() == "101 +15550205 f adopter TIME hi"
+  })
+}
+
+// ## Endings
+
+test "an ending deletes both people's messages on that number, for good" {
+  with_rescue(_ => {
+    text("ann", "+15550100", "a")
+    text("fay", "+15550100", "f")
+    text("bo", "+15550101", "b")
+    run(["END ann rex"])
+    only_bos: List<Text> = ["2 +15550101 rex adopter TIME b"]
+    expect inbox("ann") == [] and inbox("fay") == only_bos
+    expect send("ann", "TEXT +15550100 hi") == "ERR resting"
+
+    expect send("desk", "INTRODUCE ann rex") == "OK +15550100"
+    expect inbox("ann") == [] and inbox("fay") == only_bos
+    text("fay", "+15550100", "again")
+    expect inbox("ann") == ["2 +15550100 rex foster TIME again"]
+  })
+}
+
+test "asking for an introduction again deletes nothing" {
+  with_rescue(_ => {
+    text("ann", "+15550100", "a")
+    run(["INTRODUCE ann rex"])
+    expect inbox("fay") == ["1 +15550100 rex adopter TIME a"]
+  })
+}
+
+test "after a discharge, messages stay until their number's rest is over or it's taken up again" {
+  with_rescue(_ => {
+    text("fay", "+15550100", "Rex has found a home")
+    text("fay", "+15550101", "Rex has found a home")
+    text("ann", "+15550100", "Any news?")
+    before = everyone.map(person => inbox(person))
+    expect send("desk", "DISCHARGE rex") == "OK 2"
+    expect everyone.map(person => inbox(person)) == before
+
+    expect send("desk", "PLACE rex fay\nINTRODUCE bo rex") == "OK\nOK +15550101"
+    expect inbox("bo") == []
+    expect inbox("ann") == ["1 +15550100 rex foster TIME Rex has found a home"]
+    expect inbox("fay") == ["1 +15550100 rex adopter TIME Any news?"]
+
+    move_clock(day * 31)
+    expect send("desk", "INTRODUCE cy rex") == "OK +15550100"
+    for person in everyone { expect inbox(person) == [] }
   })
 }

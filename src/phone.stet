@@ -251,7 +251,7 @@ fn respond(
 
   match request {
     :lines => return list_lines(state.lines, session.person)
-    :inbox => return messages.list_inbox(state, session.person, secret)
+    :inbox => return messages.list_inbox(state, session.person, now, secret)
     :dial(number) => match routing.route(state.lines, session.person, number, now) {
       :to(callee, animal) => board.ring(edit tx, session.person, number, callee, animal, ring_until)
       :moved(new_number) => return "ERR moved {new_number}"

@@ -246,7 +246,10 @@ pub fn State.introduce(edit self, adopter: Name, animal: Name, now: Moment) -> S
   foster = @home_of(animal)
   if adopter == foster { fail Refusal.own_animal }
   if @lines.number_for(adopter, animal) is some(number) { return number }
-  @lines.open(Introduction { adopter, foster, animal }, now) else fail Refusal.exhausted
+  number = @lines.open(Introduction { adopter, foster, animal }, now) else fail Refusal.exhausted
+  @mail.delete_on(adopter, number)
+  @mail.delete_on(foster, number)
+  number
 }
 
 pub fn State.end(edit self, adopter: Name, animal: Name, rests_until: Moment) {
@@ -272,9 +275,11 @@ pub fn State.end(edit self, adopter: Name, animal: Name, rests_until: Moment) {
   claim if (old self).is_valid() and succeeds { @is_valid() }
 
   @check_enrolled(adopter)
-  _ = @home_of(animal)
+  foster = @home_of(animal)
   number = @lines.number_for(adopter, animal) else fail Refusal.not_introduced
   @lines.end(adopter, number, rests_until)
+  @mail.delete_on(adopter, number)
+  @mail.delete_on(foster, number)
 }
 
 // Forgets an animal that has left the rescue. Returns how many introductions that ended.
@@ -315,6 +320,7 @@ pub fn State.discharge(edit self, animal: Name, rests_until: Moment) -> Size {
   }
 
   @animals.remove(animal)
+  @mail.note_rest(rests_until)
   numbers.size
 }
 
@@ -363,4 +369,6 @@ pub fn State.leave_message(
   @mail.leave(@lines, writer, number, words, now)
 }
 
-pub fn State.clear_message(edit self, person: Name, id: Int) { @mail.clear(person, id) }
+pub fn State.clear_message(edit self, person: Name, id: Int, now: Moment) {
+  @mail.clear(@lines, person, id, now)
+}
