@@ -7,7 +7,7 @@ import ./refusal { Refusal }
 import ./secret { Secret }
 import ./state { State }
 import ./usage
-import ./wire
+import ./wire { Outcome }
 
 const max_usage_rows = 100
 
@@ -72,11 +72,17 @@ fn describe_line(number: StandIn, line: Line, now: Moment) -> Text? {
 }
 
 // If this fails, the caller has to discard the State, which may be partly edited.
-pub fn apply(edit state: State, change: Change, now: Moment, rest: Rest, secret: Secret) -> Text {
+pub fn apply(
+  edit state: State,
+  change: Change,
+  now: Moment,
+  rest: Rest,
+  secret: Secret,
+) -> Outcome {
   claim if (old state).hides_own_numbers(secret) and succeeds { state.hides_own_numbers(secret) }
   claim state.fingerprint == old state.fingerprint
 
-  match change {
+  reply: Text = match change {
     :add(number) => {
       state.add_number(number, secret)
       "OK"
@@ -101,11 +107,14 @@ pub fn apply(edit state: State, change: Change, now: Moment, rest: Rest, secret:
       "OK"
     }
     :move(animal, to) => {
-      fates = state.move(animal, to, now, now + rest)
-      wire.listing(fates.map(((adopter, fate)) => "{adopter} {describe_fate(fate)}"))
+      (fates, delivery) = state.move(animal, to, now, now + rest)
+      rows = fates.map(((adopter, fate)) => "{adopter} {describe_fate(fate)}")
+      return Outcome { reply: wire.listing(rows), delivery }
     }
     :discharge(animal) => "OK {state.discharge(animal, now + rest)}"
   }
+
+  Outcome { reply }
 }
 
 fn describe_fate(fate: Fate) -> Text {

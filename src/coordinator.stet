@@ -7,7 +7,7 @@ import ./lines { Rest }
 import ./secret { Secret }
 import ./state { database }
 import ./switchboard { Board }
-import ./wire
+import ./wire { Outcome }
 
 pub fn serve(edit connection: listener.Connection, rest: Rest, secret: Secret) {
   wire.send_line(edit connection, "OK")
@@ -32,16 +32,20 @@ fn respond(line: [u8], rest: Rest, secret: Secret) -> Text {
 }
 
 fn save(change: commands.Change, rest: Rest, secret: Secret) -> Text {
-  reply = database.change(rules.no_caller(), (state, tx) => {
+  outcome = database.change(rules.no_caller(), (state, tx) => {
     // These are how a coordinator stops calls or a lost phone, so they may use the reserve.
     if change is :end(_, _) | :discharge(_) | :rekey(_, _) { tx.allow_when_full() }
     commands.apply(edit state, change, tx.now, rest, secret)
   }) catch error.Error(failure) {
     Log.line("can't save a change: {failure}")
-    wire.refused(:down)
+    Outcome { reply: wire.refused(:down) }
   }
 
   // Even a change that failed may have been saved.
-  switchboard.change((board, tx, saved) => board.review_all(edit tx, saved))
-  reply
+  switchboard.change((board, tx, saved) => {
+    board.review_all(edit tx, saved)
+    if outcome.delivery is some(delivery) { board.announce(edit tx, saved, delivery) }
+  })
+
+  outcome.reply
 }

@@ -33,7 +33,7 @@ fn Desk.respond(edit self, line: Str) -> Text {
     :query(query) => commands.answer(@state, query, @now)
     :change(change) => {
       var draft = copy @state
-      reply = commands.apply(edit draft, change, @now, rest, desk_secret())
+      reply = commands.apply(edit draft, change, @now, rest, desk_secret()).reply
       expect broken_rule(@state, draft, @now) is none
       @state = draft
       reply

@@ -2,8 +2,10 @@
 // belongs to that person's line on its number.
 import server/store
 import ./lines { Lines }
+import ./moves { Move }
 import ./names { Name, StandIn }
 import ./refusal { Refusal }
+import ./routing
 import ./secret { Encrypted }
 
 const max_on_one_number = 20
@@ -132,4 +134,70 @@ fn Mail.add(edit self, person: Name, take message: Message) {
   id = (@last_ids.get(person)?.id else 0) + 1
   @last_ids.put(person, LastId { id })
   @rows.insert((person, id), message)
+}
+
+// ## Following a move
+
+// Takes the messages along with a move that has changed the lines from `before` to `after`.
+pub fn Mail.follow(edit self, move: Move, before: Lines, after: Lines) -> Delivery {
+  new_numbers = adopters_numbers(after, move.to, move.animal)
+  @delete_taken_up(move, before, after)
+  @keep_for_adopters(move, before, new_numbers)
+  numbers = @pass_to_new_home(move, before, new_numbers)
+  @note_rest(move.rests_until)
+  Delivery { to: move.to, animal: move.animal, numbers }
+}
+
+// The number on which each adopter reaches this home about the animal.
+fn adopters_numbers(lines: Lines, home: Name, animal: Name) -> Map<Name, StandIn> {
+  var numbers = Map<Name, StandIn>()
+  for number in lines.live_numbers(home, :foster, animal) {
+    numbers[lines.live_line(home, number).other] = number
+  }
+
+  numbers
+}
+
+// Deletes what was left from earlier on each line that the move has opened.
+fn Mail.delete_taken_up(edit self, move: Move, before: Lines, after: Lines) {
+  for number in after.live_numbers(move.to, :foster, move.animal) {
+    adopter = after.live_line(move.to, number).other
+    @delete_on(move.to, number)
+    if not routing.leads_to(before, adopter, number, move.from) { @delete_on(adopter, number) }
+  }
+}
+
+fn Mail.keep_for_adopters(edit self, move: Move, before: Lines, new_numbers: Map<Name, StandIn>) {
+  for number in before.live_numbers(move.from, :foster, move.animal) {
+    adopter = before.live_line(move.from, number).other
+    @mark_former(adopter, number, new_numbers.get(adopter) else number)
+  }
+}
+
+fn Mail.mark_former(edit self, adopter: Name, old_number: StandIn, number: StandIn) {
+  for (key, message) in @rows.all_with_key(it => it.line, (adopter, old_number)).to_list() {
+    @rows.put(key, Message { ..message, number, from: :former })
+  }
+}
+
+// Returns the new home's numbers that have brought it any.
+fn Mail.pass_to_new_home(
+  edit self,
+  move: Move,
+  before: Lines,
+  new_numbers: Map<Name, StandIn>,
+) -> List<StandIn> {
+  var numbers = Set<StandIn>()
+  for (key, message) in @rows.all().under(move.from).to_list() {
+    if message.animal != move.animal or expiry(before, move.from, message.number) is not none {
+      continue
+    }
+
+    @rows.remove(key)
+    number = new_numbers.get(message.writer) else continue
+    @add(move.to, Message { ..message, number })
+    numbers.add(number)
+  }
+
+  numbers.keys()
 }

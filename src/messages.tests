@@ -248,3 +248,94 @@ test "after a discharge, messages stay until their number's rest is over or it's
     for person in everyone { expect inbox(person) == [] }
   })
 }
+
+// ## Moves
+
+// Gus has tom, and has +15550100 for cy. Everyone has left a message.
+fn fill_both_homes() {
+  run(["PLACE tom gus"])
+  expect send("desk", "INTRODUCE cy tom") == "OK +15550100"
+  text("cy", "+15550100", "c")
+  text("ann", "+15550100", "a")
+  text("bo", "+15550101", "b")
+  text("fay", "+15550100", "Saturday?")
+  for person in everyone { _ = receive(person) }
+}
+
+fn times(person: Str) -> List<Text> {
+  _ = receive(person)
+  send(person, "INBOX").words().filter(word => is_time(word)).map(word => "{word}")
+}
+
+test "messages follow an animal to its new home, and back" {
+  with_rescue(_ => {
+    run(["ADD +15550102"])
+    fill_both_homes()
+    left_at = times("gus") + times("fay")
+    expect send("desk", "MOVE rex gus") == "OK 2\nbo kept +15550101\nann renumbered +15550102"
+    expect receive("gus").lines().sorted() == ["MAIL +15550101 rex", "MAIL +15550102 rex"]
+    expect inbox("gus") == [
+      "1 +15550100 tom adopter TIME c",
+      "2 +15550102 rex adopter TIME a",
+      "3 +15550101 rex adopter TIME b",
+    ]
+    expect times("gus") == left_at and inbox("fay") == []
+    expect inbox("ann") == ["1 +15550102 rex former TIME Saturday?"]
+    expect send("ann", "TEXT +15550100 hi") == "ERR moved +15550102"
+    expect send("fay", "TEXT +15550100 hi") == "ERR resting"
+
+    run(["MOVE rex fay"])
+    expect inbox("fay") == ["3 +15550102 rex adopter TIME a", "4 +15550101 rex adopter TIME b"]
+    expect inbox("gus") == ["1 +15550100 tom adopter TIME c"]
+    expect inbox("ann") == ["1 +15550102 rex former TIME Saturday?"]
+  })
+}
+
+test "if a move ends an introduction, only its adopter keeps their messages, for the rest" {
+  with_rescue(_ => {
+    fill_both_homes()
+    expect send("desk", "MOVE rex gus") == "OK 2\nbo kept +15550101\nann ended exhausted"
+    expect receive("gus") == "MAIL +15550101 rex"
+    expect inbox("gus") == ["1 +15550100 tom adopter TIME c", "2 +15550101 rex adopter TIME b"]
+    expect inbox("fay") == []
+    expect inbox("ann") == ["1 +15550100 rex former TIME Saturday?"]
+
+    move_clock(day * 29)
+    expect inbox("ann") == ["1 +15550100 rex former TIME Saturday?"]
+    move_clock(day * 2)
+    expect inbox("ann") == []
+    expect send("ann", "CLEAR 1") == "ERR no_message"
+  })
+}
+
+test "an adopter who takes the animal in isn't passed their own messages" {
+  with_rescue(_ => {
+    fill_both_homes()
+    expect send("desk", "MOVE rex ann") == "OK 2\nbo kept +15550101\nann ended own_animal"
+    expect inbox("ann")
+      == ["1 +15550100 rex former TIME Saturday?", "2 +15550101 rex adopter TIME b"]
+    expect inbox("fay") == []
+  })
+}
+
+test "a move that takes up a resting number deletes what was left on it" {
+  with_rescue(_ => {
+    text("ann", "+15550100", "old")
+    run(["DISCHARGE rex", "PLACE rex gus"])
+    move_clock(day)
+    expect send("desk", "INTRODUCE bo rex") == "OK +15550100"
+    expect send("desk", "MOVE rex fay") == "OK 1\nbo renumbered +15550101"
+    expect inbox("fay") == ["1 +15550100 rex adopter TIME old"]
+
+    text("bo", "+15550101", "to fay")
+    text("fay", "+15550101", "to bo")
+    run(["DISCHARGE rex", "PLACE rex gus", "INTRODUCE bo rex"])
+    expect inbox("bo") == ["1 +15550101 rex foster TIME to bo"]
+    text("bo", "+15550100", "to gus")
+    text("gus", "+15550100", "from gus")
+    expect send("desk", "MOVE rex fay") == "OK 1\nbo renumbered +15550101"
+    expect inbox("bo") == ["2 +15550101 rex former TIME from gus"]
+    expect inbox("fay")
+      == ["1 +15550100 rex adopter TIME old", "3 +15550101 rex adopter TIME to gus"]
+  })
+}

@@ -2,7 +2,7 @@
 import server/saved_state
 import server/store
 import ./lines { Introduction, Line, Lines }
-import ./mail { Mail }
+import ./mail { Delivery, Mail }
 import ./moves { Fate, Move }
 import ./names { Name, StandIn }
 import ./people { Credentials, KeyDigest, People, RealNumber }
@@ -331,7 +331,7 @@ pub fn State.move(
   to: Name,
   now: Moment,
   rests_until: Moment,
-) -> List<(Name, Fate)> {
+) -> (List<(Name, Fate)>, Delivery?) {
   require now < rests_until
 
   claim succeeds == ((old @animals).row(animal) is not none and @people.has(to))
@@ -352,9 +352,11 @@ pub fn State.move(
 
   from = @home_of(animal)
   @check_enrolled(to)
-  if to == from { return [] }
+  if to == from { return ([], none) }
   @animals.put(animal, Animal { home: to })
-  Move { animal, from, to, now, rests_until }.carry_out(edit @lines)
+  (move, before) = (Move { animal, from, to, now, rests_until }, copy @lines)
+  fates = move.carry_out(edit @lines)
+  (fates, @mail.follow(move, before, @lines))
 }
 
 // ## Messages
