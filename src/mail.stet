@@ -125,6 +125,15 @@ pub fn Mail.delete_on(edit self, person: Name, number: StandIn) {
   for key in @rows.all_with_key(it => it.line, (person, number)).keys() { @rows.remove(key) }
 }
 
+pub fn Mail.delete_expired(edit self, lines: Lines, now: Moment) {
+  @next_expiry = none
+  for key in @rows.all().keys() {
+    number = @rows.read(key, message => copy message.number) else panic("it was just listed")
+    end = expiry(lines, key.0, number) else continue
+    if end <= now { @rows.remove(key) } else { @note_rest(end) }
+  }
+}
+
 // Call this when a line that keeps its messages begins to rest.
 pub fn Mail.note_rest(edit self, rests_until: Moment) {
   if @next_expiry is not some(end) or rests_until < end { @next_expiry = rests_until }

@@ -38,6 +38,7 @@ claim never uses saved_state.Database.change except [
   coordinator.save,
   folder.bind_to,
   messages.save,
+  messages.keep_deleting_expired,
 ]
 
 // A message's words are decrypted only for the inbox of a phone that asks for it.
@@ -72,6 +73,7 @@ fn run_listener(options: Options, coordinators: config.Tokens, number_secret: Se
       ring_time,
     ),
     talk.send_goodbye,
+    background: messages.keep_deleting_expired,
   )
   if not has_listened { tasks.quit(1) }
 }

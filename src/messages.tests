@@ -2,7 +2,8 @@
 import sha256
 import time
 import server/scenarios {
-  checkpoint, close, count_writes_containing, day, kill, main_host, move_clock, start,
+  checkpoint, close, count_writes_containing, day, kill, main_host, move_clock, set_disk_fault,
+  start, stored_rows, wait,
 }
 import ./scene { receive, send, sign_in_coordinator, with_relay }
 
@@ -246,6 +247,46 @@ test "after a discharge, messages stay until their number's rest is over or it's
     move_clock(day * 31)
     expect send("desk", "INTRODUCE cy rex") == "OK +15550100"
     for person in everyone { expect inbox(person) == [] }
+  })
+}
+
+fn count_saved() -> Int { stored_rows().count(row => row.value.contains("left_at")) }
+
+test "an expired message leaves the store, and setting the clock back doesn't revive it" {
+  with_rescue(rescue => {
+    run(["PLACE tom gus", "INTRODUCE cy tom"])
+    text("ann", "+15550100", "a")
+    text("cy", "+15550100", "c")
+    run(["DISCHARGE rex"])
+    move_clock(day)
+    run(["DISCHARGE tom"])
+    kill()
+    rescue.start_again()
+    expect count_saved() == 2
+
+    for left in [1, 0] {
+      move_clock(if left == 1 { day * 29 } else { day })
+      wait(2s)
+      expect count_saved() == left
+    }
+
+    move_clock(day * -2)
+    expect inbox("fay") == [] and inbox("gus") == []
+  })
+}
+
+test "an expired message is hidden while the disk fails, and is removed once it works" {
+  with_rescue(_ => {
+    text("ann", "+15550100", "a")
+    run(["DISCHARGE rex"])
+    set_disk_fault(:full)
+    move_clock(day * 30)
+    wait(2s)
+    expect inbox("fay") == [] and count_saved() == 1
+
+    set_disk_fault(:ok)
+    wait(2m)
+    expect count_saved() == 0
   })
 }
 

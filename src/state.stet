@@ -374,3 +374,5 @@ pub fn State.leave_message(
 pub fn State.clear_message(edit self, person: Name, id: Int, now: Moment) {
   @mail.clear(@lines, person, id, now)
 }
+
+pub fn State.delete_expired_messages(edit self, now: Moment) { @mail.delete_expired(@lines, now) }
