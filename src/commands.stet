@@ -10,9 +10,10 @@ import ./usage
 import ./wire { Outcome }
 
 const max_usage_rows = 100
+const max_unread_rows = 100
 
 pub type Request = query(Query) | change(Change)
-pub type Query = pool | lines(person: Name) | usage
+pub type Query = pool | lines(person: Name) | usage | unread
 
 pub type Change =
   | add(StandIn)
@@ -37,6 +38,7 @@ pub fn parse(line: Str) -> Request {
     ["POOL"] => :query(:pool)
     ["LINES", person] => :query(:lines(wire.name(person)))
     ["USAGE"] => :query(:usage)
+    ["UNREAD"] => :query(:unread)
     [word, ..] if is_command(word) => fail Refusal.bad
     else => fail Refusal.unknown
   }
@@ -44,7 +46,7 @@ pub fn parse(line: Str) -> Request {
 
 fn is_command(word: Str) -> Bool {
   word is "ADD" | "ENROLL" | "REKEY" | "PLACE" | "INTRODUCE" | "END" | "MOVE" | "DISCHARGE" | "POOL"
-    | "LINES" | "USAGE"
+    | "LINES" | "USAGE" | "UNREAD"
 }
 
 pub fn answer(state: State, query: Query, now: Moment) -> Text {
@@ -60,6 +62,9 @@ pub fn answer(state: State, query: Query, now: Moment) -> Text {
     :usage => wire.listing(usage.heaviest(state.lines, now, max_usage_rows).map(row => {
       free = state.lines.pool_size() - row.held()
       "{row.person} live={row.live} resting={row.resting} free={free}"
+    }))
+    :unread => wire.listing(state.mail.unread(state.lines, max_unread_rows).map(row => {
+      "{row.person} {row.number} {row.animal} {row.count} {row.since}"
     }))
   }
 }

@@ -27,10 +27,16 @@ pub data Message {
 // The numbers on which one change has brought a person messages.
 pub data Delivery { to: Name, animal: Name, numbers: List<StandIn> }
 
-data Indexes { line: store.Index<(Name, StandIn)> }
+// The messages that a person has on one live number.
+pub data Unread { person: Name, number: StandIn, animal: Name, count: Int, since: Moment }
+
+data Indexes { line: store.Index<(Name, StandIn)>, age: store.Index<(Moment, Name, StandIn)> }
 
 Indexes is store.Indexes<(Name, Int), Message> {
-  fn add_keys(edit self, key: (Name, Int), message: Message) { @line.add((key.0, message.number)) }
+  fn add_keys(edit self, key: (Name, Int), message: Message) {
+    @line.add((key.0, message.number))
+    @age.add((message.left_at, key.0, message.number))
+  }
 }
 
 data LastId { id: Int }
@@ -80,6 +86,21 @@ pub fn Mail.inbox(
   found
 }
 
+// The live numbers whose messages have waited longest, with ties by name and then by number.
+pub fn Mail.unread(self, lines: Lines, limit: Size) -> List<Unread> {
+  var found = List<Unread>(), seen = Set<(Name, StandIn)>()
+  for row in @rows.all_by(it => it.age) {
+    if found.size == limit { break }
+    (since, person, number) = row.walk_key()
+    if seen.add((person, number)) and expiry(lines, person, number) is none {
+      count = @count_on(person, number)
+      found.push(Unread { person, number, animal: row.value().animal, count, since })
+    }
+  }
+
+  found
+}
+
 fn Mail.has_room(self, lines: Lines, now: Moment) -> Bool {
   if @rows.size() < max_messages { return true }
   if not @may_have_expired(now) { return false }
@@ -112,7 +133,8 @@ pub fn Mail.leave(
   if not @has_room(lines, now) { fail Refusal.full }
 
   from: Sender = if line.side is :adopter { :adopter } else { :foster }
-  @add(line.other, Message { number, animal: line.animal, writer, from, left_at: now, words })
+  left_at = now.round_down(1ms)  // Two times that are shown alike have to be a tie.
+  @add(line.other, Message { number, animal: line.animal, writer, from, left_at, words })
 }
 
 pub fn Mail.clear(edit self, lines: Lines, person: Name, id: Int, now: Moment) {

@@ -52,3 +52,31 @@ test "the relay holds 100,000 messages, and deleted ones don't count" {
   mail.leave(lines, "fay", second, words, desk.now + rest)
   expect mail.leave(lines, "fay", second, words, desk.now + rest) fails :full
 }
+
+test "the unread are listed by their oldest time as it's shown, then by name, then by number" {
+  var desk = rescue()
+  for (micros, writer, number) in [
+    (5_000, "fay", second),
+    (2_000, "bo", second),  // The clock has been set back.
+    (2_300, "ann", first),
+    (2_600, "fay", first),
+    (9_000, "ann", first),
+    (1_000, "fay", second),
+  ] {
+    desk.now = Moment.epoch() + 1us * micros
+    leave(edit desk, writer, number)
+  }
+
+  expect desk.send("UNREAD").lines() == [
+    "OK 4",
+    "bo {second} tom 2 1970-01-01T00:00:00.001Z",
+    "ann {first} rex 1 1970-01-01T00:00:00.002Z",
+    "fay {first} rex 2 1970-01-01T00:00:00.002Z",
+    "fay {second} tom 1 1970-01-01T00:00:00.002Z",
+  ]
+  expect desk.send("UNREAD fay") == "ERR bad"
+
+  // A resting number doesn't take one of the places.
+  desk.run(["DISCHARGE tom"])
+  expect desk.state.mail.unread(desk.state.lines, 1).map(row => row.person) == ["ann"]
+}

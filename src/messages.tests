@@ -91,6 +91,7 @@ test "messages wait for a phone that's off, through a crash, and no file or log 
     ]
     expect send("fay", "INBOX") == send("fay", "INBOX")
     expect inbox("ann") == []
+    expect listing("desk", "UNREAD") == ["fay +15550100 rex 1 TIME", "fay +15550101 rex 1 TIME"]
 
     expect is_in_a_file(sha256.sha256(rescue.sign_ins["bo"].last_bytes(32)))  // The search works.
     for words in ["Is Rex good with cats?", "Ring me on +15559003", "+15559003"] {
@@ -238,6 +239,7 @@ test "after a discharge, messages stay until their number's rest is over or it's
     before = everyone.map(person => inbox(person))
     expect send("desk", "DISCHARGE rex") == "OK 2"
     expect everyone.map(person => inbox(person)) == before
+    expect send("desk", "UNREAD") == "OK 0"
 
     expect send("desk", "PLACE rex fay\nINTRODUCE bo rex") == "OK\nOK +15550101"
     expect inbox("bo") == []
@@ -340,6 +342,7 @@ test "if a move ends an introduction, only its adopter keeps their messages, for
     expect inbox("gus") == ["1 +15550100 tom adopter TIME c", "2 +15550101 rex adopter TIME b"]
     expect inbox("fay") == []
     expect inbox("ann") == ["1 +15550100 rex former TIME Saturday?"]
+    expect listing("desk", "UNREAD") == ["gus +15550100 tom 1 TIME", "gus +15550101 rex 1 TIME"]
 
     move_clock(day * 29)
     expect inbox("ann") == ["1 +15550100 rex former TIME Saturday?"]
