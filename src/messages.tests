@@ -2,10 +2,10 @@
 import sha256
 import time
 import server/scenarios {
-  checkpoint, close, count_writes_containing, day, kill, main_host, move_clock, set_disk_fault,
-  start, stored_rows, wait,
+  checkpoint, close, count_writes_containing, day, kill, main_host, move_clock, power_loss,
+  remove_file, send_sigterm, write_file, set_disk_fault, start, stored_rows, wait,
 }
-import ./scene { receive, send, sign_in_coordinator, with_relay }
+import ./scene { receive, send, set_free_bytes, sign_in_coordinator, with_relay }
 
 with scenarios
 
@@ -381,5 +381,103 @@ test "a move that takes up a resting number deletes what was left on it" {
     expect inbox("bo") == ["2 +15550101 rex former TIME from gus"]
     expect inbox("fay")
       == ["1 +15550100 rex adopter TIME old", "3 +15550101 rex adopter TIME to gus"]
+  })
+}
+
+// ## Saving
+
+// The relay from before there were messages made this, by the requests in `with_rescue`. The zeros
+// that padded state.0 have been cut off.
+const earlier_folder: [(Str, [u8])] = embed "folder_before_messages/"
+
+fn earlier_rescue() -> Rescue {
+  Rescue {
+    sign_ins: Map.of_pairs([
+      ("ann", "PHONE +15559001 09f131c39d71366867f7668c3fbb17c5"),
+      ("fay", "PHONE +15559002 38463f578e47a5b25e3a086477796743"),
+      ("bo", "PHONE +15559003 83e8b4871fc1b7c82b8e654ee3801597"),
+      ("cy", "PHONE +15559004 4856d8b541d52faceef093ea4febf279"),
+      ("gus", "PHONE +15559005 8d7c864421f4c37973101adf76d32858"),
+    ]),
+  }
+}
+
+test "a folder from before messages opens, and when its disk fills they can be read and deleted" {
+  with_relay(() => {
+    send_sigterm()
+    for name in ["state.0", "state.1", "state.end", "state.room"] { remove_file("data/{name}") }
+    for (name, contents) in earlier_folder { write_file("data/{name}", contents) }
+    rescue = earlier_rescue()
+    rescue.start_again()
+    text("ann", "+15550100", "a")
+    text("bo", "+15550101", "b")
+    expect receive("fay") == "MAIL +15550100 rex\nMAIL +15550101 rex"
+
+    set_free_bytes(0)
+    expect send("ann", "TEXT +15550100 more") == "ERR down"
+    expect send("ann", "TEXT +15550101 more") == "ERR not_in_service"
+    expect send("ann", "DIAL +15550100") == "OK" and receive("fay") == "RING +15550100 rex"
+    expect inbox("fay") == ["1 +15550100 rex adopter TIME a", "2 +15550101 rex adopter TIME b"]
+    expect send("fay", "CLEAR 1") == "OK" and send("desk", "END bo rex") == "OK"
+    expect send("ann", "TEXT +15550100 more") == "ERR down"
+
+    if each(false, true) { kill() } else { power_loss() }
+    rescue.start_again()
+    expect inbox("fay") == []
+  })
+}
+
+test "on a full disk, full inboxes don't stop an ending, a discharge or their own expiry" {
+  with_rescue(_ => {
+    run(["ADD +15550102", "INTRODUCE cy rex"])
+    for i, adopter in ["ann", "bo", "cy"] {
+      for writer in [adopter, "fay"] {
+        requests = "TEXT +1555010{i} {"w".repeat(500)}\n".repeat(20).trim_end()
+        expect send(writer, requests).count("OK") == 20
+      }
+    }
+
+    set_free_bytes(0)
+    expect send("desk", "MOVE rex gus") == "ERR down"
+    expect send("desk", "END cy rex\nDISCHARGE rex") == "OK\nOK 2"
+    expect everyone.map(person => inbox(person).size) == [20, 40, 20, 0, 0]
+    move_clock(day * 30)
+    wait(2s)
+    expect count_saved() == 0
+  })
+}
+
+// The store lets any small change that removes more rows than it adds use its reserve (NOTES.md).
+test "an introduction that deletes messages works on a full disk" {
+  with_rescue(_ => {
+    text("ann", "+15550100", "a")
+    run(["DISCHARGE rex", "PLACE rex fay"])
+    set_free_bytes(0)
+    expect send("desk", "INTRODUCE bo rex\nINTRODUCE ann rex") == "ERR down\nOK +15550100"
+  })
+}
+
+test "whatever fails, messages change whole or not at all, and a confirmed change is kept" {
+  with_rescue(rescue => {
+    text("ann", "+15550100", "a")
+    text("fay", "+15550100", "f")
+    for person in ["ann", "fay"] { _ = receive(person) }
+
+    // These are the inboxes of ann, fay and gus, and then how many of fay's lines rest.
+    (a, f) = ("1 +15550100 rex adopter TIME a", "1 +15550100 rex foster TIME f")
+    (connection, request, outcome) = each(
+      ("bo", "TEXT +15550101 b", "{f}|{a},2 +15550101 rex adopter TIME b||0"),
+      ("fay", "CLEAR 1", "{f}|||0"),
+      ("desk", "END ann rex", "|||1"),
+      ("desk", "MOVE rex gus", "1 +15550100 rex former TIME f||{a}|2"),
+    )
+
+    reply = simulate(() => send(connection, request))
+    power_loss()
+    rescue.start_again()
+
+    inboxes = ["ann", "fay", "gus"].map(person => inbox(person).join(",")).join("|")
+    found = "{inboxes}|{send("desk", "LINES fay").count("resting")}"
+    expect found == outcome or (found == "{f}|{a}||0" and not reply.starts_with("OK"))
   })
 }
