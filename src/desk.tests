@@ -1,6 +1,10 @@
 // A coordinator's desk for tests: it runs requests as the relay does, but with no disk or network.
 import server/saved_state
 import ./commands
+import ./messages
+import ./names { Name }
+import ./people { KeyDigest }
+import ./phone
 import ./secret { Secret }
 import ./state { State }
 import ./wire
@@ -37,6 +41,25 @@ fn Desk.respond(edit self, line: Str) -> Text {
       expect broken_rule(@state, draft, @now) is none
       @state = draft
       reply
+    }
+  }
+}
+
+// Takes a request about messages from a person's phone, which signed in with this key.
+pub fn Desk.send_from_phone(edit self, person: Name, key: Str, line: Str) -> Text {
+  @respond_to_phone(person, key, line) catch reason { wire.refused(reason) }
+}
+
+fn Desk.respond_to_phone(edit self, person: Name, key: Str, line: Str) -> Text {
+  match phone.parse(line) {
+    :request(:inbox) => messages.list_inbox(@state, person, @now, desk_secret())
+    :request(_) => panic("a call needs a switchboard")
+    :change(change) => {
+      var draft = copy @state
+      outcome = messages.apply(edit draft, person, KeyDigest.of(key), change, @now, desk_secret())
+      expect broken_rule(@state, draft, @now) is none
+      @state = draft
+      outcome.reply
     }
   }
 }

@@ -1,4 +1,4 @@
-// Compares the relay with a plain model, written from SPEC.md and NOTES.md. The model keeps the
+// Compares the relay with a plain model, written from SPEC.md, NOTES.md and README.md. It keeps the
 // whole history of who talked to whom, and shares no code with the relay.
 import sim
 import ./desk { Desk, rest }
@@ -17,15 +17,26 @@ fn Spell.other(self, person: Str) -> Text {
   if person == @adopter { @foster } else { @adopter }
 }
 
+// A message that hasn't been deleted.
+data Note { to: Text, id: Int, number: Text, animal: Text, from: Text, time: Moment, words: Text }
+
+fn Note.is_on(self, person: Str, number: Str) -> Bool { @to == person and @number == number }
+
 pub type Model {
   homes: Map<Text, Text> = Map(),
   history: List<Spell> = [],
   now: Moment = Moment.epoch(),
+  notes: List<Note> = [],
+  last_ids: Map<Text, Int> = Map(),
+  news: List<(Text, Text)> = [],  // Each person who is due a notice, and that notice.
 }
 
 pub fn Model.new() -> Model { Model {} }
 
-pub fn Model.pass(edit self, time: Duration) { @now += time }
+pub fn Model.pass(edit self, time: Duration) {
+  @now += time
+  @notes = @notes.filter(note => @remembered(note.to, note.number) is not none)
+}
 
 // The spell that a person still connects with this number.
 fn Model.remembered(self, person: Str, number: Str) -> Spell? {
@@ -55,6 +66,7 @@ fn Model.begin(edit self, adopter: Str, animal: Str) -> Text? {
       and @can_use(foster, number, adopter, animal)
   )
   @history.push(Spell { adopter, foster, animal, number })
+  @notes.retain(note => not note.is_on(adopter, number) and not note.is_on(foster, number))
   number
 }
 
@@ -83,8 +95,10 @@ fn Model.introduce(edit self, adopter: Str, animal: Str) -> Text {
 
 fn Model.end(edit self, adopter: Str, animal: Str) -> Text {
   if not @homes.has(animal) { return "ERR no_animal" }
-  if @number_of(adopter, animal) is none { return "ERR not_introduced" }
+  number = @number_of(adopter, animal) else return "ERR not_introduced"
   @finish(adopter, animal)
+  foster = copy @homes[animal]
+  @notes.retain(note => not note.is_on(adopter, number) and not note.is_on(foster, number))
   "OK"
 }
 
@@ -104,9 +118,14 @@ fn Model.move(edit self, animal: Str, to: Str) -> Text {
   keepers = spells.filter(spell => @can_use(to, spell.number, spell.adopter, animal))
   for spell in spells { @finish(spell.adopter, animal) }
 
+  // The messages on these introductions are set aside, until it's known where each has gone.
+  moving = @notes.filter(note => spells.any(it => it.has(note.to) and it.number == note.number))
+  @notes.retain(note => not moving.has(note))
+
   var reply = "OK {spells.size}"
   for spell in keepers {
     @history.push(Spell { ..spell, foster: to })
+    @notes.retain(note => not note.is_on(to, spell.number))
     reply.add("\n{spell.adopter} kept {spell.number}")
   }
 
@@ -122,7 +141,81 @@ fn Model.move(edit self, animal: Str, to: Str) -> Text {
     )
   }
 
+  for note in moving.sorted_by(note => note.id) {
+    spell = spells.first_where(spell => spell.number == note.number) else panic("it's moving")
+    new_number = @number_of(spell.adopter, animal)
+    if note.to == spell.adopter {
+      @notes.push(Note { ..note, from: "former", number: new_number else note.number })
+    } else if new_number is some(number) {
+      @deliver(Note { ..note, to, number })
+    }
+  }
+
   reply
+}
+
+// Gives a message its recipient's next id.
+fn Model.deliver(edit self, note: Note) {
+  @last_ids.get_or_insert(note.to, 0) += 1
+  @notes.push(Note { ..note, id: @last_ids[note.to] })
+  @news.push_unique((note.to, "MAIL {note.number} {note.animal}"))
+}
+
+// Returns the notices that have been due since this was last called.
+pub fn Model.take_news(edit self) -> List<(Text, Text)> { replace(edit @news, []) }
+
+fn Model.text(edit self, writer: Str, number: Str, words: Str) -> Text {
+  match @dial(writer, number) {
+    :nowhere => "ERR not_in_service"
+    :resting => "ERR resting"
+    :moved(new_number) => "ERR moved {new_number}"
+    :to(to, animal) => {
+      if @notes.count(note => note.is_on(to, number)) == 20 { return "ERR full" }
+      from = if @homes[animal] == writer { "foster" } else { "adopter" }
+      @deliver(Note { to, id: 0, number, animal, from, time: @now, words })
+      "OK"
+    }
+  }
+}
+
+fn Model.clear(edit self, person: Str, id: Str) -> Text {
+  at = @notes.find_where(note => note.to == person and "{note.id}" == id)
+  _ = @notes.remove(at else return "ERR no_message")
+  "OK"
+}
+
+fn Model.inbox(self, person: Str) -> Text {
+  notes = @notes.filter(note => note.to == person).sorted_by(note => note.id)
+  "OK {notes.size}"
+    + notes
+      .map(it => {
+        "\n{it.id} {it.number} {it.animal} {it.from} {it.time} {it.words}"
+      })
+      .join("")
+}
+
+fn Model.unread(self) -> Text {
+  var rows = List<(Moment, Text)>()
+  for person in people {
+    for number in pool {
+      :to(_, animal) = @dial(person, number) else continue
+      times = @notes.filter(note => note.is_on(person, number)).map(note => note.time)
+      oldest = times.min() else continue
+      rows.push((oldest, "\n{person} {number} {animal} {times.size} {oldest}"))
+    }
+  }
+
+  "OK {rows.size}" + rows.sorted().map(row => row.1).join("")
+}
+
+// A phone's request about messages.
+pub fn Model.request(edit self, person: Str, request: Str) -> Text {
+  match request.words().list() {
+    ["TEXT", number, word] => @text(person, number, word)
+    ["CLEAR", id] => @clear(person, id)
+    ["INBOX"] => @inbox(person)
+    else => panic("the model has no such request")
+  }
 }
 
 pub fn Model.usage(self) -> Text {
@@ -183,9 +276,26 @@ pub fn random_change() -> Text {
   }
 }
 
+// Most texts are on a live number, and each has words of its own.
+pub fn Model.random_request(self, person: Str) -> Text {
+  live = pool.filter(number => @dial(person, number) is :to(_, _))
+  number = sim.one_of(if live.is_empty() or Sim.below(4) == 0 { pool } else { live })
+  match Sim.below(6) {
+    0 => "INBOX"
+    1 => "CLEAR {1 + Sim.below(1 + (@last_ids.get(person) else 0))}"
+    else => "TEXT {number} {person}-{@last_ids.values().sum()}"
+  }
+}
+
 fn take_random_step(edit desk: Desk, edit model: Model) {
   if Sim.below(8) == 0 {
     time = sim.one_of([rest / 2, rest / 2, rest, -rest / 2])  // A clock can be set back.
+
+    // The relay may not have removed what has expired yet, unless the clock is about to go back.
+    if (time < 0s or Sim.below(2) == 0) and desk.state.mail.may_have_expired(desk.now) {
+      desk.state.delete_expired_messages(desk.now)
+    }
+
     desk.now += time
     model.pass(time)
   } else {
@@ -208,6 +318,30 @@ test "every reply, every route and the usage agree with the model" {
           expect routing.route(desk.state.lines, caller, number, desk.now)
             == model.dial(caller, number)
         }
+      }
+    }
+  })
+}
+
+test "every inbox and what's unread agree with the model" {
+  simulate(() => {
+    var desk = Desk.new(), model = Model {}, keys = Map<Text, Text>()
+    for number in pool { desk.run(["ADD {number}"]) }
+    for i, person in people {
+      keys[person] = desk.send("ENROLL {person} +1555900{i}").trim_prefix("OK ")
+    }
+
+    for _ in 0..150 {
+      take_random_step(edit desk, edit model)
+      sender = sim.one_of(people)
+      for _ in 0..sim.one_of([0, 1, 1, 1, 2, 2, 3, 15]) {
+        request = model.random_request(sender)
+        expect desk.send_from_phone(sender, keys[sender], request) == model.request(sender, request)
+      }
+
+      expect desk.send("UNREAD") == model.unread()
+      for person in people {
+        expect desk.send_from_phone(person, keys[person], "INBOX") == model.inbox(person)
       }
     }
   })
