@@ -62,7 +62,9 @@
   lasts. `TEXT` and other changes get `ERR down`.
 - A resting number's messages are deleted when it's taken up again for their recipient. Other
   people's use of that number leaves them alone.
-- A `TEXT` that races a move or an ending is wholly before it or wholly after.
+- A `TEXT` that races a move or an ending is wholly before it or wholly after. But if the two are
+  saved together, its reply and its `MAIL` may come on either side of that change's `CUT`, and the
+  message may be gone by the time that `MAIL` arrives.
 - A start with the wrong secret changes nothing that's saved, though the store may repack its files
   as it opens them. With a missing or short one, the folder isn't opened at all.
 - A folder's first start with a secret deletes any `state.before.*` files, which the store leaves

@@ -2,6 +2,7 @@
 // for each call, shares no code with the relay, and has never heard of anyone's own number.
 import sim
 import ./model { Model, people, pool, random_change }
+import ./scene { without_times }
 
 // One line on one connection. Desks are the connections whose names begin with "desk". Three
 // requests are in shorthand, since the model has no numbers or keys:
@@ -52,7 +53,13 @@ pub fn Exchange.wait(edit self, time: Duration, ring_time: Duration) -> Transcri
 
 // Returns what the connections are sent if these steps are taken one at a time.
 pub fn Exchange.play(edit self, steps: [Step]) -> Transcript {
-  for step in steps { @take_step(step.connection, step.line) }
+  for step in steps {
+    @take_step(step.connection, step.line)
+    for (person, notice) in @rescue.take_news() {
+      if @connections.has(person) { @tell(person, notice) }
+    }
+  }
+
   replace(edit @sent, Map())
 }
 
@@ -87,6 +94,7 @@ fn Exchange.respond(edit self, person: Str, line: Str) -> Text {
   call = copy @calls.first_where(call => call.has(person))
   match line.words().list() {
     ["LINES"] => return @rescue.lines(person)
+    ["TEXT" | "CLEAR" | "INBOX", ..] => return without_times(@rescue.request(person, line))
     ["DIAL", number] => return @dial(person, number)
     ["ANSWER", number] => {
       edit ringing = @calls.first_where(
@@ -175,7 +183,7 @@ pub fn Exchange.random_step(self, unused: Str) -> Step {
 
   live = pool.filter(number => @rescue.dial(person, number) is :to(_, _))
   number = sim.one_of(if live.is_empty() or Sim.below(4) == 0 { pool } else { live })
-  match Sim.below(35) {
+  match Sim.below(42) {
     0..=8 => Step { connection: "desk", line: random_change() }
     9..=15 => Step { connection, line: "DIAL {number}" }
     16..=21 => Step { connection, line: "ANSWER {number}" }
@@ -185,6 +193,7 @@ pub fn Exchange.random_step(self, unused: Str) -> Step {
     29 => Step { connection, line: "DROP" }
     30 => Step { connection: "desk", line: "REKEY {person}" }
     31..=33 => Step { connection, line: "HANGUP {number}" }
+    34..=40 => Step { connection, line: @rescue.random_request(person) }
     else => sign_in
   }
 }

@@ -36,7 +36,7 @@ test "every phone is sent just what the model says, on random histories" (_run: 
       "PLACE rex di", "PLACE kit ed", "INTRODUCE ann rex", "INTRODUCE bo rex", "INTRODUCE cy kit",
     ])
 
-    for n in 0..100 {
+    for n in 0..120 {
       if Sim.below(20) == 0 {
         move_clock(rest / 2)
         exchange.pass(rest / 2)

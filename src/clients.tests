@@ -3,7 +3,7 @@ import tasks
 import server/scenarios { close, write_bytes }
 import ./call_model { Step, Transcript }
 import ./model { people, pool }
-import ./scene { send, sign_in_coordinator }
+import ./scene { send, sign_in_coordinator, without_times }
 
 pub type Clients {
   own_number: fn(Str, Int) -> Text,   // A person's number, after this many rekeyings.
@@ -76,7 +76,7 @@ data Received { text: Text, is_closed: Bool }
 
 fn exchange(connection: Str, text: Str) -> Received {
   reply = write_bytes(connection, text, if text.is_empty() { 200ms } else { 10s })
-  Received { text: reply.bytes().utf8_lossy(), is_closed: reply.is_closed() }
+  Received { text: without_times(reply.bytes().utf8_lossy()), is_closed: reply.is_closed() }
 }
 
 fn Clients.spell_out(self, step: Step) -> Text {

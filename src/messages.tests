@@ -1,11 +1,13 @@
 // Messages, through the real main on a simulated network, disk and clock.
 import sha256
-import time
+import tasks
 import server/scenarios {
   checkpoint, close, count_writes_containing, day, kill, main_host, move_clock, power_loss,
-  remove_file, send_sigterm, write_file, set_disk_fault, start, stored_rows, wait,
+  remove_file, send_sigterm, write_bytes, write_file, set_disk_fault, start, stored_rows, wait,
 }
-import ./scene { receive, send, set_free_bytes, sign_in_coordinator, with_relay }
+import ./scene {
+  is_time, receive, send, set_free_bytes, sign_in_coordinator, with_relay, without_times,
+}
 
 with scenarios
 
@@ -51,13 +53,7 @@ fn listing(connection: Str, request: Str) -> List<Text> {
   _ = receive(connection)
   lines = send(connection, request).lines()
   expect lines[0] == "OK {lines.size - 1}"
-  lines[1..].map(row => {
-    row.split(' ').map(word => if is_time(word) { "TIME" } else { "{word}" }).join(" ")
-  })
-}
-
-fn is_time(word: Str) -> Bool {
-  word.size == "2027-01-07T15:54:11.463Z".size and time.parse(word) is not none
+  lines[1..].map(row => without_times(row))
 }
 
 fn inbox(person: Str) -> List<Text> { listing(person, "INBOX") }
@@ -479,5 +475,46 @@ test "whatever fails, messages change whole or not at all, and a confirmed chang
     inboxes = ["ann", "fay", "gus"].map(person => inbox(person).join(",")).join("|")
     found = "{inboxes}|{send("desk", "LINES fay").count("resting")}"
     expect found == outcome or (found == "{f}|{a}||0" and not reply.starts_with("OK"))
+  })
+}
+
+// ## Races
+
+// The order of the lines that one phone is sent isn't fixed here (NOTES.md).
+test "a message that races the end of its call's introduction is wholly before it or wholly after" {
+  with_rescue(_ => {
+    expect send("ann", "DIAL +15550100") == "OK"
+    expect send("fay", "ANSWER +15550100").ends_with("OK")
+    expect receive("ann") == "ANSWERED +15550100"
+
+    // These are what ann, fay and gus are sent, and then the inboxes of fay and gus.
+    (cut, mail, hi) = ("CUT +15550100", "MAIL +15550100 rex", "1 +15550100 rex adopter TIME hi")
+    (change, if_before, if_after) = each(
+      ("END ann rex", "{cut},OK|{cut},{mail}|||", "{cut},ERR resting|{cut}|||"),
+      ("DISCHARGE rex", "{cut},OK|{cut},{mail}||{hi}|", "{cut},ERR resting|{cut}|||"),
+      ("MOVE rex gus", "{cut},OK|{cut},{mail}|{mail}||{hi}", "{cut},OK|{cut}|{mail}||{hi}"),
+    )
+
+    (_, reply) = simulate(
+      only: [],
+      () => tasks.all(() => run([change]), () => send("ann", "TEXT +15550100 hi")),
+    )
+
+    sent = ["{reply}\n{receive("ann")}", receive("fay"), receive("gus")]
+    lines = sent.map(text => text.lines().sorted().join(","))
+    found = (lines + ["fay", "gus"].map(person => inbox(person).join(","))).join("|")
+    expect found == if_before or found == if_after
+  })
+}
+
+test "a message isn't refused for an ending or a rekeying until that has been saved" {
+  with_rescue(_ => {
+    (change, reply) =
+      each(("END ann rex", "ERR resting"), ("REKEY ann +15559001", "BYE signed_out"))
+    set_disk_fault(:slow(3s))
+    expect write_bytes("desk", "{change}\n", 1s).bytes() == ""
+    expect write_bytes("ann", "TEXT +15550100 hi\n", 1s).bytes() == ""
+    wait(10s)
+    expect receive("ann") == reply and inbox("fay") == []
   })
 }

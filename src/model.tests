@@ -323,26 +323,24 @@ test "every reply, every route and the usage agree with the model" {
   })
 }
 
-test "every inbox and what's unread agree with the model" {
-  simulate(() => {
-    var desk = Desk.new(), model = Model {}, keys = Map<Text, Text>()
-    for number in pool { desk.run(["ADD {number}"]) }
-    for i, person in people {
-      keys[person] = desk.send("ENROLL {person} +1555900{i}").trim_prefix("OK ")
+test "every inbox and what's unread agree with the model" (_run: u32) {
+  var desk = Desk.new(), model = Model {}, keys = Map<Text, Text>()
+  for number in pool { desk.run(["ADD {number}"]) }
+  for i, person in people {
+    keys[person] = desk.send("ENROLL {person} +1555900{i}").trim_prefix("OK ")
+  }
+
+  for _ in 0..150 {
+    take_random_step(edit desk, edit model)
+    sender = sim.one_of(people)
+    for _ in 0..sim.one_of([0, 1, 1, 1, 2, 2, 3, 15]) {
+      request = model.random_request(sender)
+      expect desk.send_from_phone(sender, keys[sender], request) == model.request(sender, request)
     }
 
-    for _ in 0..150 {
-      take_random_step(edit desk, edit model)
-      sender = sim.one_of(people)
-      for _ in 0..sim.one_of([0, 1, 1, 1, 2, 2, 3, 15]) {
-        request = model.random_request(sender)
-        expect desk.send_from_phone(sender, keys[sender], request) == model.request(sender, request)
-      }
-
-      expect desk.send("UNREAD") == model.unread()
-      for person in people {
-        expect desk.send_from_phone(person, keys[person], "INBOX") == model.inbox(person)
-      }
+    expect desk.send("UNREAD") == model.unread()
+    for person in people {
+      expect desk.send_from_phone(person, keys[person], "INBOX") == model.inbox(person)
     }
-  })
+  }
 }

@@ -22,13 +22,14 @@ fn random_history() -> List<Step> {
   }
 
   _ = exchange.play(steps)
-  for n in 0..60 {
+  for n in 0..72 {
     step = exchange.random_step("phone-{n}")
     guess = own_number(sim.one_of(model.people), 0)
     if step.line.starts_with("PHONE") {
       steps.push(Step { connection: "stranger-{n}", line: "PHONE {guess} wrong" })
     } else if step.connection != "desk" and Sim.below(4) == 0 {
-      steps.push(Step { ..step, line: "{sim.one_of(["DIAL", "ANSWER", "HANGUP"])} {guess}" })
+      line = sim.one_of(["DIAL {guess}", "ANSWER {guess}", "HANGUP {guess}", "TEXT {guess} hi"])
+      steps.push(Step { ..step, line })
     }
 
     _ = exchange.play([step])
@@ -84,4 +85,28 @@ test "whatever is kept that depends on a number also depends on the secret" (_ru
   about_numbers = kept.difference(all_that_is_kept(steps, other_number, secret))
   expect about_numbers.size >= model.people.size
   expect about_numbers.intersection(all_that_is_kept(steps, own_number, other_secret)).keys() == []
+}
+
+// The messages pass through a move and a discharge, and one of them is cleared.
+fn steps_with_words(words: Str) -> List<Step> {
+  [
+    ("desk", "PLACE rex di"),
+    ("desk", "INTRODUCE ann rex"),
+    ("ann", "PHONE ann 1"),
+    ("di", "PHONE di 1"),
+    ("ann", "TEXT +15550100 {words}"),
+    ("di", "TEXT +15550100 {words}"),
+    ("di", "INBOX"),
+    ("desk", "MOVE rex ed"),
+    ("ann", "CLEAR 1"),
+    ("desk", "DISCHARGE rex"),
+  ].map(((connection, line)) => Step { connection, line })
+}
+
+test "whatever is kept that depends on a message's words also depends on the secret" {
+  (steps, other_steps) = (steps_with_words("Come on Sunday"), steps_with_words("Come on Monday"))
+  kept = all_that_is_kept(steps, own_number, secret)
+  about_words = kept.difference(all_that_is_kept(other_steps, own_number, secret))
+  expect about_words.size >= 2
+  expect about_words.intersection(all_that_is_kept(steps, own_number, other_secret)).keys() == []
 }

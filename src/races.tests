@@ -69,7 +69,7 @@ fn explaining(models: [Exchange], steps: [Step], sent: Transcript) -> List<Excha
   kept
 }
 
-fn race(before: [Text], racers: [Str]) {
+fn race(before: [Text], racers: [Str], afterward: [Text] = aftermath) {
   with_relay(() => {
     var clients = Clients.new(own_number), models: List<Exchange> = [Exchange.new()]
     clients.add_desk("desk-b")
@@ -79,7 +79,7 @@ fn race(before: [Text], racers: [Str]) {
 
     steps = racers.map(line => step(line))
     models = explaining(models, steps, simulate(only: [], () => clients.take_together(steps)))
-    for line in aftermath {
+    for line in afterward {
       if not clients.is_open(step(line).connection) { continue }
       models = explaining(models, [step(line)], clients.take_together([step(line)]))
     }
@@ -136,4 +136,15 @@ test "two coordinators race with each other and with a call" {
 
 test "one coordinator's review doesn't cut a call that another has just allowed" {
   race([], ["desk> END bo rex", "desk-b> INTRODUCE cy kit", "cy> DIAL +15550100"])
+}
+
+const texted: List<Text> = ["ann> TEXT +15550100 first", "di> TEXT +15550100 second"]
+const inboxes: List<Text> = ["ann> INBOX", "di> INBOX", "ed> INBOX"]
+
+test "a change races with messages both ways" {
+  race(texted, [each(changes), "ann> TEXT +15550100 third", "di> TEXT +15550100 fourth"], inboxes)
+}
+
+test "a change races with reading and clearing" {
+  race(texted, [each(changes), each("di> INBOX", "di> CLEAR 1"), "ann> CLEAR 1"], inboxes)
 }

@@ -1,4 +1,5 @@
 // Helpers for the tests that run the real main on a simulated network, disk and clock.
+import time
 import server/scenarios { main_host, write_bytes }
 import ./main
 
@@ -33,4 +34,13 @@ pub fn sign_in_coordinator(connection: Str) {
 // Unlike `set_disk_fault(:full)`, this leaves the store the use of its reserve.
 pub fn set_free_bytes(bytes: Int) {
   main_host().edit_disk(disk => { disk.free_bytes = bytes })
+}
+
+pub fn is_time(word: Str) -> Bool {
+  word.size == "2027-01-07T15:54:11.463Z".size and time.parse(word) is not none
+}
+
+// Writes TIME in place of each time.
+pub fn without_times(text: Str) -> Text {
+  text.split(' ').map(word => if is_time(word) { "TIME" } else { "{word}" }).join(" ")
 }
