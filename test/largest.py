@@ -15,6 +15,7 @@ PORT = int(os.environ["PORT"])
 TOKEN = "a-token-for-this-script"
 SECRET = "a-32-byte-secret-for-this-script"
 POOL, PEOPLE, ANIMALS, CALLS, DESKS = 1_000, 100_000, 100_000, 400, 64
+MESSAGES, ON_ONE_NUMBER = 100_000, 20
 
 
 def spelled(n):
@@ -85,8 +86,8 @@ def timed(what, limit=math.inf):
 
 
 @contextlib.contextmanager
-def relay():
-    command = [os.environ["PROGRAM"], "--listen", f"127.0.0.1:{PORT}"]
+def relay(folder="data"):
+    command = [os.environ["PROGRAM"], "--listen", f"127.0.0.1:{PORT}", "--data", folder]
     environment = {**os.environ, "COORDINATORS": f"cora:{TOKEN}", "NUMBER_SECRET": SECRET}
     process = subprocess.Popen(command, env=environment, stdout=subprocess.PIPE)
     try:
@@ -160,6 +161,60 @@ def share_one_number(keys):
     assert [phone.read() for phone in calls[0]] == [f"CUT {stand_in(0)}"] * 2
 
 
+def words(writer, i):
+    return f"{writer} {i} ".ljust(500, ".")
+
+
+def fill_inboxes():
+    """Gives homes 0 to 3 an animal with an adopter on every number, and leaves all the messages that
+    fit. Home 0 answers its adopters. Returns a function that signs a person in."""
+    keys = in_bulk([f"ENROLL {person(n)} {own_number(n)}" for n in range(10 + 4 * POOL)])
+    in_bulk([f"ADD {stand_in(n)}" for n in range(POOL)])
+    in_bulk([f"PLACE {animal(n)} {person(n)}" for n in range(4)])
+    numbers = in_bulk([f"INTRODUCE {person(10 + n)} {animal(n // POOL)}" for n in range(4 * POOL)])
+
+    def phone(n):
+        return Client(f"PHONE {own_number(n)} {keys[n]}")
+
+    def write(writer, its_numbers):
+        client = phone(writer)
+        for number in its_numbers:
+            for i in range(ON_ONE_NUMBER):
+                client.expect(f"TEXT {number} {words(writer, i)}", "OK")
+        client.expect(f"TEXT {its_numbers[0]} more", "ERR full")
+        client.socket.shutdown(socket.SHUT_RDWR)
+
+    with timed(f"leave {MESSAGES} messages"):
+        with ThreadPoolExecutor(DESKS) as workers:
+            list(workers.map(lambda n: write(10 + n, [numbers[n]]), range(4 * POOL)))
+        write(0, numbers[:POOL])
+    phone(1).expect(f"TEXT {stand_in(0)} more", "ERR full")
+    return phone
+
+
+def move_messages(phone):
+    """Returns the new home's inbox."""
+    client, home = desk(), phone(4)
+    with timed("inbox"):
+        before = phone(0).listing("INBOX")
+    with timed("move with every inbox full"):
+        assert len(client.listing(f"MOVE {animal(0)} {person(4)}")) == POOL
+    notices = [home.read() for _ in range(POOL)]
+    assert sorted(notices) == [f"MAIL {stand_in(n)} {animal(0)}" for n in range(POOL)]
+    assert len(before) == 100 and home.listing("INBOX") == before
+    assert [row.split()[3] for row in phone(10).listing("INBOX")] == ["former"] * ON_ONE_NUMBER
+
+    with timed("discharge with every inbox full"):
+        for n in range(3):
+            client.expect(f"DISCHARGE {animal(n)}", f"OK {POOL}")
+    with timed("unread, behind 60,000 messages on resting numbers"):
+        assert [row.split()[0] for row in client.listing("UNREAD")] == [person(3)] * 100
+    with timed("clear one, and leave another in its place"):
+        home.expect("CLEAR 1", "OK")
+        phone(3).expect(f"TEXT {stand_in(0)} more", "OK")
+    return home.listing("INBOX")
+
+
 with relay():
     keys = fill()
     exhaust_and_move()
@@ -174,3 +229,11 @@ with relay() as process:
     with timed("stop"):
         process.terminate()
         assert process.wait(30) == 0
+
+with relay("messages"):
+    phone = fill_inboxes()
+    inbox = move_messages(phone)
+
+with relay("messages"):
+    assert phone(4).listing("INBOX") == inbox
+    phone(3).expect(f"TEXT {stand_in(0)} more", "ERR full")
