@@ -54,6 +54,48 @@ pub Mail is store.Tables { may edit }
 
 pub fn Mail.new() -> Mail { Mail {} }
 
+// ## What the claims say
+// These are written from the ticket's words, and share nothing with the code below.
+
+pub spec fn Mail.row(self, person: Name, id: Int) -> Message? { @rows.row((person, id)) }
+
+pub spec fn Mail.last_id(self, person: Name) -> Int { @last_ids.row(person)?.id else 0 }
+
+// Its number's rest isn't over for this person.
+pub spec fn Message.is_kept(self, lines: Lines, person: Name, now: Moment) -> Bool {
+  lines.rows.row((person, @number)) is some(line)
+    and (line.rests_until is not some(end) or now < end)
+}
+
+// These people's messages on this number are gone, and every other is as it was.
+pub spec fn Mail.has_deleted_on(self, before: Mail, number: StandIn, people: [Name]) -> Bool {
+  identical(self, Mail { ..before, rows: @rows }) and every person: Name, id: Int {
+    if people.has(person) and before.row(person, id)?.number == number {
+      @row(person, id) is none
+    } else {
+      @row(person, id) == before.row(person, id)
+    }
+  }
+}
+
+// This person has this message under their next id, and every other is as it was.
+pub spec fn Mail.has_added(self, before: Mail, to: Name, message: Message) -> Bool {
+  new_id = before.last_id(to) + 1
+  before.row(to, new_id) is none
+    and @row(to, new_id) == message
+    and @last_id(to) == new_id
+    and every person: Name { person == to or @last_id(person) == before.last_id(person) }
+    and every person: Name, id: Int {
+      (person == to and id == new_id) or @row(person, id) == before.row(person, id)
+    }
+}
+
+pub spec fn Mail.has_same_ids(self, before: Mail) -> Bool { identical(@last_ids, before.last_ids) }
+
+pub spec fn Mail.has_same_messages(self, before: Mail) -> Bool {
+  identical(@rows, before.rows) and @has_same_ids(before)
+}
+
 // ## Reading
 
 // When this person's messages on this number expire. It's none while the line is live.
@@ -76,6 +118,10 @@ pub fn Mail.inbox(
   now: Moment,
   limit: Size,
 ) -> List<(Int, Message)> {
+  claim every (id, message) in result {
+    @row(person, id) == message and message.is_kept(lines, person, now)
+  }
+
   var found = List<(Int, Message)>()
   for row in @rows.all().under(person) {
     if found.size == limit { break }
@@ -128,6 +174,17 @@ pub fn Mail.leave(
   take words: Encrypted,
   now: Moment,
 ) {
+  claim if succeeds {
+    lines.rows.row((writer, number)) is some(its_line)
+      and its_line.rests_until is none
+      and @row(its_line.other, @last_id(its_line.other)) is some(message)
+      and @has_added(old self, its_line.other, message)
+      and (message.number, message.animal, message.writer) == (number, its_line.animal, writer)
+      and message.words == old words
+  } else {
+    identical(self, old self)
+  }
+
   line = lines.live_line(writer, number)
   if @count_on(line.other, number) >= max_on_one_number { fail Refusal.full }
   if not @has_room(lines, now) { fail Refusal.full }
@@ -138,16 +195,47 @@ pub fn Mail.leave(
 }
 
 pub fn Mail.clear(edit self, lines: Lines, person: Name, id: Int, now: Moment) {
+  claim succeeds == ((old self).row(person, id) is some(it) and it.is_kept(lines, person, now))
+  claim if succeeds { @row(person, id) is none }
+  claim @rows.differs_only_at(old @rows, (person, id))
+  claim identical(self, Mail { ..old self, rows: @rows })
+
   message = @rows.get((person, id)) else fail Refusal.no_message
   if has_expired(lines, person, message, now) { fail Refusal.no_message }
   @rows.remove((person, id))
 }
 
 pub fn Mail.delete_on(edit self, person: Name, number: StandIn) {
-  for key in @rows.all_with_key(it => it.line, (person, number)).keys() { @rows.remove(key) }
+  claim @has_deleted_on(old self, number, [person])
+
+  keys = @rows.all_with_key(it => it.line, (person, number)).keys()
+  prove every p: Name, id: Int {
+    keys.has((p, id)) == (p == person and @row(p, id)?.number == number)
+  }
+
+  for at, key in keys {
+    invariant every p: Name, id: Int {
+      if keys[..at].has((p, id)) {
+        @row(p, id) is none
+      } else {
+        @row(p, id) == (old self).row(p, id)
+      }
+    }
+
+    @rows.remove(key)
+  }
 }
 
 pub fn Mail.delete_expired(edit self, lines: Lines, now: Moment) {
+  claim @has_same_ids(old self)
+  claim every person: Name, id: Int {
+    if (old self).row(person, id) is some(message) and message.is_kept(lines, person, now) {
+      @row(person, id) == message
+    } else {
+      @row(person, id) is none
+    }
+  }
+
   @next_expiry = none
   for key in @rows.all().keys() {
     number = @rows.read(key, message => copy message.number) else panic("it was just listed")
@@ -162,6 +250,8 @@ pub fn Mail.note_rest(edit self, rests_until: Moment) {
 }
 
 fn Mail.add(edit self, person: Name, take message: Message) {
+  claim @has_added(old self, person, old message) and @next_expiry == old @next_expiry
+
   id = (@last_ids.get(person)?.id else 0) + 1
   @last_ids.put(person, LastId { id })
   @rows.insert((person, id), message)

@@ -36,6 +36,10 @@ pub fn apply(
   now: Moment,
   secret: Secret,
 ) -> Outcome {
+  // Only a person's present key changes anything, and then only messages.
+  claim if succeeds { state.people.key_of(person) == key }
+  claim state.differs_only_in_mail(old state)
+
   // A rekeying may have come just before this change, and not have reached the switchboard yet.
   if not state.people.has_key(person, key) { fail Refusal.denied }
 

@@ -206,6 +206,7 @@ pub fn State.place(edit self, animal: Name, home: Name) {
   }
 
   claim @keeps_all_but(old self, animal) and identical(@lines, old @lines)
+  claim identical(@mail, old @mail)
 
   @check_enrolled(home)
   if @animals.has(animal) { fail Refusal.taken }
@@ -233,13 +234,21 @@ pub fn State.introduce(edit self, adopter: Name, animal: Name, now: Moment) -> S
   claim if (old self).is_valid() and succeeds { @is_valid() }
 
   // It changes no line, or else just two, on a number that was free for both people.
-  claim identical(self, State { ..old self, lines: @lines })
+  claim identical(self, State { ..old self, lines: @lines, mail: @mail })
   claim @lines.has_same_pool(old @lines)
   claim if succeeds and not identical(@lines, old @lines) {
     @animals.row(animal) is some(placed)
       and (old @lines).suits_both(result, adopter, placed.home, animal, now)
       and @lines.joins(result, adopter, placed.home, animal)
       and @lines.differs_only_for(old @lines, result, [adopter, placed.home])
+  }
+
+  // If it takes up a number, it deletes those two people's messages on it, and no others.
+  claim if succeeds and not (old @lines).is_live_on(result, adopter, :adopter, animal) {
+    @animals.row(animal) is some(placed)
+      and @mail.has_deleted_on(old @mail, result, [adopter, placed.home])
+  } else {
+    identical(@mail, old @mail)
   }
 
   @check_enrolled(adopter)
@@ -258,7 +267,7 @@ pub fn State.end(edit self, adopter: Name, animal: Name, rests_until: Moment) {
       and @animals.row(animal) is not none
       and any number: StandIn { (old @lines).is_live_on(number, adopter, :adopter, animal) })
 
-  // Both of this introduction's lines begin to rest, and nothing else changes.
+  // Both of this introduction's lines begin to rest, and no other line changes.
   claim if (old self).is_valid() and succeeds {
     every person: Name, number: StandIn {
       if (old @lines).is_live_on(number, adopter, :adopter, animal)
@@ -270,7 +279,16 @@ pub fn State.end(edit self, adopter: Name, animal: Name, rests_until: Moment) {
     }
   }
 
-  claim identical(self, State { ..old self, lines: @lines })
+  // Both people's messages on its number are deleted, and no others.
+  claim if (old self).is_valid() and succeeds and @animals.row(animal) is some(placed) {
+    every number: StandIn {
+      if (old @lines).is_live_on(number, adopter, :adopter, animal) {
+        @mail.has_deleted_on(old @mail, number, [adopter, placed.home])
+      }
+    }
+  }
+
+  claim identical(self, State { ..old self, lines: @lines, mail: @mail })
   claim @lines.has_same_pool(old @lines)
   claim if (old self).is_valid() and succeeds { @is_valid() }
 
@@ -286,6 +304,7 @@ pub fn State.end(edit self, adopter: Name, animal: Name, rests_until: Moment) {
 pub fn State.discharge(edit self, animal: Name, rests_until: Moment) -> Size {
   claim succeeds == ((old @animals).row(animal) is not none)
   claim @animals.row(animal) is none and @keeps_all_but(old self, animal)
+  claim @mail.has_same_messages(old @mail)
 
   // Every live line about this animal begins to rest, and no other line changes.
   claim if (old self).is_valid() and succeeds {
@@ -360,6 +379,10 @@ pub fn State.move(
 }
 
 // ## Messages
+
+pub spec fn State.differs_only_in_mail(self, before: State) -> Bool {
+  identical(self, State { ..before, mail: @mail })
+}
 
 pub fn State.leave_message(
   edit self,

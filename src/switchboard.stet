@@ -384,6 +384,11 @@ pub fn Switchboard.review_all(edit self, edit tx: Tx, state: State) {
 
 // A phone gets all of a delivery's notices or none, even if those alone would put it far behind.
 pub fn Switchboard.announce(edit self, edit tx: Tx, state: State, delivery: Delivery) {
+  // Only the recipient is told, on a phone with their present key, and their call goes on.
+  claim @differs_only_for(old self, [delivery.to])
+  claim (old self).has_current_key(state, delivery.to) or identical(self, old self)
+  claim @end_of(delivery.to) == (old self).end_of(delivery.to)
+
   phone = @phones.get(delivery.to) else return
   if phone.is_behind() or not state.people.has_key(delivery.to, phone.key) { return }
   for number in delivery.numbers {
