@@ -1,5 +1,7 @@
 // The messages that people have left for each other. Each is kept under its recipient's name, and
 // belongs to that person's line on its number.
+part forwarding
+
 import server/store
 import ./lines { Lines }
 import ./moves { Move }
@@ -65,6 +67,41 @@ pub spec fn Mail.last_id(self, person: Name) -> Int { @last_ids.row(person)?.id 
 pub spec fn Message.is_kept(self, lines: Lines, person: Name, now: Moment) -> Bool {
   lines.rows.row((person, @number)) is some(line)
     and (line.rests_until is not some(end) or now < end)
+}
+
+// This person's line on its number is about the same animal, and leads to its writer. Only an
+// adopter can have one from somebody else, and that one says that it's from a former home.
+spec fn Message.belongs_to(self, person: Name, lines: Lines) -> Bool {
+  lines.rows.row((person, @number)) is some(line) and line.animal == @animal and match @from {
+    :adopter => line.side is :foster and line.other == @writer
+    :foster => line.side is :adopter and line.other == @writer
+    :former => line.side is :adopter
+  }
+}
+
+// If this message's line rests, `next_expiry` is no later than the end of that.
+spec fn Mail.is_ready_for(self, lines: Lines, person: Name, message: Message) -> Bool {
+  lines.rows.row((person, message.number))?.rests_until is not some(end)
+    or (@next_expiry is some(next) and next <= end)
+}
+
+// Each message belongs to its recipient, has an id that has been counted, and won't expire unseen.
+pub spec fn Mail.is_sound(self, lines: Lines) -> Bool {
+  every person: Name, id: Int {
+    if @row(person, id) is some(message) {
+      message.belongs_to(person, lines)
+        and id <= @last_id(person)
+        and @is_ready_for(lines, person, message)
+    }
+  }
+}
+
+// A new message has an id that its recipient has never had.
+pub spec fn Mail.never_reuses_ids(self, before: Mail) -> Bool {
+  every person: Name { before.last_id(person) <= @last_id(person) }
+    and every person: Name, id: Int {
+      @row(person, id) is none or before.row(person, id) is not none or before.last_id(person) < id
+    }
 }
 
 // These people's messages on this number are gone, and every other is as it was.
@@ -159,6 +196,14 @@ fn Mail.has_room(self, lines: Lines, now: Moment) -> Bool {
   kept < max_messages
 }
 
+fn Mail.keys_on(self, person: Name, number: StandIn) -> List<(Name, Int)> {
+  claim every p: Name, id: Int {
+    result.has((p, id)) == (p == person and @row(p, id)?.number == number)
+  }
+
+  @rows.all_with_key(it => it.line, (person, number)).keys()
+}
+
 fn Mail.count_on(self, person: Name, number: StandIn) -> Int {
   @rows.count_by(it => it.line, (person, number))
 }
@@ -185,6 +230,8 @@ pub fn Mail.leave(
     identical(self, old self)
   }
 
+  claim if (old self).is_sound(lines) and lines.are_paired() { @is_sound(lines) }
+
   line = lines.live_line(writer, number)
   if @count_on(line.other, number) >= max_on_one_number { fail Refusal.full }
   if not @has_room(lines, now) { fail Refusal.full }
@@ -208,11 +255,7 @@ pub fn Mail.clear(edit self, lines: Lines, person: Name, id: Int, now: Moment) {
 pub fn Mail.delete_on(edit self, person: Name, number: StandIn) {
   claim @has_deleted_on(old self, number, [person])
 
-  keys = @rows.all_with_key(it => it.line, (person, number)).keys()
-  prove every p: Name, id: Int {
-    keys.has((p, id)) == (p == person and @row(p, id)?.number == number)
-  }
-
+  keys = @keys_on(person, number)
   for at, key in keys {
     invariant every p: Name, id: Int {
       if keys[..at].has((p, id)) {
@@ -228,6 +271,7 @@ pub fn Mail.delete_on(edit self, person: Name, number: StandIn) {
 
 pub fn Mail.delete_expired(edit self, lines: Lines, now: Moment) {
   claim @has_same_ids(old self)
+  claim if (old self).is_sound(lines) { @is_sound(lines) }
   claim every person: Name, id: Int {
     if (old self).row(person, id) is some(message) and message.is_kept(lines, person, now) {
       @row(person, id) == message
@@ -237,7 +281,20 @@ pub fn Mail.delete_expired(edit self, lines: Lines, now: Moment) {
   }
 
   @next_expiry = none
-  for key in @rows.all().keys() {
+  keys = @rows.keys_in(:all)
+  for at, key in keys {
+    invariant @has_same_ids(old self)
+    invariant every person: Name, id: Int {
+      if keys[at..].has((person, id)) {
+        @row(person, id) == (old self).row(person, id)
+      } else if (old self).row(person, id) is some(message)
+          and message.is_kept(lines, person, now) {
+        @row(person, id) == message and @is_ready_for(lines, person, message)
+      } else {
+        @row(person, id) is none
+      }
+    }
+
     number = @rows.read(key, message => copy message.number) else panic("it was just listed")
     end = expiry(lines, key.0, number) else continue
     if end <= now { @rows.remove(key) } else { @note_rest(end) }
@@ -255,70 +312,4 @@ fn Mail.add(edit self, person: Name, take message: Message) {
   id = (@last_ids.get(person)?.id else 0) + 1
   @last_ids.put(person, LastId { id })
   @rows.insert((person, id), message)
-}
-
-// ## Following a move
-
-// Takes the messages along with a move that has changed the lines from `before` to `after`.
-pub fn Mail.follow(edit self, move: Move, before: Lines, after: Lines) -> Delivery {
-  new_numbers = adopters_numbers(after, move.to, move.animal)
-  @delete_taken_up(move, before, after)
-  @keep_for_adopters(move, before, new_numbers)
-  numbers = @pass_to_new_home(move, before, new_numbers)
-  @note_rest(move.rests_until)
-  Delivery { to: move.to, animal: move.animal, numbers }
-}
-
-// The number on which each adopter reaches this home about the animal.
-fn adopters_numbers(lines: Lines, home: Name, animal: Name) -> Map<Name, StandIn> {
-  var numbers = Map<Name, StandIn>()
-  for number in lines.live_numbers(home, :foster, animal) {
-    numbers[lines.live_line(home, number).other] = number
-  }
-
-  numbers
-}
-
-// Deletes what was left from earlier on each line that the move has opened.
-fn Mail.delete_taken_up(edit self, move: Move, before: Lines, after: Lines) {
-  for number in after.live_numbers(move.to, :foster, move.animal) {
-    adopter = after.live_line(move.to, number).other
-    @delete_on(move.to, number)
-    if not routing.leads_to(before, adopter, number, move.from) { @delete_on(adopter, number) }
-  }
-}
-
-fn Mail.keep_for_adopters(edit self, move: Move, before: Lines, new_numbers: Map<Name, StandIn>) {
-  for number in before.live_numbers(move.from, :foster, move.animal) {
-    adopter = before.live_line(move.from, number).other
-    @mark_former(adopter, number, new_numbers.get(adopter) else number)
-  }
-}
-
-fn Mail.mark_former(edit self, adopter: Name, old_number: StandIn, number: StandIn) {
-  for (key, message) in @rows.all_with_key(it => it.line, (adopter, old_number)).to_list() {
-    @rows.put(key, Message { ..message, number, from: :former })
-  }
-}
-
-// Returns the new home's numbers that have brought it any.
-fn Mail.pass_to_new_home(
-  edit self,
-  move: Move,
-  before: Lines,
-  new_numbers: Map<Name, StandIn>,
-) -> List<StandIn> {
-  var numbers = Set<StandIn>()
-  for (key, message) in @rows.all().under(move.from).to_list() {
-    if message.animal != move.animal or expiry(before, move.from, message.number) is not none {
-      continue
-    }
-
-    @rows.remove(key)
-    number = new_numbers.get(message.writer) else continue
-    @add(move.to, Message { ..message, number })
-    numbers.add(number)
-  }
-
-  numbers.keys()
 }

@@ -12,7 +12,7 @@ pub type Fate = kept(StandIn) | renumbered(StandIn) | exhausted | own_animal
 // ## What the claims say
 
 // This adopter reaches the old home about the animal, on this number.
-spec fn Move.affects(self, lines: Lines, adopter: Name, number: StandIn) -> Bool {
+pub spec fn Move.affects(self, lines: Lines, adopter: Name, number: StandIn) -> Bool {
   lines.joins(number, adopter, @from, @animal)
 }
 

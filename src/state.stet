@@ -58,6 +58,8 @@ pub State is saved_state.Stored {
     if not tx.skips_proof {
       proved require if before.is_valid() { after.is_valid() }
       proved require if before.is_valid() { before.lines.spares_strangers(after.lines, tx.now) }
+      proved require if before.is_valid() and before.has_sound_mail() { after.has_sound_mail() }
+      proved require if before.has_sound_mail() { after.mail.never_reuses_ids(before.mail) }
     }
   }
 }
@@ -68,6 +70,8 @@ spec fn State.is_valid(self) -> Bool {
     if @lines.is_live_on(number, person, :foster, animal) { @animals.row(animal)?.home == person }
   }
 }
+
+pub spec fn State.has_sound_mail(self) -> Bool { @mail.is_sound(@lines) }
 
 // Stand-ins are shown to everyone, so none may be a person's own number. The rules above aren't
 // given the secret, so this is claimed of each change where it's made.
@@ -93,6 +97,7 @@ pub spec fn State.is_unused(self, number: RealNumber, secret: Secret) -> Bool {
 
 pub proof fn new_state_is_valid(secret: Secret) {
   claim State.new().is_valid() and State.new().hides_own_numbers(secret)
+  claim State.new().has_sound_mail()
 }
 
 // The people, the pool and every other animal's home are as they were.
@@ -232,6 +237,7 @@ pub fn State.introduce(edit self, adopter: Name, animal: Name, now: Moment) -> S
   }
 
   claim if (old self).is_valid() and succeeds { @is_valid() }
+  claim if (old self).is_valid() and (old self).has_sound_mail() and succeeds { @has_sound_mail() }
 
   // It changes no line, or else just two, on a number that was free for both people.
   claim identical(self, State { ..old self, lines: @lines, mail: @mail })
@@ -291,6 +297,7 @@ pub fn State.end(edit self, adopter: Name, animal: Name, rests_until: Moment) {
   claim identical(self, State { ..old self, lines: @lines, mail: @mail })
   claim @lines.has_same_pool(old @lines)
   claim if (old self).is_valid() and succeeds { @is_valid() }
+  claim if (old self).is_valid() and (old self).has_sound_mail() and succeeds { @has_sound_mail() }
 
   @check_enrolled(adopter)
   foster = @home_of(animal)
@@ -318,6 +325,7 @@ pub fn State.discharge(edit self, animal: Name, rests_until: Moment) -> Size {
   }
 
   claim if (old self).is_valid() and succeeds { @is_valid() }
+  claim if (old self).is_valid() and (old self).has_sound_mail() and succeeds { @has_sound_mail() }
 
   home = @home_of(animal)
   numbers = @lines.live_numbers(home, :foster, animal)
@@ -368,6 +376,21 @@ pub fn State.move(
   }
 
   claim if (old self).is_valid() and succeeds { @is_valid() }
+
+  // Messages follow their introductions, in the same change.
+  claim if (old self).is_valid()
+      and (old self).has_sound_mail()
+      and succeeds
+      and (old @animals).row(animal)?.home is some(from)
+      and from != to {
+    move = Move { animal, from, to, now, rests_until }
+    @mail.has_settled(old @mail, move, old @lines, @lines)
+      and @mail.loses_none(old @mail, move, old @lines, @lines)
+      and @mail.adds_no_other(old @mail, move, old @lines, @lines)
+  }
+
+  claim if (old self).is_valid() and (old self).has_sound_mail() and succeeds { @has_sound_mail() }
+  claim @mail.never_reuses_ids(old @mail)
 
   from = @home_of(animal)
   @check_enrolled(to)
