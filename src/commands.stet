@@ -87,6 +87,17 @@ pub fn apply(
   claim if (old state).hides_own_numbers(secret) and succeeds { state.hides_own_numbers(secret) }
   claim state.fingerprint == old state.fingerprint
 
+  // These are what State.rules has to have proved, which is much quicker here.
+  spec was_valid = (old state).is_valid()
+  claim if was_valid and succeeds { state.is_valid() }
+  claim if was_valid and (old state).has_sound_mail() and succeeds { state.has_sound_mail() }
+  claim state.mail.never_reuses_ids(old state.mail)
+
+  // At the very end of a Moment's range, adding to one doesn't move it.
+  claim if was_valid and succeeds and now < now + rest {
+    (old state.lines).spares_strangers(state.lines, now)
+  }
+
   reply: Text = match change {
     :add(number) => {
       state.add_number(number, secret)

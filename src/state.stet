@@ -65,7 +65,7 @@ pub State is saved_state.Stored {
 }
 
 // Lines are paired, no introduction is there twice, and the foster in each is its animal's home.
-spec fn State.is_valid(self) -> Bool {
+pub spec fn State.is_valid(self) -> Bool {
   @lines.is_sound() and every person: Name, number: StandIn, animal: Name {
     if @lines.is_live_on(number, person, :foster, animal) { @animals.row(animal)?.home == person }
   }
@@ -391,6 +391,7 @@ pub fn State.move(
 
   claim if (old self).is_valid() and (old self).has_sound_mail() and succeeds { @has_sound_mail() }
   claim @mail.never_reuses_ids(old @mail)
+  claim if (old self).is_valid() and succeeds { (old @lines).spares_strangers(@lines, now) }
 
   from = @home_of(animal)
   @check_enrolled(to)
