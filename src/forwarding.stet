@@ -222,7 +222,6 @@ fn Mail.keep_for_adopters(edit self, move: Move, before: Lines, new_numbers: Map
 
   numbers = before.live_numbers(move.from, :foster, move.animal)
   for at, number in numbers {
-    invariant @has_only_edited(old self)
     invariant if before.is_sound() {
       every person: Name, id: Int {
         if (old self).row(person, id) is some(was) {

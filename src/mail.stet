@@ -283,7 +283,6 @@ pub fn Mail.delete_expired(edit self, lines: Lines, now: Moment) {
   @next_expiry = none
   keys = @rows.keys_in(:all)
   for at, key in keys {
-    invariant @has_same_ids(old self)
     invariant every person: Name, id: Int {
       if keys[at..].has((person, id)) {
         @row(person, id) == (old self).row(person, id)
