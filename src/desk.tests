@@ -51,17 +51,19 @@ pub fn Desk.send_from_phone(edit self, person: Name, key: Str, line: Str) -> Tex
 }
 
 fn Desk.respond_to_phone(edit self, person: Name, key: Str, line: Str) -> Text {
-  match phone.parse(line) {
-    :request(:inbox) => messages.list_inbox(@state, person, @now, desk_secret())
-    :request(_) => panic("a call needs a switchboard")
-    :change(change) => {
-      var draft = copy @state
-      outcome = messages.apply(edit draft, person, KeyDigest.of(key), change, @now, desk_secret())
-      expect broken_rule(@state, draft, @now) is none
-      @state = draft
-      outcome.reply
-    }
+  (digest, cipher) = (KeyDigest.of(key), desk_secret().cipher())
+  change: messages.Change = match phone.parse(line) {
+    :calls(_) => panic("a call needs a switchboard")
+    :messages(:inbox) => return messages.list_inbox(@state, person, digest, @now, cipher)
+    :messages(:text(number, words)) => :text(number, cipher.encrypt(words))
+    :messages(:clear(id)) => :clear(id)
   }
+
+  var draft = copy @state
+  reply = messages.apply(edit draft, person, digest, change, @now).reply
+  expect broken_rule(@state, draft, @now) is none
+  @state = draft
+  reply
 }
 
 // The rule for which the store would refuse this change, if there is one.

@@ -1,5 +1,8 @@
 // These tests hold the clock still, or need more messages than a scene has time for.
+import keys { FakeKeys }
 import ./desk { Desk, desk_secret, rest }
+
+with Keys, KeyChecks = FakeKeys.new()
 
 const first = "+15550100"
 const second = "+15550101"
@@ -13,7 +16,7 @@ fn rescue() -> Desk {
 }
 
 fn leave(edit desk: Desk, writer: Name, number: StandIn) {
-  desk.state.leave_message(writer, number, desk_secret().encrypt("hi"), desk.now)
+  desk.state.leave_message(writer, number, desk_secret().cipher().encrypt("hi"), desk.now)
 }
 
 fn ids(desk: Desk, person: Name) -> List<Int> {
@@ -39,7 +42,7 @@ test "the relay holds 100,000 messages, and deleted ones don't count" {
   var desk = rescue()
   leave(edit desk, "ann", first)
   desk.run(["DISCHARGE rex"])
-  (lines, words) = (desk.state.lines, desk_secret().encrypt("hi"))
+  (lines, words) = (desk.state.lines, desk_secret().cipher().encrypt("hi"))
   var mail = copy desk.state.mail
   message = mail.rows.get(("fay", 1)) else panic("ann left it")
   for _ in 2..100_000 { mail.add("fay", Message { ..message, number: second }) }

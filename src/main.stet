@@ -42,8 +42,8 @@ claim never uses saved_state.Database.change except [
 ]
 
 // A message's words are decrypted only for the inbox of a phone that asks for it.
-claim never uses secret.Secret.decrypt except [messages.list_inbox]
-claim never uses messages.list_inbox except [phone.respond]
+claim never uses secret.Cipher.decrypt except [messages.list_inbox]
+claim never uses messages.list_inbox except [messages.respond]
 
 // Nothing that's sent is held back.
 claim never uses listener.Connection.send except [wire.send]
@@ -60,6 +60,7 @@ data Options is cli.Cli {
 
 fn run_listener(options: Options, coordinators: config.Tokens, number_secret: Secret) {
   (rest, ring_time) = (24h * options.rest_days, 1s * options.ring_seconds)
+  cipher = number_secret.cipher()
   has_listened = listener.serve(
     options.listen.host,
     options.listen.port,
@@ -69,6 +70,7 @@ fn run_listener(options: Options, coordinators: config.Tokens, number_secret: Se
       edit connection,
       coordinators,
       number_secret,
+      cipher,
       rest,
       ring_time,
     ),

@@ -8,7 +8,7 @@ import ./names { Name, StandIn }
 import ./people { KeyDigest }
 import ./refusal { Refusal }
 import ./routing
-import ./secret { Secret }
+import ./secret { Cipher, Encrypted }
 import ./state { database, State }
 import ./wire { Outcome }
 
@@ -16,12 +16,21 @@ const max_inbox_rows = 100
 
 pub type Words = Text where it.size <= 500
 
-pub type Change = text(StandIn, Words) | clear(id: Int)
+pub type Request = inbox | text(StandIn, Words) | clear(id: Int)
+pub type Change = text(StandIn, Encrypted) | clear(id: Int)
 
-pub fn save(person: Name, key: KeyDigest, change: Change, secret: Secret) -> Outcome {
+pub fn respond(person: Name, key: KeyDigest, request: Request, cipher: Cipher) -> Outcome {
+  match request {
+    :inbox => Outcome { reply: list_inbox(database.state(), person, key, Clock.now(), cipher) }
+    :text(number, words) => save(person, key, :text(number, cipher.encrypt(words)))
+    :clear(id) => save(person, key, :clear(id))
+  }
+}
+
+fn save(person: Name, key: KeyDigest, change: Change) -> Outcome {
   database.change(rules.no_caller(), (state, tx) => {
     if change is :clear(_) { tx.allow_when_full() }
-    apply(edit state, person, key, change, tx.now, secret)
+    apply(edit state, person, key, change, tx.now)
   }) catch error.Error(failure) {
     Log.line("can't save a phone's change: {failure}")
     Outcome { reply: wire.refused(:down) }
@@ -34,7 +43,6 @@ pub fn apply(
   key: KeyDigest,
   change: Change,
   now: Moment,
-  secret: Secret,
 ) -> Outcome {
   // Only a person's present key changes anything, and then only messages.
   claim if succeeds { state.people.key_of(person) == key }
@@ -46,7 +54,7 @@ pub fn apply(
   match change {
     :text(number, words) => match routing.route(state.lines, person, number, now) {
       :to(to, animal) => {
-        state.leave_message(person, number, secret.encrypt(words), now)
+        state.leave_message(person, number, words, now)
         Outcome { reply: "OK", delivery: Delivery { to, animal, numbers: [number] } }
       }
       :moved(new_number) => Outcome { reply: "ERR moved {new_number}" }
@@ -60,9 +68,12 @@ pub fn apply(
   }
 }
 
-pub fn list_inbox(state: State, person: Name, now: Moment, secret: Secret) -> Text {
+pub fn list_inbox(state: State, person: Name, key: KeyDigest, now: Moment, cipher: Cipher) -> Text {
+  claim if succeeds { state.people.key_of(person) == key }
+
+  if not state.people.has_key(person, key) { fail Refusal.denied }
   wire.listing(state.mail.inbox(state.lines, person, now, max_inbox_rows).map(((id, message)) => {
-    words = secret.decrypt(message.words) else panic("the folder's own secret encrypted them")
+    words = cipher.decrypt(message.words) else panic("the folder's own secret encrypted them")
     "{id} {message.number} {message.animal} {message.from.name} {message.left_at} {words}"
   }))
 }

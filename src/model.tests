@@ -1,8 +1,11 @@
 // Compares the relay with a plain model, written from SPEC.md, NOTES.md and README.md. It keeps the
 // whole history of who talked to whom, and shares no code with the relay.
+import keys { FakeKeys }
 import sim
 import ./desk { Desk, rest }
 import ./routing { Route }
+
+with Keys, KeyChecks = FakeKeys.new()
 
 pub const pool: List<Text> = ["+15550100", "+15550101", "+15550102"]
 pub const people: List<Text> = ["ann", "bo", "cy", "di", "ed"]

@@ -3,12 +3,12 @@ import shared_state { Tx }
 import tasks
 import server/listener
 import ./lines { Lines }
-import ./messages { Change, Words }
+import ./messages { Words }
 import ./names { Name, StandIn }
 import ./people { KeyDigest }
 import ./refusal { Refusal }
 import ./routing
-import ./secret { Secret }
+import ./secret { Cipher }
 import ./state { State }
 import ./switchboard { Board, Call, Session, Switchboard }
 import ./wire { Outcome }
@@ -18,27 +18,27 @@ const goodbye_time = 1s
 
 const max_id_size = 18
 
-// A request is carried out at once, and a change has to wait for the disk.
-pub type Command = request(Request) | change(Change)
-pub type Request = lines | inbox | dial(StandIn) | answer(StandIn) | say(Text) | hang_up(StandIn?)
+// A request about calls is carried out at once, and one about messages may have to wait.
+pub type Command = calls(Request) | messages(messages.Request)
+pub type Request = lines | dial(StandIn) | answer(StandIn) | say(Text) | hang_up(StandIn?)
 
 pub fn parse(line: Str) -> Command {
-  if line.strip_prefix("SAY ") is some(words) { return :request(:say(speech(words))) }
+  if line.strip_prefix("SAY ") is some(words) { return :calls(:say(speech(words))) }
   if line.strip_prefix("TEXT ") is some(arguments) {
     (number, rest) = arguments.cut(' ')
     words = Words.of(speech(rest else fail Refusal.bad)) else fail Refusal.bad
-    return :change(:text(wire.stand_in(number), words))
+    return :messages(:text(wire.stand_in(number), words))
   }
 
   match line.words().list() {
-    ["LINES"] => :request(:lines)
-    ["INBOX"] => :request(:inbox)
-    ["DIAL", number] => :request(:dial(wire.stand_in(number)))
-    ["ANSWER", number] => :request(:answer(wire.stand_in(number)))
-    ["HANGUP"] => :request(:hang_up(none))
-    ["HANGUP", number] => :request(:hang_up(wire.stand_in(number)))
+    ["LINES"] => :calls(:lines)
+    ["INBOX"] => :messages(:inbox)
+    ["DIAL", number] => :calls(:dial(wire.stand_in(number)))
+    ["ANSWER", number] => :calls(:answer(wire.stand_in(number)))
+    ["HANGUP"] => :calls(:hang_up(none))
+    ["HANGUP", number] => :calls(:hang_up(wire.stand_in(number)))
     ["CLEAR", id] if id.size <= max_id_size => {
-      :change(:clear(id.parse_digits(10) else fail Refusal.bad))
+      :messages(:clear(id.parse_digits(10) else fail Refusal.bad))
     }
     ["LINES" | "INBOX" | "DIAL" | "ANSWER" | "SAY" | "HANGUP" | "TEXT" | "CLEAR", ..] =>
       fail Refusal.bad
@@ -64,7 +64,7 @@ pub fn serve(
   person: Name,
   key: KeyDigest,
   ring_time: Duration,
-  secret: Secret,
+  cipher: Cipher,
 ) {
   online = Online {
     session: shared_state.change(Board, (board, tx) => board.sign_in(edit tx, person, key)),
@@ -73,7 +73,7 @@ pub fn serve(
   // The second task goes on while the phone isn't reading. Its rings still have to end then, and if
   // it's signed out, it can't be told to go and mustn't keep its connection.
   tasks.cancel_when(
-    () => converse(edit connection, online.session, key, ring_time, secret),
+    () => converse(edit connection, online.session, key, ring_time, cipher),
     () => {
       switchboard.time_rings_until_sign_out(online.session)
       _ = tasks.sleep(goodbye_time)
@@ -86,7 +86,7 @@ fn converse(
   session: Session,
   key: KeyDigest,
   ring_time: Duration,
-  secret: Secret,
+  cipher: Cipher,
 ) {
   wire.send_line(edit connection, "OK")
 
@@ -111,20 +111,20 @@ fn converse(
     }
 
     match command {
-      :change(change) => save(session, key, change, secret)
-      :request(request) => {
+      :messages(request) => handle_messages(session, key, request, cipher)
+      :calls(request) => {
         (now, ring_until) = (Clock.now(), Clock.monotonic() + ring_time)
         switchboard.change((board, tx, state) => {
-          handle(edit board, edit tx, state, session, request, now, ring_until, secret)
+          handle(edit board, edit tx, state, session, request, now, ring_until)
         })
       }
     }
   }
 }
 
-fn save(session: Session, key: KeyDigest, change: Change, secret: Secret) {
+fn handle_messages(session: Session, key: KeyDigest, request: messages.Request, cipher: Cipher) {
   if not shared_state.read(Board, board => board.is_current(session)) { return }
-  outcome = messages.save(session.person, key, change, secret) catch reason {
+  outcome = messages.respond(session.person, key, request, cipher) catch reason {
     Outcome { reply: wire.refused(reason) }
   }
 
@@ -147,7 +147,6 @@ pub inline fn handle(
   request: Request,
   now: Moment,
   ring_until: MonotonicTime,  // When a call that this request dials stops ringing.
-  secret: Secret,
 ) {
   // A coordinator's change may have been saved since the last review, so this looks again at each
   // phone that the request could reach.
@@ -160,16 +159,7 @@ pub inline fn handle(
 
   if not board.is_current(session) { return }
 
-  reply = respond(
-    edit board,
-    edit tx,
-    state,
-    session,
-    request,
-    now,
-    ring_until,
-    secret,
-  ) catch reason {
+  reply = respond(edit board, edit tx, state, session, request, now, ring_until) catch reason {
     wire.refused(reason)
   }
 
@@ -178,7 +168,7 @@ pub inline fn handle(
 
 spec fn number_used(board: Switchboard, person: Name, request: Request) -> StandIn? {
   match request {
-    :lines | :inbox => none
+    :lines => none
     :dial(number) | :answer(number) | :hang_up(some(number)) => number
     :say(_) | :hang_up(none) => board.end_of(person)?.number
   }
@@ -188,7 +178,7 @@ spec fn number_used(board: Switchboard, person: Name, request: Request) -> Stand
 spec fn notice(state: State, person: Name, number: StandIn, request: Request) -> [u8] {
   line = state.lines.rows.row((person, number)) else return []
   match request {
-    :lines | :inbox => []
+    :lines => []
     :dial(_) => "RING ".bytes + number.bytes + " ".bytes + line.animal.bytes
     :answer(_) => "ANSWERED ".bytes + number.bytes
     :say(words) => "HEAR ".bytes + words.bytes
@@ -204,7 +194,6 @@ fn respond(
   request: Request,
   now: Moment,
   ring_until: MonotonicTime,
-  secret: Secret,
 ) -> Text {
   spec person = session.person
 
@@ -251,7 +240,6 @@ fn respond(
 
   match request {
     :lines => return list_lines(state.lines, session.person)
-    :inbox => return messages.list_inbox(state, session.person, now, secret)
     :dial(number) => match routing.route(state.lines, session.person, number, now) {
       :to(callee, animal) => board.ring(edit tx, session.person, number, callee, animal, ring_until)
       :moved(new_number) => return "ERR moved {new_number}"

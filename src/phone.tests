@@ -1,7 +1,10 @@
 // A change is saved a moment before its coordinator reviews the switchboard. These tests stop the
 // relay in that moment, which a scene can't do.
-import ./desk { Desk, desk_secret }
+import keys { FakeKeys }
+import ./desk { Desk }
 import ./mail { Delivery }
+
+with Keys, KeyChecks = FakeKeys.new()
 
 const number = "+15550100"
 
@@ -23,9 +26,9 @@ fn Relay.new() -> Relay {
 fn Relay.send(edit self, person: Str, line: Str) -> Text {
   var tx = Tx.for_test()
   ring_until = MonotonicTime.distant_future()
-  :request(request) = parse(line) else panic("a change needs a store")
+  :calls(request) = parse(line) else panic("a message needs a store")
   session = @sessions[person]
-  handle(edit @board, edit tx, @desk.state, session, request, @desk.now, ring_until, desk_secret())
+  handle(edit @board, edit tx, @desk.state, session, request, @desk.now, ring_until)
   @receive(person)
 }
 
@@ -70,19 +73,19 @@ test "a lost phone isn't rung once its rekeying has been saved" {
   expect relay.receive("fay") == "BYE signed_out"
 }
 
-test "a lost phone reads no message and is told of none once its rekeying has been saved" {
+test "a lost phone is told of no message once its rekeying has been saved" {
   var relay = Relay.new(), tx = Tx.for_test()
   relay.desk.run(["REKEY fay +15559777"])
   delivery = Delivery { to: "fay", animal: "rex", numbers: [number] }
   relay.board.announce(edit tx, relay.desk.state, delivery)
   expect relay.receive("fay") == ""
-  expect relay.send("fay", "INBOX") == "BYE signed_out"
 }
 
-test "a lost phone can't leave or clear a message once its rekeying has been saved" {
+test "a lost phone can't leave, read or clear a message once its rekeying has been saved" {
   var desk = Relay.new().desk
-  lost = KeyDigest.of(desk.send("REKEY fay +15559777").trim_prefix("OK "))
-  desk.run(["REKEY fay +15559777"])
-  change = each(Change.text(number, "hi"), Change.clear(1))
-  expect messages.apply(edit desk.state, "fay", lost, change, desk.now, desk_secret()) fails :denied
+  lost = desk.send("REKEY fay +15559777").trim_prefix("OK ")
+  key = desk.send("REKEY fay +15559777").trim_prefix("OK ")
+  line = each("TEXT {number} hi", "INBOX", "CLEAR 1")
+  expect desk.send_from_phone("fay", lost, line) == "ERR denied"
+  expect desk.send_from_phone("fay", key, line) != "ERR denied"
 }

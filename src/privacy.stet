@@ -49,8 +49,8 @@ pub fn no_phone_request_shows_a_number(
 
   swapped = swap.applied_to(state) else return proof_only(true)
   var first = copy board, second = copy board, other_tx = copy tx
-  phone.handle(edit first, edit tx, state, session, request, now, ring_until, swap.secret)
-  phone.handle(edit second, edit other_tx, swapped, session, request, now, ring_until, swap.secret)
+  phone.handle(edit first, edit tx, state, session, request, now, ring_until)
+  phone.handle(edit second, edit other_tx, swapped, session, request, now, ring_until)
   proof_only(identical(first, second))
 }
 

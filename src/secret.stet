@@ -1,10 +1,10 @@
 // NUMBER_SECRET, which keys the saved hashes of people's numbers and encrypts their messages. It
 // never leaves this module.
-import aead
-import clock
+import keys
 import settings
 import sha256
 import server/store
+import ./refusal { Refusal }
 
 const min_size = 32
 
@@ -38,28 +38,27 @@ pub fn Fingerprint.is_of(self, secret: Secret) -> Bool {
 
 // ## The words of a message
 
-const tag_size = 16
+const context = "the words of a message"
 
-// Without the secret, this shows only how long its words are. It's ChaCha20-Poly1305 (RFC 8439).
-pub type Encrypted { nonce: [u8; 12], bytes: List<u8> }
+pub type Cipher { key: keys.Key }
+
+// Without the secret, this shows only how long its words are.
+pub type Encrypted { text: Text }
 pub Encrypted is store.Row
 
-// The text isn't 32 bytes long or the fingerprint's, so this key is never saved as a hash.
-fn Secret.key_for_words(self) -> [u8; 32] { sha256.hmac_bytes(@key, "words") }
+// This lasts as long as the task that makes it. The text isn't 32 bytes long or the fingerprint's,
+// so the key is never saved as a hash.
+pub fn Secret.cipher(self) -> Cipher {
+  Cipher { key: Keys.from_bytes(sha256.hmac_bytes(@key, "words")) }
+}
 
-// The nonce is random, since a message's id can come round again after a restore from a backup.
-pub fn Secret.encrypt(self, words: Str) -> Encrypted {
-  nonce = clock.random_nonce().into_bytes()
-  var bytes = copy words.bytes
-  bytes.grow_by(tag_size, 0)
-  aead.chacha_seal_with_tag_space(@key_for_words(), nonce, [], edit bytes)
-  Encrypted { nonce, bytes }
+pub fn Cipher.encrypt(self, words: Str) -> Encrypted {
+  :ok(text) = Keys.seal(@key, context, words) else fail Refusal.down
+  Encrypted { text }
 }
 
 // Returns none if the words were encrypted with another secret, or have been altered.
-pub fn Secret.decrypt(self, words: Encrypted) -> Text? {
-  var bytes = copy words.bytes
-  if not aead.chacha_open(@key_for_words(), words.nonce, [], edit bytes) { return none }
-  bytes.truncate(bytes.size - tag_size)
-  bytes.into_text()
+pub fn Cipher.decrypt(self, words: Encrypted) -> Text? {
+  bytes = keys.unseal(@key, context, words.text) catch _ { fail Refusal.down }
+  (try bytes).into_text()
 }

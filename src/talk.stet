@@ -9,7 +9,7 @@ import ./names { Name }
 import ./people { Credentials, KeyDigest }
 import ./phone
 import ./refusal { Refusal }
-import ./secret { Secret }
+import ./secret { Cipher, Secret }
 import ./state { database }
 import ./wire
 
@@ -28,6 +28,7 @@ pub fn handle_connection(
   edit connection: listener.Connection,
   coordinators: config.Tokens,
   secret: Secret,
+  cipher: Cipher,
   rest: Rest,
   ring_time: Duration,
 ) {
@@ -39,7 +40,7 @@ pub fn handle_connection(
 
   match client {
     :coordinator => coordinator.serve(edit connection, rest, secret)
-    :phone(person, key) => phone.serve(edit connection, person, key, ring_time, secret)
+    :phone(person, key) => phone.serve(edit connection, person, key, ring_time, cipher)
   }
 }
 

@@ -3,9 +3,12 @@
 
 PROGRAM is the relay and PORT is a free port. It prints how long each part takes.
 """
+import base64
 import contextlib
+import hashlib
 import math
 import os
+import pathlib
 import socket
 import subprocess
 import time
@@ -166,8 +169,8 @@ def words(writer, i):
 
 
 def fill_inboxes():
-    """Gives homes 0 to 3 an animal with an adopter on every number, and leaves all the messages that
-    fit. Home 0 answers its adopters. Returns a function that signs a person in."""
+    """Gives homes 0 to 3 an animal with an adopter on every number, and leaves all the messages
+    that fit. Home 0 answers its adopters. Returns a function that signs a person in."""
     keys = in_bulk([f"ENROLL {person(n)} {own_number(n)}" for n in range(10 + 4 * POOL)])
     in_bulk([f"ADD {stand_in(n)}" for n in range(POOL)])
     in_bulk([f"PLACE {animal(n)} {person(n)}" for n in range(4)])
@@ -233,6 +236,14 @@ with relay() as process:
 with relay("messages"):
     phone = fill_inboxes()
     inbox = move_messages(phone)
+
+# Only a built relay has the real cipher. The store escapes a few bytes, so a part of a hash counts.
+saved = b"".join(file.read_bytes() for file in pathlib.Path("messages").iterdir())
+written = inbox[0].split(" ", 5)[5].encode()
+assert written.endswith(b"." * 450) and person(4).encode() in saved
+digest = hashlib.sha256(written).digest()
+for trace in [b"." * 16, base64.b64encode(b"." * 15), b"2e" * 16, digest[:8], digest[8:16]]:
+    assert trace not in saved, trace
 
 with relay("messages"):
     assert phone(4).listing("INBOX") == inbox
