@@ -131,10 +131,12 @@ fn handle_messages(session: Session, key: KeyDigest, request: messages.Request, 
   switchboard.change((board, tx, state) => {
     if outcome.delivery is some(delivery) { board.announce(edit tx, state, delivery) }
 
-    // A phone that has been rekeyed meanwhile is about to be told that it's signed out.
-    if board.is_current(session) and state.people.has_key(session.person, key) {
-      board.reply(edit tx, session, outcome.reply)
+    // A phone that has been rekeyed meanwhile is signed out, and gets no reply.
+    if not state.people.has_key(session.person, key) {
+      board.review(edit tx, state, session.person)
     }
+
+    if board.is_current(session) { board.reply(edit tx, session, outcome.reply) }
   })
 }
 

@@ -68,6 +68,21 @@ test "a phone that's signed out is disconnected, however far behind it is" {
   })
 }
 
+test "a phone that has signed in elsewhere leaves no message that it had sent ahead" {
+  with_relay(() => {
+    clients = set_up()
+    expect send("ann", "TEXT +15550100 {"w".repeat(500)}\n".repeat(20).trim_end()).count("OK") == 20
+
+    // The last of these listings overfills the network, so the TEXT is next when di reads on.
+    _ = receive("di")
+    send_without_reading("di", "INBOX\n".repeat(6) + "TEXT +15550100 hi\n")
+    expect send("new", clients.sign_in_line("di")) == "OK"
+    rest = receive("di")
+    expect rest.count("OK 20") == 6 and rest.ends_with("BYE signed_out")
+    expect send("ann", "INBOX") == "OK 0"
+  })
+}
+
 test "a phone stays signed in, however far behind it is" {
   with_relay(() => {
     _ = set_up()
