@@ -5,6 +5,9 @@
    new rex counts as the same animal, so rule 11 could be read to forbid it. But a move takes only
    the messages on the introductions that it affects, so for now the old ones stay until their rest
    is over.
+2. **Should a large `DISCHARGE` work on a full disk?** The store lets a change use its reserve only
+   if it adds a few kilobytes at most, so one that ends more than a few dozen introductions gets
+   `ERR down`, as it always has. Their messages don't count toward that. Each `END` still works.
 
 ## Rules that must always hold
 1. I never have two live introductions on the same stand-in number.
@@ -21,7 +24,8 @@
 11. What I write is shown only to the other party of that introduction: never to a home that the
     animal has since moved from, to anyone who's given the number later, or to a coordinator.
 12. A confirmed message is there exactly once, through moves and crashes, until it's cleared or is
-    deleted by an ending, a move, the end of its number's rest or that number's being taken up again.
+    deleted by an ending, a move, the end of its number's rest or that number's being taken up
+    again.
 13. Someone who has the data folder and the log, but not the secret, can't read a message or confirm
     a guess at its words, beyond their length.
 
@@ -59,12 +63,24 @@
 - A coordinator can test a guess at a number. `ADD` and `ENROLL` refuse one that's enrolled, and
   `REKEY` accepts it only for its owner, which shows whose it is.
 - `END`, `REKEY`, `DISCHARGE` and `CLEAR` work on a full disk for as long as the store's reserve
-  lasts. `TEXT` and other changes get `ERR down`.
+  lasts, apart from question 2. `TEXT` and other changes get `ERR down`. But the store lets through
+  a small change that removes more rows than it adds, so an `INTRODUCE` or a `MOVE` that deletes
+  messages may work too. Removing expired messages also draws on the reserve.
+- A message is hidden the moment that its rest is over, and is removed about a second later, or when
+  the disk next allows it. Only a clock that's set back before then can revive it.
+- A deleted message can stay in the store's files, encrypted, for a day.
+- A `TEXT` or a `MOVE` that gets `ERR down` or no reply may have been saved with no `MAIL` sent. A
+  `TEXT` that's sent again is a second message.
+- While a phone's own `TEXT` or `CLEAR` waits for the disk, so do the lines that it's due.
+- A new home that isn't far behind gets all of a move's `MAIL`s, however many there are.
+- `UNREAD` counts a message until it's deleted, even if `INBOX` has listed it. Its oldest is the one
+  with the earliest time, to the millisecond, whatever its id.
 - A resting number's messages are deleted when it's taken up again for their recipient. Other
   people's use of that number leaves them alone.
 - A `TEXT` that races a move or an ending is wholly before it or wholly after. But if the two are
   saved together, its reply and its `MAIL` may come on either side of that change's `CUT`, and the
-  message may be gone by the time that `MAIL` arrives.
+  message may be gone by the time that `MAIL` arrives. An `INBOX` lists what was there when it
+  began.
 - A start with the wrong secret changes nothing that's saved, though the store may repack its files
   as it opens them. With a missing or short one, the folder isn't opened at all.
 - A folder's first start with a secret deletes any `state.before.*` files, which the store leaves

@@ -1,8 +1,9 @@
 # Masked Lines for Fosters
 
-A relay that lets foster homes and adopters talk without learning each other's own numbers. It has
-a small pool of stand-in numbers. Who is calling and which number they dialed together identify the
-other party, so one number can serve any number of introductions that have no person in common.
+A relay that lets foster homes and adopters talk, and leave messages, without learning each other's
+own numbers. It has a small pool of stand-in numbers. Who is calling and which number they dialed
+together identify the other party, so one number can serve any number of introductions that have no
+person in common.
 
 Coordinators and phones connect over TCP and speak lines of text. What it saves is in `./data`.
 
@@ -19,17 +20,24 @@ the proxy limit each address's connections, since to the relay they all come fro
 
 ## The secret
 People's numbers are saved as hashes that are keyed with `NUMBER_SECRET`, so without it nobody can
-test a guess against the data folder. It has to be at least 32 bytes, and random, as above. If it's
-missing, too short, or not the one that the folder has been used with, the relay says so and exits
-with 2, and the saved data is as it was.
+test a guess against the data folder. The words of messages are encrypted with it too, by
+AES-256-GCM. Their length isn't hidden, and nor is who wrote to whom, or when. Stet says that
+no cryptographer has read its hashes or its ciphers.
+
+The secret has to be at least 32 bytes, and random, as above. If it's missing, too short, or not the
+one that the folder has been used with, the relay says so and exits with 2, and the saved data is as
+it was.
 
 - **The secret can't be changed.** A folder takes it at its first start, for good.
 - **Keep a copy of it, apart from the backups.** Without it, neither the folder nor any backup can
-  be used. Whoever has both it and a backup can find the numbers.
+  be used. Whoever has both it and a backup can find the numbers and read the messages.
 - **Older backups still give numbers away,** if they were made before the folder had a secret. Make
   a new one, and destroy those.
 
-A folder from an earlier relay needs nothing but the secret, and nobody needs a `REKEY`. Its first
+A folder from before there were messages opens as it is. Don't count on going back to that relay,
+which refuses a folder once it has had a message, a move or a discharge.
+
+A folder from before the secret needs nothing but one, and nobody needs a `REKEY`. Its first
 start rewrites it without the plain hashes before the relay listens, which at 100,000 people takes
 about 2 s, 30 MB of free disk and a memory limit of 256 MB. If that start fails or is killed, the
 next one finishes the job. The earlier relay won't start on the folder afterward. Erasing doesn't
@@ -59,7 +67,8 @@ failed sign-in, or a line that isn't a command, closes the connection.
 
 A number is `+` and 7 to 15 digits. A name is up to 64 lower-case letters and hyphens, with no
 digits, so that it can't carry a number. There's room for 1,000 stand-ins, 100,000 people and
-100,000 animals. Neither a stand-in nor a person can be removed.
+100,000 animals. Neither a stand-in nor a person can be removed. The most messages that fit take
+about 150 MB of memory, and the largest move of them briefly takes 200 MB more.
 
 | After `COORDINATOR token` | What it does |
 |-|-|
@@ -73,6 +82,7 @@ digits, so that it can't carry a number. There's room for 1,000 stand-ins, 100,0
 | `DISCHARGE animal` | Forgets an animal that has left, and says how many introductions that ended. |
 | `USAGE` | Lists the 100 people who hold the most numbers, as in `fay live=2 resting=1 free=0`. |
 | `LINES name` | Lists what a person holds, as in `+15550100 foster rex ann live`, or with `resting` and until when. |
+| `UNREAD` | Lists the 100 live numbers whose messages have waited longest, as `person number animal count time`. Ties go by name, and then by number. |
 
 In a move, each adopter keeps their number if it's free for the new home. The others are taken in
 the order of their old numbers, and each gets the lowest number that's then free for both. So an
@@ -81,8 +91,8 @@ carried it along.
 
 After `ERR down` or no reply, a change may or may not have been saved, or may still be on its way to
 the disk. Once a later change has been saved, `LINES` shows which. `REKEY` replaces a key that never
-arrived. On a full disk, `END`, `REKEY` and `DISCHARGE` work for as long as the store's small
-reserve lasts, and other changes get `ERR down`.
+arrived. On a full disk, `END`, `REKEY`, `DISCHARGE` and `CLEAR` work for as long as the store's
+small reserve lasts, and other changes get `ERR down`. NOTES.md has two exceptions.
 
 | After `PHONE number key` | What it does | The other phone gets |
 |-|-|-|
@@ -92,6 +102,9 @@ reserve lasts, and other changes get `ERR down`.
 | `SAY words` | Speaks. It gets `ERR busy` while the listener is far behind. | `HEAR words` |
 | `HANGUP number` | Ends or declines a call on that number, or else gets `ERR no_call`. | `HUNGUP number` |
 | `HANGUP` | Ends or declines any call, as a dropped connection does too. | `HUNGUP number` |
+| `TEXT number words` | Leaves a message, even if the other phone is off or either is in a call. | `MAIL number animal` |
+| `INBOX` | Lists its first 100 messages, as `id number animal from time words`. | |
+| `CLEAR id` | Deletes one, or else gets `ERR no_message`. An id is 1 to 18 digits. | |
 
 Give `HANGUP` its number. A bare one that's sent just as the other side hangs up can decline the
 next caller.
@@ -103,6 +116,32 @@ Both phones get `CUT number` if their introduction ends or its animal moves duri
 gets `BYE signed_out` if its person is rekeyed or signs in elsewhere. Any client may get `BYE full`
 or `BYE too_long`.
 
+## Messages
+    ann>  TEXT +15550100 Is Rex good with cats?    OK     fay gets MAIL +15550100 rex
+    fay>  INBOX                                    OK 1
+          1 +15550100 rex adopter 2027-01-07T15:54:11.463Z Is Rex good with cats?
+    fay>  CLEAR 1                                  OK
+
+`OK` means that the message is saved. `MAIL` goes only to a phone that's signed in and isn't far
+behind, so a phone should ask for its `INBOX` when it signs in. Each person's ids count from 1, and
+are never reused. Messages outlast a `REKEY`, and no coordinator is shown their words.
+
+A `TEXT` gets `ERR bad` for words that `SAY` would refuse or that are over 500 bytes. It then gets
+`ERR not_in_service`, `ERR resting` or `ERR moved`, as `DIAL` does. It gets `ERR full` if its
+recipient has 20 messages on that number, or the relay has 100,000.
+
+| After | The home's messages on that number | The adopter's |
+|-|-|-|
+| `END` | Deleted | Deleted |
+| `DISCHARGE` | Kept for the rest | Kept for the rest |
+| A move that keeps or renumbers it | Passed to the new home, with new ids in the old order | Kept, on the new number if there is one |
+| A move that ends it | Deleted | Kept for the rest |
+
+A message's `from` is `adopter` or `foster`, but those that an adopter keeps through a move say
+`former` from then on. The new home gets one `MAIL` for each number that brings it any. Messages
+that are kept for a rest are deleted when it's over, or when their recipient takes that number up
+again by an introduction or a move.
+
 ## What's proved
 The proofs take the libraries' tables on trust, and say nothing of a request that panics.
 
@@ -113,6 +152,9 @@ The proofs take the libraries' tables on trust, and say nothing of a request tha
 - A number that was live or resting for someone still means the same animal and the same person to
   them, except that an adopter's live number may follow its animal to a new home. A line that ends
   begins a rest, and a rest ends early only if the same two people take it up for the same animal.
+- Each message is held by someone whose line on its number is about the same animal and leads to its
+  writer. The one exception is an adopter's that says `former`.
+- A new message has an id that its recipient has never had.
 
 **No stand-in is an enrolled person's own number.** Each command keeps that true, and so does giving
 an old folder its secret. The compiler checks that nothing else saves a change. That they're all
@@ -125,18 +167,40 @@ wording the reply are only tested.
 - Giving an old folder its secret keys each person's number with it, and changes no name, phone's
   key, animal, introduction or rest.
 - Introducing an enrolled adopter to someone else's animal is refused exactly when they aren't
-  introduced already and no number is free for both people. It changes nobody else's lines.
+  introduced already and no number is free for both people. It changes nobody else's lines. If it
+  takes up a number, it deletes those two people's messages on it, and otherwise none.
 - An ending for an enrolled adopter is accepted exactly when there's such a live introduction. It
-  rests that one's two lines, and changes nothing else.
-- A discharge rests every live line about its animal, and changes no other line or animal.
+  rests that one's two lines, deletes its two people's messages on that number, and changes nothing
+  else.
+- A discharge rests every live line about its animal, and changes no other line or animal, and no
+  message.
 - A move of a placed animal to an enrolled person is always accepted. If that's a new home, the old
   one's lines about it rest, and each adopter keeps their number if it was free for the new one.
   Otherwise that number rests, and they get another unless they are the new home or, once the move
   is over, no number is free for both. Nobody else is introduced, and no line that's live or
   resting for another animal changes.
 
+**Of messages.** These also stop at the data, and treat the encrypted words as a value that's passed
+along.
+- Only a phone with its person's present key leaves, reads or clears any, and that changes
+  nothing but messages.
+- Leaving one adds just that one, for the person at the other end of the writer's live line. When
+  it's refused as `full`, and its time, are only tested.
+- An inbox has only that person's messages, and none whose number's rest is over. That it has all of
+  the first 100, in order, is only tested.
+- Clearing is accepted exactly when the person has such a message, and deletes only that one.
+- Removing expired messages removes exactly those whose number's rest is over for their recipient.
+- In a move, the old home loses its messages on the introductions that are affected. The new home
+  gets each one whose introduction follows the animal, changed only in its id and number, and nobody
+  gets any other. Adopters keep theirs, as `former` and on the new number if there is one. Any other
+  message is deleted exactly if the move takes up its number for its recipient. That the new home
+  gets each just once, and in order, is only tested.
+- `MAIL` goes only to the person that it's for, on a phone with their present key, and ends no call.
+  Who it's for, and when it's sent, are only tested.
+- The compiler checks that words are decrypted only to answer a phone's `INBOX`.
+
 **Of calls.** These start where a signed-in phone's request is carried out, and stop at each phone's
-queue of lines to be sent. They leave out what the reply to the request says.
+queue of lines to be sent. They leave out requests about messages, and what a reply says.
 - A request is carried out only for a phone that's still signed in.
 - A call's two ends always name each other, on the same number and at matching stages.
 - A request sends `RING`, `ANSWERED` or `HEAR` to at most one other phone. That one is at the other
@@ -155,7 +219,8 @@ queue of lines to be sent. They leave out what the reply to the request says.
 
 **Of people's own numbers.** Swapping anyone's number for an unused one makes no difference to what
 a signed-in phone's request or a review of a phone sends to any phone, or to the replies to `POOL`,
-`LINES` and `USAGE`. This leaves out signing in, the coordinators' changes, the log and timing.
+`LINES`, `USAGE` and `UNREAD`. This leaves out signing in, a phone's requests about messages, the
+coordinators' changes, the log and timing.
 
 **Of signing in.** A number and a key identify a person exactly when both are that person's present
 ones, going by their hashes. The compiler also checks that only a coordinator's change calls the
@@ -167,10 +232,13 @@ rest, cut a rest short or give a live or resting number to a stranger. This repe
 first three proved rules, in separate code. That it never refuses a fair change is only tested.
 
 ## What's only tested
-- That signing in and the coordinators' changes give no number away. Two relays whose people have
-  different numbers play the same random histories, guesses included, and have to send the same to
-  every connection. `ADD`, `ENROLL` and `REKEY` do tell a coordinator that a number is in use, and
-  what people choose to say in a call is passed on unchanged.
+- That signing in, messages and changes give no number away. Two relays whose people have different
+  numbers play the same random histories, guesses included, and have to send the same to every
+  connection. `ADD`, `ENROLL` and `REKEY` do tell a coordinator that a number is in use, and what
+  people choose to say or write is passed on unchanged.
+- That no log or file has a message's words or their plain hash, and that whatever is kept that
+  changes with the words also changes with the secret. The simulated relay has a fake cipher, so
+  test/largest.py searches the built one's folder too.
 - That how long a failed sign-in takes doesn't show whether its number is enrolled. slow/timing.py
   measures that, and has to be run by hand.
 - That no log or file has the secret, a real number or its plain hash, by searching them after
@@ -182,25 +250,30 @@ first three proved rules, in separate code. That it never refuses a fair change 
   plain hashes. slow/upgrade.py does that with the built relay at 100,000 people, and is run by
   hand.
 - Which number an introduction gets, the order of renumbering, a move's listing, how long a rest
-  lasts, and the usage report. These are compared with a plain model on random histories.
+  lasts, the usage report, every inbox and `UNREAD`. These are compared with a plain model on random
+  histories.
 - Signing in and out, each reply to a phone, and that queued lines reach the right connection. All
   that the running relay sends is compared with a plain model of calls on random histories.
 - That a phone which stops reading keeps its connection while it's signed in, and loses it once it's
   signed out.
 - That clients can act at once. Endings, discharges, moves, rekeyings and a second coordinator are
-  raced with calls, and rekeyings with sign-ins. What's sent has to fit some order of the requests,
-  apart from the two cases in NOTES.md, of a phone that's signed out and a change that's undone.
-- That a confirmed introduction, move, ending or rekeying survives crashes and disk faults.
+  raced with calls, the first four with messages, and rekeyings with sign-ins. What's sent has to
+  fit some order of the requests, apart from the three cases in NOTES.md, of a phone that's signed
+  out, a change that's undone and a `TEXT` that's saved along with a `CUT`.
+- That a confirmed introduction, move, ending, rekeying, message or clearing survives crashes and
+  disk faults, and that a move's or an ending's lines and messages are saved together.
 - Which changes work on a full disk, which is a simulated one.
 
 ## The code
 In src/, lines.stet assigns numbers, moves.stet carries them to a new home, state.stet has the rules
 for every change, routing.stet looks up a dialed number, and switchboard.stet holds the calls.
-talk.stet signs a connection in, and hands it to coordinator.stet (with commands.stet) or
-phone.stet. secret.stet reads the secret, and folder.stet ties the data folder to it. privacy.stet
-is only proofs.
+mail.stet holds the messages, and forwarding.stet takes them along in a move. talk.stet signs a
+connection in, and hands it to coordinator.stet (with commands.stet) or phone.stet (with
+messages.stet). secret.stet reads the secret and encrypts with it, and folder.stet ties the data
+folder to it. privacy.stet is only proofs.
 
 The plain models are in model.tests and call_model.tests, and calls.tests, races.tests and
 privacy.tests run the real main by them. stalls.tests has phones that stop reading, and folder.tests
-starts on old_folder/, which the relay wrote before it had a secret. test/largest.py runs the built
-relay at its limits, and test/stalled.py tries to use up its connections.
+starts on old_folder/, which the relay wrote before it had a secret. messages.tests does the same
+with folder_before_messages/. test/largest.py runs the built relay at its limits, and
+test/stalled.py tries to use up its connections.
