@@ -1,13 +1,7 @@
 # Notes
 
 ## Open questions about the spec
-1. **Should a home keep a discharged animal's messages if that name is placed again and moves?** The
-   new rex counts as the same animal, so rule 11 could be read to forbid it. But a move takes only
-   the messages on the introductions that it affects, so for now the old ones stay until their rest
-   is over.
-2. **Should a large `DISCHARGE` work on a full disk?** The store lets a change use its reserve only
-   if it adds a few kilobytes at most, so one that ends more than a few dozen introductions gets
-   `ERR down`, as it always has. Their messages don't count toward that. Each `END` still works.
+None.
 
 ## Rules that must always hold
 1. I never have two live introductions on the same stand-in number.
@@ -22,12 +16,16 @@
    any call but that unanswered one.
 10. Neither a wrong secret nor a crash during the first start loses anything that was confirmed.
 11. What I write is shown only to the other party of that introduction: never to a home that the
-    animal has since moved from, to anyone who's given the number later, or to a coordinator.
+    animal has since moved from, to anyone who's given the number later, or to a coordinator. But a
+    move leaves alone the messages that a discharge kept, even if that name has been placed again.
 12. A confirmed message is there exactly once, through moves and crashes, until it's cleared or is
-    deleted by an ending, a move, the end of its number's rest or that number's being taken up
-    again.
+    deleted by an ending, a move, its recipient's removal, the end of its number's rest or that
+    number's being taken up again.
 13. Someone who has the data folder and the log, but not the secret, can't read a message or confirm
     a guess at its words, beyond their length.
+14. Once my removal is confirmed, my phone never again calls, texts, reads or is rung, even after a
+    crash.
+15. A removal happens wholly or not at all, and ends no introduction between two other people.
 
 ## Other rules
 - A call is lines of text between phones that connect straight to the relay, so that no gateway has
@@ -63,9 +61,11 @@
 - A coordinator can test a guess at a number. `ADD` and `ENROLL` refuse one that's enrolled, and
   `REKEY` accepts it only for its owner, which shows whose it is.
 - `END`, `REKEY`, `DISCHARGE` and `CLEAR` work on a full disk for as long as the store's reserve
-  lasts, apart from question 2. `TEXT` and other changes get `ERR down`. But the store lets through
-  a small change that removes more rows than it adds, so an `INTRODUCE` or a `MOVE` that deletes
-  messages may work too. Removing expired messages also draws on the reserve.
+  lasts. `TEXT` and other changes get `ERR down`. But the store lets through a small change that
+  removes more rows than it adds, so a `REMOVE`, or an `INTRODUCE` or a `MOVE` that deletes
+  messages, may work too. Removing expired messages also draws on the reserve.
+- A change can use the reserve only if it adds a few kilobytes at most. So on a full disk, a
+  `DISCHARGE` that ends more than a few dozen introductions gets `ERR down`. Each `END` still works.
 - A message is hidden the moment that its rest is over, and is removed about a second later, or when
   the disk next allows it. Only a clock that's set back before then can revive it.
 - A deleted message can stay in the store's files, encrypted, for a day.
@@ -85,5 +85,11 @@
   as it opens them. With a missing or short one, the folder isn't opened at all.
 - A folder's first start with a secret deletes any `state.before.*` files, which the store leaves
   after a forced rollback, since they may hold plain hashes.
-- Nobody can be removed, so the 100,000 places are never freed.
-- A number that someone has given up by a `REKEY` may be enrolled again, or added to the pool.
+- Whoever is enrolled under a removed person's name is a stranger, even with the same own number. So
+  they can't take up a number that's resting for someone who knew the earlier one (rule 4).
+- A removed phone that's in a call gets `BYE signed_out` with no `CUT` before it.
+- A removed person's name stays in other people's saved lines until those numbers are used again,
+  and in the messages that they wrote until those are deleted. The rest of what was saved about them
+  can stay in the store's files for a day.
+- A number that someone has given up by a `REKEY` or a `REMOVE` may be enrolled again, or added to
+  the pool.
