@@ -16,22 +16,29 @@ pub type Rest = Duration where 0s < it <= 24h * 3_650
 pub type Side = adopter | foster
 
 // What one number means to one person, who is on this `side` of the introduction.
-pub data Line { side: Side, other: Name, animal: Name, rests_until: Moment? = none }
+pub data Line {
+  side: Side,
+  other: Name,
+  animal: Name,
+  rests_until: Moment? = none,
+  other_serial: Int = 0,  // This is set as the rest begins, since the name may then change hands.
+}
+
+// Tells apart the people who have had one name. Each enrollment gets a new one.
+data Serial { value: Int }
 
 pub fn Line.is_live(self) -> Bool { @rests_until is none }
 
 pub fn Line.is_resting(self, now: Moment) -> Bool { @rests_until is some(end) and now < end }
-
-// Whether this line keeps its owner from using its number to reach `other` about `animal`.
-fn Line.blocks(self, other: Name, animal: Name, now: Moment) -> Bool {
-  @is_live() or (@is_resting(now) and (@other != other or @animal != animal))
-}
 
 pub type Lines {
   pool: store.Table<StandIn, InPool> = store.Table(),
   // Each line is found by who is calling and which number they dialed. One whose rest is over stays
   // until its number is used again, so a person never has more rows than the pool has numbers.
   pub readonly rows: store.Table<(Name, StandIn), Line> = store.Table(),
+  // Those who were enrolled before there were serials have no row, and their serial is 0.
+  serials: store.Table<Name, Serial> = store.Table(),
+  last_serial: Int = 0,
 }
 
 pub Lines is store.Tables { may edit }
@@ -84,7 +91,9 @@ pub spec fn Lines.has_no_duplicates(self) -> Bool {
 
 pub spec fn Lines.is_sound(self) -> Bool { @are_paired() and @has_no_duplicates() }
 
-// This line is as it was `before`, except that it now rests until then.
+pub spec fn Lines.serial_of(self, person: Name) -> Int { @serials.row(person)?.value else 0 }
+
+// This line is as it was `before`, except that it now rests until then, and knows who it led to.
 pub spec fn Lines.has_rested(
   self,
   before: Lines,
@@ -93,7 +102,8 @@ pub spec fn Lines.has_rested(
   rests_until: Moment,
 ) -> Bool {
   before.rows.row((person, number)) is some(was)
-    and @rows.row((person, number)) == Line { ..was, rests_until }
+    and @rows.row((person, number))
+      == Line { ..was, rests_until, other_serial: before.serial_of(was.other) }
 }
 
 // Whether this person has a live line on this number, on either side, about this animal.
@@ -112,7 +122,8 @@ pub spec fn Lines.could_use(
 ) -> Bool {
   line = @rows.row((person, number)) else return true
   end = line.rests_until else return false
-  end <= now or (line.other == other and line.animal == animal)
+  end <= now
+    or (line.other == other and line.other_serial == @serial_of(other) and line.animal == animal)
 }
 
 pub spec fn Lines.suits_both(
@@ -129,8 +140,10 @@ pub spec fn Lines.suits_both(
 }
 
 pub spec fn Lines.joins(self, number: StandIn, adopter: Name, foster: Name, animal: Name) -> Bool {
-  @rows.row((adopter, number)) == Line { side: :adopter, other: foster, animal }
-    and @rows.row((foster, number)) == Line { side: :foster, other: adopter, animal }
+  @is_live_on(number, adopter, :adopter, animal)
+    and @connects(adopter, number, foster)
+    and @is_live_on(number, foster, :foster, animal)
+    and @connects(foster, number, adopter)
 }
 
 // Every line is as it was, apart from those of these people on this number.
@@ -152,8 +165,10 @@ pub spec fn Lines.spares_strangers(self, after: Lines, now: Moment) -> Bool {
         and match (was.rests_until, line.rests_until) {
           (none, none) =>
             line.side == was.side and (line.other == was.other or was.side is :adopter)
-          (none, some(new_end)) => line.other == was.other and now < new_end
-          (some(_), none) => line.other == was.other
+          (none, some(new_end)) =>
+            line.other == was.other and line.other_serial == @serial_of(was.other) and now < new_end
+          (some(_), none) =>
+            line.other == was.other and was.other_serial == after.serial_of(line.other)
           (some(_), some(_)) => line == was
         }
     }
@@ -177,6 +192,8 @@ pub fn Lines.add_number(edit self, number: StandIn) {
 }
 
 // ## Reading
+
+pub fn Lines.serial(self, person: Name) -> Int { @serials.get(person)?.value else 0 }
 
 // A person's lines, in the order of their numbers.
 pub fn Lines.of_person(self, person: Name) -> List<(StandIn, Line)> {
@@ -219,7 +236,8 @@ fn Lines.is_free_for(
   now: Moment,
 ) -> Bool {
   line = @rows.get((person, number)) else return true
-  not line.blocks(other, animal, now)
+  if not line.is_resting(now) { return not line.is_live() }
+  line.other == other and line.animal == animal and line.other_serial == @serial(other)
 }
 
 fn Lines.is_free(self, number: StandIn, introduction: Introduction, now: Moment) -> Bool {
@@ -229,6 +247,13 @@ fn Lines.is_free(self, number: StandIn, introduction: Introduction, now: Moment)
 }
 
 // ## Changing
+
+// Makes a newly enrolled person a stranger to every line that rests for an earlier one of that
+// name.
+pub fn Lines.admit(edit self, person: Name) {
+  @last_serial += 1
+  @serials.put(person, Serial { value: @last_serial })
+}
 
 // Takes the lowest number that's free for both people, which packs introductions onto few numbers
 // and leaves the most for busy homes. Returns none if there's no such number.
@@ -307,5 +332,6 @@ pub fn Lines.redirect(
 }
 
 fn Lines.rest(edit self, person: Name, number: StandIn, rests_until: Moment) {
-  @rows.put((person, number), Line { ..@live_line(person, number), rests_until })
+  line = @live_line(person, number)
+  @rows.put((person, number), Line { ..line, rests_until, other_serial: @serial(line.other) })
 }

@@ -42,7 +42,7 @@ pub State is saved_state.Stored {
 
     tx.guard_rule("the two lines of an introduction lead to each other", are_paired)
 
-    no_stranger = rows.all_changes(old_rows, (_, was, line) => may_become(was, line, tx.now))
+    no_stranger = rows.all_changes(old_rows, (_, was, line) => after.may_become(was, line, tx.now))
     tx.guard_rule("a number that's live or resting isn't given to a stranger", no_stranger)
 
     lines_lead_home = rows.all_changes(old_rows, (key, _, line) => {
@@ -118,7 +118,7 @@ fn State.is_answered(self, person: Name, number: StandIn) -> Bool {
     and back.side != line.side
 }
 
-fn may_become(before: Line?, after: Line?, now: Moment) -> Bool {
+fn State.may_become(self, before: Line?, after: Line?, now: Moment) -> Bool {
   was = before else return true
   if was.rests_until is some(end) and end <= now { return true }
   line = after else return false
@@ -126,7 +126,7 @@ fn may_become(before: Line?, after: Line?, now: Moment) -> Bool {
   match (was.rests_until, line.rests_until) {
     (none, none) => line.side == was.side and (line.other == was.other or was.side is :adopter)
     (none, some(end)) => line.other == was.other and now < end
-    (some(_), none) => line.other == was.other
+    (some(_), none) => line.other == was.other and was.other_serial == @lines.serial(line.other)
     (some(old_end), some(end)) => line.other == was.other and old_end <= end
   }
 }
@@ -170,10 +170,12 @@ pub fn State.enroll(edit self, name: Name, number: RealNumber, key: KeyDigest, s
     not (old @people).has(name) and @people.has_given(old @people, name, credentials)
   }
 
-  claim identical(self, State { ..old self, people: @people })
+  claim identical(self, State { ..old self, people: @people, lines: @lines })
+  claim identical(@lines.rows, old @lines.rows) and @lines.has_same_pool(old @lines)
 
   @check_not_in_pool(number)
   @people.enroll(name, Credentials { number: number.keyed(secret), key })
+  @lines.admit(name)
 }
 
 pub fn State.rekey(edit self, name: Name, number: RealNumber, key: KeyDigest, secret: Secret) {

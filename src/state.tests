@@ -26,6 +26,17 @@ test "a live or resting number can't be handed to another adopter" {
     == "a number that's live or resting isn't given to a stranger"
 }
 
+test "a resting number can't be taken up by someone else of the same name" {
+  before = state_after(["INTRODUCE ann rex", "END ann rex"])
+  var after = copy before
+  after.lines.admit(each("ann", "fay"))
+  expect after.introduce("ann", "rex", Moment.epoch()) fails :exhausted
+
+  _ = after.introduce("ann", "rex", Moment.epoch() + rest)
+  expect broken_rule(before, after, Moment.epoch())
+    == "a number that's live or resting isn't given to a stranger"
+}
+
 test "an introduction can't end without a rest" {
   before = state_after(["INTRODUCE ann rex"])
   var after = copy before
