@@ -19,6 +19,7 @@ pub type Change =
   | add(StandIn)
   | enroll(person: Name, number: RealNumber)
   | rekey(person: Name, number: RealNumber)
+  | remove(person: Name)
   | place(animal: Name, home: Name)
   | introduce(adopter: Name, animal: Name)
   | end(adopter: Name, animal: Name)
@@ -30,6 +31,7 @@ pub fn parse(line: Str) -> Request {
     ["ADD", number] => :change(:add(wire.stand_in(number)))
     ["ENROLL", person, number] => :change(:enroll(wire.name(person), wire.real_number(number)))
     ["REKEY", person, number] => :change(:rekey(wire.name(person), wire.real_number(number)))
+    ["REMOVE", person] => :change(:remove(wire.name(person)))
     ["PLACE", animal, home] => :change(:place(wire.name(animal), wire.name(home)))
     ["INTRODUCE", adopter, animal] => :change(:introduce(wire.name(adopter), wire.name(animal)))
     ["END", adopter, animal] => :change(:end(wire.name(adopter), wire.name(animal)))
@@ -45,8 +47,8 @@ pub fn parse(line: Str) -> Request {
 }
 
 fn is_command(word: Str) -> Bool {
-  word is "ADD" | "ENROLL" | "REKEY" | "PLACE" | "INTRODUCE" | "END" | "MOVE" | "DISCHARGE" | "POOL"
-    | "LINES" | "USAGE" | "UNREAD"
+  word is "ADD" | "ENROLL" | "REKEY" | "REMOVE" | "PLACE" | "INTRODUCE" | "END" | "MOVE"
+    | "DISCHARGE" | "POOL" | "LINES" | "USAGE" | "UNREAD"
 }
 
 pub fn answer(state: State, query: Query, now: Moment) -> Text {
@@ -113,6 +115,7 @@ pub fn apply(
       state.rekey(person, number, KeyDigest.of(key), secret)
       "OK {key}"
     }
+    :remove(person) => "OK {state.remove(person, now + rest)}"
     :place(animal, home) => {
       state.place(animal, home)
       "OK"

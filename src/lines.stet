@@ -255,6 +255,12 @@ pub fn Lines.admit(edit self, person: Name) {
   @serials.put(person, Serial { value: @last_serial })
 }
 
+// Deletes a removed person's own lines, none of which may still be live.
+pub fn Lines.forget(edit self, person: Name) {
+  _ = @rows.remove_range(:under(person))
+  @serials.remove(person)
+}
+
 // Takes the lowest number that's free for both people, which packs introductions onto few numbers
 // and leaves the most for busy homes. Returns none if there's no such number.
 pub fn Lines.open(edit self, introduction: Introduction, now: Moment) -> StandIn? {

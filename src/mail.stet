@@ -269,6 +269,12 @@ pub fn Mail.delete_on(edit self, person: Name, number: StandIn) {
   }
 }
 
+// Deletes all of a removed person's messages. Whoever has their name next counts ids from 1.
+pub fn Mail.forget(edit self, person: Name) {
+  _ = @rows.remove_range(:under(person))
+  @last_ids.remove(person)
+}
+
 pub fn Mail.delete_expired(edit self, lines: Lines, now: Moment) {
   claim @has_same_ids(old self)
   claim if (old self).is_sound(lines) { @is_sound(lines) }

@@ -98,7 +98,7 @@ pub fn People.identify(self, credentials: Credentials) -> Name? {
   if saved.number == credentials.number { name } else { none }
 }
 
-// A name is never given out twice, since its second owner would get the first one's calls.
+// A name has one owner at a time, since a second would get the first one's calls.
 pub fn People.enroll(edit self, name: Name, credentials: Credentials) {
   claim if succeeds {
     not (old self).has(name) and @has_given(old self, name, credentials)
@@ -121,6 +121,8 @@ pub fn People.rekey(edit self, name: Name, credentials: Credentials) {
   if @owner_of(credentials.number) is some(owner) and owner != name { fail Refusal.taken }
   @keyed.put(name, credentials)
 }
+
+pub fn People.remove(edit self, name: Name) { @keyed.remove(name) }
 
 // ## People who were saved before there was a secret
 

@@ -5,6 +5,7 @@ pub type Refusal =
   | denied          // The sign-in is wrong.
   | no_person       // Nobody is enrolled by that name.
   | no_animal       // No animal is placed by that name.
+  | has_animals     // An animal is still placed with that person.
   | own_animal      // The adopter is the animal's foster.
   | not_introduced  // The adopter has no live introduction about that animal.
   | exhausted       // No number is free for both people.

@@ -13,9 +13,15 @@ const max_animals = 100_000
 
 data Animal { home: Name }
 
+data Indexes { home: store.Index<Name> }
+
+Indexes is store.Indexes<Name, Animal> {
+  fn add_keys(edit self, _name: Name, animal: Animal) { @home.add(animal.home) }
+}
+
 pub type State {
   pub readonly people: People = People.new(),
-  animals: store.Table<Name, Animal> = store.Table(),
+  animals: store.Table<Name, Animal, store.InMemory, Indexes> = store.Table(),
   pub readonly lines: Lines = Lines.new(),
   pub readonly mail: Mail = Mail.new(),
   pub readonly fingerprint: Fingerprint? = none,  // Of the secret that keys the people's numbers.
@@ -42,7 +48,10 @@ pub State is saved_state.Stored {
 
     tx.guard_rule("the two lines of an introduction lead to each other", are_paired)
 
-    no_stranger = rows.all_changes(old_rows, (_, was, line) => after.may_become(was, line, tx.now))
+    no_stranger = rows.all_changes(old_rows, (key, was, line) => {
+      (line is none and not after.people.has(key.0)) or after.may_become(was, line, tx.now)
+    })
+
     tx.guard_rule("a number that's live or resting isn't given to a stranger", no_stranger)
 
     lines_lead_home = rows.all_changes(old_rows, (key, _, line) => {
@@ -187,6 +196,23 @@ pub fn State.rekey(edit self, name: Name, number: RealNumber, key: KeyDigest, se
 
   @check_not_in_pool(number)
   @people.rekey(name, Credentials { number: number.keyed(secret), key })
+}
+
+// Ends a person's introductions, and forgets them. Returns how many introductions that ended.
+pub fn State.remove(edit self, person: Name, rests_until: Moment) -> Size {
+  @check_enrolled(person)
+  if @animals.count_by(it => it.home, person) > 0 { fail Refusal.has_animals }
+
+  live = @lines.of_person(person).filter(((_, line)) => line.is_live())
+  for (number, line) in live {
+    @lines.end(person, number, rests_until)
+    @mail.delete_on(line.other, number)
+  }
+
+  @lines.forget(person)
+  @mail.forget(person)
+  @people.remove(person)
+  live.size
 }
 
 fn State.check_not_in_pool(self, own: RealNumber) {

@@ -45,6 +45,14 @@ test "an introduction can't end without a rest" {
     == "a number that's live or resting isn't given to a stranger"
 }
 
+test "only a removal deletes a line that's resting" {
+  before = state_after(["INTRODUCE ann rex", "END ann rex"])
+  var after = copy before
+  after.lines.forget("ann")
+  expect broken_rule(before, after, Moment.epoch())
+    == "a number that's live or resting isn't given to a stranger"
+}
+
 test "an animal can't leave its introductions behind" {
   before = state_after(["INTRODUCE ann rex"])
   var after = copy before

@@ -1,0 +1,201 @@
+// Removing a person, through the real main on a simulated network, disk and clock.
+import server/scenarios { day, kill, move_clock, start }
+import ./scene { receive, send, sign_in_coordinator, with_relay, without_times }
+
+with scenarios
+
+const everyone: List<Text> = ["ann", "bo", "cy", "fay", "gus"]
+
+// The line that each person's phone signs in with.
+type Rescue { sign_ins: Map<Text, Text> = Map() }
+
+// Rex is at fay's, and tom is at gus's. Ann is introduced to rex on +15550100 and to tom on
+// +15550101, and bo to rex on +15550101. Everyone is signed in on a connection with their own name.
+fn with_rescue(scenario: fn(Rescue)) {
+  with_relay(() => {
+    var rescue = Rescue {}
+    sign_in_coordinator("desk")
+    for i, person in everyone {
+      rescue.sign_ins[person] = enroll(person, "+1555900{i + 1}", person)
+    }
+
+    run([
+      "ADD +15550100", "ADD +15550101", "PLACE rex fay", "PLACE tom gus", "INTRODUCE ann rex",
+      "INTRODUCE bo rex", "INTRODUCE ann tom",
+    ])
+    scenario(rescue)
+  })
+}
+
+// Enrolls a person and signs them in on this connection. Returns the line that did that.
+fn enroll(person: Str, number: Str, connection: Str) -> Text {
+  sign_in = "PHONE {number} {send("desk", "ENROLL {person} {number}").trim_prefix("OK ")}"
+  expect send(connection, sign_in) == "OK"
+  sign_in
+}
+
+// Sends requests from the desk that all have to succeed.
+fn run(requests: [Str]) {
+  for request in requests { expect send("desk", request).starts_with("OK") }
+}
+
+// Starts the relay after a crash, and signs in everyone but ann.
+fn Rescue.start_again(self) {
+  start([])
+  for connection in everyone + ["desk"] { _ = receive(connection) }  // It finds that it's closed.
+  sign_in_coordinator("desk")
+  for person in everyone[1..] { expect send(person, @sign_ins[person]) == "OK" }
+}
+
+// The reply, with TIME for each time. It passes over any notices that came first.
+fn ask(connection: Str, request: Str) -> Text {
+  _ = receive(connection)
+  send(connection, request).lines().map(line => without_times(line)).join("\n")
+}
+
+fn text(person: Str, number: Str, words: Str) {
+  expect ask(person, "TEXT {number} {words}") == "OK"
+}
+
+// ## What a removal does
+
+test "a removed person's phone is signed out for good, and their numbers rest for the others" {
+  with_rescue(rescue => {
+    expect send("desk", "REMOVE ann") == "OK 2"
+    expect receive("ann") == "BYE signed_out"
+    if each(false, true) {
+      kill()
+      rescue.start_again()
+    }
+
+    expect send("again", rescue.sign_ins["ann"]) == "ERR denied"
+    expect send("fay", "DIAL +15550100") == "ERR resting"
+    expect send("gus", "TEXT +15550101 hi") == "ERR resting"
+    expect send("desk", "USAGE").lines() == [
+      "OK 3",
+      "fay live=1 resting=1 free=0",
+      "bo live=1 resting=0 free=1",
+      "gus live=0 resting=1 free=1",
+    ]
+
+    for request in [
+      "LINES ann",
+      "INTRODUCE ann rex",
+      "REKEY ann +15559001",
+      "REMOVE ann",
+      "END ann rex",
+      "PLACE kit ann",
+      "MOVE rex ann",
+    ] {
+      expect send("desk", request) == "ERR no_person"
+    }
+  })
+}
+
+test "a removal that's refused changes nothing" {
+  with_rescue(_ => {
+    for request in ["REMOVE", "REMOVE Ann", "REMOVE ann bo"] {
+      expect send("desk", request) == "ERR bad"
+    }
+
+    expect send("desk", "REMOVE zed") == "ERR no_person"
+    expect send("desk", "REMOVE fay") == "ERR has_animals"
+    expect send("ann", "DIAL +15550100") == "OK" and receive("fay") == "RING +15550100 rex"
+    expect send("desk", "REMOVE cy") == "OK 0"
+
+    run(["END ann tom"])
+    expect send("desk", "REMOVE gus") == "ERR has_animals"
+    expect send("desk", "DISCHARGE tom\nREMOVE gus") == "OK 0\nOK 0"
+  })
+}
+
+test "removing a former home leaves its adopters their messages and their introductions" {
+  with_rescue(_ => {
+    text("fay", "+15550100", "Saturday?")
+    expect send("desk", "MOVE rex cy") == "OK 2\nann kept +15550100\nbo kept +15550101"
+    expect send("desk", "REMOVE fay") == "OK 0"
+    expect ask("ann", "INBOX") == "OK 1\n1 +15550100 rex former TIME Saturday?"
+    expect send("ann", "DIAL +15550100") == "OK" and receive("cy") == "RING +15550100 rex"
+  })
+}
+
+test "others lose a removed person's messages on live numbers, and keep those on resting ones" {
+  with_rescue(_ => {
+    text("ann", "+15550100", "a")
+    text("bo", "+15550101", "b")
+    text("fay", "+15550100", "f")
+    text("ann", "+15550101", "t")
+    expect send("desk", "DISCHARGE tom") == "OK 1"
+    move_clock(day)
+    expect send("desk", "REMOVE ann") == "OK 1"
+    expect ask("fay", "INBOX") == "OK 1\n2 +15550101 rex adopter TIME b"
+    expect ask("gus", "INBOX") == "OK 1\n1 +15550101 tom adopter TIME t"
+    expect ask("desk", "UNREAD") == "OK 1\nfay +15550101 rex 1 TIME"
+
+    move_clock(day * 29 - 1m)
+    expect ask("gus", "INBOX") == "OK 1\n1 +15550101 tom adopter TIME t"
+    move_clock(1m)
+    expect ask("gus", "INBOX") == "OK 0"
+  })
+}
+
+// ## Whoever has the name next
+
+test "a removed person's name and number are free at once, and bring nothing with them" {
+  with_rescue(rescue => {
+    text("fay", "+15550100", "f")
+    run(["REMOVE ann"])
+    _ = enroll("ann", "+15559008", "new")
+    _ = enroll("di", "+15559001", "di")
+    for number in ["+15559001", "+15559008"] {
+      old_key = rescue.sign_ins["ann"].last_bytes(32)
+      expect send("old{number}", "PHONE {number} {old_key}") == "ERR denied"
+    }
+
+    expect send("desk", "LINES ann") == "OK 0" and send("new", "INBOX") == "OK 0"
+    expect send("desk", "PLACE kit cy\nINTRODUCE ann kit") == "OK\nOK +15550100"
+    text("cy", "+15550100", "c")
+    expect ask("new", "INBOX") == "OK 1\n1 +15550100 kit foster TIME c"
+  })
+}
+
+test "a new adopter of the same name can't take up a number that rests for the old one's home" {
+  with_rescue(rescue => {
+    if each(false, true) { run(["END ann rex"]) }
+    run(["REMOVE ann"])
+    if each(false, true) {
+      kill()
+      rescue.start_again()
+    }
+
+    _ = enroll("ann", each("+15559001", "+15559008"), "new")
+    expect send("desk", "INTRODUCE ann rex") == "ERR exhausted"
+    expect send("desk", "ADD +15550102\nINTRODUCE ann rex") == "OK\nOK +15550102"
+    expect send("fay", "DIAL +15550100") == "ERR resting"
+
+    // Her own resting number is hers to take up.
+    expect send("desk", "END ann rex\nINTRODUCE ann rex") == "OK\nOK +15550102"
+  })
+}
+
+test "a move doesn't give a new adopter of the same name a number that rests at a former home" {
+  with_rescue(_ => {
+    run(["MOVE rex cy", "REMOVE ann"])
+    _ = enroll("ann", "+15559008", "new")
+    run(["DISCHARGE rex", "ENROLL di +15559009", "PLACE rex di"])
+    expect send("desk", "INTRODUCE ann rex") == "OK +15550100"
+    expect send("desk", "MOVE rex fay") == "OK 1\nann ended exhausted"
+    expect send("fay", "DIAL +15550100") == "ERR resting"
+  })
+}
+
+test "a new home of the same name can't take up a number that rests for the old one's adopter" {
+  with_rescue(_ => {
+    text("fay", "+15550101", "f")
+    run(["DISCHARGE rex", "REMOVE fay"])
+    _ = enroll("fay", "+15559008", "new")
+    expect send("desk", "PLACE rex fay\nINTRODUCE ann rex") == "OK\nERR exhausted"
+    expect send("desk", "INTRODUCE bo rex") == "OK +15550100"
+    expect ask("bo", "INBOX") == "OK 1\n1 +15550101 rex foster TIME f"
+  })
+}
