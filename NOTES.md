@@ -87,7 +87,8 @@ None.
   after a forced rollback, since they may hold plain hashes.
 - Whoever is enrolled under a removed person's name is a stranger, even with the same own number. So
   they can't take up a number that's resting for someone who knew the earlier one (rule 4).
-- A removed phone that's in a call gets `BYE signed_out` with no `CUT` before it.
+- A removed phone that's in a call gets `BYE signed_out` with no `CUT` before it, unless another
+  phone's request cuts the call in the moment before the removal is confirmed.
 - A removed person's name stays in other people's saved lines until those numbers are used again,
   and in the messages that they wrote until those are deleted. The rest of what was saved about them
   can stay in the store's files for a day.

@@ -48,7 +48,7 @@ pub fn apply(
   claim if succeeds { state.people.key_of(person) == key }
   claim state.differs_only_in_mail(old state)
 
-  // A rekeying may have come just before this change, and not have reached the switchboard yet.
+  // A rekeying or a removal may have just come, and not have reached the switchboard yet.
   if not state.people.has_key(person, key) { fail Refusal.denied }
 
   match change {

@@ -131,7 +131,7 @@ fn handle_messages(session: Session, key: KeyDigest, request: messages.Request, 
   switchboard.change((board, tx, state) => {
     if outcome.delivery is some(delivery) { board.announce(edit tx, state, delivery) }
 
-    // A phone that has been rekeyed meanwhile is signed out, and gets no reply.
+    // A phone that has been rekeyed or removed meanwhile is signed out, and gets no reply.
     if not state.people.has_key(session.person, key) {
       board.review(edit tx, state, session.person)
     }

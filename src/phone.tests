@@ -89,3 +89,29 @@ test "a lost phone can't leave, read or clear a message once its rekeying has be
   expect desk.send_from_phone("fay", lost, line) == "ERR denied"
   expect desk.send_from_phone("fay", key, line) != "ERR denied"
 }
+
+test "a removed phone neither speaks nor hears, even if its name has been enrolled again" {
+  var relay = in_a_call()
+  relay.desk.run(["REMOVE ann"])
+  if each(false, true) { relay.desk.run(["ENROLL ann +15559000"]) }
+  if each(false, true) {
+    expect relay.send("ann", "SAY Hello?") == "BYE signed_out"
+    expect relay.receive("fay") == "CUT {number}"
+  } else {
+    expect relay.send("fay", "SAY Hello?") == "CUT {number}\nERR no_call"
+    expect relay.receive("ann") == "CUT {number}"
+    expect relay.send("ann", "LINES") == "BYE signed_out"
+  }
+}
+
+test "a removed phone isn't rung for whoever has its name now, and can't use their messages" {
+  var relay = Relay.new()
+  old_key = relay.desk.send("REKEY gus +15559002").trim_prefix("OK ")
+  relay.desk.run(["REMOVE ann", "REMOVE gus", "ENROLL ann +15559000", "ENROLL gus +15559002"])
+  relay.desk.run(["ADD +15550101", "ADD +15550102", "INTRODUCE ann rex", "INTRODUCE gus rex"])
+  expect relay.send("fay", "DIAL +15550101") == "ERR unreachable"
+  expect relay.receive("ann") == "BYE signed_out"
+
+  line = each("TEXT +15550102 hi", "INBOX", "CLEAR 1")
+  expect relay.desk.send_from_phone("gus", old_key, line) == "ERR denied"
+}

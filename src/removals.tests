@@ -92,6 +92,38 @@ test "a removed person's phone is signed out for good, and their numbers rest fo
   })
 }
 
+test "a removed person's call is cut, and its other end is free" {
+  with_rescue(rescue => {
+    // Which of the two phones signed in first makes no difference.
+    if each(false, true) {
+      for connection in ["other", "ann"] {
+        _ = receive(connection)
+        expect send(connection, rescue.sign_ins["ann"]) == "OK"
+      }
+    }
+
+    (caller, callee) = each(("ann", "fay"), ("fay", "ann"))
+    expect send(caller, "DIAL +15550100") == "OK" and receive(callee) == "RING +15550100 rex"
+    if each(true, false) {
+      expect send(callee, "ANSWER +15550100") == "OK" and receive(caller) == "ANSWERED +15550100"
+    }
+
+    run(["REMOVE ann"])
+    expect receive("fay") == "CUT +15550100" and receive("ann") == "BYE signed_out"
+    expect send("bo", "DIAL +15550101") == "OK" and receive("fay") == "RING +15550101 rex"
+  })
+}
+
+test "a removal leaves other people's call alone" {
+  with_rescue(_ => {
+    expect send("bo", "DIAL +15550101") == "OK"
+    expect send("fay", "ANSWER +15550101") == "RING +15550101 rex\nOK"
+    run(["REMOVE ann"])
+    expect send("fay", "SAY Go on") == "OK"
+    expect receive("bo") == "ANSWERED +15550101\nHEAR Go on"
+  })
+}
+
 test "a removal that's refused changes nothing" {
   with_rescue(_ => {
     for request in ["REMOVE", "REMOVE Ann", "REMOVE ann bo"] {

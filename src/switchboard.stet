@@ -16,7 +16,8 @@ const max_backlog = 16 << 10
 
 pub shared port Board = SharedState<Switchboard>
 
-// One sign-in of one phone. It stops being current if its person signs in again or is rekeyed.
+// One sign-in of one phone. It stops being current if its person signs in again, or is rekeyed or
+// removed.
 pub type Session { pub readonly person: Name, id: Int }
 
 // Only a call that hasn't been answered has a time limit.
@@ -336,6 +337,9 @@ pub fn Switchboard.review(edit self, edit tx: Tx, state: State, person: Name) {
     (old self).end_of(person) is some(call)
       and @was_sent(old self, person, "CUT ".bytes + call.number.bytes, none)
       and @has_dropped(old self, person, "CUT")
+  } else if (old self).end_of(person) is some(call)
+      and not state.lines.connects(person, call.number, call.other) {
+    @phones.get(person) is none and @has_dropped(old self, person, "CUT")
   } else {
     @phones.get(person) is none and @has_dropped(old self, person, "HUNGUP")
   }
@@ -349,13 +353,16 @@ pub fn Switchboard.review(edit self, edit tx: Tx, state: State, person: Name) {
   }
 
   phone = @phones.get(person) else return
-  if not state.people.has_key(person, phone.key) { return @disconnect(edit tx, person) }
+  (key, current_call) = (phone.key, phone.call)
 
-  call = phone.call else return
-  if not routing.leads_to(state.lines, person, call.number, call.other) {
+  // The call goes first, so that a removed person's partner is told CUT and not HUNGUP.
+  if current_call is some(call)
+      and not routing.leads_to(state.lines, person, call.number, call.other) {
     _ = @drop_call(edit tx, person, "CUT")
     @tell(edit tx, person, "CUT {call.number}")
   }
+
+  if not state.people.has_key(person, key) { @disconnect(edit tx, person) }
 }
 
 pub fn Switchboard.review_all(edit self, edit tx: Tx, state: State) {
