@@ -1,13 +1,13 @@
 // A plain model of all that each connection is sent, written from README.md. It keeps one record
 // for each call, shares no code with the relay, and has never heard of anyone's own number.
 import sim
-import ./model { Model, people, pool, random_change }
+import ./model { Model, people, pool }
 import ./scene { without_times }
 
-// One line on one connection. Desks are the connections whose names begin with "desk". Three
+// One line on one connection. Desks are the connections whose names begin with "desk". Four
 // requests are in shorthand, since the model has no numbers or keys:
 // - "PHONE ann 2" signs in with the second key that ann was given.
-// - "REKEY ann" gives her another, and its reply is a plain "OK".
+// - "REKEY ann" gives her another, and its reply is a plain "OK". So does "ENROLL ann".
 // - "DROP" closes the connection.
 pub data Step { connection: Text, line: Text }
 
@@ -30,7 +30,7 @@ fn Call.other(self, person: Str) -> Text {
 
 pub type Exchange {
   rescue: Model = Model.new(),
-  rekeyings: List<Text> = [],
+  new_keys: List<Text> = [],             // Who was given each key, apart from everyone's first.
   connections: Map<Text, Text> = Map(),  // The connection of each person who is signed in.
   calls: List<Call> = [],
   sent: Transcript = Map(),
@@ -65,12 +65,28 @@ pub fn Exchange.play(edit self, steps: [Step]) -> Transcript {
 
 fn Exchange.take_step(edit self, connection: Str, line: Str) {
   match line.words().list() {
-    ["REKEY", person] => {
-      @rekeyings.push(person)
+    ["REKEY", person] => if @rescue.is_enrolled(person) {
+      @new_keys.push(person)
       @sign_out(person)
       @send(connection, "OK")
+    } else {
+      @send(connection, "ERR no_person")
     }
-    ["PHONE", person, key] => if key.to_int() == @key_of(person) {
+    ["ENROLL", person] => {
+      if not @rescue.is_enrolled(person) { @new_keys.push(person) }
+      @send(connection, @rescue.change(line))
+    }
+    ["REMOVE", person] => {
+      @send(connection, @rescue.change(line))
+      if @rescue.is_enrolled(person) { return }
+      if @calls.find_where(call => call.has(person)) is some(at) {
+        call = @calls.remove(at)
+        @tell(call.other(person), "CUT {call.number}")
+      }
+
+      @sign_out(person)
+    }
+    ["PHONE", person, key] => if @rescue.is_enrolled(person) and key.to_int() == @key_of(person) {
       @sign_out(person)
       @connections[person] = connection
       @send(connection, "OK")
@@ -156,7 +172,7 @@ fn Exchange.disconnect(edit self, person: Str) {
   _ = @connections.swap_remove(person)
 }
 
-fn Exchange.key_of(self, person: Str) -> Int { 1 + @rekeyings.count(name => name == person) }
+fn Exchange.key_of(self, person: Str) -> Int { 1 + @new_keys.count(name => name == person) }
 
 fn Exchange.tell(edit self, person: Str, line: Str) { @send(copy @connections[person], line) }
 
@@ -184,7 +200,7 @@ pub fn Exchange.random_step(self, unused: Str) -> Step {
   live = pool.filter(number => @rescue.dial(person, number) is :to(_, _))
   number = sim.one_of(if live.is_empty() or Sim.below(4) == 0 { pool } else { live })
   match Sim.below(42) {
-    0..=8 => Step { connection: "desk", line: random_change() }
+    0..=8 => Step { connection: "desk", line: @rescue.random_change() }
     9..=15 => Step { connection, line: "DIAL {number}" }
     16..=21 => Step { connection, line: "ANSWER {number}" }
     22..=26 => Step { connection, line: "SAY {person}" }

@@ -56,7 +56,7 @@ pub fn Clients.take_together(edit self, steps: [Step]) -> Transcript {
   var transcript: Transcript = Map()
   for i, step in steps {
     var reply = copy replies[i]
-    if step.line.strip_prefix("REKEY ") is some(person) {
+    if step.line.words().list() is ["REKEY" | "ENROLL", person] and reply.text.starts_with("OK") {
       @keep_key(person, @next_number(person), reply.text.trim_end())
       reply.text = "OK\n"
     }
@@ -81,7 +81,7 @@ fn exchange(connection: Str, text: Str) -> Received {
 
 fn Clients.spell_out(self, step: Step) -> Text {
   match step.line.words().list() {
-    ["REKEY", person] => "REKEY {person} {@next_number(person)}\n"
+    ["REKEY" | "ENROLL", person] => "{step.line} {@next_number(person)}\n"
     ["PHONE", person, key] if people.has(person) => {
       given = @sign_ins.filter(((name, _)) => name == person)
       given[(key.to_int() else panic("a key is a number")) - 1].1 + "\n"

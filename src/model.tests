@@ -26,6 +26,7 @@ data Note { to: Text, id: Int, number: Text, animal: Text, from: Text, time: Mom
 fn Note.is_on(self, person: Str, number: Str) -> Bool { @to == person and @number == number }
 
 pub type Model {
+  removed: Set<Text> = Set(),  // Everyone else is enrolled.
   homes: Map<Text, Text> = Map(),
   history: List<Spell> = [],
   now: Moment = Moment.epoch(),
@@ -83,6 +84,31 @@ fn Model.finish(edit self, adopter: Str, animal: Str) {
 
 // ## The replies that each request should get
 
+pub fn Model.is_enrolled(self, person: Str) -> Bool { not @removed.has(person) }
+
+fn Model.remove(edit self, person: Str) -> Text {
+  if @homes.values().has(person) { return "ERR has_animals" }
+  live = @history.filter(spell => spell.has(person) and spell.ended is none)
+  for spell in live { _ = @end(spell.adopter, spell.animal) }
+  @notes.retain(note => note.to != person)
+  _ = @last_ids.swap_remove(person)
+  @removed.add(person)
+
+  // Whoever has the name next is somebody else.
+  for edit spell in @history {
+    if spell.adopter == person { spell.adopter = "someone who left" }
+    if spell.foster == person { spell.foster = "someone who left" }
+  }
+
+  "OK {live.size}"
+}
+
+fn Model.enroll(edit self, person: Str) -> Text {
+  if @is_enrolled(person) { return "ERR taken" }
+  @removed.swap_remove(person)
+  "OK"
+}
+
 fn Model.place(edit self, animal: Str, home: Str) -> Text {
   if @homes.has(animal) { return "ERR taken" }
   @homes[animal] = home
@@ -114,6 +140,7 @@ fn Model.discharge(edit self, animal: Str) -> Text {
 
 fn Model.move(edit self, animal: Str, to: Str) -> Text {
   if not @homes.has(animal) { return "ERR no_animal" }
+  if @removed.has(to) { return "ERR no_person" }
   if @homes[animal] == to { return "OK 0" }
   @homes[animal] = to
 
@@ -213,6 +240,7 @@ fn Model.unread(self) -> Text {
 
 // A phone's request about messages.
 pub fn Model.request(edit self, person: Str, request: Str) -> Text {
+  if @removed.has(person) { return "ERR denied" }
   match request.words().list() {
     ["TEXT", number, word] => @text(person, number, word)
     ["CLEAR", id] => @clear(person, id)
@@ -255,8 +283,13 @@ pub fn Model.lines(self, person: Str) -> Text {
   "OK {rows.size}" + rows.sorted().join("")
 }
 
+// An ENROLL has no number here, and its reply has no key.
 pub fn Model.change(edit self, request: Str) -> Text {
   match request.words().list() {
+    ["REMOVE" | "INTRODUCE" | "END", person, ..] if @removed.has(person) => "ERR no_person"
+    ["PLACE", _, home] if @removed.has(home) => "ERR no_person"
+    ["REMOVE", person] => @remove(person)
+    ["ENROLL", person] => @enroll(person)
     ["INTRODUCE", adopter, animal] => @introduce(adopter, animal)
     ["END", adopter, animal] => @end(adopter, animal)
     ["MOVE", animal, home] => @move(animal, home)
@@ -268,13 +301,16 @@ pub fn Model.change(edit self, request: Str) -> Text {
 
 // ## The comparison
 
-pub fn random_change() -> Text {
+// A removed name is soon enrolled again, while numbers still rest for those who knew it.
+pub fn Model.random_change(self) -> Text {
+  if not @removed.is_empty() and Sim.below(2) == 0 { return "ENROLL {sim.one_of(@removed.keys())}" }
   (person, animal) = (sim.one_of(people), sim.one_of(animals))
-  match Sim.below(14) {
+  match Sim.below(15) {
     0..=5 => "INTRODUCE {person} {animal}"
     6..=7 => "END {person} {animal}"
     8..=10 => "MOVE {animal} {person}"
     11..=12 => "PLACE {animal} {person}"
+    13 => "REMOVE {person}"
     else => "DISCHARGE {animal}"
   }
 }
@@ -290,7 +326,15 @@ pub fn Model.random_request(self, person: Str) -> Text {
   }
 }
 
-fn take_random_step(edit desk: Desk, edit model: Model) {
+// Each person's latest key.
+type PhoneKeys = Map<Text, Text>
+
+fn enroll(edit desk: Desk, edit keys: PhoneKeys, person: Str) {
+  number = "+1555900{people.find_where(name => name == person) else panic("who?")}"
+  keys[person] = desk.send("ENROLL {person} {number}").strip_prefix("OK ") else panic("no key")
+}
+
+fn take_random_step(edit desk: Desk, edit keys: PhoneKeys, edit model: Model) {
   if Sim.below(8) == 0 {
     time = sim.one_of([rest / 2, rest / 2, rest, -rest / 2])  // A clock can be set back.
 
@@ -302,19 +346,24 @@ fn take_random_step(edit desk: Desk, edit model: Model) {
     desk.now += time
     model.pass(time)
   } else {
-    request = random_change()
-    expect desk.send(request) == model.change(request)
+    request = model.random_change()
+    expected = model.change(request)
+    if request.strip_prefix("ENROLL ") is some(person) {
+      enroll(edit desk, edit keys, person)
+    } else {
+      expect desk.send(request) == expected
+    }
   }
 }
 
 test "every reply, every route and the usage agree with the model" {
   simulate(() => {
-    var desk = Desk.new(), model = Model {}
+    var desk = Desk.new(), model = Model {}, keys = Map<Text, Text>()
     for number in pool { desk.run(["ADD {number}"]) }
-    for i, person in people { desk.run(["ENROLL {person} +1555900{i}"]) }
+    for person in people { enroll(edit desk, edit keys, person) }
 
     for _ in 0..100 {
-      take_random_step(edit desk, edit model)
+      take_random_step(edit desk, edit keys, edit model)
       expect desk.send("USAGE") == model.usage()
       for caller in people {
         for number in pool {
@@ -329,12 +378,10 @@ test "every reply, every route and the usage agree with the model" {
 test "every inbox and what's unread agree with the model" (_run: u32) {
   var desk = Desk.new(), model = Model {}, keys = Map<Text, Text>()
   for number in pool { desk.run(["ADD {number}"]) }
-  for i, person in people {
-    keys[person] = desk.send("ENROLL {person} +1555900{i}").trim_prefix("OK ")
-  }
+  for person in people { enroll(edit desk, edit keys, person) }
 
   for _ in 0..150 {
-    take_random_step(edit desk, edit model)
+    take_random_step(edit desk, edit keys, edit model)
     sender = sim.one_of(people)
     for _ in 0..sim.one_of([0, 1, 1, 1, 2, 2, 3, 15]) {
       request = model.random_request(sender)
@@ -343,7 +390,7 @@ test "every inbox and what's unread agree with the model" (_run: u32) {
 
     expect desk.send("UNREAD") == model.unread()
     for person in people {
-      expect desk.send_from_phone(person, keys[person], "INBOX") == model.inbox(person)
+      expect desk.send_from_phone(person, keys[person], "INBOX") == model.request(person, "INBOX")
     }
   }
 }
