@@ -1,6 +1,9 @@
 // Removing a person, through the real main on a simulated network, disk and clock.
-import server/scenarios { day, kill, move_clock, start }
-import ./scene { receive, send, sign_in_coordinator, with_relay, without_times }
+import server/scenarios {
+  close, day, kill, move_clock, power_loss, remove_file, send_sigterm, set_disk_fault, start,
+  stored_rows, wait, write_bytes, write_file,
+}
+import ./scene { receive, send, set_free_bytes, sign_in_coordinator, with_relay, without_times }
 
 with scenarios
 
@@ -229,5 +232,124 @@ test "a new home of the same name can't take up a number that rests for the old 
     expect send("desk", "PLACE rex fay\nINTRODUCE ann rex") == "OK\nERR exhausted"
     expect send("desk", "INTRODUCE bo rex") == "OK +15550100"
     expect ask("bo", "INBOX") == "OK 1\n1 +15550101 rex foster TIME f"
+  })
+}
+
+// ## Saving
+
+// Whether ann can sign in, what the others hold, and who has messages waiting.
+fn Rescue.describe(self, connection: Str) -> Text {
+  [send(connection, @sign_ins["ann"]), ask("desk", "USAGE"), ask("desk", "UNREAD")].join("\n")
+}
+
+// Ann and fay have each left the other a message.
+const before_removal = """
+  OK
+  OK 4
+  ann live=2 resting=0 free=0
+  fay live=2 resting=0 free=0
+  bo live=1 resting=0 free=1
+  gus live=1 resting=0 free=1
+  OK 2
+  fay +15550100 rex 1 TIME
+  ann +15550100 rex 1 TIME
+  """
+
+const after_removal = """
+  ERR denied
+  OK 3
+  fay live=1 resting=1 free=0
+  bo live=1 resting=0 free=1
+  gus live=0 resting=1 free=1
+  OK 0
+  """
+
+test "whatever fails, a removal happens whole or not at all, and a confirmed one is kept" {
+  with_rescue(rescue => {
+    text("ann", "+15550100", "a")
+    text("fay", "+15550100", "f")
+    reply = simulate(() => send("desk", "REMOVE ann"))
+    power_loss()
+    rescue.start_again()
+
+    found = rescue.describe("again")
+    expect found == after_removal or (found == before_removal and not reply.starts_with("OK"))
+  })
+}
+
+test "a removal that the disk refuses changes nothing, and a small one can use the reserve" {
+  with_rescue(rescue => {
+    text("ann", "+15550100", "a")
+    text("fay", "+15550100", "f")
+    if each(false, true) {
+      set_disk_fault(:full)  // Every write fails, even one to the reserve.
+      expect send("desk", "REMOVE ann") == "ERR down"
+      expect rescue.describe("again") == before_removal
+    } else {
+      set_free_bytes(0)
+      expect send("desk", "REMOVE ann") == "OK 2"
+      expect rescue.describe("again") == after_removal
+    }
+  })
+}
+
+test "a removal signs its phone out even if its coordinator leaves before it's saved" {
+  with_rescue(_ => {
+    expect send("ann", "DIAL +15550100") == "OK"
+    set_disk_fault(:slow(10s))
+    expect write_bytes("desk", "REMOVE ann\n", 1s).bytes() == ""
+    close("desk")
+    expect write_bytes("ann", "TEXT +15550101 hi\n", 1s).bytes() == ""
+    wait(50s)
+    expect receive("ann") == "BYE signed_out"
+    expect receive("fay") == "RING +15550100 rex\nCUT +15550100"
+    expect send("gus", "INBOX") == "OK 0"
+  })
+}
+
+test "no row is left under a removed person's name" {
+  with_rescue(_ => {
+    text("fay", "+15550100", "f")
+    run(["DISCHARGE tom"])
+    expect stored_rows().count(row => row.key.contains("ann")) == 6
+    run(["REMOVE ann"])
+    expect stored_rows().count(row => row.key.contains("ann")) == 0
+  })
+}
+
+// The relay from before there were removals made this, with `--rest-days 3650`. After the requests
+// in `with_rescue` came `END bo rex` and `END ann tom`, and then ann and fay each texted the other.
+// The zeros that padded state.0 have been cut off.
+const earlier_folder: [(Str, [u8])] = embed "folder_before_removals/"
+
+fn earlier_rescue() -> Rescue {
+  Rescue {
+    sign_ins: Map.of_pairs([
+      ("ann", "PHONE +15559001 8215d3dd061146d9ac300418b230a612"),
+      ("bo", "PHONE +15559002 31d8366f8c3ff5f092a9bf2159a10fe6"),
+      ("cy", "PHONE +15559003 e70fe59f12cde08bfbab86b66d4fa311"),
+      ("fay", "PHONE +15559004 41f59421057ecc3adcd4569596645350"),
+      ("gus", "PHONE +15559005 53ffa2097ba80c9a8452ed9bce7f14fb"),
+    ]),
+  }
+}
+
+test "in a folder from before removals, a resting number is still just for its own two people" {
+  with_relay(() => {
+    send_sigterm()
+    for name in ["state.0", "state.1", "state.end", "state.room"] { remove_file("data/{name}") }
+    for (name, contents) in earlier_folder { write_file("data/{name}", contents) }
+    rescue = earlier_rescue()
+    rescue.start_again()
+    expect ask("desk", "UNREAD") == "OK 2\nfay +15550100 rex 1 TIME\nann +15550100 rex 1 TIME"
+    expect send("desk", "REMOVE fay\nREMOVE ann\nUNREAD") == "ERR has_animals\nOK 1\nOK 0"
+    expect send("again", rescue.sign_ins["ann"]) == "ERR denied"
+
+    _ = enroll("ann", "+15559001", "new")
+    expect send("desk", "INTRODUCE bo rex") == "OK +15550101"
+    expect send("desk", "INTRODUCE ann rex") == "ERR exhausted"
+
+    // Gus's other number has rested for the earlier ann since before there were serials.
+    expect send("desk", "INTRODUCE cy tom\nINTRODUCE ann tom") == "OK +15550100\nERR exhausted"
   })
 }
