@@ -92,6 +92,7 @@ const changes: List<Text> = [
   "desk> MOVE rex ed",
   "desk> REKEY ann",
   "desk> REKEY di",
+  "desk> REMOVE ann",
 ]
 
 test "a change races with dialing" {
@@ -107,7 +108,7 @@ test "a change races with speech" {
 }
 
 test "a hang-up that names its call races with that call's end, and with the next caller" {
-  ending = each("ann> HANGUP +15550100", "ann> DROP", "desk> END ann rex")
+  ending = each("ann> HANGUP +15550100", "ann> DROP", "desk> END ann rex", "desk> REMOVE ann")
   race(each(ringing, talking), [ending, "bo> DIAL +15550101", "di> HANGUP +15550100"])
 }
 
@@ -117,6 +118,27 @@ test "a rekeying races with a sign-in by the old key, and a call" {
     "thief> PHONE di 1",
     each("ann> DIAL +15550100", "ann> SAY hi"),
   ])
+}
+
+test "a removal races with a sign-in by the old key, and a call to its phone" {
+  race(each([], talking), [
+    "desk> REMOVE ann",
+    "thief> PHONE ann 1",
+    each("di> DIAL +15550100", "di> SAY hi"),
+  ])
+}
+
+test "a removal races with another coordinator's change to the same person, and with their phone" {
+  other = each(
+    "desk-b> REMOVE ann",
+    "desk-b> ENROLL ann",
+    "desk-b> REKEY ann",
+    "desk-b> INTRODUCE ann kit",
+    "desk-b> MOVE rex ann",
+    "desk-b> PLACE tom ann",
+  )
+  afterward: List<Text> = ["desk> INTRODUCE ann rex", "di> INBOX"]
+  race([], ["desk> REMOVE ann", other, "ann> TEXT +15550100 hi"], afterward + aftermath)
 }
 
 test "two sign-ins of one phone race with a call" {

@@ -68,6 +68,17 @@ test "a phone that's signed out is disconnected, however far behind it is" {
   })
 }
 
+test "a removed phone is disconnected, however far behind it is" {
+  with_relay(() => {
+    _ = set_up()
+    stall(each(Flood.all))
+    expect send("desk", "MOVE rex ed\nREMOVE di") == "OK 1\nann kept +15550100\nOK 0"
+    wait(2s)
+    rest = write_bytes_until("di", "", 10s, reply => reply.is_closed())
+    expect rest.is_closed() and rest.bytes().size <= network_buffer
+  })
+}
+
 test "a phone that has signed in elsewhere leaves no message that it had sent ahead" {
   with_relay(() => {
     clients = set_up()
