@@ -42,10 +42,10 @@ def stand_in(n):
 
 
 class Client:
-    def __init__(self, sign_in):
+    def __init__(self, sign_in, reply="OK"):
         self.socket = socket.create_connection(("127.0.0.1", PORT), timeout=120)
         self.lines = self.socket.makefile("r", encoding="utf-8")
-        self.expect(sign_in, "OK")
+        self.expect(sign_in, reply)
 
     def read(self):
         return self.lines.readline().rstrip("\n")
@@ -164,6 +164,17 @@ def share_one_number(keys):
     assert [phone.read() for phone in calls[0]] == [f"CUT {stand_in(0)}"] * 2
 
 
+def free_a_place():
+    client, last = desk(), PEOPLE - 2  # An adopter, who also has an animal.
+    client.expect(f"REMOVE {person(last)}", "ERR has_animals")
+    client.expect(f"DISCHARGE {animal(last)}", "OK 0")
+    client.expect("ENROLL extra +19990000", "ERR full")
+    with timed("remove one of 100,000 people"):
+        client.expect(f"REMOVE {person(last)}", "OK 1")
+    assert client.ask("ENROLL extra +19990000").startswith("OK ")
+    client.expect("ENROLL another +19990001", "ERR full")
+
+
 def words(writer, i):
     return f"{writer} {i} ".ljust(500, ".")
 
@@ -218,10 +229,38 @@ def move_messages(phone):
     return home.listing("INBOX")
 
 
+def remove_the_busiest():
+    """Removes an adopter who has every number, with full inboxes at both ends of each. Returns the
+    line that their phone signed in with."""
+    keys = in_bulk([f"ENROLL {person(n)} {own_number(n)}" for n in range(POOL + 1)])
+    in_bulk([f"ADD {stand_in(n)}" for n in range(POOL)])
+    in_bulk([f"PLACE {animal(n)} {person(n)}" for n in range(POOL)])
+    numbers = in_bulk([f"INTRODUCE {person(POOL)} {animal(n)}" for n in range(POOL)])
+
+    def write(writer, its_numbers):
+        client = Client(f"PHONE {own_number(writer)} {keys[writer]}")
+        for number in its_numbers:
+            for i in range(ON_ONE_NUMBER):
+                client.expect(f"TEXT {number} {words(writer, i)}", "OK")
+        return client
+
+    def write_and_leave(home):
+        write(home, [numbers[home]]).socket.shutdown(socket.SHUT_RDWR)
+
+    with ThreadPoolExecutor(DESKS) as workers:
+        list(workers.map(write_and_leave, range(POOL)))
+    adopter, client = write(POOL, numbers), desk()
+    with timed(f"remove an adopter with {POOL} introductions and every inbox full"):
+        client.expect(f"REMOVE {person(POOL)}", f"OK {POOL}")
+    assert adopter.read() == "BYE signed_out"
+    return f"PHONE {own_number(POOL)} {keys[POOL]}"
+
+
 with relay():
     keys = fill()
     exhaust_and_move()
     share_one_number(keys)
+    free_a_place()
     with timed("usage"):
         usage = desk().listing("USAGE")
     assert len(usage) == 100 and usage[0] == f"{person(0)} live=0 resting={POOL} free=0"
@@ -248,3 +287,11 @@ for trace in [b"." * 16, base64.b64encode(b"." * 15), b"2e" * 16, digest[:8], di
 with relay("messages"):
     assert phone(4).listing("INBOX") == inbox
     phone(3).expect(f"TEXT {stand_in(0)} more", "ERR full")
+
+with relay("removal"):
+    sign_in = remove_the_busiest()
+
+with relay("removal"):
+    Client(sign_in, "ERR denied")
+    assert desk().listing("UNREAD") == []
+    assert desk().listing("USAGE")[0] == f"{person(0)} live=0 resting=1 free={POOL - 1}"
