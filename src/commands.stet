@@ -93,12 +93,17 @@ pub fn apply(
   spec was_valid = (old state).is_valid()
   claim if was_valid and succeeds { state.is_valid() }
   claim if was_valid and (old state).has_sound_mail() and succeeds { state.has_sound_mail() }
-  claim state.mail.never_reuses_ids(old state.mail)
+  claim if succeeds { state.never_reuses_ids(old state) }
+  claim if was_valid and (old state).has_no_leftovers() and succeeds { state.has_no_leftovers() }
+  claim if succeeds { state.keeps_serials(old state) }
+
+  // Only a removal takes anybody's own lines or ids away.
+  claim every person: Name {
+    change == :remove(person) or not state.has_removed(old state, person)
+  }
 
   // At the very end of a Moment's range, adding to one doesn't move it.
-  claim if was_valid and succeeds and now < now + rest {
-    (old state.lines).spares_strangers(state.lines, now)
-  }
+  claim if was_valid and succeeds and now < now + rest { (old state).spares_strangers(state, now) }
 
   reply: Text = match change {
     :add(number) => {

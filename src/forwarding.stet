@@ -89,7 +89,7 @@ pub fn Mail.follow(edit self, move: Move, before: Lines, after: Lines) -> Delive
   claim if is_due { @loses_none(old self, move, before, after) }
   claim if is_due { @adds_no_other(old self, move, before, after) }
   claim if is_due { @is_sound(after) }
-  claim @never_reuses_ids(old self)
+  claim @never_reuses_ids(old self) and @keeps_ids_but(old self, move.to)
 
   new_numbers = adopters_numbers(after, move.to, move.animal)
   prove if is_due {
@@ -162,7 +162,7 @@ fn adopters_numbers(lines: Lines, home: Name, animal: Name) -> Map<Name, StandIn
   found
 }
 
-spec fn Mail.has_only_lost(self, earlier: Mail) -> Bool {
+pub spec fn Mail.has_only_lost(self, earlier: Mail) -> Bool {
   identical(self, Mail { ..earlier, rows: @rows }) and every person: Name, id: Int {
     @row(person, id) is none or @row(person, id) == earlier.row(person, id)
   }
@@ -273,12 +273,14 @@ fn Mail.pass_to_new_home(
   new_numbers: Map<Name, StandIn>,
 ) -> List<StandIn> {
   claim @next_expiry == old @next_expiry and @never_reuses_ids(old self)
+  claim @keeps_ids_but(old self, move.to)
   claim @has_passed(old self, move, before, new_numbers, [])
 
   var numbers = Set<StandIn>()
   keys = @rows.keys_in(:under(move.from))
   for at, key in keys {
     invariant @next_expiry == old @next_expiry and @never_reuses_ids(old self)
+    invariant @keeps_ids_but(old self, move.to)
     invariant @has_passed(old self, move, before, new_numbers, keys[at..])
 
     message = @rows.get(key) else panic("it was just listed")

@@ -154,10 +154,11 @@ pub spec fn Lines.differs_only_for(self, before: Lines, changed: StandIn, people
   }
 }
 
-// A number that's live or resting for someone goes on meaning the same animal and the same person.
-// Only an adopter's live line may pass to another home, and a line that ends begins a rest.
-pub spec fn Lines.spares_strangers(self, after: Lines, now: Moment) -> Bool {
-  every person: Name, number: StandIn {
+// A number that's live or resting for this person goes on meaning the same animal and the same
+// other person, and not just one of that name. Only an adopter's live line may pass to another
+// home, and a line that ends begins a rest.
+pub spec fn Lines.spares(self, after: Lines, person: Name, now: Moment) -> Bool {
+  every number: StandIn {
     if @rows.row((person, number)) is some(was)
         and (was.rests_until is not some(end) or now < end) {
       after.rows.row((person, number)) is some(line)
@@ -178,6 +179,38 @@ pub spec fn Lines.spares_strangers(self, after: Lines, now: Moment) -> Bool {
 pub spec fn Lines.is_in_pool(self, number: StandIn) -> Bool { @pool.row(number) is not none }
 
 pub spec fn Lines.has_same_pool(self, before: Lines) -> Bool { identical(@pool, before.pool) }
+
+// The pool and everyone's serial are as they were.
+pub spec fn Lines.differs_only_in_rows(self, before: Lines) -> Bool {
+  identical(self, Lines { ..before, rows: @rows })
+}
+
+// Nobody has a serial that's still to be given out, and no line rests for one.
+pub spec fn Lines.counts_serials(self) -> Bool {
+  0 <= @last_serial
+    and every person: Name { @serial_of(person) <= @last_serial }
+    and every person: Name, number: StandIn {
+      @rows.row((person, number)) is not some(line)
+        or line.rests_until is none
+        or line.other_serial <= @last_serial
+    }
+}
+
+// No line rests for the person who has this name now.
+pub spec fn Lines.is_stranger(self, name: Name) -> Bool {
+  every person: Name, number: StandIn {
+    if @rows.row((person, number)) is some(line) and line.rests_until is not none {
+      line.other != name or line.other_serial != @serial_of(name)
+    }
+  }
+}
+
+// Everyone else's serial is as it was, and so is the pool.
+pub spec fn Lines.keeps_serials_but(self, before: Lines, name: Name) -> Bool {
+  @has_same_pool(before) and every other: Name {
+    other == name or @serial_of(other) == before.serial_of(other)
+  }
+}
 
 // ## The pool
 
@@ -222,6 +255,14 @@ pub fn Lines.live_numbers(self, person: Name, side: Side, animal: Name) -> List<
     .map(((number, _)) => number)
 }
 
+pub fn Lines.all_live_numbers(self, person: Name) -> List<StandIn> {
+  claim every number: StandIn {
+    result.has(number) == (@rows.row((person, number)) is some(line) and line.rests_until is none)
+  }
+
+  @of_person(person).filter(((_, line)) => line.is_live()).map(((number, _)) => number)
+}
+
 // The number on which this person reaches the animal's home.
 pub fn Lines.number_for(self, adopter: Name, animal: Name) -> StandIn? {
   @live_numbers(adopter, :adopter, animal).first()
@@ -257,6 +298,14 @@ pub fn Lines.admit(edit self, person: Name) {
 
 // Deletes a removed person's own lines, none of which may still be live.
 pub fn Lines.forget(edit self, person: Name) {
+  claim every anyone: Name, number: StandIn {
+    @rows.row((anyone, number))
+      == if anyone == person { none } else { (old @rows).row((anyone, number)) }
+  }
+
+  claim @keeps_serials_but(old self, person)
+  claim if (old self).counts_serials() { @counts_serials() }
+
   _ = @rows.remove_range(:under(person))
   @serials.remove(person)
 }

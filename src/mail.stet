@@ -96,12 +96,20 @@ pub spec fn Mail.is_sound(self, lines: Lines) -> Bool {
   }
 }
 
-// A new message has an id that its recipient has never had.
+// A new message for this person has an id that they've never had.
+pub spec fn Mail.reuses_no_id_of(self, before: Mail, person: Name) -> Bool {
+  before.last_id(person) <= @last_id(person) and every id: Int {
+    @row(person, id) is none or before.row(person, id) is not none or before.last_id(person) < id
+  }
+}
+
 pub spec fn Mail.never_reuses_ids(self, before: Mail) -> Bool {
-  every person: Name { before.last_id(person) <= @last_id(person) }
-    and every person: Name, id: Int {
-      @row(person, id) is none or before.row(person, id) is not none or before.last_id(person) < id
-    }
+  every person: Name { @reuses_no_id_of(before, person) }
+}
+
+// Nobody else's count of ids has changed.
+pub spec fn Mail.keeps_ids_but(self, before: Mail, person: Name) -> Bool {
+  every other: Name { other == person or @last_id(other) == before.last_id(other) }
 }
 
 // These people's messages on this number are gone, and every other is as it was.
@@ -271,6 +279,13 @@ pub fn Mail.delete_on(edit self, person: Name, number: StandIn) {
 
 // Deletes all of a removed person's messages. Whoever has their name next counts ids from 1.
 pub fn Mail.forget(edit self, person: Name) {
+  claim every anyone: Name, id: Int {
+    @row(anyone, id) == if anyone == person { none } else { (old self).row(anyone, id) }
+  }
+
+  claim @last_id(person) == 0 and @keeps_ids_but(old self, person)
+  claim @next_expiry == old @next_expiry
+
   _ = @rows.remove_range(:under(person))
   @last_ids.remove(person)
 }

@@ -66,7 +66,7 @@ pub spec fn Move.leaves_others_alone(self, before: Lines, after: Lines) -> Bool 
 
 // Those who can keep their number go first, so that nobody is renumbered onto it.
 pub fn Move.carry_out(self, edit lines: Lines) -> List<(Name, Fate)> {
-  claim lines.has_same_pool(old lines)
+  claim lines.differs_only_in_rows(old lines)
   claim if (old lines).is_sound() { lines.is_sound() }
   claim if (old lines).is_sound() { @carries_adopters(old lines, lines) }
   claim if (old lines).is_sound() { @leaves_others_alone(old lines, lines) }
@@ -99,7 +99,7 @@ spec fn Move.has_redirected(self, before: Lines, after: Lines, number: StandIn) 
 fn Move.keep_numbers(self, edit lines: Lines) -> List<(Name, Fate)> {
   spec was_sound = (old lines).is_sound()
 
-  claim lines.has_same_pool(old lines)
+  claim lines.differs_only_in_rows(old lines)
   claim if was_sound { lines.is_sound() }
   claim if was_sound {
     every number: StandIn {
@@ -149,7 +149,7 @@ spec fn Move.has_left(self, before: Lines, after: Lines, adopter: Name, number: 
 fn Move.renumber_all(self, edit lines: Lines) -> List<(Name, Fate)> {
   spec was_sound = (old lines).is_sound()
 
-  claim lines.has_same_pool(old lines)
+  claim lines.differs_only_in_rows(old lines)
   claim if was_sound { lines.is_sound() }
   claim if was_sound { @leaves_others_alone(old lines, lines) }
   claim if was_sound {
@@ -161,7 +161,7 @@ fn Move.renumber_all(self, edit lines: Lines) -> List<(Name, Fate)> {
   var fates = List<(Name, Fate)>()
   numbers = lines.live_numbers(@from, :foster, @animal)
   for at, number in numbers {
-    invariant lines.has_same_pool(old lines)
+    invariant lines.differs_only_in_rows(old lines)
     invariant if was_sound { lines.is_sound() }
     invariant if was_sound { @leaves_others_alone(old lines, lines) }
     invariant if was_sound {
@@ -185,7 +185,7 @@ fn Move.renumber_all(self, edit lines: Lines) -> List<(Name, Fate)> {
 fn Move.renumber(self, edit lines: Lines, adopter: Name, number: StandIn) -> Fate {
   spec is_due = (old lines).is_sound() and @affects(old lines, adopter, number)
 
-  claim lines.has_same_pool(old lines)
+  claim lines.differs_only_in_rows(old lines)
   claim if is_due { lines.is_sound() }
   claim if is_due { @has_left(old lines, lines, adopter, number) }
   claim if is_due {

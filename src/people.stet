@@ -83,6 +83,13 @@ pub spec fn People.has_given(self, before: People, name: Name, credentials: Cred
   }
 }
 
+// This person is gone, and everyone else is as they were.
+pub spec fn People.has_lost(self, before: People, name: Name) -> Bool {
+  @keyed.row(name) is none and every other: Name {
+    other == name or @keyed.row(other) == before.keyed.row(other)
+  }
+}
+
 pub fn People.has_key(self, name: Name, key: KeyDigest) -> Bool {
   claim result == (@key_of(name) == key)
 

@@ -66,9 +66,11 @@ pub State is saved_state.Stored {
 
     if not tx.skips_proof {
       proved require if before.is_valid() { after.is_valid() }
-      proved require if before.is_valid() { before.lines.spares_strangers(after.lines, tx.now) }
+      proved require if before.is_valid() { before.spares_strangers(after, tx.now) }
       proved require if before.is_valid() and before.has_sound_mail() { after.has_sound_mail() }
-      proved require if before.has_sound_mail() { after.mail.never_reuses_ids(before.mail) }
+      proved require if before.has_sound_mail() { after.never_reuses_ids(before) }
+      proved require if before.is_valid() and before.has_no_leftovers() { after.has_no_leftovers() }
+      proved require after.keeps_serials(before)
     }
   }
 }
@@ -81,6 +83,44 @@ pub spec fn State.is_valid(self) -> Bool {
 }
 
 pub spec fn State.has_sound_mail(self) -> Bool { @mail.is_sound(@lines) }
+
+pub spec fn State.has_removed(self, before: State, person: Name) -> Bool {
+  before.people.has(person) and not @people.has(person)
+}
+
+// Only a person's own removal takes away their lines, or starts their name's ids again.
+pub spec fn State.spares_strangers(self, after: State, now: Moment) -> Bool {
+  every person: Name {
+    after.has_removed(self, person) or @lines.spares(after.lines, person, now)
+  }
+}
+
+pub spec fn State.never_reuses_ids(self, before: State) -> Bool {
+  every person: Name {
+    @has_removed(before, person) or @mail.reuses_no_id_of(before.mail, person)
+  }
+}
+
+// Somebody who stays enrolled is still the person that others' lines rest for.
+pub spec fn State.keeps_serials(self, before: State) -> Bool {
+  every person: Name {
+    if before.people.has(person) and @people.has(person) {
+      @lines.serial_of(person) == before.lines.serial_of(person)
+    }
+  }
+}
+
+// Nothing is waiting for the next person to be enrolled, whatever their name is.
+pub spec fn State.has_no_leftovers(self) -> Bool {
+  @lines.counts_serials() and every person: Name { @people.has(person) or @has_nothing(person) }
+}
+
+// This person has no line, no animal and no count of ids.
+spec fn State.has_nothing(self, person: Name) -> Bool {
+  every number: StandIn { @lines.rows.row((person, number)) is none }
+    and every animal: Name { @animals.row(animal)?.home != person }
+    and @mail.last_id(person) == 0
+}
 
 // Stand-ins are shown to everyone, so none may be a person's own number. The rules above aren't
 // given the secret, so this is claimed of each change where it's made.
@@ -106,14 +146,16 @@ pub spec fn State.is_unused(self, number: RealNumber, secret: Secret) -> Bool {
 
 pub proof fn new_state_is_valid(secret: Secret) {
   claim State.new().is_valid() and State.new().hides_own_numbers(secret)
-  claim State.new().has_sound_mail()
+  claim State.new().has_sound_mail() and State.new().has_no_leftovers()
 }
 
-// The people, the pool and every other animal's home are as they were.
+// The people, their serials, the pool and every other animal's home are as they were.
 spec fn State.keeps_all_but(self, before: State, animal: Name) -> Bool {
-  identical(@people, before.people) and @lines.has_same_pool(before.lines) and every other: Name {
-    other == animal or @animals.row(other) == before.animals.row(other)
-  }
+  identical(@people, before.people)
+    and @lines.differs_only_in_rows(before.lines)
+    and every other: Name {
+      other == animal or @animals.row(other) == before.animals.row(other)
+    }
 }
 
 // If this line is live, the other person's line on that number leads back.
@@ -180,7 +222,16 @@ pub fn State.enroll(edit self, name: Name, number: RealNumber, key: KeyDigest, s
   }
 
   claim identical(self, State { ..old self, people: @people, lines: @lines })
-  claim identical(@lines.rows, old @lines.rows) and @lines.has_same_pool(old @lines)
+  claim identical(@lines.rows, old @lines.rows) and @lines.keeps_serials_but(old @lines, name)
+
+  // They get nothing from an earlier person of that name, and no number rests for them.
+  claim if (old self).has_no_leftovers() and succeeds {
+    @has_no_leftovers() and @has_nothing(name) and @lines.is_stranger(name)
+  }
+
+  claim if (old self).has_no_leftovers() and (old self).has_sound_mail() and succeeds {
+    every id: Int { @mail.row(name, id) is none }
+  }
 
   @check_not_in_pool(number)
   @people.enroll(name, Credentials { number: number.keyed(secret), key })
@@ -198,21 +249,149 @@ pub fn State.rekey(edit self, name: Name, number: RealNumber, key: KeyDigest, se
   @people.rekey(name, Credentials { number: number.keyed(secret), key })
 }
 
+// Each other person's live line to this one now rests, and the rest of theirs are as they were.
+spec fn State.has_ended_with(self, before: State, person: Name, rests_until: Moment) -> Bool {
+  every other: Name, number: StandIn {
+    other == person
+      or if before.lines.connects(other, number, person) {
+        @lines.has_rested(before.lines, other, number, rests_until)
+      } else {
+        @lines.rows.row((other, number)) == before.lines.rows.row((other, number))
+      }
+  }
+}
+
+// This person's messages are gone, and so are those on a live line to them. Any other is as it was.
+spec fn State.has_deleted_with(self, before: State, person: Name) -> Bool {
+  every anyone: Name, id: Int {
+    if before.mail.row(anyone, id) is some(was)
+        and (anyone == person or before.lines.connects(anyone, was.number, person)) {
+      @mail.row(anyone, id) is none
+    } else {
+      @mail.row(anyone, id) == before.mail.row(anyone, id)
+    }
+  }
+}
+
 // Ends a person's introductions, and forgets them. Returns how many introductions that ended.
 pub fn State.remove(edit self, person: Name, rests_until: Moment) -> Size {
-  @check_enrolled(person)
-  if @animals.count_by(it => it.home, person) > 0 { fail Refusal.has_animals }
+  spec was_valid = (old self).is_valid()
 
-  live = @lines.of_person(person).filter(((_, line)) => line.is_live())
-  for (number, line) in live {
-    @lines.end(person, number, rests_until)
-    @mail.delete_on(line.other, number)
+  claim succeeds
+    == ((old @people).has(person)
+      and every animal: Name { (old @animals).row(animal)?.home != person })
+
+  claim if fails { identical(self, old self) }
+  claim identical(self, State { ..old self, people: @people, lines: @lines, mail: @mail })
+  claim @lines.keeps_serials_but(old @lines, person) and @mail.keeps_ids_but(old @mail, person)
+  claim if succeeds {
+    @people.has_lost(old @people, person) and @has_nothing(person)
   }
 
+  // Each line that led to them begins to rest, and nobody else's changes.
+  claim if was_valid and succeeds { @has_ended_with(old self, person, rests_until) }
+  claim if was_valid and succeeds { @has_deleted_with(old self, person) }
+
+  // So no introduction between two other people ends.
+  claim if was_valid {
+    every one: Name, number: StandIn, another: Name {
+      if one != person and another != person and (old @lines).connects(one, number, another) {
+        @lines.connects(one, number, another)
+      }
+    }
+  }
+
+  // And nobody else loses what a former home wrote.
+  claim if was_valid and (old self).has_sound_mail() {
+    every other: Name, id: Int {
+      if other != person and (old @mail).row(other, id) is some(was) and was.from is :former {
+        @mail.row(other, id) == was
+      }
+    }
+  }
+
+  claim if was_valid and succeeds { @is_valid() }
+  claim if was_valid and (old self).has_sound_mail() and succeeds { @has_sound_mail() }
+  claim if was_valid and (old self).has_no_leftovers() and succeeds { @has_no_leftovers() }
+
+  @check_enrolled(person)
+  if not @animals_at(person).is_empty() { fail Refusal.has_animals }
+
+  // With no animals, they're the adopter in each of their introductions.
+  prove if was_valid {
+    every number: StandIn {
+      if @lines.rows.row((person, number)) is some(line) {
+        not @lines.is_live_on(number, person, :foster, line.animal)
+      }
+    }
+  }
+
+  numbers = @lines.all_live_numbers(person)
+  @end_each(person, numbers, rests_until)
   @lines.forget(person)
   @mail.forget(person)
   @people.remove(person)
-  live.size
+  numbers.size
+}
+
+fn State.animals_at(self, home: Name) -> List<Name> {
+  claim every animal: Name { result.has(animal) == (@animals.row(animal)?.home == home) }
+
+  @animals.all_with_key(it => it.home, home).keys()
+}
+
+// Ends a person's introductions on these numbers, and deletes the messages at their other ends.
+fn State.end_each(edit self, person: Name, numbers: [StandIn], rests_until: Moment) {
+  spec was_valid = (old self).is_valid()
+
+  claim identical(self, State { ..old self, lines: @lines, mail: @mail })
+  claim @lines.differs_only_in_rows(old @lines)
+  claim @mail.has_only_lost(old @mail)
+  claim if was_valid {
+    @is_valid() and @has_ended_on(old self, person, numbers, rests_until)
+  }
+
+  for at, number in numbers {
+    invariant identical(self, State { ..old self, lines: @lines, mail: @mail })
+    invariant @lines.differs_only_in_rows(old @lines)
+    invariant @mail.has_only_lost(old @mail)
+    invariant if was_valid { @is_valid() }
+    invariant if was_valid { @has_ended_on(old self, person, numbers[..at], rests_until) }
+
+    other = @lines.live_line(person, number).other
+    @lines.end(person, number, rests_until)
+    @mail.delete_on(other, number)
+  }
+}
+
+// The lines of this person's introductions on these numbers rest, and the messages at their other
+// ends are gone. Every other line and message is as it was.
+spec fn State.has_ended_on(
+  self,
+  before: State,
+  person: Name,
+  numbers: [StandIn],
+  rests_until: Moment,
+) -> Bool {
+  every anyone: Name, number: StandIn {
+    if before.lines.rows.row((anyone, number)) is some(was)
+        and was.rests_until is none
+        and (anyone == person or was.other == person)
+        and numbers.has(number) {
+      @lines.has_rested(before.lines, anyone, number, rests_until)
+    } else {
+      @lines.rows.row((anyone, number)) == before.lines.rows.row((anyone, number))
+    }
+  }
+    and every anyone: Name, id: Int {
+      if before.mail.row(anyone, id) is some(was)
+          and before.lines.connects(anyone, was.number, person)
+          and numbers.has(was.number) {
+        @mail.row(anyone, id) is none
+      } else {
+        @mail.row(anyone, id) == before.mail.row(anyone, id)
+      }
+    }
 }
 
 fn State.check_not_in_pool(self, own: RealNumber) {
@@ -269,7 +448,7 @@ pub fn State.introduce(edit self, adopter: Name, animal: Name, now: Moment) -> S
 
   // It changes no line, or else just two, on a number that was free for both people.
   claim identical(self, State { ..old self, lines: @lines, mail: @mail })
-  claim @lines.has_same_pool(old @lines)
+  claim @lines.differs_only_in_rows(old @lines)
   claim if succeeds and not identical(@lines, old @lines) {
     @animals.row(animal) is some(placed)
       and (old @lines).suits_both(result, adopter, placed.home, animal, now)
@@ -323,7 +502,7 @@ pub fn State.end(edit self, adopter: Name, animal: Name, rests_until: Moment) {
   }
 
   claim identical(self, State { ..old self, lines: @lines, mail: @mail })
-  claim @lines.has_same_pool(old @lines)
+  claim @lines.differs_only_in_rows(old @lines)
   claim if (old self).is_valid() and succeeds { @is_valid() }
   claim if (old self).is_valid() and (old self).has_sound_mail() and succeeds { @has_sound_mail() }
 
@@ -419,7 +598,10 @@ pub fn State.move(
 
   claim if (old self).is_valid() and (old self).has_sound_mail() and succeeds { @has_sound_mail() }
   claim @mail.never_reuses_ids(old @mail)
-  claim if (old self).is_valid() and succeeds { (old @lines).spares_strangers(@lines, now) }
+  claim if (old self).is_valid() and succeeds { (old self).spares_strangers(self, now) }
+  claim if (old self).is_valid() and (old self).has_no_leftovers() and succeeds {
+    @has_no_leftovers()
+  }
 
   from = @home_of(animal)
   @check_enrolled(to)
