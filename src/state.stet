@@ -352,8 +352,6 @@ fn State.end_each(edit self, person: Name, numbers: [StandIn], rests_until: Mome
   }
 
   for at, number in numbers {
-    invariant identical(self, State { ..old self, lines: @lines, mail: @mail })
-    invariant @lines.differs_only_in_rows(old @lines)
     invariant @mail.has_only_lost(old @mail)
     invariant if was_valid { @is_valid() }
     invariant if was_valid { @has_ended_on(old self, person, numbers[..at], rests_until) }
