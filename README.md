@@ -34,8 +34,8 @@ it was.
 - **Older backups still give numbers away,** if they were made before the folder had a secret. Make
   a new one, and destroy those.
 
-A folder from before there were messages opens as it is. Don't count on going back to that relay,
-which refuses a folder once it has had a message, a move or a discharge.
+A folder from before there were messages or removals opens as it is. Don't count on going back to an
+earlier relay, which may refuse a folder once this one has changed it.
 
 A folder from before the secret needs nothing but one, and nobody needs a `REKEY`. Its first
 start rewrites it without the plain hashes before the relay listens, which at 100,000 people takes
@@ -67,14 +67,15 @@ failed sign-in, or a line that isn't a command, closes the connection.
 
 A number is `+` and 7 to 15 digits. A name is up to 64 lower-case letters and hyphens, with no
 digits, so that it can't carry a number. There's room for 1,000 stand-ins, 100,000 people and
-100,000 animals. Neither a stand-in nor a person can be removed. The most messages that fit take
-about 150 MB of memory, and the largest move of them briefly takes 200 MB more.
+100,000 animals. A stand-in can't be removed. The most messages that fit take about 150 MB of
+memory, and the largest move of them briefly takes 200 MB more.
 
 | After `COORDINATOR token` | What it does |
 |-|-|
 | `ADD number` | Adds a stand-in to the pool. `POOL` lists them. |
 | `ENROLL name number` | Enrolls a person by their own number, and replies with their phone's key. |
 | `REKEY name number` | Gives them a new key, and this number. The old phone is signed out. |
+| `REMOVE name` | Forgets a person, and says how many introductions that ended. It gets `ERR has_animals` while one is placed with them. |
 | `PLACE animal home` | Records a new animal, and the person who fosters it. |
 | `INTRODUCE adopter animal` | Replies with the stand-in, or `ERR exhausted`. Asking again gives the same one. |
 | `END adopter animal` | Ends an introduction. Its number rests for those two people. |
@@ -88,6 +89,11 @@ In a move, each adopter keeps their number if it's free for the new home. The ot
 the order of their old numbers, and each gets the lowest number that's then free for both. So an
 introduction can end as `exhausted` though another way of sharing out the numbers would have
 carried it along.
+
+A removal ends each of the person's introductions as `END` does, signs their phone out for good and
+deletes the messages that they hold. Their name, their own number and their place are free at once.
+Whoever is enrolled by that name next starts with no lines or messages, and can't take up a number
+that's resting for someone who knew the earlier one. Other people's `LINES` may still show the name.
 
 After `ERR down` or no reply, a change may or may not have been saved, or may still be on its way to
 the disk. Once a later change has been saved, `LINES` shows which. `REKEY` replaces a key that never
@@ -113,8 +119,8 @@ A call that has rung for its time ends. The caller gets `UNANSWERED number`, the
 `HUNGUP number`, and both are free.
 
 Both phones get `CUT number` if their introduction ends or its animal moves during a call. A phone
-gets `BYE signed_out` if its person is rekeyed or signs in elsewhere. Any client may get `BYE full`
-or `BYE too_long`.
+gets `BYE signed_out` if its person is rekeyed or removed, or signs in elsewhere. In a removal, that
+takes the place of its `CUT`. Any client may get `BYE full` or `BYE too_long`.
 
 ## Messages
     ann>  TEXT +15550100 Is Rex good with cats?    OK     fay gets MAIL +15550100 rex
@@ -136,11 +142,13 @@ recipient has 20 messages on that number, or the relay has 100,000.
 | `DISCHARGE` | Kept for the rest | Kept for the rest |
 | A move that keeps or renumbers it | Passed to the new home, with new ids in the old order | Kept, on the new number if there is one |
 | A move that ends it | Deleted | Kept for the rest |
+| The adopter's `REMOVE`, while it's live | Deleted | Deleted |
 
 A message's `from` is `adopter` or `foster`, but those that an adopter keeps through a move say
 `former` from then on. The new home gets one `MAIL` for each number that brings it any. Messages
 that are kept for a rest are deleted when it's over, or when their recipient takes that number up
-again by an introduction or a move.
+again by an introduction or a move. A person's removal deletes all that they hold, and leaves what
+others hold from them on resting numbers or as `former`.
 
 ## What's proved
 The proofs take the libraries' tables on trust, and say nothing of a request that panics.
@@ -152,9 +160,11 @@ The proofs take the libraries' tables on trust, and say nothing of a request tha
 - A number that was live or resting for someone still means the same animal and the same person to
   them, except that an adopter's live number may follow its animal to a new home. A line that ends
   begins a rest, and a rest ends early only if the same two people take it up for the same animal.
+  Somebody new of the same name doesn't count. A removed person's own lines go with them.
 - Each message is held by someone whose line on its number is about the same animal and leads to its
   writer. The one exception is an adopter's that says `former`.
 - A new message has an id that its recipient has never had.
+- A name that isn't enrolled has no line, message, animal or count of ids.
 
 **No stand-in is an enrolled person's own number.** Each command keeps that true, and so does giving
 an old folder its secret. The compiler checks that nothing else saves a change. That they're all
@@ -162,8 +172,15 @@ given the folder's own secret is only tested.
 
 **Of each command.** These stop at what it does to the data. Reading the request, saving it and
 wording the reply are only tested.
-- Enrolling or rekeying sets one person's number and key, and changes nothing else. No name is
-  enrolled twice, and only an enrolled person can be introduced to an animal or given one.
+- Enrolling or rekeying sets one person's number and key, and changes nobody's lines or messages.
+  A name has one owner at a time, and only an enrolled person can be introduced to an animal or
+  given one. A newly enrolled person has no lines or messages, their ids start again, and nobody's
+  number is resting for them.
+- A removal is accepted exactly when the person is enrolled and has no animal, and otherwise changes
+  nothing. It deletes their number, key, lines and messages. Each live line that led to them rests,
+  and its messages are deleted. Nobody else's other lines or messages change, so no introduction
+  between two other people ends, and no `former` message is lost. Its count, and that it frees a
+  place among the 100,000, are only tested.
 - Giving an old folder its secret keys each person's number with it, and changes no name, phone's
   key, animal, introduction or rest.
 - Introducing an enrolled adopter to someone else's animal is refused exactly when they aren't
@@ -205,7 +222,7 @@ queue of lines to be sent. They leave out requests about messages, and what a re
 - A call's two ends always name each other, on the same number and at matching stages.
 - A request sends `RING`, `ANSWERED` or `HEAR` to at most one other phone. That one is at the other
   end of the sender's live line on that number, and has its person's present key. So a resting
-  number rings nobody, and an old home or a rekeyed phone is sent no more speech.
+  number rings nobody, and an old home or a rekeyed or removed phone is sent no more speech.
 - Dialing a live number rings the other phone if it's signed in, isn't far behind in reading, and
   neither is in a call. Only the phone that was rung can answer, and nothing is heard until then.
 - A hang-up that names a number ends the sender's call if it's on that number, and never ends a call
@@ -215,7 +232,8 @@ queue of lines to be sent. They leave out requests about messages, and what a re
   `--ring-seconds` away, and that the timer goes off then, is only tested.
 - After a review of the switchboard, every call is on a live introduction and every phone has its
   person's present key. A phone is left alone if that was already true of it and of the other end
-  of its call. That a review follows each coordinator's change is only tested.
+  of its call. The partner of a phone that has lost both its key and its introduction gets `CUT`.
+  That a review follows each coordinator's change is only tested.
 
 **Of people's own numbers.** Swapping anyone's number for an unused one makes no difference to what
 a signed-in phone's request or a review of a phone sends to any phone, or to the replies to `POOL`,
@@ -256,12 +274,14 @@ first three proved rules, in separate code. That it never refuses a fair change 
   that the running relay sends is compared with a plain model of calls on random histories.
 - That a phone which stops reading keeps its connection while it's signed in, and loses it once it's
   signed out.
-- That clients can act at once. Endings, discharges, moves, rekeyings and a second coordinator are
-  raced with calls, the first four with messages, and rekeyings with sign-ins. What's sent has to
-  fit some order of the requests, apart from the three cases in NOTES.md, of a phone that's signed
-  out, a change that's undone and a `TEXT` that's saved along with a `CUT`.
-- That a confirmed introduction, move, ending, rekeying, message or clearing survives crashes and
-  disk faults, and that a move's or an ending's lines and messages are saved together.
+- That clients can act at once. Endings, discharges, moves, rekeyings, removals and a second
+  coordinator are raced with calls and messages, and rekeyings and removals with sign-ins. What's
+  sent has to fit some order of the requests, apart from the three cases in NOTES.md, of a phone
+  that's signed out, a change that's undone and a `TEXT` that's saved along with a `CUT`.
+- That a confirmed introduction, move, ending, rekeying, removal, message or clearing survives
+  crashes and disk faults, and that all of a move, an ending or a removal is saved together.
+- That a folder from before removals opens, and keeps its rests. slow/full_folder.py frees a place
+  in one that has 100,000 people, and is run by hand.
 - Which changes work on a full disk, which is a simulated one.
 
 ## The code
@@ -275,5 +295,5 @@ folder to it. privacy.stet is only proofs.
 The plain models are in model.tests and call_model.tests, and calls.tests, races.tests and
 privacy.tests run the real main by them. stalls.tests has phones that stop reading, and folder.tests
 starts on old_folder/, which the relay wrote before it had a secret. messages.tests does the same
-with folder_before_messages/. test/largest.py runs the built relay at its limits, and
-test/stalled.py tries to use up its connections.
+with folder_before_messages/, and removals.tests with folder_before_removals/. test/largest.py runs
+the built relay at its limits, and test/stalled.py tries to use up its connections.
