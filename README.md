@@ -151,9 +151,15 @@ again by an introduction or a move. A person's removal deletes all that they hol
 others hold from them on resting numbers or as `former`.
 
 ## What's proved
-The proofs take the libraries' tables on trust, and say nothing of a request that panics.
+The proofs take the libraries' tables on trust, and say nothing of a request that panics. They also
+assume, without checking, that a folder from an earlier relay has kept the same rules.
 
-**After every saved change,** whichever command made it:
+A rule about one command, message or sign-in is proved of the function that does the work. Reading
+the request, calling that function with the right person and number, saving the change and wording
+the reply are only tested.
+
+**After every saved change,** whichever command made it, these hold. A *line* is what one stand-in
+means to one person, so an introduction has two.
 - Each of a person's numbers has at most one live introduction, and it leads both ways: whoever I
   reach on a number reaches me on it, and nobody else does. No adopter has two about one animal.
 - The foster in each live introduction is its animal's present home.
@@ -164,23 +170,23 @@ The proofs take the libraries' tables on trust, and say nothing of a request tha
 - Each message is held by someone whose line on its number is about the same animal and leads to its
   writer. The one exception is an adopter's that says `former`.
 - A new message has an id that its recipient has never had.
-- A name that isn't enrolled has no line, message, animal or count of ids.
+- Only someone who is enrolled holds a line, a message or an animal. A removed person's name can
+  still appear in other people's lines and messages.
 
 **No stand-in is an enrolled person's own number.** Each command keeps that true, and so does giving
 an old folder its secret. The compiler checks that nothing else saves a change. That they're all
 given the folder's own secret is only tested.
 
-**Of each command.** These stop at what it does to the data. Reading the request, saving it and
-wording the reply are only tested.
+**Of each command:**
 - Enrolling or rekeying sets one person's number and key, and changes nobody's lines or messages.
   A name has one owner at a time, and only an enrolled person can be introduced to an animal or
-  given one. A newly enrolled person has no lines or messages, their ids start again, and nobody's
-  number is resting for them.
+  given one. A newly enrolled person has no lines or messages, and their ids start again. They can't
+  take up a number that's resting for someone who knew an earlier person of that name.
 - A removal is accepted exactly when the person is enrolled and has no animal, and otherwise changes
   nothing. It deletes their number, key, lines and messages. Each live line that led to them rests,
-  and its messages are deleted. Nobody else's other lines or messages change, so no introduction
-  between two other people ends, and no `former` message is lost. Its count, and that it frees a
-  place among the 100,000, are only tested.
+  and its messages are deleted. No other line or message changes, so no introduction between two
+  other people ends, and nobody else loses a `former` message. Its count is only tested, and so is
+  that `ENROLL` then accepts their name and number, and has room for one more.
 - Giving an old folder its secret keys each person's number with it, and changes no name, phone's
   key, animal, introduction or rest.
 - Introducing an enrolled adopter to someone else's animal is refused exactly when they aren't
@@ -197,10 +203,9 @@ wording the reply are only tested.
   is over, no number is free for both. Nobody else is introduced, and no line that's live or
   resting for another animal changes.
 
-**Of messages.** These also stop at the data, and treat the encrypted words as a value that's passed
-along.
+**Of messages.** These say where the words go, and nothing about how well they're encrypted.
 - Only a phone with its person's present key leaves, reads or clears any, and that changes
-  nothing but messages.
+  nothing but messages. But a coordinator can get such a key by a `REKEY`, and read them with it.
 - Leaving one adds just that one, for the person at the other end of the writer's live line. When
   it's refused as `full`, and its time, are only tested.
 - An inbox has only that person's messages, and none whose number's rest is over. That it has all of
@@ -217,7 +222,7 @@ along.
 - The compiler checks that words are decrypted only to answer a phone's `INBOX`.
 
 **Of calls.** These start where a signed-in phone's request is carried out, and stop at each phone's
-queue of lines to be sent. They leave out requests about messages, and what a reply says.
+queue of output. They leave out requests about messages, and what a reply says.
 - A request is carried out only for a phone that's still signed in.
 - A call's two ends always name each other, on the same number and at matching stages.
 - A request sends `RING`, `ANSWERED` or `HEAR` to at most one other phone. That one is at the other
@@ -230,15 +235,16 @@ queue of lines to be sent. They leave out requests about messages, and what a re
 - Timing a ring out ends a call exactly when it's unanswered and past the deadline that its own
   `DIAL` was given. It tells both phones, and touches no other. That the deadline is
   `--ring-seconds` away, and that the timer goes off then, is only tested.
-- After a review of the switchboard, every call is on a live introduction and every phone has its
-  person's present key. A phone is left alone if that was already true of it and of the other end
-  of its call. The partner of a phone that has lost both its key and its introduction gets `CUT`.
-  That a review follows each coordinator's change is only tested.
+- Once the relay has checked its phones against the saved data, every call is on a live
+  introduction, and every phone has its person's present key. A phone is left alone if that was
+  already true of it and of the other end of its call. That this check follows each coordinator's
+  change is only tested, and so is that a removed person's partner then stays signed in and gets
+  `CUT`.
 
-**Of people's own numbers.** Swapping anyone's number for an unused one makes no difference to what
-a signed-in phone's request or a review of a phone sends to any phone, or to the replies to `POOL`,
-`LINES`, `USAGE` and `UNREAD`. This leaves out signing in, a phone's requests about messages, the
-coordinators' changes, the log and timing.
+**Of people's own numbers.** If anyone's number were swapped for an unused one, a signed-in phone's
+request would still send the same to every phone. So would checking a phone against the saved data,
+and the replies to `POOL`, `LINES`, `USAGE` and `UNREAD` wouldn't change. This leaves out signing
+in, a phone's requests about messages, the coordinators' changes, the log and timing.
 
 **Of signing in.** A number and a key identify a person exactly when both are that person's present
 ones, going by their hashes. The compiler also checks that only a coordinator's change calls the
