@@ -44,3 +44,47 @@ I saw each of these. The worst is first. Those that earlier tickets settled are 
    killed the relay, and cut 200 bytes off the data in state.0, as a bad copy might. It started,
    logged an incomplete line, and ann's key signed in. The store takes that for a torn write. After
    a clean stop, or with half the file gone, it refused to start.
+
+## 2027-01-07, at 9104d57 (where the review above didn't look)
+**No bug found.** Gap 9 comes closest, since it breaks a rule in NOTES.md, but only at a size that I
+doubt any rescue reaches.
+
+### What I tried
+- A full disk, a quota and failing syncs, injected into the built relay's system calls, and then a
+  kill. Each change got `ERR down`, calls and inboxes went on, and it recovered. In a simulation, a
+  restart on a full disk, and 3,000 `REKEY`s after it. I didn't fill a real disk.
+- 100,000 messages expiring at once, under memory limits from 180 to 400 MB. The relay stayed up. A
+  copy whose rests last seconds prepared that folder, and the committed relay ran on it.
+- A larger move than test/largest.py's, which renumbered all 1,000 adopters onto resting numbers and
+  touched 80,000 messages. It took 1.2 s.
+- Folders of 100,000 people and animals, from before the secret and from before `REMOVE`, with 48
+  kills during their first starts. A wrong secret on an earlier folder, which that relay then read.
+- 21 minutes on real sockets, with one phone silent and one not reading. Both stayed signed in, and
+  every accepted line arrived. Floods of requests beside a ring, strangers in every free slot, and
+  25 shutdowns while 40 phones texted.
+- Names that begin with one another, stand-ins of mixed lengths, CR LF, half-closed connections,
+  words that look like replies, and odd tokens and secrets.
+
+### More gaps for the owner to decide
+I saw each of these. The worst is first, and gaps 1 to 6 are still open.
+
+7. **A coordinator can read a home's messages by a `MOVE`, with nobody signed out.** Ann texted fay
+   her own number. The desk sent `ENROLL spy +19998887777` and `MOVE rex spy`, signed in as spy and
+   read it, and then sent `MOVE rex fay` and `REMOVE spy`. Fay got one more `MAIL` and a new id, ann
+   got nothing, and neither `LINES`, `USAGE` nor the log showed it. So mending gap 1 alone won't
+   make rule 11 true. Should the rule say that coordinators are trusted, or their changes be logged?
+8. **A folder from before `REMOVE` doesn't open on a full disk.** The relay exits with 1, and says
+   to make room or start the previous build, which does start. Nothing is lost. README.md says that
+   such a folder "opens as it is", and doesn't say that its first start needs room.
+9. **On a very large relay, `USAGE` makes a ring end late.** With 100,000 people and 3 million
+   introductions, one `USAGE` held up a 2 s ring until 3.03 s, and NOTES.md allows a second. With
+   64-letter names, 1.8 million were enough, and ten `USAGE`s sent together made it 2.3 s late. With
+   500,000 and short names, it was 0.13 s late. README.md gives no limit on introductions.
+10. **The largest move needs a higher memory limit than README.md suggests.** It gives 150 MB and
+    200 MB more. With 100,000 messages and `STET_MEMORY` at 400M or 450M, moving an animal with
+    1,000 full inboxes each way reset the coordinator's connection, with no `ERR down`. It worked at
+    512M.
+11. **Two slips disconnect a phone and end its call, and README.md gives neither.** `SAY café` or a
+    `TEXT` in Latin-1 gets `ERR unknown` and is closed, where other bad words get `ERR bad`. A line
+    that's unfinished after 30 s is closed with no `BYE`, which could catch someone whose terminal
+    sends each key as it's typed.
