@@ -235,6 +235,75 @@ test "a new home of the same name can't take up a number that rests for the old 
   })
 }
 
+// ## Whoever has the own number next
+
+// The pool also has +15550102, and kit is at cy's.
+fn with_kit(scenario: fn(Rescue)) {
+  with_rescue(rescue => {
+    run(["ADD +15550102", "PLACE kit cy"])
+    scenario(rescue)
+  })
+}
+
+const anns_rests = """
+  OK 2
+  +15550100 adopter rex fay resting TIME
+  +15550101 adopter tom gus resting TIME
+  """
+
+test "the numbers of someone who is removed and enrolled again go on resting for them" {
+  with_kit(rescue => {
+    text("fay", "+15550100", "f")
+    expect send("desk", "REMOVE ann") == "OK 2"
+    kill()
+    rescue.start_again()
+    move_clock(day)
+
+    _ = enroll("ann", "+15559001", "new")
+    expect send("new", "LINES\nINBOX") == "OK 0\nOK 0"
+    expect send("new", "DIAL +15550100\nTEXT +15550101 hi") == "ERR resting\nERR resting"
+    expect ask("desk", "LINES ann") == anns_rests
+    expect send("desk", "USAGE").lines().has("ann live=0 resting=2 free=1")
+
+    // They end when gus's does, which is 30 days from the removal.
+    end = send("desk", "LINES gus").cut_last(' ').1 else panic("it has a time")
+    expect send("desk", "LINES ann").count(" resting {end}") == 2
+    expect send("desk", "INTRODUCE ann kit\nINTRODUCE ann rex") == "OK +15550102\nERR exhausted"
+    move_clock(day * 29 - 1m)
+    expect send("desk", "INTRODUCE ann rex") == "ERR exhausted"
+    move_clock(1m)
+    expect send("desk", "INTRODUCE ann rex") == "OK +15550100"
+  })
+}
+
+test "a removed person's rests go with their own number, and not with their name" {
+  with_kit(_ => {
+    run(["REMOVE ann", "ENROLL ann +15559008", "ENROLL di +15559001"])
+    expect send("desk", "LINES ann") == "OK 0"
+    expect send("desk", "INTRODUCE di kit\nINTRODUCE ann kit") == "OK +15550102\nOK +15550100"
+  })
+}
+
+test "nobody takes on a rest that's over" {
+  with_kit(_ => {
+    run(["REMOVE ann"])
+    move_clock(day * 31)
+    run(["ENROLL ann +15559001"])
+    expect send("desk", "LINES ann\nINTRODUCE ann kit") == "OK 0\nOK +15550100"
+  })
+}
+
+test "a rekeying takes on a removed person's rests, except on numbers that are held already" {
+  with_kit(_ => {
+    run(["REMOVE ann"])
+    key = send("desk", "REKEY bo +15559001").trim_prefix("OK ")
+    expect ask("desk", "LINES bo")
+      == "OK 2\n+15550100 adopter rex fay resting TIME\n+15550101 adopter rex fay live"
+    expect send("new", "PHONE +15559001 {key}\nDIAL +15550101") == "OK\nOK"
+    expect receive("fay") == "RING +15550101 rex"
+  })
+}
+
 // ## Saving
 
 // Whether ann can sign in, what the others hold, and who has messages waiting.
