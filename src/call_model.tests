@@ -1,5 +1,5 @@
 // A plain model of all that each connection is sent, written from README.md. It keeps one record
-// for each call, shares no code with the relay, and has never heard of anyone's own number.
+// for each call, shares no code with the relay, and knows only when an own number changes.
 import sim
 import ./model { Model, people, pool }
 import ./scene { without_times }
@@ -7,7 +7,8 @@ import ./scene { without_times }
 // One line on one connection. Desks are the connections whose names begin with "desk". Four
 // requests are in shorthand, since the model has no numbers or keys:
 // - "PHONE ann 2" signs in with the second key that ann was given.
-// - "REKEY ann" gives her another, and its reply is a plain "OK". So does "ENROLL ann".
+// - "REKEY ann" gives her another, and its reply is a plain "OK". So does "ENROLL ann". Every other
+//   key comes with a new own number.
 // - "DROP" closes the connection.
 pub data Step { connection: Text, line: Text }
 
@@ -65,16 +66,14 @@ pub fn Exchange.play(edit self, steps: [Step]) -> Transcript {
 
 fn Exchange.take_step(edit self, connection: Str, line: Str) {
   match line.words().list() {
-    ["REKEY", person] => if @rescue.is_enrolled(person) {
-      @new_keys.push(person)
-      @sign_out(person)
-      @send(connection, "OK")
-    } else {
-      @send(connection, "ERR no_person")
-    }
-    ["ENROLL", person] => {
-      if not @rescue.is_enrolled(person) { @new_keys.push(person) }
-      @send(connection, @rescue.change(line))
+    ["REKEY" | "ENROLL", person] => {
+      reply = @rescue.change("{line} {person}-{@key_of(person) / 2}")
+      if reply == "OK" {
+        @new_keys.push(person)
+        @sign_out(person)
+      }
+
+      @send(connection, reply)
     }
     ["REMOVE", person] => {
       @send(connection, @rescue.change(line))

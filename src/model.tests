@@ -12,12 +12,32 @@ pub const people: List<Text> = ["ann", "bo", "cy", "di", "ed"]
 pub const animals: List<Text> = ["rex", "tom", "kit"]
 
 // A time during which two people could call each other on a number.
-data Spell { adopter: Text, foster: Text, animal: Text, number: Text, ended: Moment? = none }
+data Spell {
+  adopter: Text,
+  foster: Text,
+  animal: Text,
+  number: Text,
+  ended: Moment? = none,
+  heir: Text? = none,  // If it's set, only they remember this copy, in the place of "the leaver".
+}
 
-fn Spell.has(self, person: Str) -> Bool { person == @adopter or person == @foster }
+fn Spell.has(self, person: Str) -> Bool {
+  if @heir is some(heir) { person == heir } else { person == @adopter or person == @foster }
+}
+
+fn Spell.is_adopter(self, person: Str) -> Bool {
+  if @heir is none { @adopter == person } else { @adopter == "the leaver" }
+}
 
 fn Spell.other(self, person: Str) -> Text {
-  if person == @adopter { @foster } else { @adopter }
+  if @is_adopter(person) { @foster } else { @adopter }
+}
+
+// Whoever has the name next is somebody else.
+fn Spell.forget(edit self, person: Str) {
+  if @adopter == person { @adopter = "someone who left" }
+  if @foster == person { @foster = "someone who left" }
+  if @heir == person { @heir = "someone who left" }
 }
 
 // A message that hasn't been deleted.
@@ -27,6 +47,8 @@ fn Note.is_on(self, person: Str, number: Str) -> Bool { @to == person and @numbe
 
 pub type Model {
   removed: Set<Text> = Set(),  // Everyone else is enrolled.
+  own_numbers: Map<Text, Text> = Map.of(people, person => (person, "{person}-0")),
+  left_behind: Map<(Text, Text), Spell> = Map(),  // By the leaver's own number and the stand-in.
   homes: Map<Text, Text> = Map(),
   history: List<Spell> = [],
   now: Moment = Moment.epoch(),
@@ -40,6 +62,8 @@ pub fn Model.new() -> Model { Model {} }
 pub fn Model.pass(edit self, time: Duration) {
   @now += time
   @notes = @notes.filter(note => @remembered(note.to, note.number) is not none)
+  now = @now
+  @left_behind.retain((_, spell) => spell.ended is some(ended) and now - ended < rest)
 }
 
 // The spell that a person still connects with this number.
@@ -94,18 +118,50 @@ fn Model.remove(edit self, person: Str) -> Text {
   _ = @last_ids.swap_remove(person)
   @removed.add(person)
 
-  // Whoever has the name next is somebody else.
-  for edit spell in @history {
-    if spell.adopter == person { spell.adopter = "someone who left" }
-    if spell.foster == person { spell.foster = "someone who left" }
+  own = @own_numbers.swap_remove(person) else panic("they were enrolled")
+  for spell in pool.filter_map(number => @remembered(person, number)) {
+    @leave_behind(own, person, spell)
   }
 
+  for edit spell in @history { spell.forget(person) }
+  for _, edit spell in @left_behind { spell.forget(person) }
   "OK {live.size}"
 }
 
-fn Model.enroll(edit self, person: Str) -> Text {
+// If two owners of one number leave rests on a stand-in, the later one counts. Nobody can take it
+// up unless both were for the same person and animal.
+fn Model.leave_behind(edit self, own: Text, person: Str, spell: Spell) {
+  var last = copy spell, other = spell.other(person), is_adopter = spell.is_adopter(person)
+  if @left_behind.get((own, spell.number)) is some(earlier) {
+    if (earlier.other(""), earlier.animal) != (other, spell.animal) { other = "two people" }
+    if earlier.ended is some(first) and spell.ended is some(second) and first > second {
+      last = copy earlier
+      is_adopter = earlier.is_adopter("")
+    }
+  }
+
+  last.adopter = if is_adopter { "the leaver" } else { other }
+  last.foster = if is_adopter { other } else { "the leaver" }
+  last.heir = "nobody yet"
+  @left_behind[(own, spell.number)] = last
+}
+
+fn Model.enroll(edit self, person: Str, own: Str) -> Text {
   if @is_enrolled(person) { return "ERR taken" }
-  @removed.swap_remove(person)
+  reply = @give_number(person, own)
+  if reply == "OK" { @removed.swap_remove(person) }
+  reply
+}
+
+fn Model.give_number(edit self, person: Str, own: Text) -> Text {
+  if @own_numbers.any((owner, number) => number == own and owner != person) { return "ERR taken" }
+  @own_numbers[person] = own
+  for number in pool {
+    if @remembered(person, number) is none and @left_behind.get((own, number)) is some(spell) {
+      @history.push(Spell { ..spell, heir: person })
+    }
+  }
+
   "OK"
 }
 
@@ -265,7 +321,7 @@ pub fn Model.usage(self) -> Text {
 pub fn Model.dial(self, caller: Str, number: Str) -> Route {
   spell = @remembered(caller, number) else return :nowhere
   if spell.ended is none { return :to(spell.other(caller), spell.animal) }
-  if spell.adopter == caller and @number_of(caller, spell.animal) is some(current) {
+  if spell.is_adopter(caller) and @number_of(caller, spell.animal) is some(current) {
     return :moved(current)
   }
 
@@ -283,13 +339,15 @@ pub fn Model.lines(self, person: Str) -> Text {
   "OK {rows.size}" + rows.sorted().join("")
 }
 
-// An ENROLL has no number here, and its reply has no key.
+// An own number is a label here, such as "ann-0" for her first, and no reply has a key.
 pub fn Model.change(edit self, request: Str) -> Text {
   match request.words().list() {
-    ["REMOVE" | "INTRODUCE" | "END", person, ..] if @removed.has(person) => "ERR no_person"
+    ["REMOVE" | "REKEY" | "INTRODUCE" | "END", person, ..] if @removed.has(person) =>
+      "ERR no_person"
     ["PLACE", _, home] if @removed.has(home) => "ERR no_person"
     ["REMOVE", person] => @remove(person)
-    ["ENROLL", person] => @enroll(person)
+    ["ENROLL", person, own] => @enroll(person, own)
+    ["REKEY", person, own] => @give_number(person, own)
     ["INTRODUCE", adopter, animal] => @introduce(adopter, animal)
     ["END", adopter, animal] => @end(adopter, animal)
     ["MOVE", animal, home] => @move(animal, home)
@@ -301,7 +359,8 @@ pub fn Model.change(edit self, request: Str) -> Text {
 
 // ## The comparison
 
-// A removed name is soon enrolled again, while numbers still rest for those who knew it.
+// A removed name is soon enrolled again, while numbers still rest for those who knew it. The caller
+// chooses the own number.
 pub fn Model.random_change(self) -> Text {
   if not @removed.is_empty() and Sim.below(2) == 0 { return "ENROLL {sim.one_of(@removed.keys())}" }
   (person, animal) = (sim.one_of(people), sim.one_of(animals))
@@ -329,9 +388,19 @@ pub fn Model.random_request(self, person: Str) -> Text {
 // Each person's latest key.
 type PhoneKeys = Map<Text, Text>
 
+// There are few of these, so that they pass from one person to another.
+const labels: List<Text> = ["ann-0", "bo-0", "cy-0", "di-0", "ed-0", "spare", "another"]
+
+// Sends an ENROLL or a REKEY. Returns its reply without the key.
+fn give_number(edit desk: Desk, edit keys: PhoneKeys, request: Str, label: Str) -> Text {
+  reply = desk.send("{request} +1555900{labels.find_where(it => it == label) else panic("which?")}")
+  person = request.cut(' ').1 else panic("who?")
+  keys[person] = reply.strip_prefix("OK ") else return reply
+  "OK"
+}
+
 fn enroll(edit desk: Desk, edit keys: PhoneKeys, person: Str) {
-  number = "+1555900{people.find_where(name => name == person) else panic("who?")}"
-  keys[person] = desk.send("ENROLL {person} {number}").strip_prefix("OK ") else panic("no key")
+  expect give_number(edit desk, edit keys, "ENROLL {person}", "{person}-0") == "OK"
 }
 
 fn take_random_step(edit desk: Desk, edit keys: PhoneKeys, edit model: Model) {
@@ -346,12 +415,13 @@ fn take_random_step(edit desk: Desk, edit keys: PhoneKeys, edit model: Model) {
     desk.now += time
     model.pass(time)
   } else {
-    request = model.random_change()
-    expected = model.change(request)
-    if request.strip_prefix("ENROLL ") is some(person) {
-      enroll(edit desk, edit keys, person)
+    request = if Sim.below(10) == 0 { "REKEY {sim.one_of(people)}" } else { model.random_change() }
+    if request.words().first() is some("ENROLL" | "REKEY") {
+      left = model.left_behind.keys().map(key => key.0)
+      label = sim.one_of(if left.is_empty() or Sim.below(3) == 0 { labels } else { left })
+      expect give_number(edit desk, edit keys, request, label) == model.change("{request} {label}")
     } else {
-      expect desk.send(request) == expected
+      expect desk.send(request) == model.change(request)
     }
   }
 }

@@ -13,6 +13,13 @@ fn other_number(person: Str, rekeyings: Int) -> Text {
   "+44{999 - Int(person[0])}{"7".repeat(1 + person[0] % 5)}0{rekeyings}"
 }
 
+// These change just when `own_number`'s do, since a removed person's brings their rests with it.
+fn number_in_step(person: Str, rekeyings: Int) -> Text { other_number(person, rekeyings / 2) }
+
+fn other_numbers_for(steps: [Step]) -> fn(Str, Int) -> Text {
+  if steps.any(step => step.line.starts_with("ENROLL")) { number_in_step } else { other_number }
+}
+
 // Among the random steps are guesses at a number, which are right in the first world only.
 fn random_history() -> List<Step> {
   var exchange = Exchange.new()
@@ -53,7 +60,7 @@ fn all_that_is_sent(steps: [Step], take numbers: fn(Str, Int) -> Text) -> Text {
 test "every connection is sent the same, whatever the people's own numbers are" (_run: u32) {
   steps = random_history()
   first = sim.in_own_run(() => all_that_is_sent(steps, own_number).into_bytes())
-  expect all_that_is_sent(steps, other_number) == first.utf8_lossy()
+  expect all_that_is_sent(steps, other_numbers_for(steps)) == first.utf8_lossy()
 }
 
 // Each field that's saved after any of the steps, and each word of the log.
@@ -82,7 +89,7 @@ fn all_that_is_kept(steps: [Step], take numbers: fn(Str, Int) -> Text, key: Str)
 test "whatever is kept that depends on a number also depends on the secret" (_run: u32) {
   steps = random_history().filter(step => step.connection == "desk")
   kept = all_that_is_kept(steps, own_number, secret)
-  about_numbers = kept.difference(all_that_is_kept(steps, other_number, secret))
+  about_numbers = kept.difference(all_that_is_kept(steps, other_numbers_for(steps), secret))
   expect about_numbers.size >= model.people.size
   expect about_numbers.intersection(all_that_is_kept(steps, own_number, other_secret)).keys() == []
 }

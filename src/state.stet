@@ -334,6 +334,36 @@ pub fn State.remove(edit self, person: Name, rests_until: Moment) -> Size {
   numbers.size
 }
 
+// Somebody who is removed, and enrolled again with their own number under any name, finds that each
+// number which was live or resting for them is resting. Nothing calls this: `stet prove` proves it.
+pub fn State.come_back(
+  edit self,
+  person: Name,
+  name: Name,
+  own: RealNumber,
+  key: KeyDigest,
+  secret: Secret,
+  now: Moment,
+  rests_until: Moment,
+) {
+  require now < rests_until
+
+  claim if (old self).is_valid()
+      and (old @people).number_of(person) == own.keyed(secret)
+      and succeeds {
+    every number: StandIn {
+      if (old @lines.rows).row((person, number)) is some(was)
+          and now < (was.rests_until else rests_until) {
+        @lines.rows.row((name, number))?.rests_until is some(end)
+          and (was.rests_until else rests_until) <= end
+      }
+    }
+  }
+
+  _ = @remove(person, rests_until)
+  @enroll(name, own, key, secret)
+}
+
 fn State.animals_at(self, home: Name) -> List<Name> {
   claim every animal: Name { result.has(animal) == (@animals.row(animal)?.home == home) }
 
