@@ -1,12 +1,14 @@
 # Notes
 
 ## Open questions about the spec
-None.
+- Someone who is given a removed person's own number by `REKEY` takes on no rest for a stand-in that
+  they already hold, as the ticket says. If their own rest on it ends first, it's free for them from
+  then, though the removed person's would have gone on. Should it last until the later of the two?
 
 ## Rules that must always hold
 1. I never have two live introductions on the same stand-in number.
 2. The number that I was given reaches the person I was introduced to, and their calls reach me.
-3. The relay never tells anyone my own number.
+3. No reply, log line or saved file gives away my own number, even after my removal.
 4. If I call a number that's resting, I never reach a stranger.
 5. My introduction is refused only when no number is free for both of us.
 6. When an animal changes homes, my calls about it go to its new home, and never to the old one.
@@ -26,6 +28,8 @@ None.
 14. Once my removal is confirmed, my phone never again calls, texts, reads or is rung, even after a
     crash.
 15. A removal happens wholly or not at all, and ends no introduction between two other people.
+16. If I'm removed and enrolled again with my own number, my old numbers reach no stranger until
+    their rests are over, even after a crash.
 
 ## Other rules
 - A call is lines of text between phones that connect straight to the relay, so that no gateway has
@@ -59,13 +63,15 @@ None.
 - A phone may stop reading for ever too. Once it's far behind, its own requests wait until it reads.
 - Every coordinator may do everything, but is never shown a person's number.
 - A coordinator can test a guess at a number. `ADD` and `ENROLL` refuse one that's enrolled, and
-  `REKEY` accepts it only for its owner, which shows whose it is.
+  `REKEY` accepts it only for its owner, which shows whose it is. A removed person's shows by the
+  rests that it brings, until those are over.
 - `END`, `REKEY`, `DISCHARGE` and `CLEAR` work on a full disk for as long as the store's reserve
   lasts. `TEXT` and other changes get `ERR down`. But the store lets through a small change that
   removes more rows than it adds, so a `REMOVE`, or an `INTRODUCE` or a `MOVE` that deletes
-  messages, may work too. Removing expired messages also draws on the reserve.
+  messages, may work too. Removing expired messages and rests also draws on the reserve.
 - A change can use the reserve only if it adds a few kilobytes at most. So on a full disk, a
   `DISCHARGE` that ends more than a few dozen introductions gets `ERR down`. Each `END` still works.
+  The same limit applies to the rests that a `REMOVE` keeps, or that a `REKEY` takes on.
 - A message is hidden the moment that its rest is over, and is removed about a second later, or when
   the disk next allows it. Only a clock that's set back before then can revive it.
 - A deleted message can stay in the store's files, encrypted, for a day.
@@ -87,10 +93,17 @@ None.
   after a forced rollback, since they may hold plain hashes.
 - Whoever is enrolled under a removed person's name is a stranger, even with the same own number. So
   they can't take up a number that's resting for someone who knew the earlier one (rule 4).
+- A removed person's rests stay with their own number even after someone has taken them on, so each
+  person who is given it in time gets them. A `REKEY` to another number leaves a person the rests
+  that they've taken on, and leaves none with the number that they give up.
+- If two removed owners of one number leave rests on the same stand-in, the one that ends later
+  counts. If they were for different people or animals, nobody can take it up before then.
+- A rest that's kept for an own number is deleted about a second after it's over, or when the disk
+  next allows it, at up to 10,000 a second. It can stay in the store's files for a day more.
 - A removed phone that's in a call gets `BYE signed_out` with no `CUT` before it, unless another
   phone's request cuts the call in the moment before the removal is confirmed.
 - A removed person's name stays in other people's saved lines until those numbers are used again,
-  and in the messages that they wrote until those are deleted. The rest of what was saved about them
-  can stay in the store's files for a day.
+  and in the messages and kept rests that name them until those are deleted. Apart from their own
+  rests, all else that was saved about them can stay in the store's files for a day.
 - A number that someone has given up by a `REKEY` or a `REMOVE` may be enrolled again, or added to
   the pool.

@@ -34,8 +34,8 @@ it was.
 - **Older backups still give numbers away,** if they were made before the folder had a secret. Make
   a new one, and destroy those.
 
-A folder from before there were messages or removals opens as it is. Don't count on going back to an
-earlier relay, which may refuse a folder once this one has changed it.
+A folder from an earlier relay opens with nothing lost, though its first start needs some free disk.
+Don't count on going back to that relay, which may refuse a folder once this one has changed it.
 
 A folder from before the secret needs nothing but one, and nobody needs a `REKEY`. Its first
 start rewrites it without the plain hashes before the relay listens, which at 100,000 people takes
@@ -92,8 +92,14 @@ carried it along.
 
 A removal ends each of the person's introductions as `END` does, signs their phone out for good and
 deletes the messages that they hold. Their name, their own number and their place are free at once.
-Whoever is enrolled by that name next starts with no lines or messages, and can't take up a number
-that's resting for someone who knew the earlier one. Other people's `LINES` may still show the name.
+Whoever is enrolled by that name next gets nothing by it, and can't take up a number that's resting
+for someone who knew the earlier one. Other people's `LINES` may still show the name.
+
+Each number that was live or resting for a removed person goes on resting for their own number,
+until that rest would be over. Whoever is given that own number meanwhile, by `ENROLL` or `REKEY`
+and under any name, takes on those rests, except on numbers that they already hold. They get no
+messages, and are still a stranger to other people's resting numbers. The folder keeps the rests
+under the own number's keyed hash until they're over. An earlier relay's removals left none.
 
 After `ERR down` or no reply, a change may or may not have been saved, or may still be on its way to
 the disk. Once a later change has been saved, `LINES` shows which. `REKEY` replaces a key that never
@@ -296,10 +302,12 @@ for every change, routing.stet looks up a dialed number, and switchboard.stet ho
 mail.stet holds the messages, and forwarding.stet takes them along in a move. talk.stet signs a
 connection in, and hands it to coordinator.stet (with commands.stet) or phone.stet (with
 messages.stet). secret.stet reads the secret and encrypts with it, and folder.stet ties the data
-folder to it. privacy.stet is only proofs.
+folder to it. kept_rests.stet holds removed people's rests, and expiry.stet deletes those and
+messages when their time is over. privacy.stet is only proofs.
 
 The plain models are in model.tests and call_model.tests, and calls.tests, races.tests and
 privacy.tests run the real main by them. stalls.tests has phones that stop reading, and folder.tests
 starts on old_folder/, which the relay wrote before it had a secret. messages.tests does the same
-with folder_before_messages/, and removals.tests with folder_before_removals/. test/largest.py runs
-the built relay at its limits, and test/stalled.py tries to use up its connections.
+with folder_before_messages/, and removals.tests with folder_before_removals/ and
+folder_before_kept_rests/. test/largest.py runs the built relay at its limits, and test/stalled.py
+tries to use up its connections.

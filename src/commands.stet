@@ -112,15 +112,15 @@ pub fn apply(
     }
     :enroll(person, number) => {
       key = people.new_key()
-      state.enroll(person, number, KeyDigest.of(key), secret)
+      state.enroll(person, number, KeyDigest.of(key), secret, now)
       "OK {key}"
     }
     :rekey(person, number) => {
       key = people.new_key()
-      state.rekey(person, number, KeyDigest.of(key), secret)
+      state.rekey(person, number, KeyDigest.of(key), secret, now)
       "OK {key}"
     }
-    :remove(person) => "OK {state.remove(person, now + rest)}"
+    :remove(person) => "OK {state.remove(person, now, now + rest)}"
     :place(animal, home) => {
       state.place(animal, home)
       "OK"

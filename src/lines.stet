@@ -310,6 +310,18 @@ pub fn Lines.forget(edit self, person: Name) {
   @serials.remove(person)
 }
 
+// Gives a person a line that rests already. Returns false, and changes nothing, if its rest is over
+// or they hold that number.
+pub fn Lines.take_on(edit self, person: Name, number: StandIn, line: Line, now: Moment) -> Bool {
+  if not line.is_resting(now) { return false }
+  if @rows.get((person, number)) is some(held) and (held.is_live() or held.is_resting(now)) {
+    return false
+  }
+
+  @rows.put((person, number), line)
+  true
+}
+
 // Takes the lowest number that's free for both people, which packs introductions onto few numbers
 // and leaves the most for busy homes. Returns none if there's no such number.
 pub fn Lines.open(edit self, introduction: Introduction, now: Moment) -> StandIn? {

@@ -12,6 +12,7 @@ import server/listener
 import server/saved_state
 import ./commands
 import ./coordinator
+import ./expiry
 import ./folder
 import ./messages
 import ./people
@@ -38,7 +39,7 @@ claim never uses saved_state.Database.change except [
   coordinator.save,
   folder.bind_to,
   messages.save,
-  messages.keep_deleting_expired,
+  expiry.keep_deleting,
 ]
 
 // A message's words are decrypted only for the inbox of a phone that asks for it.
@@ -75,7 +76,7 @@ fn run_listener(options: Options, coordinators: config.Tokens, number_secret: Se
       ring_time,
     ),
     talk.send_goodbye,
-    background: messages.keep_deleting_expired,
+    background: expiry.keep_deleting,
   )
   if not has_listened { tasks.quit(1) }
 }

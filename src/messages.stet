@@ -1,7 +1,5 @@
-// A phone's requests about messages, and the deleting of those that expire. A change is confirmed
-// only when it's on disk.
+// A phone's requests about messages. A change is confirmed only when it's on disk.
 import error
-import tasks
 import server/rules
 import ./mail { Delivery }
 import ./names { Name, StandIn }
@@ -76,26 +74,4 @@ pub fn list_inbox(state: State, person: Name, key: KeyDigest, now: Moment, ciphe
     words = cipher.decrypt(message.words) else panic("the folder's own secret encrypted them")
     "{id} {message.number} {message.animal} {message.from.name} {message.left_at} {words}"
   }))
-}
-
-// An expired message is hidden at once. This removes it, so that it leaves the folder, and setting
-// the clock back can't revive it. Returns when the task is canceled.
-pub fn keep_deleting_expired() {
-  loop {
-    pause = if try_to_delete_expired() { 1s } else { 1m }
-    if tasks.sleep(pause) is not :woke { return }
-  }
-}
-
-fn try_to_delete_expired() -> Bool {
-  if not database.state().mail.may_have_expired(Clock.now()) { return true }
-  database.change(rules.no_caller(), (state, tx) => {
-    tx.allow_when_full()
-    state.delete_expired_messages(tx.now)
-  }) catch error.Error(failure) {
-    Log.line("can't delete expired messages: {failure}")
-    return false
-  }
-
-  true
 }

@@ -408,8 +408,8 @@ fn take_random_step(edit desk: Desk, edit keys: PhoneKeys, edit model: Model) {
     time = sim.one_of([rest / 2, rest / 2, rest, -rest / 2])  // A clock can be set back.
 
     // The relay may not have removed what has expired yet, unless the clock is about to go back.
-    if (time < 0s or Sim.below(2) == 0) and desk.state.mail.may_have_expired(desk.now) {
-      desk.state.delete_expired_messages(desk.now)
+    if (time < 0s or Sim.below(2) == 0) and desk.state.may_have_expired(desk.now) {
+      desk.state.delete_expired(desk.now)
     }
 
     desk.now += time

@@ -19,7 +19,7 @@ pub fn RealNumber.read(text: Str) -> RealNumber? {
 }
 
 // Without the secret, this says nothing about its number.
-pub type KeyedNumber { digest: [u8; 32] }
+pub type KeyedNumber { pub readonly digest: [u8; 32] }
 pub KeyedNumber is store.Row
 
 pub fn RealNumber.keyed(self, secret: Secret) -> KeyedNumber {
@@ -129,7 +129,12 @@ pub fn People.rekey(edit self, name: Name, credentials: Credentials) {
   @keyed.put(name, credentials)
 }
 
-pub fn People.remove(edit self, name: Name) { @keyed.remove(name) }
+// Returns the number that they had.
+pub fn People.remove(edit self, name: Name) -> KeyedNumber {
+  credentials = @keyed.get(name) else panic("they aren't enrolled")
+  @keyed.remove(name)
+  credentials.number
+}
 
 // ## People who were saved before there was a secret
 

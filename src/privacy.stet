@@ -30,7 +30,7 @@ fn Swap.applied_to(self, state: State) -> State? {
 
   if not state.people.has_key(@person, @key) { return none }
   var swapped = copy state
-  swapped.rekey(@person, @number, @key, @secret) catch _ { return none }
+  swapped.set_credentials(@person, @number, @key, @secret) catch _ { return none }
   swapped
 }
 

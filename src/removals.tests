@@ -304,6 +304,53 @@ test "a rekeying takes on a removed person's rests, except on numbers that are h
   })
 }
 
+test "rests stay with an own number that passes through somebody else's hands" {
+  with_kit(_ => {
+    run(["REMOVE ann", "REKEY bo +15559001", "REKEY bo +15559002", "ENROLL ann +15559001"])
+    expect ask("desk", "LINES ann") == anns_rests
+  })
+}
+
+test "a rest that's taken on doesn't revive a message that has just expired" {
+  with_kit(_ => {
+    text("fay", "+15550101", "f")
+    run(["DISCHARGE rex"])
+    move_clock(day)
+    run(["REMOVE ann"])
+
+    // The relay fails to delete bo's message, and won't try again for a minute.
+    set_disk_fault(:full)
+    move_clock(day * 29)
+    wait(2s)
+    set_disk_fault(:ok)
+    wait(20s)
+    expect stored_rows().any(row => row.value.contains("left_at"))
+
+    key = send("desk", "REKEY bo +15559001").trim_prefix("OK ")
+    expect ask("desk", "LINES bo") == "OK 1\n+15550101 adopter tom gus resting TIME"
+    expect send("new", "PHONE +15559001 {key}\nINBOX") == "OK\nOK 0"
+  })
+}
+
+test "a former home that's enrolled again can take up its own rests" {
+  with_kit(_ => {
+    run(["MOVE rex cy", "REMOVE fay", "ENROLL fay +15559004"])
+    expect send("desk", "MOVE rex fay") == "OK 2\nann kept +15550100\nbo kept +15550101"
+  })
+}
+
+test "where two owners of a number left rests on one stand-in, the later counts, and isn't taken up" {
+  with_kit(_ => {
+    run(["REMOVE ann"])
+    move_clock(day)
+    run(["MOVE rex cy", "REKEY fay +15559001", "REMOVE fay", "ENROLL ann +15559001"])
+    expect ask("desk", "LINES ann").ends_with("\n+15550101 foster rex bo resting TIME")
+
+    // That was fay's number for bo, but ann's for gus.
+    expect send("desk", "MOVE rex ann") == "OK 1\nbo renumbered +15550102"
+  })
+}
+
 // ## Saving
 
 // Whether ann can sign in, what the others hold, and who has messages waiting.
@@ -343,6 +390,40 @@ test "whatever fails, a removal happens whole or not at all, and a confirmed one
 
     found = rescue.describe("again")
     expect found == after_removal or (found == before_removal and not reply.starts_with("OK"))
+  })
+}
+
+test "whatever fails, a removal's rests are saved with it, and so is taking them on" {
+  with_rescue(rescue => {
+    _ = simulate(() => send("desk", "REMOVE ann\nENROLL ann +15559001"))
+    power_loss()
+    rescue.start_again()
+
+    _ = send("desk", "ENROLL ann +15559001")
+    is_removed = send("again", rescue.sign_ins["ann"]) == "ERR denied"
+    expect ask("desk", "LINES ann")
+      == if is_removed { anns_rests } else { anns_rests.replace("resting TIME", "live") }
+  })
+}
+
+fn count_kept_rests() -> Int { stored_rows().count(row => row.value.contains(`"until"`)) }
+
+test "a kept rest leaves the store once it's over, and setting the clock back doesn't revive it" {
+  with_rescue(_ => {
+    run(["END ann tom"])
+    move_clock(day)
+    run(["REMOVE ann"])
+    if each(false, true) { set_free_bytes(0) }
+    for (time, count) in [(day * 29 - 1m, 2), (1m, 1), (day, 0), (-day * 2, 0)] {
+      move_clock(time)
+      wait(2s)
+      expect count_kept_rests() == count
+    }
+
+    set_free_bytes(1 << 30)
+    wait(1m)
+    run(["ENROLL ann +15559001"])
+    expect send("desk", "LINES ann") == "OK 0"
   })
 }
 
@@ -403,22 +484,48 @@ fn earlier_rescue() -> Rescue {
   }
 }
 
+fn replace_folder(files: [(Str, [u8])]) {
+  send_sigterm()
+  for name in ["state.0", "state.1", "state.end", "state.room"] { remove_file("data/{name}") }
+  for (name, contents) in files { write_file("data/{name}", contents) }
+}
+
 test "in a folder from before removals, a resting number is still just for its own two people" {
   with_relay(() => {
-    send_sigterm()
-    for name in ["state.0", "state.1", "state.end", "state.room"] { remove_file("data/{name}") }
-    for (name, contents) in earlier_folder { write_file("data/{name}", contents) }
+    replace_folder(earlier_folder)
     rescue = earlier_rescue()
     rescue.start_again()
     expect ask("desk", "UNREAD") == "OK 2\nfay +15550100 rex 1 TIME\nann +15550100 rex 1 TIME"
     expect send("desk", "REMOVE fay\nREMOVE ann\nUNREAD") == "ERR has_animals\nOK 1\nOK 0"
     expect send("again", rescue.sign_ins["ann"]) == "ERR denied"
 
-    _ = enroll("ann", "+15559001", "new")
+    _ = enroll("ann", each("+15559001", "+15559008"), "new")
     expect send("desk", "INTRODUCE bo rex") == "OK +15550101"
     expect send("desk", "INTRODUCE ann rex") == "ERR exhausted"
 
     // Gus's other number has rested for the earlier ann since before there were serials.
     expect send("desk", "INTRODUCE cy tom\nINTRODUCE ann tom") == "OK +15550100\nERR exhausted"
+  })
+}
+
+// The relay from before rests were kept made this in the same way. After the requests in
+// `with_rescue`, bo texted fay, and then came `REMOVE ann`.
+const folder_with_a_removal: [(Str, [u8])] = embed "folder_before_kept_rests/"
+
+test "a folder from before rests were kept loses nothing, and its removals have left none" {
+  with_relay(() => {
+    replace_folder(folder_with_a_removal)
+    start([])
+    sign_in_coordinator("desk")
+    expect send("fay", "PHONE +15559004 6fa4cc5f0a740b89ba071f290df0ad48") == "OK"
+
+    // The simulated relay's fake cipher can't read the message's words.
+    expect ask("desk", "UNREAD") == "OK 1\nfay +15550101 rex 1 TIME"
+    expect ask("desk", "LINES fay")
+      == "OK 2\n+15550100 foster rex ann resting TIME\n+15550101 foster rex bo live"
+
+    run(["ENROLL ann +15559001", "REMOVE bo", "ENROLL bo +15559002"])
+    expect ask("desk", "LINES ann") == "OK 0"
+    expect ask("desk", "LINES bo") == "OK 1\n+15550101 adopter rex fay resting TIME"
   })
 }

@@ -1,11 +1,12 @@
 // All that the relay saves.
 import server/saved_state
 import server/store
+import ./kept_rests { KeptRests }
 import ./lines { Introduction, Line, Lines }
 import ./mail { Delivery, Mail }
 import ./moves { Fate, Move }
 import ./names { Name, StandIn }
-import ./people { Credentials, KeyDigest, People, RealNumber }
+import ./people { Credentials, KeyDigest, KeyedNumber, People, RealNumber }
 import ./refusal { Refusal }
 import ./secret { Encrypted, Fingerprint, Secret }
 
@@ -24,6 +25,7 @@ pub type State {
   animals: store.Table<Name, Animal, store.InMemory, Indexes> = store.Table(),
   pub readonly lines: Lines = Lines.new(),
   pub readonly mail: Mail = Mail.new(),
+  pub readonly kept_rests: KeptRests = KeptRests.new(),
   pub readonly fingerprint: Fingerprint? = none,  // Of the secret that keys the people's numbers.
   pub readonly are_plain_hashes_erased: Bool = false,  // From the files, as well as from the rows.
 }
@@ -214,7 +216,14 @@ pub fn State.add_number(edit self, number: StandIn, secret: Secret) {
   @lines.add_number(number)
 }
 
-pub fn State.enroll(edit self, name: Name, number: RealNumber, key: KeyDigest, secret: Secret) {
+pub fn State.enroll(
+  edit self,
+  name: Name,
+  number: RealNumber,
+  key: KeyDigest,
+  secret: Secret,
+  now: Moment,
+) {
   spec credentials = Credentials { number: number.keyed(secret), key }
 
   claim if succeeds {
@@ -236,9 +245,29 @@ pub fn State.enroll(edit self, name: Name, number: RealNumber, key: KeyDigest, s
   @check_not_in_pool(number)
   @people.enroll(name, Credentials { number: number.keyed(secret), key })
   @lines.admit(name)
+  @take_on_rests(name, number.keyed(secret), now)
 }
 
-pub fn State.rekey(edit self, name: Name, number: RealNumber, key: KeyDigest, secret: Secret) {
+pub fn State.rekey(
+  edit self,
+  name: Name,
+  number: RealNumber,
+  key: KeyDigest,
+  secret: Secret,
+  now: Moment,
+) {
+  @set_credentials(name, number, key, secret)
+  @take_on_rests(name, number.keyed(secret), now)
+}
+
+// This is the half of a rekeying that privacy.stet uses to swap a number.
+pub fn State.set_credentials(
+  edit self,
+  name: Name,
+  number: RealNumber,
+  key: KeyDigest,
+  secret: Secret,
+) {
   spec credentials = Credentials { number: number.keyed(secret), key }
 
   claim if (old @people).has(name) and (old self).is_unused(number, secret) { succeeds }
@@ -247,6 +276,14 @@ pub fn State.rekey(edit self, name: Name, number: RealNumber, key: KeyDigest, se
 
   @check_not_in_pool(number)
   @people.rekey(name, Credentials { number: number.keyed(secret), key })
+}
+
+// The rests stay kept as well, since the number may pass on again before they're over.
+fn State.take_on_rests(edit self, person: Name, own: KeyedNumber, now: Moment) {
+  for (number, rest) in @kept_rests.of(own) {
+    // The new rest would otherwise revive any messages that have only just expired on that number.
+    if @lines.take_on(person, number, rest.line(), now) { @mail.delete_on(person, number) }
+  }
 }
 
 // Each other person's live line to this one now rests, and the rest of theirs are as they were.
@@ -273,8 +310,9 @@ spec fn State.has_deleted_with(self, before: State, person: Name) -> Bool {
   }
 }
 
-// Ends a person's introductions, and forgets them. Returns how many introductions that ended.
-pub fn State.remove(edit self, person: Name, rests_until: Moment) -> Size {
+// Ends a person's introductions, and forgets all but their rests. Returns how many introductions
+// that ended.
+pub fn State.remove(edit self, person: Name, now: Moment, rests_until: Moment) -> Size {
   spec was_valid = (old self).is_valid()
 
   claim succeeds
@@ -328,9 +366,10 @@ pub fn State.remove(edit self, person: Name, rests_until: Moment) -> Size {
 
   numbers = @lines.all_live_numbers(person)
   @end_each(person, numbers, rests_until)
+  own = @people.remove(person)
+  @kept_rests.keep(own, @lines.of_person(person), now)
   @lines.forget(person)
   @mail.forget(person)
-  @people.remove(person)
   numbers.size
 }
 
@@ -360,8 +399,8 @@ pub fn State.come_back(
     }
   }
 
-  _ = @remove(person, rests_until)
-  @enroll(name, own, key, secret)
+  _ = @remove(person, now, rests_until)
+  @enroll(name, own, key, secret, now)
 }
 
 fn State.animals_at(self, home: Name) -> List<Name> {
@@ -660,4 +699,13 @@ pub fn State.clear_message(edit self, person: Name, id: Int, now: Moment) {
   @mail.clear(@lines, person, id, now)
 }
 
-pub fn State.delete_expired_messages(edit self, now: Moment) { @mail.delete_expired(@lines, now) }
+// ## What expires
+
+pub fn State.may_have_expired(self, now: Moment) -> Bool {
+  @mail.may_have_expired(now) or @kept_rests.has_expired(now)
+}
+
+pub fn State.delete_expired(edit self, now: Moment) {
+  if @mail.may_have_expired(now) { @mail.delete_expired(@lines, now) }
+  @kept_rests.delete_expired(now)
+}

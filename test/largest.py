@@ -295,3 +295,6 @@ with relay("removal"):
     Client(sign_in, "ERR denied")
     assert desk().listing("UNREAD") == []
     assert desk().listing("USAGE")[0] == f"{person(0)} live=0 resting=1 free={POOL - 1}"
+    with timed(f"enroll them again, with {POOL} rests"):
+        in_bulk([f"ENROLL {person(POOL)} {own_number(POOL)}"])
+    assert desk().listing("USAGE")[0] == f"{person(POOL)} live=0 resting={POOL} free=0"
