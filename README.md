@@ -172,7 +172,9 @@ means to one person, so an introduction has two.
 - A number that was live or resting for someone still means the same animal and the same person to
   them, except that an adopter's live number may follow its animal to a new home. A line that ends
   begins a rest, and a rest ends early only if the same two people take it up for the same animal.
-  Somebody new of the same name doesn't count. A removed person's own lines go with them.
+  Somebody new of the same name doesn't count.
+- A removed person's own lines go with them, but each that was live or resting is kept as a rest for
+  their own number. No change shortens a kept rest, or makes it one for another person or animal.
 - Each message is held by someone whose line on its number is about the same animal and leads to its
   writer. The one exception is an adopter's that says `former`.
 - A new message has an id that its recipient has never had.
@@ -184,10 +186,13 @@ an old folder its secret. The compiler checks that nothing else saves a change. 
 given the folder's own secret is only tested.
 
 **Of each command:**
-- Enrolling or rekeying sets one person's number and key, and changes nobody's lines or messages.
-  A name has one owner at a time, and only an enrolled person can be introduced to an animal or
-  given one. A newly enrolled person has no lines or messages, and their ids start again. They can't
-  take up a number that's resting for someone who knew an earlier person of that name.
+- Enrolling or rekeying sets one person's number and key. It gives them each rest that's kept for
+  that number and isn't over, unless they hold its stand-in, and changes no other line. It adds no
+  message, and deletes only ones of theirs that have expired.
+- A name has one owner at a time, and only an enrolled person can be introduced to an animal or
+  given one. A newly enrolled person has no messages, and no lines but those rests, and their ids
+  start again. They can't take up a number that's resting for someone who knew an earlier person of
+  that name.
 - A removal is accepted exactly when the person is enrolled and has no animal, and otherwise changes
   nothing. It deletes their number, key, lines and messages. Each live line that led to them rests,
   and its messages are deleted. No other line or message changes, so no introduction between two
@@ -264,8 +269,9 @@ first three proved rules, in separate code. That it never refuses a fair change 
 ## What's only tested
 - That signing in, messages and changes give no number away. Two relays whose people have different
   numbers play the same random histories, guesses included, and have to send the same to every
-  connection. `ADD`, `ENROLL` and `REKEY` do tell a coordinator that a number is in use, and what
-  people choose to say or write is passed on unchanged.
+  connection. `ADD`, `ENROLL` and `REKEY` do tell a coordinator that a number is in use, and the
+  rests that come with one show that it was a removed person's. What people choose to say or write
+  is passed on unchanged.
 - That no log or file has a message's words or their plain hash, and that whatever is kept that
   changes with the words also changes with the secret. The simulated relay has a fake cipher, so
   test/largest.py searches the built one's folder too.
@@ -292,8 +298,9 @@ first three proved rules, in separate code. That it never refuses a fair change 
   that's signed out, a change that's undone and a `TEXT` that's saved along with a `CUT`.
 - That a confirmed introduction, move, ending, rekeying, removal, message or clearing survives
   crashes and disk faults, and that all of a move, an ending or a removal is saved together.
-- That a folder from before removals opens, and keeps its rests. slow/full_folder.py frees a place
-  in one that has 100,000 people, and is run by hand.
+- That a kept rest lasts no longer than it should, and is then deleted.
+- That a folder from before removals or kept rests opens, and keeps its rests. slow/full_folder.py
+  frees a place in one that has 100,000 people, and is run by hand.
 - Which changes work on a full disk, which is a simulated one.
 
 ## The code

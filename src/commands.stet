@@ -96,6 +96,7 @@ pub fn apply(
   claim if succeeds { state.never_reuses_ids(old state) }
   claim if was_valid and (old state).has_no_leftovers() and succeeds { state.has_no_leftovers() }
   claim if succeeds { state.keeps_serials(old state) }
+  claim (old state).kept_rests.spares(state.kept_rests, now)
 
   // Only a removal takes anybody's own lines or ids away.
   claim every person: Name {
@@ -104,6 +105,9 @@ pub fn apply(
 
   // At the very end of a Moment's range, adding to one doesn't move it.
   claim if was_valid and succeeds and now < now + rest { (old state).spares_strangers(state, now) }
+  claim if was_valid and succeeds and now < now + rest {
+    state.keeps_rests_of_the_removed(old state, now)
+  }
 
   reply: Text = match change {
     :add(number) => {

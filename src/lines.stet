@@ -38,7 +38,7 @@ pub type Lines {
   pub readonly rows: store.Table<(Name, StandIn), Line> = store.Table(),
   // Those who were enrolled before there were serials have no row, and their serial is 0.
   serials: store.Table<Name, Serial> = store.Table(),
-  last_serial: Int = 0,
+  pub readonly last_serial: Int = 0,
 }
 
 pub Lines is store.Tables { may edit }
@@ -185,10 +185,15 @@ pub spec fn Lines.differs_only_in_rows(self, before: Lines) -> Bool {
   identical(self, Lines { ..before, rows: @rows })
 }
 
-// Nobody has a serial that's still to be given out, and no line rests for one.
+// This number is live or resting for this person.
+pub spec fn Lines.holds(self, person: Name, number: StandIn, now: Moment) -> Bool {
+  @rows.row((person, number)) is some(line) and (line.rests_until is not some(end) or now < end)
+}
+
+// Nobody has a serial that's negative or still to be given out, and no line rests for a later one.
 pub spec fn Lines.counts_serials(self) -> Bool {
   0 <= @last_serial
-    and every person: Name { @serial_of(person) <= @last_serial }
+    and every person: Name { 0 <= @serial_of(person) <= @last_serial }
     and every person: Name, number: StandIn {
       @rows.row((person, number)) is not some(line)
         or line.rests_until is none

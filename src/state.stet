@@ -73,6 +73,8 @@ pub State is saved_state.Stored {
       proved require if before.has_sound_mail() { after.never_reuses_ids(before) }
       proved require if before.is_valid() and before.has_no_leftovers() { after.has_no_leftovers() }
       proved require after.keeps_serials(before)
+      proved require before.kept_rests.spares(after.kept_rests, tx.now)
+      proved require if before.is_valid() { after.keeps_rests_of_the_removed(before, tx.now) }
     }
   }
 }
@@ -112,9 +114,60 @@ pub spec fn State.keeps_serials(self, before: State) -> Bool {
   }
 }
 
-// Nothing is waiting for the next person to be enrolled, whatever their name is.
+// Each number that was live or resting for a person who has been removed now rests for their own
+// number, for no shorter a time and for nobody else.
+pub spec fn State.keeps_rests_of_the_removed(self, before: State, now: Moment) -> Bool {
+  every person: Name, number: StandIn {
+    if @has_removed(before, person)
+        and before.people.number_of(person) is some(own)
+        and before.lines.rows.row((person, number)) is some(was) {
+      match was.rests_until {
+        none => @kept_rests.row(own, number) is some(rest)
+          and now < rest.until
+          and rest.covers(Line {
+            ..was,
+            rests_until: now,
+            other_serial: before.lines.serial_of(was.other),
+          })
+        some(end) => end <= now or (@kept_rests.row(own, number) is some(rest) and rest.covers(was))
+      }
+    }
+  }
+}
+
+// This person has each rest that's kept for that own number, unless it's over or they held its
+// stand-in already. Every other line is as it was.
+spec fn State.has_taken_on(self, before: State, name: Name, own: KeyedNumber, now: Moment) -> Bool {
+  every person: Name, number: StandIn {
+    if person == name and before.is_due(name, own, number, now) {
+      @lines.rows.row((person, number))
+        == before.kept_rests.row(own, number).map(rest => rest.line())
+    } else {
+      @lines.rows.row((person, number)) == before.lines.rows.row((person, number))
+    }
+  }
+}
+
+spec fn State.is_due(self, name: Name, own: KeyedNumber, number: StandIn, now: Moment) -> Bool {
+  @kept_rests.row(own, number) is some(rest)
+    and now < rest.until
+    and not @lines.holds(name, number, now)
+}
+
+// Nobody has a new message, and only this person has lost any, whose rests were over.
+spec fn State.loses_only_expired(self, before: State, name: Name, now: Moment) -> Bool {
+  @mail.has_only_lost(before.mail) and every person: Name, id: Int {
+    if before.mail.row(person, id) is some(was) and @mail.row(person, id) is none {
+      person == name and not was.is_kept(before.lines, person, now)
+    }
+  }
+}
+
+// Nothing is waiting for the next person to be enrolled by any name.
 pub spec fn State.has_no_leftovers(self) -> Bool {
-  @lines.counts_serials() and every person: Name { @people.has(person) or @has_nothing(person) }
+  @lines.counts_serials()
+    and @kept_rests.counts_serials(@lines.last_serial)
+    and every person: Name { @people.has(person) or @has_nothing(person) }
 }
 
 // This person has no line, no animal and no count of ids.
@@ -230,12 +283,16 @@ pub fn State.enroll(
     not (old @people).has(name) and @people.has_given(old @people, name, credentials)
   }
 
-  claim identical(self, State { ..old self, people: @people, lines: @lines })
-  claim identical(@lines.rows, old @lines.rows) and @lines.keeps_serials_but(old @lines, name)
+  claim identical(self, State { ..old self, people: @people, lines: @lines, mail: @mail })
+  claim @lines.keeps_serials_but(old @lines, name) and @loses_only_expired(old self, name, now)
+  claim if succeeds { @has_taken_on(old self, name, credentials.number, now) }
+  claim if fails { identical(self, old self) }
+  claim if (old self).is_valid() { @is_valid() }
+  claim if (old self).has_sound_mail() { @has_sound_mail() }
 
-  // They get nothing from an earlier person of that name, and no number rests for them.
+  // They get nothing from an earlier person of that name, and nobody's number rests for them.
   claim if (old self).has_no_leftovers() and succeeds {
-    @has_no_leftovers() and @has_nothing(name) and @lines.is_stranger(name)
+    @has_no_leftovers() and (old self).has_nothing(name) and @lines.is_stranger(name)
   }
 
   claim if (old self).has_no_leftovers() and (old self).has_sound_mail() and succeeds {
@@ -256,6 +313,16 @@ pub fn State.rekey(
   secret: Secret,
   now: Moment,
 ) {
+  spec credentials = Credentials { number: number.keyed(secret), key }
+
+  claim if (old @people).has(name) and (old self).is_unused(number, secret) { succeeds }
+  claim if succeeds { @people.has_given(old @people, name, credentials) }
+  claim identical(self, State { ..old self, people: @people, lines: @lines, mail: @mail })
+  claim @lines.differs_only_in_rows(old @lines) and @loses_only_expired(old self, name, now)
+  claim if succeeds { @has_taken_on(old self, name, credentials.number, now) }
+  claim if (old self).is_valid() { @is_valid() }
+  claim if (old self).has_sound_mail() { @has_sound_mail() }
+
   @set_credentials(name, number, key, secret)
   @take_on_rests(name, number.keyed(secret), now)
 }
@@ -280,7 +347,27 @@ pub fn State.set_credentials(
 
 // The rests stay kept as well, since the number may pass on again before they're over.
 fn State.take_on_rests(edit self, person: Name, own: KeyedNumber, now: Moment) {
-  for (number, rest) in @kept_rests.of(own) {
+  claim identical(self, State { ..old self, lines: @lines, mail: @mail })
+  claim @lines.differs_only_in_rows(old @lines) and @has_taken_on(old self, person, own, now)
+  claim @loses_only_expired(old self, person, now)
+  claim if (old self).has_sound_mail() { @has_sound_mail() }
+
+  rests = @kept_rests.of(own)
+  for at, (number, rest) in rests {
+    invariant @lines.differs_only_in_rows(old @lines)
+    invariant @loses_only_expired(old self, person, now)
+    invariant if (old self).has_sound_mail() { @has_sound_mail() }
+    invariant every anyone: Name, n: StandIn {
+      if anyone == person
+          and (old self).is_due(person, own, n, now)
+          and @kept_rests.row(own, n) is some(due)
+          and rests[..at].has((n, due)) {
+        @lines.rows.row((anyone, n)) == due.line()
+      } else {
+        @lines.rows.row((anyone, n)) == (old @lines.rows).row((anyone, n))
+      }
+    }
+
     // The new rest would otherwise revive any messages that have only just expired on that number.
     if @lines.take_on(person, number, rest.line(), now) { @mail.delete_on(person, number) }
   }
@@ -320,7 +407,8 @@ pub fn State.remove(edit self, person: Name, now: Moment, rests_until: Moment) -
       and every animal: Name { (old @animals).row(animal)?.home != person })
 
   claim if fails { identical(self, old self) }
-  claim identical(self, State { ..old self, people: @people, lines: @lines, mail: @mail })
+  claim identical(@animals, old @animals) and @fingerprint == old @fingerprint
+  claim @are_plain_hashes_erased == old @are_plain_hashes_erased
   claim @lines.keeps_serials_but(old @lines, person) and @mail.keeps_ids_but(old @mail, person)
   claim if succeeds {
     @people.has_lost(old @people, person) and @has_nothing(person)
@@ -344,6 +432,20 @@ pub fn State.remove(edit self, person: Name, now: Moment, rests_until: Moment) -
     every other: Name, id: Int {
       if other != person and (old @mail).row(other, id) is some(was) and was.from is :former {
         @mail.row(other, id) == was
+      }
+    }
+  }
+
+  // Their own lines go on resting for their own number.
+  claim (old @kept_rests).spares(@kept_rests, now)
+  claim if was_valid and now < rests_until { @keeps_rests_of_the_removed(old self, now) }
+  claim if was_valid
+      and now < rests_until
+      and succeeds
+      and (old @people).number_of(person) is some(own) {
+    every number: StandIn {
+      if (old @lines.rows).row((person, number)) is some(was) and was.rests_until is none {
+        @kept_rests.row(own, number) is some(rest) and rests_until <= rest.until
       }
     }
   }
@@ -374,7 +476,8 @@ pub fn State.remove(edit self, person: Name, now: Moment, rests_until: Moment) -
 }
 
 // Somebody who is removed, and enrolled again with their own number under any name, finds that each
-// number which was live or resting for them is resting. Nothing calls this: `stet prove` proves it.
+// number which was live or resting for them is resting, and for nobody new. Nothing calls this:
+// `stet prove` proves it.
 pub fn State.come_back(
   edit self,
   person: Name,
@@ -388,13 +491,16 @@ pub fn State.come_back(
   require now < rests_until
 
   claim if (old self).is_valid()
+      and (old self).has_no_leftovers()
       and (old @people).number_of(person) == own.keyed(secret)
       and succeeds {
     every number: StandIn {
       if (old @lines.rows).row((person, number)) is some(was)
           and now < (was.rests_until else rests_until) {
-        @lines.rows.row((name, number))?.rests_until is some(end)
+        @lines.rows.row((name, number)) is some(line)
+          and line.rests_until is some(end)
           and (was.rests_until else rests_until) <= end
+          and (line.other_serial < 0 or (line.other == was.other and line.animal == was.animal))
       }
     }
   }
