@@ -1,0 +1,64 @@
+// What the log says of the coordinators' changes, through the real main.
+import server/scenarios { checkpoint, Checkpoint, close, set_disk_fault, wait, write_bytes }
+import ./clients { Clients, own_number }
+import ./scene { send, token, with_relay }
+
+with scenarios
+
+// Rex is at di's, and ann is introduced to him.
+fn set_up() -> Clients {
+  clients = Clients.new(own_number)
+  expect send("desk", "PLACE rex di\nINTRODUCE ann rex") == "OK\nOK +15550100"
+  clients
+}
+
+fn trail(since: Checkpoint) -> List<Text> {
+  since.log_lines().filter(line => line.contains("cora") or line.contains("dana"))
+}
+
+test "a rekeying or a move adds one line to the log, with no number, key or token" {
+  with_relay(() => {
+    _ = set_up()
+    since = checkpoint()
+    key = send("desk", "REKEY di +19998887777").strip_prefix("OK ") else panic("no key")
+    expect send("desk", "MOVE rex ed\nMOVE rex ed") == "OK 1\nann kept +15550100\nOK 0"
+    expect send("desk", "REKEY zed +19998886666\nMOVE rex zed") == "ERR no_person\nERR no_person"
+    expect send("desk", "REKEY ann +19998887777\nREKEY ann 5") == "ERR taken\nERR bad"
+    expect since.log_lines() == [
+      "coordinator cora sent REKEY di and got OK",
+      "coordinator cora sent MOVE rex ed and got OK",
+      "coordinator cora sent MOVE rex ed and got OK",
+    ]
+
+    for hidden in ["9998887777", "9998886666", key, token] { expect not since.was_logged(hidden) }
+  })
+}
+
+test "a rekeying or a move that gets ERR down is logged, since it may have been saved" {
+  with_relay(() => {
+    _ = set_up()
+    since = checkpoint()
+    set_disk_fault(each(:full, :error))
+    expect send("desk", "REKEY di +19998887777") == "ERR down"
+    expect send("desk", "MOVE rex ed") == "ERR down"
+    expect trail(since) == [
+      "coordinator cora sent REKEY di and got ERR down",
+      "coordinator cora sent MOVE rex ed and got ERR down",
+    ]
+
+    expect not since.was_logged("9998887777")
+  })
+}
+
+test "the log names the coordinator who sent it, even if they leave before it's saved" {
+  with_relay(["COORDINATORS=cora:{token},dana:another-long-test-token"], () => {
+    _ = set_up()
+    since = checkpoint()
+    expect send("other", "COORDINATOR another-long-test-token") == "OK"
+    set_disk_fault(:slow(3s))
+    expect write_bytes("other", "MOVE rex ed\n", 1s).bytes() == ""
+    close("other")
+    wait(1m)
+    expect trail(since) == ["coordinator dana sent MOVE rex ed and got OK"]
+  })
+}
