@@ -103,6 +103,20 @@ pub fn apply(
     change == :remove(person) or not state.has_removed(old state, person)
   }
 
+  // No other change lets a key read a message that it couldn't read before, so no other is logged.
+  claim if was_valid
+      and (old state).has_sound_mail()
+      and (old state).has_no_leftovers()
+      and succeeds
+      and change is not :rekey(_, _) | :move(_, _) {
+    every person: Name, id: Int {
+      if state.mail.row(person, id) is some(message) {
+        (old state).mail.row(person, id) == message
+          and state.people.key_of(person) == (old state).people.key_of(person)
+      }
+    }
+  }
+
   // At the very end of a Moment's range, adding to one doesn't move it.
   claim if was_valid and succeeds and now < now + rest { (old state).spares_strangers(state, now) }
   claim if was_valid and succeeds and now < now + rest {

@@ -1,6 +1,8 @@
 // What the log says of the coordinators' changes, through the real main.
 import server/scenarios { checkpoint, Checkpoint, close, set_disk_fault, wait, write_bytes }
+import ./call_model { Exchange, Step }
 import ./clients { Clients, own_number }
+import ./model { people }
 import ./scene { send, token, with_relay }
 
 with scenarios
@@ -60,5 +62,25 @@ test "the log names the coordinator who sent it, even if they leave before it's 
     close("other")
     wait(1m)
     expect trail(since) == ["coordinator dana sent MOVE rex ed and got OK"]
+  })
+}
+
+test "on random histories, the log has each rekeying and move that was accepted, and no more" (
+  _run: u32,
+) {
+  with_relay(() => {
+    var clients = Clients.new(own_number), exchange = Exchange.new()
+    var steps = people.map(person => Step { connection: person, line: "PHONE {person} 1" })
+    for line in ["PLACE rex di", "PLACE kit ed"] { steps.push(Step { connection: "desk", line }) }
+
+    for n in 0..80 {
+      step = copy (steps.get(n) else exchange.random_step("phone-{n}"))
+      _ = exchange.play([step])
+      since = checkpoint()
+      reply = clients.take_together([step]).get("desk") else ""
+      is_due = step.line.words().first() is some("REKEY" | "MOVE") and reply.starts_with("OK")
+      expect since.log_lines()
+        == if is_due { ["coordinator cora sent {step.line} and got OK"] } else { [] }
+    }
   })
 }
