@@ -18,8 +18,10 @@
    any call but that unanswered one.
 10. Neither a wrong secret nor a crash during the first start loses anything that was confirmed.
 11. What I write is shown only to the other party of that introduction: never to a home that the
-    animal has since moved from, to anyone who's given the number later, or to a coordinator. But a
-    move leaves alone the messages that a discharge kept, even if that name has been placed again.
+    animal has since moved from, or to anyone who's given the number later. But a move leaves alone
+    the messages that a discharge kept, even if that name has been placed again. And coordinators
+    have to be trusted: no coordinator's request shows a message's words, but a coordinator can sign
+    in with any key that they've handed out.
 12. A confirmed message is there exactly once, through moves and crashes, until it's cleared or is
     deleted by an ending, a move, its recipient's removal, the end of its number's rest or that
     number's being taken up again.
@@ -30,6 +32,8 @@
 15. A removal happens wholly or not at all, and ends no introduction between two other people.
 16. If I'm removed and enrolled again with my own number, my old numbers reach no stranger until
     their rests are over, even after a crash.
+17. Each `REKEY` or `MOVE` that gets `OK` or `ERR down` adds one line to the log, with the
+    coordinator's name, the command and the names in it, and never an own number, a key or a token.
 
 ## Other rules
 - A call is lines of text between phones that connect straight to the relay, so that no gateway has
@@ -62,6 +66,8 @@
 - A coordinator who is silent for ten minutes is disconnected. A phone may be silent for ever.
 - A phone may stop reading for ever too. Once it's far behind, its own requests wait until it reads.
 - Every coordinator may do everything, but is never shown a person's number.
+- A `REKEY` or a `MOVE` is logged just before its reply, so one that's saved and then cut off by a
+  crash may have no line. The log also drops lines if whatever reads it falls a megabyte behind.
 - A coordinator can test a guess at a number. `ADD` and `ENROLL` refuse one that's enrolled, and
   `REKEY` accepts it only for its owner, which shows whose it is. A removed person's shows by the
   rests that it brings, until those are over.

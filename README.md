@@ -136,7 +136,16 @@ takes the place of its `CUT`. Any client may get `BYE full` or `BYE too_long`.
 
 `OK` means that the message is saved. `MAIL` goes only to a phone that's signed in and isn't far
 behind, so a phone should ask for its `INBOX` when it signs in. Each person's ids count from 1, and
-are never reused. Messages outlast a `REKEY`, and no coordinator is shown their words.
+are never reused. Messages outlast a `REKEY`.
+
+**Coordinators hand out the keys, so they have to be trusted.** No coordinator's request shows a
+message's words, but a coordinator can sign in with any key that they've handed out. They can get
+such a key by a `REKEY`, or bring a home's messages to one by a `MOVE`. So each of those that gets
+`OK` or `ERR down` adds a line to the log, which is standard error. It never has an own number, a
+key or a token. Signing in with a key from `ENROLL` isn't logged.
+
+    coordinator cora sent REKEY fay and got OK
+    coordinator cora sent MOVE rex gus and got ERR down
 
 A `TEXT` gets `ERR bad` for words that `SAY` would refuse or that are over 500 bytes. It then gets
 `ERR not_in_service`, `ERR resting` or `ERR moved`, as `DIAL` does. It gets `ERR full` if its
@@ -216,7 +225,9 @@ given the folder's own secret is only tested.
 
 **Of messages.** These say where the words go, and nothing about how well they're encrypted.
 - Only a phone with its person's present key leaves, reads or clears any, and that changes
-  nothing but messages. But a coordinator can get such a key by a `REKEY`, and read them with it.
+  nothing but messages. But a coordinator knows each key that they've handed out.
+- No coordinator's change but a `REKEY` or a `MOVE` lets any key read a message that it couldn't
+  read before. That those two are logged, and what the line says, is only tested.
 - Leaving one adds just that one, for the person at the other end of the writer's live line. When
   it's refused as `full`, and its time, are only tested.
 - An inbox has only that person's messages, and none whose number's rest is over. That it has all of
@@ -313,8 +324,8 @@ folder to it. kept_rests.stet holds removed people's rests, and expiry.stet dele
 messages when their time is over. privacy.stet is only proofs.
 
 The plain models are in model.tests and call_model.tests, and calls.tests, races.tests and
-privacy.tests run the real main by them. stalls.tests has phones that stop reading, and folder.tests
-starts on old_folder/, which the relay wrote before it had a secret. messages.tests does the same
+privacy.tests run the real main by them. trail.tests reads the log, stalls.tests has phones that
+stop reading, and folder.tests starts on old_folder/, which the relay wrote before it had a secret. messages.tests does the same
 with folder_before_messages/, and removals.tests with folder_before_removals/ and
 folder_before_kept_rests/. test/largest.py runs the built relay at its limits, and test/stalled.py
 tries to use up its connections.

@@ -9,12 +9,12 @@ import ./state { database }
 import ./switchboard { Board }
 import ./wire { Outcome }
 
-pub fn serve(edit connection: listener.Connection, rest: Rest, secret: Secret) {
+pub fn serve(edit connection: listener.Connection, name: Str, rest: Rest, secret: Secret) {
   wire.send_line(edit connection, "OK")
   loop {
     connection.mark_idle()
     line = connection.read_line(wire.max_line_size)
-    reply = respond(line, rest, secret) catch reason {
+    reply = respond(name, line, rest, secret) catch reason {
       // The client may be speaking another protocol, so its later lines mustn't run as commands.
       if reason is :unknown { return wire.send_line(edit connection, wire.refused(reason)) }
       wire.refused(reason)
@@ -24,14 +24,14 @@ pub fn serve(edit connection: listener.Connection, rest: Rest, secret: Secret) {
   }
 }
 
-fn respond(line: [u8], rest: Rest, secret: Secret) -> Text {
+fn respond(name: Str, line: [u8], rest: Rest, secret: Secret) -> Text {
   match commands.parse(wire.decode(line)) {
     :query(query) => commands.answer(database.state(), query, Clock.now())
-    :change(change) => save(change, rest, secret)
+    :change(change) => save(name, change, rest, secret)
   }
 }
 
-fn save(change: commands.Change, rest: Rest, secret: Secret) -> Text {
+fn save(name: Str, change: commands.Change, rest: Rest, secret: Secret) -> Text {
   outcome = database.change(rules.no_caller(), (state, tx) => {
     // These are how a coordinator stops calls or a lost phone, so they may use the reserve.
     if change is :end(_, _) | :discharge(_) | :rekey(_, _) { tx.allow_when_full() }
@@ -42,10 +42,23 @@ fn save(change: commands.Change, rest: Rest, secret: Secret) -> Text {
   }
 
   // Even a change that failed may have been saved.
+  log_change(name, change, is_confirmed: outcome.reply.starts_with("OK"))
   switchboard.change((board, tx, saved) => {
     board.review_all(edit tx, saved)
     if outcome.delivery is some(delivery) { board.announce(edit tx, saved, delivery) }
   })
 
   outcome.reply
+}
+
+// A coordinator could use either of these to read somebody's messages.
+fn log_change(name: Str, change: commands.Change, is_confirmed: Bool) {
+  request: LogLine = match change {
+    :rekey(person, _) => "REKEY {person}"
+    :move(animal, to) => "MOVE {animal} {to}"
+    else => return
+  }
+
+  reply: LogLine = if is_confirmed { "OK" } else { "ERR down" }
+  Log.line("coordinator {name} sent {request} and got {reply}")
 }

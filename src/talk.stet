@@ -22,7 +22,7 @@ pub const options: listener.Options = listener.Options {
   queues_new_callers: false,        // Signing in is cheap, however much earlier sessions have done.
 }
 
-type Client = coordinator | phone(person: Name, key: KeyDigest)
+type Client = coordinator(name: Text) | phone(person: Name, key: KeyDigest)
 
 pub fn handle_connection(
   edit connection: listener.Connection,
@@ -39,7 +39,7 @@ pub fn handle_connection(
   }
 
   match client {
-    :coordinator => coordinator.serve(edit connection, rest, secret)
+    :coordinator(name) => coordinator.serve(edit connection, name, rest, secret)
     :phone(person, key) => phone.serve(edit connection, person, key, ring_time, cipher)
   }
 }
@@ -47,7 +47,7 @@ pub fn handle_connection(
 fn sign_in(socket: net.Conn, line: [u8], coordinators: config.Tokens, secret: Secret) -> Client {
   match wire.decode(line).words().list() {
     ["COORDINATOR", token] => match auth_throttle.verify_token_text(socket, token, coordinators) {
-      :valid(_) => :coordinator
+      :valid(name) => :coordinator(name)
       :invalid => fail Refusal.denied
       :try_later => fail Refusal.down
     }
