@@ -1,4 +1,5 @@
 // What people type, and how slowly, through the real main.
+import sim
 import server/scenarios { checkpoint, close, send_sigterm, wait, write_bytes }
 import ./clients { Clients, own_number }
 import ./scene { receive, send, sign_in_coordinator, with_relay }
@@ -62,5 +63,71 @@ test "a sign-in and a coordinator's line have 30 seconds, even if they keep comi
     expect type_in(connection, each("", "5")) == ""
     wait(2.5s)
     expect type_in(connection, "") == "(closed)"
+  })
+}
+
+// Ann sends these bytes in pieces, which may cut a character or a line's end in two. Between them
+// she pauses, and hears di. Returns her replies.
+fn type_slowly(bytes: [u8]) -> Text {
+  var at = 0, replies = ""
+  while at < bytes.size {
+    end = min(
+      at + sim.one_of([1, 2, 9, bytes.size / 2 + 1, max(bytes.size - at - 1, 1)]),
+      bytes.size,
+    )
+    replies.add(type_in("ann", bytes[at..end]))
+    at = end
+    wait(sim.one_of([0s, 0s, 31s, 11m]), jumps: 2)
+    if Sim.below(4) == 0 {
+      expect type_in("di", "SAY hm\n").ends_with("OK\n") and receive("ann") == "HEAR hm"
+    }
+  }
+
+  replies
+}
+
+test "no words end a call, whatever their bytes are and however they arrive" (drawn: List<u8>) {
+  with_call(() => {
+    words = sim.one_of([drawn.filter(byte => byte is not '\n' | '\r'), copy "café 🐈".bytes])
+    line = concat([sim.one_of(["SAY ", "TEXT +15550100 "]), words.first_items(500)])
+    ending = sim.one_of(["\n", "\r\n"])
+
+    // It's answered just as it is when it comes all at once.
+    reply = type_in("ann", concat([line, "\n"]))
+    expect reply == "ERR bad\n" or (reply == "OK\n" and line.utf8() is not none)
+    notice = receive("di")
+    expect (notice == "") == (reply == "ERR bad\n")
+    expect type_slowly(concat([line, ending[..ending.size - 1]])) == ""
+    expect type_in("ann", "\n") == reply and receive("di") == notice
+    expect send("ann", "SAY bye") == "OK" and receive("di") == "HEAR bye"
+  })
+}
+
+test "a phone's line has room for 4,096 bytes and its end, however it's cut" {
+  with_call(() => {
+    (line, cut) = ("SAY {"w".repeat(4_092)}{each("\n", "\r\n")}", each(0, 2_000, 4_096))
+    expect type_in("ann", line[..cut]) == "" and type_in("ann", line[cut..line.size - 1]) == ""
+    expect type_in("ann", "\nHANGUP +15550101\n" + line[..cut]) == "OK\nERR no_call\n"
+    expect receive("di") == "HEAR {line[4..4_096]}"
+    expect type_in("ann", line[cut..4_096] + each("ww", "w\n", "\r\r\n"))
+      == "BYE too_long\n(closed)"
+  })
+}
+
+test "half of a line is never carried out, and holds up neither a sign-out nor a shutdown" {
+  with_call(() => {
+    expect type_in("ann", "SAY Is Rex go") == ""
+    match each(0..3) {
+      0 => close("ann")
+      1 => expect send("desk", "REKEY ann +15559777").starts_with("OK")
+        and receive("ann") == "BYE signed_out"
+      else => {
+        since = checkpoint()
+        send_sigterm()
+        expect since.exit_codes() == [0] and checkpoint().at - since.at < 5_000
+      }
+    }
+
+    expect not receive("di").contains("HEAR")
   })
 }
