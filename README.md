@@ -63,7 +63,8 @@ Open three connections, as with `nc 127.0.0.1 7000`. The keys that you get will 
 ## The protocol
 A request is a line of up to 4,096 bytes, and the first one signs in. The reply is `OK …` or
 `ERR word` (src/refusal.stet explains the words), and a listing is `OK n` followed by n lines. A
-failed sign-in, or a line that isn't a command, closes the connection.
+failed sign-in, or a line that isn't a command, closes the connection. So does a line that isn't
+UTF-8, unless it's a phone's and begins with `SAY ` or `TEXT `, which just gets `ERR bad`.
 
 A number is `+` and 7 to 15 digits. A name is up to 64 lower-case letters and hyphens, with no
 digits, so that it can't carry a number. There's room for 1,000 stand-ins, 100,000 people and

@@ -22,7 +22,10 @@ const max_id_size = 18
 pub type Command = calls(Request) | messages(messages.Request)
 pub type Request = lines | dial(StandIn) | answer(StandIn) | say(Text) | hang_up(StandIn?)
 
-pub fn parse(line: Str) -> Command {
+pub fn parse(bytes: [u8]) -> Command {
+  // Words from a terminal that's set to another encoding are a slip, and not another protocol.
+  has_words = bytes.starts_with("SAY ") or bytes.starts_with("TEXT ")
+  line = if has_words { bytes.utf8() else fail Refusal.bad } else { wire.decode(bytes) }
   if line.strip_prefix("SAY ") is some(words) { return :calls(:say(speech(words))) }
   if line.strip_prefix("TEXT ") is some(arguments) {
     (number, rest) = arguments.cut(' ')
@@ -104,7 +107,7 @@ fn converse(
       () => shared_state.read(Board, board => board.has_news(session)),
     ) else continue
 
-    command = parse(wire.decode(line)) catch reason {
+    command = parse(line) catch reason {
       wire.send_line(edit connection, wire.refused(reason))
       if reason is :unknown { return }
       continue
