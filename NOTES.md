@@ -63,8 +63,8 @@
   has its own full time, and an answered call has no limit. Missed calls aren't kept.
 - A ring ends within a second after its time and never early, even if neither phone is reading or
   the date is changed. An `ANSWER` that races it either connects both phones or gets `ERR no_call`.
-- A coordinator who is silent for ten minutes is disconnected. A phone may be silent for ever.
-- A phone may stop reading for ever too. Once it's far behind, its own requests wait until it reads.
+- A line that's unfinished when its connection ends is never carried out.
+- A phone may stop reading for ever. Once it's far behind, its own requests wait until it reads.
 - Every coordinator may do everything, but is never shown a person's number.
 - A `REKEY` or a `MOVE` is logged just before its reply, so one that's saved and then cut off by a
   crash may have no line. The log also drops lines if whatever reads it falls a megabyte behind.

@@ -66,6 +66,10 @@ A request is a line of up to 4,096 bytes, and the first one signs in. The reply 
 failed sign-in, or a line that isn't a command, closes the connection. So does a line that isn't
 UTF-8, unless it's a phone's and begins with `SAY ` or `TEXT `, which just gets `ERR bad`.
 
+A sign-in or a coordinator's line has to be finished within 30 seconds of its first byte, or the
+connection is closed with no `BYE`. So is one that's silent for ten minutes. Neither limit applies
+to a signed-in phone, which may take as long as it likes over a line, and gets its notices meanwhile.
+
 A number is `+` and 7 to 15 digits. A name is up to 64 lower-case letters and hyphens, with no
 digits, so that it can't carry a number. There's room for 1,000 stand-ins, 100,000 people and
 100,000 animals. A stand-in can't be removed. The most messages that fit take about 150 MB of
@@ -302,6 +306,8 @@ first three proved rules, in separate code. That it never refuses a fair change 
   histories.
 - Signing in and out, each reply to a phone, and that queued lines reach the right connection. All
   that the running relay sends is compared with a plain model of calls on random histories.
+- That no words end a call, whatever their bytes are and however slowly they come, and that other
+  clients' lines have 30 seconds.
 - That a phone which stops reading keeps its connection while it's signed in, and loses it once it's
   signed out.
 - That clients can act at once. Endings, discharges, moves, rekeyings, removals and a second
@@ -325,7 +331,8 @@ folder to it. kept_rests.stet holds removed people's rests, and expiry.stet dele
 messages when their time is over. privacy.stet is only proofs.
 
 The plain models are in model.tests and call_model.tests, and calls.tests, races.tests and
-privacy.tests run the real main by them. trail.tests reads the log, stalls.tests has phones that
+privacy.tests run the real main by them. trail.tests reads the log, typing.tests sends odd words
+and slow lines, stalls.tests has phones that
 stop reading, and folder.tests starts on old_folder/, which the relay wrote before it had a secret. messages.tests does the same
 with folder_before_messages/, and removals.tests with folder_before_removals/ and
 folder_before_kept_rests/. test/largest.py runs the built relay at its limits, and test/stalled.py

@@ -96,17 +96,13 @@ fn converse(
   // A phone may be silent, or stop reading, for as long as it likes. TCP drops a dead one.
   connection.idle_timeout = forever
   connection.write_timeout = forever
+  var typed = List<u8>()
   loop {
     outbox = shared_state.change(Board, (board, _) => board.take_outbox(session))
       else return wire.send_line(edit connection, "BYE signed_out")
     wire.send(edit connection, outbox)
     connection.mark_idle()
-    line = connection.read_line_or(
-      wire.max_line_size,
-      switchboard.news_for(session.person),
-      () => shared_state.read(Board, board => board.has_news(session)),
-    ) else continue
-
+    line = read_more(edit connection, edit typed, session) else continue
     command = parse(line) catch reason {
       wire.send_line(edit connection, wire.refused(reason))
       if reason is :unknown { return }
@@ -123,6 +119,32 @@ fn converse(
       }
     }
   }
+}
+
+// Waits for news or for more of a line, and returns the line once it's whole. The listener has one
+// time limit for all unfinished lines, so a phone's is taken from it and kept in `typed`.
+fn read_more(
+  edit connection: listener.Connection,
+  edit typed: List<u8>,
+  session: Session,
+) -> List<u8>? {
+  // In a burst, this lets the notice for one line go out before the next is read.
+  if connection.buffered_size() > 0 { _ = tasks.sleep(0s) }
+
+  event = connection.wait_for_input_or(
+    switchboard.news_for(session.person),
+    forever,
+    () => shared_state.read(Board, board => board.has_news(session)),
+  )
+  if event is not :input { return none }
+
+  typed.extend(connection.read_some(connection.buffered().find_or_end('\n') + 1))
+  (start, rest) = typed.cut('\n')
+  line = copy (start.strip_suffix("\r") else start)
+  if line.size > wire.max_line_size { fail listener.EndReason.too_long }
+  if rest is none { return none }
+  typed.clear()
+  line
 }
 
 fn handle_messages(session: Session, key: KeyDigest, request: messages.Request, cipher: Cipher) {

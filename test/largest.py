@@ -159,6 +159,11 @@ def share_one_number(keys):
             adopter.expect(f"SAY {speech}", "OK")
         for (_, foster), speech in zip(calls, speeches):
             assert foster.read() == f"HEAR {speech}"
+    with timed("say a burst of lines, which mustn't put the listener behind"):
+        (adopter, foster), burst = calls[0], speeches[:12]
+        adopter.socket.sendall("".join(f"SAY {speech}\n" for speech in burst).encode())
+        assert [adopter.read() for _ in burst] == ["OK"] * len(burst)
+        assert [foster.read() for _ in burst] == [f"HEAR {speech}" for speech in burst]
     with timed("end one of them"):
         desk().expect(f"END {person(pairs[0][0])} {animal(pairs[0][1])}", "OK")
     assert [phone.read() for phone in calls[0]] == [f"CUT {stand_in(0)}"] * 2
