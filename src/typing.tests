@@ -131,3 +131,37 @@ test "half of a line is never carried out, and holds up neither a sign-out nor a
     expect not receive("di").contains("HEAR")
   })
 }
+
+// ## Which words are refused
+
+test "a tab and the marks of direction are passed on unchanged" {
+  with_call(() => {
+    written = ["שלום\u{200F}", "\u{2068}Rex\u{2069}", "a\tb"]
+    for words in written {
+      expect send("ann", "SAY {words}\nTEXT +15550100 {words}") == "OK\nOK"
+      expect type_in("di", "") == "HEAR {words}\nMAIL +15550100 rex\n"
+    }
+
+    rows = send("di", "INBOX").lines()
+    expect rows.size == 4
+    for i, words in written { expect rows[i + 1].ends_with("Z {words}") }
+  })
+}
+
+test "words that show nothing, or that could begin a new line, are refused" {
+  with_call(() => {
+    for words in [
+      "\u{200F}",
+      "\t",
+      " \u{2068}\t\u{2069}",
+      "a\rb",
+      "a\u{1B}b",
+      "a\u{85}b",
+      "a\u{2028}b",
+    ] {
+      expect send("ann", "SAY {words}\nTEXT +15550100 {words}") == "ERR bad\nERR bad"
+    }
+
+    expect receive("di") == ""
+  })
+}
