@@ -23,6 +23,9 @@ pub type Command = calls(Request) | messages(messages.Request)
 pub type Request = lines | dial(StandIn) | answer(StandIn) | say(Text) | hang_up(StandIn?)
 
 pub fn parse(bytes: [u8]) -> Command {
+  claim if succeeds and result is :calls(:say(words)) { stays_on_its_line(words) }
+  claim if succeeds and result is :messages(:text(_, words)) { stays_on_its_line(words) }
+
   // Words from a terminal that's set to another encoding are a slip, and not another protocol.
   has_words = bytes.starts_with("SAY ") or bytes.starts_with("TEXT ")
   line = if has_words { bytes.utf8() else fail Refusal.bad } else { wire.decode(bytes) }
@@ -46,6 +49,13 @@ pub fn parse(bytes: [u8]) -> Command {
     ["LINES" | "INBOX" | "DIAL" | "ANSWER" | "SAY" | "HANGUP" | "TEXT" | "CLEAR", ..] =>
       fail Refusal.bad
     else => fail Refusal.unknown
+  }
+}
+
+// These have no line break, and no control character but the tab, such as one that moves a cursor.
+spec fn stays_on_its_line(words: Str) -> Bool {
+  every c in words.chars {
+    Int(c) is not 0x00..=0x08 | 0x0A..=0x1F | 0x7F..=0x9F | 0x2028 | 0x2029
   }
 }
 
