@@ -34,6 +34,7 @@
     their rests are over, even after a crash.
 17. Each `REKEY` or `MOVE` that gets `OK` or `ERR down` adds one line to the log, with the
     coordinator's name, the command and the names in it, and never an own number, a key or a token.
+18. Nothing that I say or write can pass for a line from the relay.
 
 ## Other rules
 - A call is lines of text between phones that connect straight to the relay, so that no gateway has

@@ -123,6 +123,14 @@ small reserve lasts, and other changes get `ERR down`. NOTES.md has two exceptio
 | `INBOX` | Lists its first 100 messages, as `id number animal from time words`. | |
 | `CLEAR id` | Deletes one, or else gets `ERR no_message`. An id is 1 to 18 digits. | |
 
+`SAY` and `TEXT` pass words on unchanged, or else give `ERR bad`. They refuse words that:
+- aren't UTF-8.
+- have a control character other than the tab (U+0000 to U+001F, and U+007F to U+009F), a line or
+  paragraph separator (U+2028, U+2029), or one of the private characters U+10FE80 to U+10FEFF.
+- have nothing but blanks and marks of direction. The blanks are the tab, Unicode's spaces, U+200B
+  to U+200D, U+2060 and U+FEFF. The marks are U+061C, U+200E, U+200F, U+202A to U+202E and U+2066 to
+  U+2069.
+
 Give `HANGUP` its number. A bare one that's sent just as the other side hangs up can decline the
 next caller.
 
@@ -267,6 +275,10 @@ queue of output. They leave out requests about messages, and what a reply says.
   already true of it and of the other end of its call. That this check follows each coordinator's
   change is only tested, and so is that a removed person's partner then stays signed in and gets
   `CUT`.
+
+**Of words.** No `SAY` or `TEXT` is accepted with a line break in its words, or any control
+character but the tab. That all other words are accepted, apart from those listed above, is only
+tested, on every character.
 
 **Of people's own numbers.** If anyone's number were swapped for an unused one, a signed-in phone's
 request would still send the same to every phone. So would checking a phone against the saved data,

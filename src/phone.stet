@@ -61,8 +61,14 @@ spec fn stays_on_its_line(words: Str) -> Bool {
 
 // With a control character, such as CR, words could pass for a notice from the relay.
 fn speech(words: Str) -> Str {
-  if words.is_blank() or words.chars.any(c => c.is_unsafe_to_print()) { fail Refusal.bad }
+  if words.chars.any(c => c.is_unsafe_to_print() and not is_tab_or_mark(c)) { fail Refusal.bad }
+  if words.chars.all(c => is_tab_or_mark(c) or "{c}".is_blank()) { fail Refusal.bad }
   words
+}
+
+// A mark of direction can reorder only what follows it on its line, and words always come last.
+fn is_tab_or_mark(c: Char) -> Bool {
+  Int(c) is 0x09 | 0x061C | 0x200E | 0x200F | 0x202A..=0x202E | 0x2066..=0x2069
 }
 
 // However the connection ends, even in a panic, this signs its phone out.
