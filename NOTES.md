@@ -62,8 +62,9 @@
   reading, it's disconnected after a second, with no `BYE`.
 - A call rings until it's answered, either side hangs up or its time is up. Each `DIAL` that rings
   has its own full time, and an answered call has no limit. Missed calls aren't kept.
-- A ring ends within a second after its time and never early, even if neither phone is reading or
-  the date is changed. An `ANSWER` that races it either connects both phones or gets `ERR no_call`.
+- A ring ends within a second after its time and never early, even if neither phone is reading, the
+  date is changed or coordinators' queries are running. An `ANSWER` that races it either connects
+  both phones or gets `ERR no_call`.
 - A line that's unfinished when its connection ends is never carried out.
 - A phone may stop reading for ever. Once it's far behind, its own requests wait until it reads.
 - Every coordinator may do everything, but is never shown a person's number.

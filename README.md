@@ -90,6 +90,9 @@ memory, and the largest move of them briefly takes 200 MB more.
 | `LINES name` | Lists what a person holds, as in `+15550100 foster rex ann live`, or with `resting` and until when. |
 | `UNREAD` | Lists the 100 live numbers whose messages have waited longest, as `person number animal count time`. Ties go by name, and then by number. |
 
+Each of `POOL`, `USAGE`, `LINES` and `UNREAD` answers as of one moment, while calls and changes go
+on. With 1,800,000 introductions, a `USAGE` takes about 0.7 s.
+
 In a move, each adopter keeps their number if it's free for the new home. The others are taken in
 the order of their old numbers, and each gets the lowest number that's then free for both. So an
 introduction can end as `exhausted` though another way of sharing out the numbers would have
@@ -318,6 +321,8 @@ first three proved rules, in separate code. That it never refuses a fair change 
   histories.
 - Signing in and out, each reply to a phone, and that queued lines reach the right connection. All
   that the running relay sends is compared with a plain model of calls on random histories.
+- That no query delays a ring. test/late_rings.py sends each from 200 coordinators at once.
+  slow/late_ring.py sends ten `USAGE`s at 1,800,000 introductions, and is run by hand.
 - That no words end a call, whatever their bytes are and however slowly they come, and that other
   clients' lines have 30 seconds.
 - That a phone which stops reading keeps its connection while it's signed in, and loses it once it's
@@ -343,9 +348,8 @@ folder to it. kept_rests.stet holds removed people's rests, and expiry.stet dele
 messages when their time is over. privacy.stet is only proofs.
 
 The plain models are in model.tests and call_model.tests, and calls.tests, races.tests and
-privacy.tests run the real main by them. trail.tests reads the log, typing.tests sends odd words
-and slow lines, stalls.tests has phones that
-stop reading, and folder.tests starts on old_folder/, which the relay wrote before it had a secret. messages.tests does the same
-with folder_before_messages/, and removals.tests with folder_before_removals/ and
-folder_before_kept_rests/. test/largest.py runs the built relay at its limits, and test/stalled.py
-tries to use up its connections.
+privacy.tests run the real main by them. trail.tests reads the log, typing.tests sends odd words and
+slow lines, stalls.tests has phones that stop reading, and folder.tests starts on old_folder/, which
+the relay wrote before it had a secret. messages.tests does the same with folder_before_messages/,
+and removals.tests with folder_before_removals/ and folder_before_kept_rests/. test/largest.py runs
+the built relay at its limits, and test/stalled.py tries to use up its connections.

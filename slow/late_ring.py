@@ -75,7 +75,7 @@ def time_a_ring(sign_ins):
 
     listings = {tuple(desk.read() for _ in range(101)) for desk in desks}
     assert len(listings) == 1 and listings.pop()[0] == "OK 100"
-    print(f"the ring took {seconds:.2f} s, and the reports {time.monotonic() - dialed_at - 1.95:.2f} s")
+    print(f"the ring ended at {seconds:.2f} s, the reports at {time.monotonic() - dialed_at:.2f} s")
     return seconds
 
 

@@ -1,9 +1,11 @@
 // A coordinator's connection, once it has signed in. A change is confirmed only when it's on disk.
+import cores
 import error
 import server/listener
 import server/rules
 import ./commands
 import ./lines { Rest }
+import ./refusal { Refusal }
 import ./secret { Secret }
 import ./state { database }
 import ./switchboard { Board }
@@ -26,9 +28,15 @@ pub fn serve(edit connection: listener.Connection, name: Str, rest: Rest, secret
 
 fn respond(name: Str, line: [u8], rest: Rest, secret: Secret) -> Text {
   match commands.parse(wire.decode(line)) {
-    :query(query) => commands.answer(database.state(), query, Clock.now())
+    :query(query) => answer(query)
     :change(change) => save(name, change, rest, secret)
   }
+}
+
+// A query may go through every row, so it works on a snapshot while calls and changes go on.
+fn answer(query: commands.Query) -> Text {
+  (state, now) = (database.state(), Clock.now())
+  cores.compute(() => commands.answer(state, query, now)) else fail Refusal.down
 }
 
 fn save(name: Str, change: commands.Change, rest: Rest, secret: Secret) -> Text {
