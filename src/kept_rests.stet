@@ -115,10 +115,7 @@ pub fn KeptRests.keep(edit self, own: KeyedNumber, lines: [(StandIn, Line)], now
   claim (old self).spares(self, now) and @has_kept(own, lines, now)
   claim @adds_only(old self, lines)
 
-  for at, (number, line) in lines {
-    invariant (old self).spares(self, now) and @has_kept(own, lines[..at], now)
-    invariant @adds_only(old self, lines)
-
+  for (number, line) in lines {
     Line { side, other, other_serial, animal, rests_until } = line
     if rests_until is some(until) and now < until {
       @add(own, number, KeptRest { side, other, other_serial, animal, until }, now)

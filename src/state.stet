@@ -354,9 +354,6 @@ fn State.take_on_rests(edit self, person: Name, own: KeyedNumber, now: Moment) {
 
   rests = @kept_rests.of(own)
   for at, (number, rest) in rests {
-    invariant @lines.differs_only_in_rows(old @lines)
-    invariant @loses_only_expired(old self, person, now)
-    invariant if (old self).has_sound_mail() { @has_sound_mail() }
     invariant every anyone: Name, n: StandIn {
       if anyone == person
           and (old self).is_due(person, own, n, now)
