@@ -68,7 +68,8 @@ UTF-8, unless it's a phone's and begins with `SAY ` or `TEXT `, which just gets 
 
 A sign-in or a coordinator's line has to be finished within 30 seconds of its first byte, or the
 connection is closed with no `BYE`. So is one that's silent for ten minutes. Neither limit applies
-to a signed-in phone, which may take as long as it likes over a line, and gets its notices meanwhile.
+to a signed-in phone, which may take as long as it likes over a line, and gets its notices
+meanwhile.
 
 A number is `+` and 7 to 15 digits. A name is up to 64 lower-case letters and hyphens, with no
 digits, so that it can't carry a number. There's room for 1,000 stand-ins, 100,000 people and
@@ -199,12 +200,13 @@ means to one person, so an introduction has two.
   begins a rest, and a rest ends early only if the same two people take it up for the same animal.
   Somebody new of the same name doesn't count.
 - A removed person's own lines go with them, but each that was live or resting is kept as a rest for
-  their own number. No change shortens a kept rest, or makes it one for another person or animal.
+  their own number. No change shortens a kept rest, or lets it be taken up for another person or
+  animal.
 - Each message is held by someone whose line on its number is about the same animal and leads to its
   writer. The one exception is an adopter's that says `former`.
 - A new message has an id that its recipient has never had.
 - Only someone who is enrolled holds a line, a message or an animal. A removed person's name can
-  still appear in other people's lines and messages.
+  still appear in other people's lines and messages, and in kept rests.
 
 **No stand-in is an enrolled person's own number.** Each command keeps that true, and so does giving
 an old folder its secret. The compiler checks that nothing else saves a change. That they're all

@@ -176,7 +176,7 @@ test "others lose a removed person's messages on live numbers, and keep those on
 
 // ## Whoever has the name next
 
-test "a removed person's name and number are free at once, and bring nothing with them" {
+test "a removed person's name and number are free at once, and bring no key or message" {
   with_rescue(rescue => {
     text("fay", "+15550100", "f")
     run(["REMOVE ann"])
@@ -339,7 +339,7 @@ test "a former home that's enrolled again can take up its own rests" {
   })
 }
 
-test "where two owners of a number left rests on one stand-in, the later counts, and isn't taken up" {
+test "if two owners of a number leave rests on one stand-in, the later counts and isn't taken up" {
   with_kit(_ => {
     run(["REMOVE ann"])
     move_clock(day)

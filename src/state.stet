@@ -289,6 +289,7 @@ pub fn State.enroll(
   claim if fails { identical(self, old self) }
   claim if (old self).is_valid() { @is_valid() }
   claim if (old self).has_sound_mail() { @has_sound_mail() }
+  claim if (old self).hides_own_numbers(secret) { @hides_own_numbers(secret) }
 
   // They get nothing from an earlier person of that name, and nobody's number rests for them.
   claim if (old self).has_no_leftovers() and succeeds {
@@ -322,6 +323,7 @@ pub fn State.rekey(
   claim if succeeds { @has_taken_on(old self, name, credentials.number, now) }
   claim if (old self).is_valid() { @is_valid() }
   claim if (old self).has_sound_mail() { @has_sound_mail() }
+  claim if (old self).hides_own_numbers(secret) { @hides_own_numbers(secret) }
 
   @set_credentials(name, number, key, secret)
   @take_on_rests(name, number.keyed(secret), now)
