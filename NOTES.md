@@ -1,10 +1,5 @@
 # Notes
 
-## Open questions about the spec
-- Someone who is given a removed person's own number by `REKEY` takes on no rest for a stand-in that
-  they already hold, as the ticket says. If their own rest on it ends first, it's free for them from
-  then, though the removed person's would have gone on. Should it last until the later of the two?
-
 ## Rules that must always hold
 1. I never have two live introductions on the same stand-in number.
 2. The number that I was given reaches the person I was introduced to, and their calls reach me.
@@ -104,6 +99,8 @@
 - A removed person's rests stay with their own number even after someone has taken them on, so each
   person who is given it in time gets them. A `REKEY` to another number leaves a person the rests
   that they've taken on, and leaves none with the number that they give up.
+- Someone who is given a removed person's own number keeps their own rest on a stand-in, even if the
+  removed person's would end later.
 - If two removed owners of one number leave rests on the same stand-in, the one that ends later
   counts. If they were for different people or animals, nobody can take it up before then.
 - A rest that's kept for an own number is deleted about a second after it's over, or when the disk
