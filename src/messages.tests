@@ -5,63 +5,22 @@ import server/scenarios {
   checkpoint, close, count_writes_containing, day, kill, main_host, move_clock, power_loss,
   remove_file, send_sigterm, write_bytes, write_file, set_disk_fault, start, stored_rows, wait,
 }
-import ./scene {
-  is_time, receive, send, set_free_bytes, sign_in_coordinator, with_relay, without_times,
-}
+import ./rescue { everyone, give_key, Rescue, run, text, with_rescue }
+import ./scene { ask, is_time, receive, send, set_free_bytes, with_relay }
 
 with scenarios
 
-const everyone: List<Text> = ["ann", "fay", "bo", "cy", "gus"]
+// Ann gets +15550100, and bo +15550101.
+const introductions: [Str] = ["INTRODUCE ann rex", "INTRODUCE bo rex"]
 
-// The line that each person's phone signs in with.
-type Rescue { sign_ins: Map<Text, Text> = Map() }
-
-// Rex is at fay's. Ann is introduced to him on +15550100, and bo on +15550101. Everyone is signed
-// in on a connection with their own name.
-fn with_rescue(scenario: fn(Rescue)) {
-  with_relay(() => {
-    var rescue = Rescue {}
-    sign_in_coordinator("desk")
-    for i, person in everyone {
-      key = send("desk", "ENROLL {person} +1555900{i + 1}").trim_prefix("OK ")
-      rescue.sign_ins[person] = "PHONE +1555900{i + 1} {key}"
-      expect send(person, rescue.sign_ins[person]) == "OK"
-    }
-
-    run([
-      "ADD +15550100", "ADD +15550101", "PLACE rex fay", "INTRODUCE ann rex", "INTRODUCE bo rex",
-    ])
-    scenario(rescue)
-  })
-}
-
-// Sends requests from the desk that all have to succeed.
-fn run(requests: [Str]) {
-  for request in requests { expect send("desk", request).starts_with("OK") }
-}
-
-// Starts the relay after a crash, and signs everyone in again.
-fn Rescue.start_again(self) {
-  start([])
-  for connection in everyone + ["desk"] { _ = receive(connection) }  // It finds that it's closed.
-  sign_in_coordinator("desk")
-  for person, sign_in in @sign_ins { expect send(person, sign_in) == "OK" }
-}
-
-// The rows of a listing, with TIME for each time. It passes over any notices that came first.
+// The rows of a listing, as `ask` gives them.
 fn listing(connection: Str, request: Str) -> List<Text> {
-  _ = receive(connection)
-  lines = send(connection, request).lines()
+  lines = ask(connection, request).lines()
   expect lines[0] == "OK {lines.size - 1}"
-  lines[1..].map(row => without_times(row))
+  lines[1..].map(row => "{row}")
 }
 
 fn inbox(person: Str) -> List<Text> { listing(person, "INBOX") }
-
-fn text(person: Str, number: Str, words: Str) {
-  _ = receive(person)
-  expect send(person, "TEXT {number} {words}") == "OK"
-}
 
 // ## Sending and reading
 
@@ -73,24 +32,24 @@ fn is_in_a_file(bytes: [u8]) -> Bool {
 }
 
 test "messages wait for a phone that's off, through a crash, and no file or log gives them away" {
-  with_rescue(rescue => {
+  with_rescue(introductions, rescue => {
     since = checkpoint()
     close("fay")
     text("ann", "+15550100", "Is Rex good with cats?")
-    text("bo", "+15550101", "Ring me on +15559003")
+    text("bo", "+15550101", "Ring me on +15559002")
     kill()
     rescue.start_again()
 
     expect inbox("fay") == [
       "1 +15550100 rex adopter TIME Is Rex good with cats?",
-      "2 +15550101 rex adopter TIME Ring me on +15559003",
+      "2 +15550101 rex adopter TIME Ring me on +15559002",
     ]
     expect send("fay", "INBOX") == send("fay", "INBOX")
     expect inbox("ann") == []
     expect listing("desk", "UNREAD") == ["fay +15550100 rex 1 TIME", "fay +15550101 rex 1 TIME"]
 
-    expect is_in_a_file(sha256.sha256(rescue.sign_ins["bo"].last_bytes(32)))  // The search works.
-    for words in ["Is Rex good with cats?", "Ring me on +15559003", "+15559003"] {
+    expect is_in_a_file(sha256.sha256(rescue.key_of("bo")))  // The search works.
+    for words in ["Is Rex good with cats?", "Ring me on +15559002", "+15559002"] {
       expect count_writes_containing(words) == 0 and since.places_reached(words) == []
       expect not is_in_a_file(sha256.sha256(words))
     }
@@ -98,7 +57,7 @@ test "messages wait for a phone that's off, through a crash, and no file or log 
 }
 
 test "the words are kept as they were written" {
-  with_rescue(_ => {
+  with_rescue(introductions, _ => {
     expect send("fay", "TEXT +15550100  two  spaces 🐈 \nTEXT +15550100 {"é".repeat(250)}")
       == "OK\nOK"
     expect inbox("ann") == [
@@ -109,7 +68,7 @@ test "the words are kept as they were written" {
 }
 
 test "a malformed request is refused before its number is looked up" {
-  with_rescue(_ => {
+  with_rescue(introductions, _ => {
     for number in ["+15550100", "+15550101"] {
       for words in ["", " ", "   ", " hi\rMAIL", " {"w".repeat(501)}", " {"é".repeat(251)}"] {
         expect send("ann", "TEXT {number}{words}") == "ERR bad"
@@ -126,7 +85,7 @@ test "a malformed request is refused before its number is looked up" {
 }
 
 test "a person has room for twenty messages on each number" {
-  with_rescue(_ => {
+  with_rescue(introductions, _ => {
     for _ in 0..20 { text("ann", "+15550100", "w".repeat(500)) }
     expect send("ann", "TEXT +15550100 more") == "ERR full"
     text("bo", "+15550101", "hi")
@@ -140,7 +99,7 @@ test "a person has room for twenty messages on each number" {
 }
 
 test "a message doesn't disturb a call, only its owner can clear it, and its id isn't reused" {
-  with_rescue(rescue => {
+  with_rescue(introductions, rescue => {
     expect send("bo", "DIAL +15550101") == "OK"
     expect send("fay", "ANSWER +15550101") == "RING +15550101 rex\nOK"
     text("ann", "+15550100", "one")
@@ -155,15 +114,15 @@ test "a message doesn't disturb a call, only its owner can clear it, and its id 
     kill()
     rescue.start_again()
     text("ann", "+15550100", "two")
-    key = send("desk", "REKEY fay +15559002").trim_prefix("OK ")
+    sign_in = give_key("REKEY", "fay", "+15559004")
     expect receive("fay") == "MAIL +15550100 rex\nBYE signed_out"
-    expect send("new", "PHONE +15559002 {key}") == "OK"
+    expect send("new", sign_in) == "OK"
     expect inbox("new") == ["2 +15550100 rex adopter TIME two"]
   })
 }
 
 test "an id is 1 to 18 digits" {
-  with_rescue(_ => {
+  with_rescue(introductions, _ => {
     text("fay", "+15550100", "hi")
     expect receive("ann") == "MAIL +15550100 rex"
     for id in ["", "+1", "-1", "1.0", "1 1", "1_0", "0".repeat(18) + "1"] {
@@ -176,7 +135,7 @@ test "an id is 1 to 18 digits" {
 }
 
 test "a phone that's far behind isn't told of a message, which waits for it all the same" {
-  with_rescue(_ => {
+  with_rescue(introductions, _ => {
     expect send("bo", "DIAL +15550101") == "OK"
     expect send("fay", "ANSWER +15550101").ends_with("OK")
     while send("bo", "SAY {"w".repeat(4_000)}") != "ERR busy" {}
@@ -187,7 +146,7 @@ test "a phone that's far behind isn't told of a message, which waits for it all 
 }
 
 test "an inbox lists the first hundred" {
-  with_rescue(_ => {
+  with_rescue(introductions, _ => {
     for i, animal in ["a", "b", "c", "d", "e", "f"] {
       run(["ADD +1555020{i}", "PLACE {animal} fay", "INTRODUCE ann {animal}"])
       expect send("ann", "TEXT +1555020{i} hi\n".repeat(20).trim_end()).count("OK") == 20
@@ -203,7 +162,7 @@ test "an inbox lists the first hundred" {
 // ## Endings
 
 test "an ending deletes both people's messages on that number, for good" {
-  with_rescue(_ => {
+  with_rescue(introductions, _ => {
     text("ann", "+15550100", "a")
     text("fay", "+15550100", "f")
     text("bo", "+15550101", "b")
@@ -220,7 +179,7 @@ test "an ending deletes both people's messages on that number, for good" {
 }
 
 test "asking for an introduction again deletes nothing" {
-  with_rescue(_ => {
+  with_rescue(introductions, _ => {
     text("ann", "+15550100", "a")
     run(["INTRODUCE ann rex"])
     expect inbox("fay") == ["1 +15550100 rex adopter TIME a"]
@@ -228,7 +187,7 @@ test "asking for an introduction again deletes nothing" {
 }
 
 test "after a discharge, messages stay until their number's rest is over or it's taken up again" {
-  with_rescue(_ => {
+  with_rescue(introductions, _ => {
     text("fay", "+15550100", "Rex has found a home")
     text("fay", "+15550101", "Rex has found a home")
     text("ann", "+15550100", "Any news?")
@@ -251,8 +210,8 @@ test "after a discharge, messages stay until their number's rest is over or it's
 fn count_saved() -> Int { stored_rows().count(row => row.value.contains("left_at")) }
 
 test "an expired message leaves the store, and setting the clock back doesn't revive it" {
-  with_rescue(rescue => {
-    run(["PLACE tom gus", "INTRODUCE cy tom"])
+  with_rescue(introductions, rescue => {
+    run(["INTRODUCE cy tom"])
     text("ann", "+15550100", "a")
     text("cy", "+15550100", "c")
     run(["DISCHARGE rex"])
@@ -274,7 +233,7 @@ test "an expired message leaves the store, and setting the clock back doesn't re
 }
 
 test "an expired message is hidden while the disk fails, and is removed once it works" {
-  with_rescue(_ => {
+  with_rescue(introductions, _ => {
     text("ann", "+15550100", "a")
     run(["DISCHARGE rex"])
     set_disk_fault(:full)
@@ -290,9 +249,8 @@ test "an expired message is hidden while the disk fails, and is removed once it 
 
 // ## Moves
 
-// Gus has tom, and has +15550100 for cy. Everyone has left a message.
+// Gus has +15550100 for cy. Everyone has left a message.
 fn fill_both_homes() {
-  run(["PLACE tom gus"])
   expect send("desk", "INTRODUCE cy tom") == "OK +15550100"
   text("cy", "+15550100", "c")
   text("ann", "+15550100", "a")
@@ -307,7 +265,7 @@ fn times(person: Str) -> List<Text> {
 }
 
 test "messages follow an animal to its new home, and back" {
-  with_rescue(_ => {
+  with_rescue(introductions, _ => {
     run(["ADD +15550102"])
     fill_both_homes()
     left_at = times("gus") + times("fay")
@@ -331,7 +289,7 @@ test "messages follow an animal to its new home, and back" {
 }
 
 test "if a move ends an introduction, only its adopter keeps their messages, for the rest" {
-  with_rescue(_ => {
+  with_rescue(introductions, _ => {
     fill_both_homes()
     expect send("desk", "MOVE rex gus") == "OK 2\nbo kept +15550101\nann ended exhausted"
     expect receive("gus") == "MAIL +15550101 rex"
@@ -349,7 +307,7 @@ test "if a move ends an introduction, only its adopter keeps their messages, for
 }
 
 test "an adopter who takes the animal in isn't passed their own messages" {
-  with_rescue(_ => {
+  with_rescue(introductions, _ => {
     fill_both_homes()
     expect send("desk", "MOVE rex ann") == "OK 2\nbo kept +15550101\nann ended own_animal"
     expect inbox("ann")
@@ -359,7 +317,7 @@ test "an adopter who takes the animal in isn't passed their own messages" {
 }
 
 test "a move that takes up a resting number deletes what was left on it" {
-  with_rescue(_ => {
+  with_rescue(introductions, _ => {
     text("ann", "+15550100", "old")
     run(["DISCHARGE rex", "PLACE rex gus"])
     move_clock(day)
@@ -382,8 +340,8 @@ test "a move that takes up a resting number deletes what was left on it" {
 
 // ## Saving
 
-// The relay from before there were messages made this, by the requests in `with_rescue`. The zeros
-// that padded state.0 have been cut off.
+// The relay from before there were messages made this, with ann and bo introduced to rex. The
+// zeros that padded state.0 have been cut off.
 const earlier_folder: [(Str, [u8])] = embed "folder_before_messages/"
 
 fn earlier_rescue() -> Rescue {
@@ -424,7 +382,7 @@ test "a folder from before messages opens, and when its disk fills they can be r
 }
 
 test "on a full disk, full inboxes don't stop an ending, a discharge or their own expiry" {
-  with_rescue(_ => {
+  with_rescue(introductions, _ => {
     run(["ADD +15550102", "INTRODUCE cy rex"])
     for i, adopter in ["ann", "bo", "cy"] {
       for writer in [adopter, "fay"] {
@@ -436,7 +394,7 @@ test "on a full disk, full inboxes don't stop an ending, a discharge or their ow
     set_free_bytes(0)
     expect send("desk", "MOVE rex gus") == "ERR down"
     expect send("desk", "END cy rex\nDISCHARGE rex") == "OK\nOK 2"
-    expect everyone.map(person => inbox(person).size) == [20, 40, 20, 0, 0]
+    expect everyone.map(person => inbox(person).size) == [20, 20, 0, 40, 0]
     move_clock(day * 30)
     wait(2s)
     expect count_saved() == 0
@@ -445,7 +403,7 @@ test "on a full disk, full inboxes don't stop an ending, a discharge or their ow
 
 // The store lets any small change that removes more rows than it adds use its reserve (NOTES.md).
 test "an introduction that deletes messages works on a full disk" {
-  with_rescue(_ => {
+  with_rescue(introductions, _ => {
     text("ann", "+15550100", "a")
     run(["DISCHARGE rex", "PLACE rex fay"])
     set_free_bytes(0)
@@ -454,7 +412,7 @@ test "an introduction that deletes messages works on a full disk" {
 }
 
 test "whatever fails, messages change whole or not at all, and a confirmed change is kept" {
-  with_rescue(rescue => {
+  with_rescue(introductions, rescue => {
     text("ann", "+15550100", "a")
     text("fay", "+15550100", "f")
     for person in ["ann", "fay"] { _ = receive(person) }
@@ -482,7 +440,7 @@ test "whatever fails, messages change whole or not at all, and a confirmed chang
 
 // The order of the lines that one phone is sent isn't fixed here (NOTES.md).
 test "a message that races the end of its call's introduction is wholly before it or wholly after" {
-  with_rescue(_ => {
+  with_rescue(introductions, _ => {
     expect send("ann", "DIAL +15550100") == "OK"
     expect send("fay", "ANSWER +15550100").ends_with("OK")
     expect receive("ann") == "ANSWERED +15550100"
@@ -508,7 +466,7 @@ test "a message that races the end of its call's introduction is wholly before i
 }
 
 test "a message isn't refused for an ending or a rekeying until that has been saved" {
-  with_rescue(_ => {
+  with_rescue(introductions, _ => {
     (change, reply) =
       each(("END ann rex", "ERR resting"), ("REKEY ann +15559001", "BYE signed_out"))
     set_disk_fault(:slow(3s))

@@ -3,72 +3,28 @@ import server/scenarios {
   close, day, kill, move_clock, power_loss, remove_file, send_sigterm, set_disk_fault, start,
   stored_rows, wait, write_bytes, write_file,
 }
-import ./scene { receive, send, set_free_bytes, sign_in_coordinator, with_relay, without_times }
+import ./rescue { give_key, Rescue, run, text, with_rescue }
+import ./scene { ask, receive, send, set_free_bytes, sign_in_coordinator, with_relay }
 
 with scenarios
 
-const everyone: List<Text> = ["ann", "bo", "cy", "fay", "gus"]
+// Ann gets +15550100 for rex and +15550101 for tom, and bo gets +15550101.
+const introductions: [Str] = ["INTRODUCE ann rex", "INTRODUCE bo rex", "INTRODUCE ann tom"]
 
-// The line that each person's phone signs in with.
-type Rescue { sign_ins: Map<Text, Text> = Map() }
-
-// Rex is at fay's, and tom is at gus's. Ann is introduced to rex on +15550100 and to tom on
-// +15550101, and bo to rex on +15550101. Everyone is signed in on a connection with their own name.
-fn with_rescue(scenario: fn(Rescue)) {
-  with_relay(() => {
-    var rescue = Rescue {}
-    sign_in_coordinator("desk")
-    for i, person in everyone {
-      rescue.sign_ins[person] = enroll(person, "+1555900{i + 1}", person)
-    }
-
-    run([
-      "ADD +15550100", "ADD +15550101", "PLACE rex fay", "PLACE tom gus", "INTRODUCE ann rex",
-      "INTRODUCE bo rex", "INTRODUCE ann tom",
-    ])
-    scenario(rescue)
-  })
-}
-
-// Enrolls a person and signs them in on this connection. Returns the line that did that.
-fn enroll(person: Str, number: Str, connection: Str) -> Text {
-  sign_in = "PHONE {number} {send("desk", "ENROLL {person} {number}").trim_prefix("OK ")}"
-  expect send(connection, sign_in) == "OK"
-  sign_in
-}
-
-// Sends requests from the desk that all have to succeed.
-fn run(requests: [Str]) {
-  for request in requests { expect send("desk", request).starts_with("OK") }
-}
-
-// Starts the relay after a crash, and signs in everyone but ann.
-fn Rescue.start_again(self) {
-  start([])
-  for connection in everyone + ["desk"] { _ = receive(connection) }  // It finds that it's closed.
-  sign_in_coordinator("desk")
-  for person in everyone[1..] { expect send(person, @sign_ins[person]) == "OK" }
-}
-
-// The reply, with TIME for each time. It passes over any notices that came first.
-fn ask(connection: Str, request: Str) -> Text {
-  _ = receive(connection)
-  send(connection, request).lines().map(line => without_times(line)).join("\n")
-}
-
-fn text(person: Str, number: Str, words: Str) {
-  expect ask(person, "TEXT {number} {words}") == "OK"
+// Enrolls a person, and signs them in on this connection.
+fn enroll(person: Str, number: Str, connection: Str) {
+  expect send(connection, give_key("ENROLL", person, number)) == "OK"
 }
 
 // ## What a removal does
 
 test "a removed person's phone is signed out for good, and their numbers rest for the others" {
-  with_rescue(rescue => {
+  with_rescue(introductions, rescue => {
     expect send("desk", "REMOVE ann") == "OK 2"
     expect receive("ann") == "BYE signed_out"
     if each(false, true) {
       kill()
-      rescue.start_again()
+      rescue.start_again(except: ["ann"])
     }
 
     expect send("again", rescue.sign_ins["ann"]) == "ERR denied"
@@ -96,7 +52,7 @@ test "a removed person's phone is signed out for good, and their numbers rest fo
 }
 
 test "a removed person's call is cut, and its other end is free" {
-  with_rescue(rescue => {
+  with_rescue(introductions, rescue => {
     // Which of the two phones signed in first makes no difference.
     if each(false, true) {
       for connection in ["other", "ann"] {
@@ -118,7 +74,7 @@ test "a removed person's call is cut, and its other end is free" {
 }
 
 test "a removal leaves other people's call alone" {
-  with_rescue(_ => {
+  with_rescue(introductions, _ => {
     expect send("bo", "DIAL +15550101") == "OK"
     expect send("fay", "ANSWER +15550101") == "RING +15550101 rex\nOK"
     run(["REMOVE ann"])
@@ -128,7 +84,7 @@ test "a removal leaves other people's call alone" {
 }
 
 test "a removal that's refused changes nothing" {
-  with_rescue(_ => {
+  with_rescue(introductions, _ => {
     for request in ["REMOVE", "REMOVE Ann", "REMOVE ann bo"] {
       expect send("desk", request) == "ERR bad"
     }
@@ -145,7 +101,7 @@ test "a removal that's refused changes nothing" {
 }
 
 test "removing a former home leaves its adopters their messages and their introductions" {
-  with_rescue(_ => {
+  with_rescue(introductions, _ => {
     text("fay", "+15550100", "Saturday?")
     expect send("desk", "MOVE rex cy") == "OK 2\nann kept +15550100\nbo kept +15550101"
     expect send("desk", "REMOVE fay") == "OK 0"
@@ -155,7 +111,7 @@ test "removing a former home leaves its adopters their messages and their introd
 }
 
 test "others lose a removed person's messages on live numbers, and keep those on resting ones" {
-  with_rescue(_ => {
+  with_rescue(introductions, _ => {
     text("ann", "+15550100", "a")
     text("bo", "+15550101", "b")
     text("fay", "+15550100", "f")
@@ -177,14 +133,13 @@ test "others lose a removed person's messages on live numbers, and keep those on
 // ## Whoever has the name next
 
 test "a removed person's name and number are free at once, and bring no key or message" {
-  with_rescue(rescue => {
+  with_rescue(introductions, rescue => {
     text("fay", "+15550100", "f")
     run(["REMOVE ann"])
-    _ = enroll("ann", "+15559008", "new")
-    _ = enroll("di", "+15559001", "di")
+    enroll("ann", "+15559008", "new")
+    enroll("di", "+15559001", "di")
     for number in ["+15559001", "+15559008"] {
-      old_key = rescue.sign_ins["ann"].last_bytes(32)
-      expect send("old{number}", "PHONE {number} {old_key}") == "ERR denied"
+      expect send("old{number}", "PHONE {number} {rescue.key_of("ann")}") == "ERR denied"
     }
 
     expect send("desk", "LINES ann") == "OK 0" and send("new", "INBOX") == "OK 0"
@@ -195,15 +150,15 @@ test "a removed person's name and number are free at once, and bring no key or m
 }
 
 test "a new adopter of the same name can't take up a number that rests for the old one's home" {
-  with_rescue(rescue => {
+  with_rescue(introductions, rescue => {
     if each(false, true) { run(["END ann rex"]) }
     run(["REMOVE ann"])
     if each(false, true) {
       kill()
-      rescue.start_again()
+      rescue.start_again(except: ["ann"])
     }
 
-    _ = enroll("ann", each("+15559001", "+15559008"), "new")
+    enroll("ann", each("+15559001", "+15559008"), "new")
     expect send("desk", "INTRODUCE ann rex") == "ERR exhausted"
     expect send("desk", "ADD +15550102\nINTRODUCE ann rex") == "OK\nOK +15550102"
     expect send("fay", "DIAL +15550100") == "ERR resting"
@@ -214,9 +169,9 @@ test "a new adopter of the same name can't take up a number that rests for the o
 }
 
 test "a move doesn't give a new adopter of the same name a number that rests at a former home" {
-  with_rescue(_ => {
+  with_rescue(introductions, _ => {
     run(["MOVE rex cy", "REMOVE ann"])
-    _ = enroll("ann", "+15559008", "new")
+    enroll("ann", "+15559008", "new")
     run(["DISCHARGE rex", "ENROLL di +15559009", "PLACE rex di"])
     expect send("desk", "INTRODUCE ann rex") == "OK +15550100"
     expect send("desk", "MOVE rex fay") == "OK 1\nann ended exhausted"
@@ -225,10 +180,10 @@ test "a move doesn't give a new adopter of the same name a number that rests at 
 }
 
 test "a new home of the same name can't take up a number that rests for the old one's adopter" {
-  with_rescue(_ => {
+  with_rescue(introductions, _ => {
     text("fay", "+15550101", "f")
     run(["DISCHARGE rex", "REMOVE fay"])
-    _ = enroll("fay", "+15559008", "new")
+    enroll("fay", "+15559008", "new")
     expect send("desk", "PLACE rex fay\nINTRODUCE ann rex") == "OK\nERR exhausted"
     expect send("desk", "INTRODUCE bo rex") == "OK +15550100"
     expect ask("bo", "INBOX") == "OK 1\n1 +15550101 rex foster TIME f"
@@ -239,10 +194,7 @@ test "a new home of the same name can't take up a number that rests for the old 
 
 // The pool also has +15550102, and kit is at cy's.
 fn with_kit(scenario: fn(Rescue)) {
-  with_rescue(rescue => {
-    run(["ADD +15550102", "PLACE kit cy"])
-    scenario(rescue)
-  })
+  with_rescue(introductions + ["ADD +15550102", "PLACE kit cy"], scenario)
 }
 
 const anns_rests = """
@@ -256,10 +208,10 @@ test "the numbers of someone who is removed and enrolled again go on resting for
     text("fay", "+15550100", "f")
     expect send("desk", "REMOVE ann") == "OK 2"
     kill()
-    rescue.start_again()
+    rescue.start_again(except: ["ann"])
     move_clock(day)
 
-    _ = enroll("ann", "+15559001", "new")
+    enroll("ann", "+15559001", "new")
     expect send("new", "LINES\nINBOX") == "OK 0\nOK 0"
     expect send("new", "DIAL +15550100\nTEXT +15550101 hi") == "ERR resting\nERR resting"
     expect ask("desk", "LINES ann") == anns_rests
@@ -296,10 +248,10 @@ test "nobody takes on a rest that's over" {
 test "a rekeying takes on a removed person's rests, except on numbers that are held already" {
   with_kit(_ => {
     run(["REMOVE ann"])
-    key = send("desk", "REKEY bo +15559001").trim_prefix("OK ")
+    sign_in = give_key("REKEY", "bo", "+15559001")
     expect ask("desk", "LINES bo")
       == "OK 2\n+15550100 adopter rex fay resting TIME\n+15550101 adopter rex fay live"
-    expect send("new", "PHONE +15559001 {key}\nDIAL +15550101") == "OK\nOK"
+    expect send("new", "{sign_in}\nDIAL +15550101") == "OK\nOK"
     expect receive("fay") == "RING +15550101 rex"
   })
 }
@@ -326,9 +278,9 @@ test "a rest that's taken on doesn't revive a message that has just expired" {
     wait(20s)
     expect stored_rows().any(row => row.value.contains("left_at"))
 
-    key = send("desk", "REKEY bo +15559001").trim_prefix("OK ")
+    sign_in = give_key("REKEY", "bo", "+15559001")
     expect ask("desk", "LINES bo") == "OK 1\n+15550101 adopter tom gus resting TIME"
-    expect send("new", "PHONE +15559001 {key}\nINBOX") == "OK\nOK 0"
+    expect send("new", "{sign_in}\nINBOX") == "OK\nOK 0"
   })
 }
 
@@ -353,9 +305,9 @@ test "if two owners of a number leave rests on one stand-in, the later counts an
 
 // ## Saving
 
-// Whether ann can sign in, what the others hold, and who has messages waiting.
-fn Rescue.describe(self, connection: Str) -> Text {
-  [send(connection, @sign_ins["ann"]), ask("desk", "USAGE"), ask("desk", "UNREAD")].join("\n")
+// Whether ann can sign in again, what the others hold, and who has messages waiting.
+fn describe(rescue: Rescue) -> Text {
+  [send("again", rescue.sign_ins["ann"]), ask("desk", "USAGE"), ask("desk", "UNREAD")].join("\n")
 }
 
 // Ann and fay have each left the other a message.
@@ -381,23 +333,23 @@ const after_removal = """
   """
 
 test "whatever fails, a removal happens whole or not at all, and a confirmed one is kept" {
-  with_rescue(rescue => {
+  with_rescue(introductions, rescue => {
     text("ann", "+15550100", "a")
     text("fay", "+15550100", "f")
     reply = simulate(() => send("desk", "REMOVE ann"))
     power_loss()
-    rescue.start_again()
+    rescue.start_again(except: ["ann"])
 
-    found = rescue.describe("again")
+    found = describe(rescue)
     expect found == after_removal or (found == before_removal and not reply.starts_with("OK"))
   })
 }
 
 test "whatever fails, a removal's rests are saved with it, and so is taking them on" {
-  with_rescue(rescue => {
+  with_rescue(introductions, rescue => {
     _ = simulate(() => send("desk", "REMOVE ann\nENROLL ann +15559001"))
     power_loss()
-    rescue.start_again()
+    rescue.start_again(except: ["ann"])
 
     _ = send("desk", "ENROLL ann +15559001")
     is_removed = send("again", rescue.sign_ins["ann"]) == "ERR denied"
@@ -409,7 +361,7 @@ test "whatever fails, a removal's rests are saved with it, and so is taking them
 fn count_kept_rests() -> Int { stored_rows().count(row => row.value.contains(`"until"`)) }
 
 test "a kept rest leaves the store once it's over, and setting the clock back doesn't revive it" {
-  with_rescue(_ => {
+  with_rescue(introductions, _ => {
     run(["END ann tom"])
     move_clock(day)
     run(["REMOVE ann"])
@@ -428,23 +380,23 @@ test "a kept rest leaves the store once it's over, and setting the clock back do
 }
 
 test "a removal that the disk refuses changes nothing, and a small one can use the reserve" {
-  with_rescue(rescue => {
+  with_rescue(introductions, rescue => {
     text("ann", "+15550100", "a")
     text("fay", "+15550100", "f")
     if each(false, true) {
       set_disk_fault(:full)  // Every write fails, even one to the reserve.
       expect send("desk", "REMOVE ann") == "ERR down"
-      expect rescue.describe("again") == before_removal
+      expect describe(rescue) == before_removal
     } else {
       set_free_bytes(0)
       expect send("desk", "REMOVE ann") == "OK 2"
-      expect rescue.describe("again") == after_removal
+      expect describe(rescue) == after_removal
     }
   })
 }
 
 test "a removal signs its phone out even if its coordinator leaves before it's saved" {
-  with_rescue(_ => {
+  with_rescue(introductions, _ => {
     expect send("ann", "DIAL +15550100") == "OK"
     set_disk_fault(:slow(10s))
     expect write_bytes("desk", "REMOVE ann\n", 1s).bytes() == ""
@@ -458,7 +410,7 @@ test "a removal signs its phone out even if its coordinator leaves before it's s
 }
 
 test "no row is left under a removed person's name" {
-  with_rescue(_ => {
+  with_rescue(introductions, _ => {
     text("fay", "+15550100", "f")
     run(["DISCHARGE tom"])
     expect stored_rows().count(row => row.key.contains("ann")) == 6
@@ -494,12 +446,12 @@ test "in a folder from before removals, a resting number is still just for its o
   with_relay(() => {
     replace_folder(earlier_folder)
     rescue = earlier_rescue()
-    rescue.start_again()
+    rescue.start_again(except: ["ann"])
     expect ask("desk", "UNREAD") == "OK 2\nfay +15550100 rex 1 TIME\nann +15550100 rex 1 TIME"
     expect send("desk", "REMOVE fay\nREMOVE ann\nUNREAD") == "ERR has_animals\nOK 1\nOK 0"
     expect send("again", rescue.sign_ins["ann"]) == "ERR denied"
 
-    _ = enroll("ann", each("+15559001", "+15559008"), "new")
+    enroll("ann", each("+15559001", "+15559008"), "new")
     expect send("desk", "INTRODUCE bo rex") == "OK +15550101"
     expect send("desk", "INTRODUCE ann rex") == "ERR exhausted"
 

@@ -27,6 +27,12 @@ pub fn receive(connection: Str) -> Text {
   write_bytes(connection, "", 1s).bytes().utf8_lossy().trim_end()
 }
 
+// Returns the reply, with TIME for each time. It passes over any notices that came first.
+pub fn ask(connection: Str, request: Str) -> Text {
+  _ = receive(connection)
+  send(connection, request).lines().map(line => without_times(line)).join("\n")
+}
+
 pub fn sign_in_coordinator(connection: Str) {
   expect send(connection, "COORDINATOR {token}") == "OK"
 }
