@@ -38,11 +38,6 @@ pub fn Clients.is_open(self, connection: Str) -> Bool { @open.has(connection) }
 
 pub fn Clients.keys(self) -> List<Text> { @sign_ins.map(((_, line)) => "{line.last_bytes(32)}") }
 
-// The line that signs a person in with their latest key.
-pub fn Clients.sign_in_line(self, person: Str) -> Text {
-  (@sign_ins.last_where(((name, _)) => name == person) else panic("who?")).1
-}
-
 // Takes these steps at the same time, each on its own connection. Returns what every connection was
 // sent, including those that only listened.
 pub fn Clients.take_together(edit self, steps: [Step]) -> Transcript {

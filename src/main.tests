@@ -4,6 +4,7 @@ import server/scenarios {
   checkpoint, close, count_writes_containing, day, kill, move_clock, power_loss, run_command,
   send_sigterm, set_disk_fault, start, wait, write_bytes,
 }
+import ./rescue { connect_call, give_key, run, set_up_rescue, with_rescue }
 import ./scene { receive, send, set_free_bytes, sign_in_coordinator, with_relay }
 
 with scenarios
@@ -73,27 +74,6 @@ test "a shutdown doesn't wait for an idle client" {
   })
 }
 
-// Sets up two numbers, the adopters ann and bo, and the homes fay (with rex) and gus (with kit).
-// Returns the line that each one's phone signs in with.
-fn set_up_rescue() -> Map<Text, Text> {
-  sign_in_coordinator("desk")
-  var sign_ins = Map<Text, Text>()
-  for i, person in ["ann", "bo", "fay", "gus"] {
-    key = new_key("ENROLL {person} +1555900{i}")
-    sign_ins[person] = "PHONE +1555900{i} {key}"
-  }
-
-  for line in ["ADD +15550100", "ADD +15550101", "PLACE rex fay", "PLACE kit gus"] {
-    expect send("desk", line) == "OK"
-  }
-
-  sign_ins
-}
-
-fn new_key(request: Str) -> Text {
-  send("desk", request).strip_prefix("OK ") else panic("no key")
-}
-
 test "coordinators who introduce at once never give one home the same number twice" {
   with_relay(() => {
     _ = set_up_rescue()
@@ -110,10 +90,7 @@ test "coordinators who introduce at once never give one home the same number twi
 
 test "a rest lasts 30 days, even through a restart with a shorter one" {
   with_relay(() => {
-    _ = set_up_rescue()
-    for line in ["INTRODUCE ann rex", "INTRODUCE bo rex", "END ann rex"] {
-      expect send("desk", line).starts_with("OK")
-    }
+    _ = set_up_rescue(["INTRODUCE ann rex", "INTRODUCE bo rex", "END ann rex"])
 
     power_loss()
     start(["--listen", "127.0.0.1:8090", "--rest-days", "1"])
@@ -131,10 +108,7 @@ test "a rest lasts 30 days, even through a restart with a shorter one" {
 
 fn check_move_is_whole(replay: Str = "") {
   with_relay(() => {
-    _ = set_up_rescue()
-    for line in ["INTRODUCE ann rex", "INTRODUCE bo rex"] {
-      expect send("desk", line).starts_with("OK")
-    }
+    _ = set_up_rescue(["INTRODUCE ann rex", "INTRODUCE bo rex"])
 
     reply = simulate(replay: replay, () => send("desk", "MOVE rex gus"))
 
@@ -193,11 +167,11 @@ test "whatever fails, an introduction or an ending is whole, and a confirmed one
 
 test "a wrong key, someone else's key and an unknown number get the same answer" {
   with_relay(() => {
-    sign_ins = set_up_rescue()
-    anns_key = sign_ins["ann"].last_bytes(32)
+    rescue = set_up_rescue()
+    anns_key = rescue.key_of("ann")
     for i, line in [
-      "PHONE +15559000 wrong",
-      "PHONE +15559001 {anns_key}",
+      "PHONE +15559001 wrong",
+      "PHONE +15559002 {anns_key}",
       "PHONE +15559999 {anns_key}",
     ] {
       reply = write_bytes("stranger-{i}", "{line}\nLINES\n", 1s)
@@ -208,13 +182,11 @@ test "a wrong key, someone else's key and an unknown number get the same answer"
 
 test "a phone lists its own live numbers, and can't act as a coordinator" {
   with_relay(() => {
-    sign_ins = set_up_rescue()
-    for line in ["INTRODUCE ann rex", "INTRODUCE ann kit", "INTRODUCE bo rex", "END ann rex"] {
-      expect send("desk", line).starts_with("OK")
-    }
+    rescue =
+      set_up_rescue(["INTRODUCE ann rex", "INTRODUCE ann tom", "INTRODUCE bo rex", "END ann rex"])
 
-    expect send("ann", sign_ins["ann"]) == "OK"
-    expect send("ann", "LINES") == "OK 1\n+15550101 adopter kit"
+    expect send("ann", rescue.sign_ins["ann"]) == "OK"
+    expect send("ann", "LINES") == "OK 1\n+15550101 adopter tom"
     expect send("ann", "LINES fay") == "ERR bad"
     reply = write_bytes("ann", "USAGE\n", 1s)
     expect reply.bytes() == "ERR unknown\n" and reply.is_closed()
@@ -223,8 +195,8 @@ test "a phone lists its own live numbers, and can't act as a coordinator" {
 
 test "a second sign-in replaces the first" {
   with_relay(() => {
-    sign_ins = set_up_rescue()
-    for connection in ["old", "new"] { expect send(connection, sign_ins["ann"]) == "OK" }
+    rescue = set_up_rescue()
+    for connection in ["old", "new"] { expect send(connection, rescue.sign_ins["ann"]) == "OK" }
     expect receive("old") == "BYE signed_out"
     expect send("new", "LINES") == "OK 0"
   })
@@ -232,52 +204,34 @@ test "a second sign-in replaces the first" {
 
 test "rekeying signs a lost phone out for good, and its owner keeps their introductions" {
   with_relay(() => {
-    sign_ins = set_up_rescue()
+    rescue = set_up_rescue()
     expect send("desk", "INTRODUCE ann rex") == "OK +15550100"
-    expect send("lost", sign_ins["ann"]) == "OK"
-    key = new_key("REKEY ann +15559777")
+    expect send("lost", rescue.sign_ins["ann"]) == "OK"
+    sign_in = give_key("REKEY", "ann", "+15559777")
     expect receive("lost") == "BYE signed_out"
-    expect send("thief", sign_ins["ann"]) == "ERR denied"
-    expect send("new", "PHONE +15559777 {key}\nLINES") == "OK\nOK 1\n+15550100 adopter rex"
+    expect send("thief", rescue.sign_ins["ann"]) == "ERR denied"
+    expect send("new", "{sign_in}\nLINES") == "OK\nOK 1\n+15550100 adopter rex"
   })
 }
 
 test "whatever fails, a lost phone can't sign in after a confirmed rekeying" {
   with_relay(() => {
-    sign_ins = set_up_rescue()
-    reply = simulate(() => send("desk", "REKEY ann +15559000"))
+    rescue = set_up_rescue()
+    reply = simulate(() => send("desk", "REKEY ann +15559001"))
     power_loss()
     start([])
 
     if reply.strip_prefix("OK ") is some(key) {
-      expect send("thief", sign_ins["ann"]) == "ERR denied"
-      expect send("ann", "PHONE +15559000 {key}") == "OK"
+      expect send("thief", rescue.sign_ins["ann"]) == "ERR denied"
+      expect send("ann", "PHONE +15559001 {key}") == "OK"
     }
   })
 }
 
 // ## Calls
 
-// Sets up the rescue, sends these requests from its desk, and signs in everyone's phone on a
-// connection that's named after them.
-fn with_phones(requests: [Str], flags: [Str] = [], scenario: fn()) {
-  with_relay(flags, () => {
-    sign_ins = set_up_rescue()
-    for request in requests { expect send("desk", request).starts_with("OK") }
-    for person, sign_in in sign_ins { expect send(person, sign_in) == "OK" }
-    scenario()
-  })
-}
-
-fn connect_call(caller: Str, number: Str, callee: Str) {
-  expect send(caller, "DIAL {number}") == "OK"
-  expect receive(callee).starts_with("RING {number} ")
-  expect send(callee, "ANSWER {number}") == "OK"
-  expect receive(caller) == "ANSWERED {number}"
-}
-
 test "two calls share one number at the same time, and neither hears the other" {
-  with_phones(["INTRODUCE ann rex", "INTRODUCE bo kit"], () => {
+  with_rescue(["INTRODUCE ann rex", "INTRODUCE bo tom"], _ => {
     connect_call("ann", "+15550100", "fay")
     connect_call("gus", "+15550100", "bo")
     expect send("ann", "SAY Is Rex  good with cats? 🐈") == "OK"
@@ -294,7 +248,7 @@ test "two calls share one number at the same time, and neither hears the other" 
 }
 
 test "nothing is heard until the one who was rung answers that very call" {
-  with_phones(["INTRODUCE ann rex", "INTRODUCE bo rex"], () => {
+  with_rescue(["INTRODUCE ann rex", "INTRODUCE bo rex"], _ => {
     expect send("ann", "DIAL +15550100") == "OK"
     expect send("ann", "SAY Hi\nANSWER +15550100\nDIAL +15550100")
       == "ERR no_call\nERR no_call\nERR in_call"
@@ -307,7 +261,7 @@ test "nothing is heard until the one who was rung answers that very call" {
 }
 
 test "a late hang-up doesn't decline the next caller" {
-  with_phones(["INTRODUCE ann rex", "INTRODUCE bo rex"], () => {
+  with_rescue(["INTRODUCE ann rex", "INTRODUCE bo rex"], _ => {
     connect_call("ann", "+15550100", "fay")
     expect send("ann", "HANGUP +15550100") == "OK"
     expect send("bo", "DIAL +15550101") == "OK"
@@ -322,15 +276,15 @@ test "a late hang-up doesn't decline the next caller" {
 }
 
 test "speech can't pass for a notice" {
-  with_phones(["INTRODUCE ann rex"], () => {
+  with_rescue(["INTRODUCE ann rex"], _ => {
     connect_call("ann", "+15550100", "fay")
-    expect send("ann", "SAY hi\rRING +15550101 kit\nSAY") == "ERR bad\nERR bad"
+    expect send("ann", "SAY hi\rRING +15550101 tom\nSAY") == "ERR bad\nERR bad"
     expect receive("fay") == ""
   })
 }
 
 test "a resting number rings nobody, though other people still use it" {
-  with_phones(["INTRODUCE ann rex", "INTRODUCE bo kit", "END ann rex"], () => {
+  with_rescue(["INTRODUCE ann rex", "INTRODUCE bo tom", "END ann rex"], _ => {
     for person in ["ann", "fay"] { expect send(person, "DIAL +15550100") == "ERR resting" }
     for person in ["ann", "bo", "fay", "gus"] { expect receive(person) == "" }
     connect_call("bo", "+15550100", "gus")
@@ -341,15 +295,15 @@ test "a resting number rings nobody, though other people still use it" {
 }
 
 test "dialing doesn't show whether a number is someone's own" {
-  with_phones(["INTRODUCE ann rex"], () => {
-    for number in ["+15559002", "+15559999", "+15550101"] {
+  with_rescue(["INTRODUCE ann rex"], _ => {
+    for number in ["+15559004", "+15559999", "+15550101"] {
       expect send("ann", "DIAL {number}") == "ERR not_in_service"
     }
   })
 }
 
 test "after a move, the same number rings the new home" {
-  with_phones(["INTRODUCE ann rex", "MOVE rex gus"], () => {
+  with_rescue(["INTRODUCE ann rex", "MOVE rex gus"], _ => {
     expect send("fay", "DIAL +15550100") == "ERR resting"
     connect_call("ann", "+15550100", "gus")
     expect receive("fay") == ""
@@ -357,14 +311,14 @@ test "after a move, the same number rings the new home" {
 }
 
 test "an adopter who was renumbered learns the new number by dialing the old one" {
-  with_phones(["INTRODUCE ann rex", "INTRODUCE bo kit", "MOVE rex gus"], () => {
+  with_rescue(["INTRODUCE ann rex", "INTRODUCE bo tom", "MOVE rex gus"], _ => {
     expect send("ann", "DIAL +15550100") == "ERR moved +15550101"
     connect_call("ann", "+15550101", "gus")
   })
 }
 
 test "a dropped connection hangs up" {
-  with_phones(["INTRODUCE ann rex"], () => {
+  with_rescue(["INTRODUCE ann rex"], _ => {
     connect_call("ann", "+15550100", "fay")
     close("fay")
     expect receive("ann") == "HUNGUP +15550100"
@@ -373,7 +327,7 @@ test "a dropped connection hangs up" {
 }
 
 test "when two adopters ring one home at once, one gets through and the other finds it busy" {
-  with_phones(["INTRODUCE ann rex", "INTRODUCE bo rex"], () => {
+  with_rescue(["INTRODUCE ann rex", "INTRODUCE bo rex"], _ => {
     calls = [("ann", "+15550100"), ("bo", "+15550101")]
     replies = simulate(
       only: [],
@@ -385,7 +339,7 @@ test "when two adopters ring one home at once, one gets through and the other fi
 }
 
 test "a listener who falls behind stays connected, and hears all that was accepted" {
-  with_phones(["INTRODUCE ann rex"], () => {
+  with_rescue(["INTRODUCE ann rex"], _ => {
     connect_call("ann", "+15550100", "fay")
     words = "w".repeat(4_000)
     replies = List.filled_by(30, _ => send("ann", "SAY {words}"))
@@ -403,7 +357,7 @@ const short_rings: [Str] = ["--ring-seconds", "2"]
 
 test "a ring ends on time, and leaves both phones free" {
   (flags, ms) = each((short_rings, 2_000), ([], 60_000), (["--ring-seconds", "600"], 600_000))
-  with_phones(["INTRODUCE ann rex", "INTRODUCE bo rex"], flags, () => {
+  with_rescue(["INTRODUCE ann rex", "INTRODUCE bo rex"], flags, _ => {
     dialed_at = checkpoint().at
     expect send("ann", "DIAL +15550100") == "OK"
     expect send("bo", "DIAL +15550101") == "ERR busy"
@@ -419,7 +373,7 @@ test "a ring ends on time, and leaves both phones free" {
 }
 
 test "each ring has its own full time, and an answered call has no limit" {
-  with_phones(["INTRODUCE ann rex"], short_rings, () => {
+  with_rescue(["INTRODUCE ann rex"], short_rings, _ => {
     expect send("ann", "DIAL +15550100") == "OK"
     wait(1.4s)
     expect send("ann", "HANGUP\nDIAL +15550100") == "OK\nOK"
@@ -433,7 +387,7 @@ test "each ring has its own full time, and an answered call has no limit" {
 }
 
 test "a ring that's cut doesn't time out as well" {
-  with_phones(["INTRODUCE ann rex"], short_rings, () => {
+  with_rescue(["INTRODUCE ann rex"], short_rings, _ => {
     expect send("ann", "DIAL +15550100") == "OK"
     expect send("desk", "END ann rex") == "OK"
     wait(3s)
@@ -443,7 +397,7 @@ test "a ring that's cut doesn't time out as well" {
 }
 
 test "changing the date doesn't change how long a call rings" {
-  with_phones(["INTRODUCE ann rex"], () => {
+  with_rescue(["INTRODUCE ann rex"], _ => {
     expect send("ann", "DIAL +15550100") == "OK"
     move_clock(each(day, -day))
     wait(58s)
@@ -454,7 +408,7 @@ test "changing the date doesn't change how long a call rings" {
 }
 
 test "an answer that races the limit connects both phones or neither" {
-  with_phones(["INTRODUCE ann rex"], short_rings, () => {
+  with_rescue(["INTRODUCE ann rex"], short_rings, _ => {
     delay = each(1_999ms, 2_000ms, 2_001ms, 2_002ms)
     (_, answer) = simulate(
       only: [],
@@ -485,7 +439,7 @@ test "the relay doesn't start with a ring's time that's out of range" {
 // ## Changes during a call
 
 test "a call is cut when its introduction ends or its animal moves" {
-  with_phones(["INTRODUCE ann rex"], () => {
+  with_rescue(["INTRODUCE ann rex"], _ => {
     connect_call("ann", "+15550100", "fay")
     expect send("desk", each("END ann rex", "DISCHARGE rex", "MOVE rex gus")).starts_with("OK")
     for person in ["ann", "fay"] {
@@ -498,7 +452,7 @@ test "a call is cut when its introduction ends or its animal moves" {
 }
 
 test "a call that was ringing when its introduction ended can't be answered" {
-  with_phones(["INTRODUCE ann rex"], () => {
+  with_rescue(["INTRODUCE ann rex"], _ => {
     expect send("ann", "DIAL +15550100") == "OK"
     expect send("desk", "END ann rex") == "OK"
     expect send("fay", "ANSWER +15550100") == "RING +15550100 rex\nCUT +15550100\nERR no_call"
@@ -506,12 +460,9 @@ test "a call that was ringing when its introduction ended can't be answered" {
 }
 
 test "a change to another introduction leaves a call alone" {
-  with_phones(["INTRODUCE ann rex", "INTRODUCE bo rex", "INTRODUCE bo kit"], () => {
+  with_rescue(["INTRODUCE ann rex", "INTRODUCE bo rex", "INTRODUCE bo tom"], _ => {
     connect_call("ann", "+15550100", "fay")
-    for request in ["END bo rex", "DISCHARGE kit"] {
-      expect send("desk", request).starts_with("OK")
-    }
-
+    run(["END bo rex", "DISCHARGE tom"])
     expect send("ann", "SAY Hello") == "OK"
     expect receive("fay") == "HEAR Hello"
   })
@@ -519,7 +470,7 @@ test "a change to another introduction leaves a call alone" {
 
 // On this full disk every write fails, even one to the reserve.
 test "an ending that a full disk refuses doesn't cut the call" {
-  with_phones(["INTRODUCE ann rex"], () => {
+  with_rescue(["INTRODUCE ann rex"], _ => {
     connect_call("ann", "+15550100", "fay")
     set_disk_fault(:full)
     expect send("desk", "END ann rex") == "ERR down"
@@ -529,7 +480,7 @@ test "an ending that a full disk refuses doesn't cut the call" {
 }
 
 test "a rekeying signs the lost phone out even if its coordinator leaves before it's saved" {
-  with_phones(["INTRODUCE ann rex"], () => {
+  with_rescue(["INTRODUCE ann rex"], _ => {
     connect_call("ann", "+15550100", "fay")
     set_disk_fault(:slow(20s))
     expect write_bytes("desk", "REKEY fay +15559777\n", 1s).bytes() == ""
@@ -541,7 +492,7 @@ test "a rekeying signs the lost phone out even if its coordinator leaves before 
 }
 
 test "a call that races with a move is left with the new home or with nobody" {
-  with_phones(["INTRODUCE ann rex"], () => {
+  with_rescue(["INTRODUCE ann rex"], _ => {
     _ = simulate(
       only: [],
       () => tasks.all(() => send("desk", "MOVE rex gus"), () => send("ann", "DIAL +15550100")),
@@ -554,7 +505,7 @@ test "a call that races with a move is left with the new home or with nobody" {
 
 // Two changes can be saved together, and a call is judged by where they leave its introduction.
 test "a call whose introduction is ended and renewed at once is cut at both ends or at neither" {
-  with_phones(["INTRODUCE ann rex"], () => {
+  with_rescue(["INTRODUCE ann rex"], _ => {
     connect_call("ann", "+15550100", "fay")
     sign_in_coordinator("desk-b")
     replies = simulate(
@@ -573,17 +524,17 @@ test "a call whose introduction is ended and renewed at once is cut at both ends
 // ## A full disk
 
 test "an ending and a rekeying work on a full disk, and survive a crash" {
-  with_phones(["INTRODUCE ann rex", "INTRODUCE bo rex"], () => {
+  with_rescue(["INTRODUCE ann rex", "INTRODUCE bo rex"], _ => {
     set_free_bytes(0)
-    expect send("desk", "PLACE tom fay") == "ERR down"
+    expect send("desk", "PLACE kit fay") == "ERR down"
     expect send("desk", "END bo rex") == "OK"
-    key = new_key("REKEY ann +15559000")
+    sign_in = give_key("REKEY", "ann", "+15559001")
     expect receive("ann") == "BYE signed_out"
 
     if each(false, true) { kill() } else { power_loss() }
     if each(false, true) { set_free_bytes(1 << 30) }
     start([])
-    expect send("new", "PHONE +15559000 {key}") == "OK"
+    expect send("new", sign_in) == "OK"
     sign_in_coordinator("after")
     expect line_states("bo") == "resting"
     expect send("after", "END ann rex") == "OK"
@@ -591,13 +542,13 @@ test "an ending and a rekeying work on a full disk, and survive a crash" {
 }
 
 test "a change that only adds is refused by a full disk, even beside an ending or after one" {
-  with_phones(["INTRODUCE ann rex", "INTRODUCE bo rex"], () => {
+  with_rescue(["INTRODUCE ann rex", "INTRODUCE bo rex"], _ => {
     sign_in_coordinator("desk-b")
     other = each(
       "ADD +15550199",
       "ENROLL eve +15559009",
-      "PLACE tom fay",
-      "INTRODUCE ann kit",
+      "PLACE kit fay",
+      "INTRODUCE ann tom",
       "MOVE rex gus",
     )
 
@@ -615,9 +566,9 @@ test "a change that only adds is refused by a full disk, even beside an ending o
 }
 
 test "a discharge works on a full disk" {
-  with_phones(["INTRODUCE ann rex", "INTRODUCE bo rex"], () => {
+  with_rescue(["INTRODUCE ann rex", "INTRODUCE bo rex"], _ => {
     set_free_bytes(0)
-    expect send("desk", "PLACE tom fay") == "ERR down"
+    expect send("desk", "PLACE kit fay") == "ERR down"
     expect send("desk", "DISCHARGE rex") == "OK 2"
   })
 }
@@ -627,20 +578,20 @@ test "a discharge works on a full disk" {
 test "a person's own number and key reach no reply, no log and no file" {
   with_relay(() => {
     since = checkpoint()
-    sign_ins = set_up_rescue()
+    rescue = set_up_rescue()
     var heard = ""
-    for person, sign_in in sign_ins { heard.add(send(person, sign_in)) }
+    for person, sign_in in rescue.sign_ins { heard.add(send(person, sign_in)) }
 
     // These include each place where a real number could be typed by mistake.
     for (connection, line) in [
       ("desk", "INTRODUCE ann rex\nLINES ann\nLINES fay\nUSAGE\nPOOL"),
-      ("desk", "ADD +15559002\nENROLL eve +15559002\nREKEY ann +15559002\nLINES +15559002"),
-      ("ann", "LINES\nDIAL +15559002\nANSWER +15559002\nDIAL +15550100"),
+      ("desk", "ADD +15559004\nENROLL eve +15559004\nREKEY ann +15559004\nLINES +15559004"),
+      ("ann", "LINES\nDIAL +15559004\nANSWER +15559004\nDIAL +15550100"),
       ("fay", "ANSWER +15550100\nSAY Hello"),
-      ("desk", "MOVE rex gus\nPOOL\nPLACE +15559002 fay"),
-      ("fay", "DIAL +15550100\n+15559000"),
+      ("desk", "MOVE rex gus\nPOOL\nPLACE +15559004 fay"),
+      ("fay", "DIAL +15550100\n+15559001"),
       ("ann", "LINES"),
-      ("stranger", "PHONE +15559002 wrong"),
+      ("stranger", "PHONE +15559004 wrong"),
     ] {
       heard.add(send(connection, line))
     }
@@ -650,7 +601,7 @@ test "a person's own number and key reach no reply, no log and no file" {
 
     // The searches do find a stand-in number.
     expect heard.contains("5550100") and count_writes_containing("5550100") > 0
-    for secret in ["555900", sign_ins["ann"].last_bytes(32)] {
+    for secret in ["555900", rescue.key_of("ann")] {
       expect not heard.contains(secret)
       expect since.places_reached(secret) == [] and count_writes_containing(secret) == 0
     }

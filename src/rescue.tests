@@ -64,3 +64,10 @@ pub fn text(person: Str, number: Str, words: Str) {
   _ = receive(person)
   expect send(person, "TEXT {number} {words}") == "OK"
 }
+
+pub fn connect_call(caller: Str, number: Str, callee: Str) {
+  expect send(caller, "DIAL {number}") == "OK"
+  expect receive(callee).starts_with("RING {number} ")
+  expect send(callee, "ANSWER {number}") == "OK"
+  expect receive(caller) == "ANSWERED {number}"
+}

@@ -3,33 +3,26 @@ import server/scenarios { checkpoint, Checkpoint, close, set_disk_fault, wait, w
 import ./call_model { Exchange, Step }
 import ./clients { Clients, own_number }
 import ./model { people }
+import ./rescue { with_rescue }
 import ./scene { send, token, with_relay }
 
 with scenarios
-
-// Rex is at di's, and ann is introduced to him.
-fn set_up() -> Clients {
-  clients = Clients.new(own_number)
-  expect send("desk", "PLACE rex di\nINTRODUCE ann rex") == "OK\nOK +15550100"
-  clients
-}
 
 fn trail(since: Checkpoint) -> List<Text> {
   since.log_lines().filter(line => line.contains("cora") or line.contains("dana"))
 }
 
 test "a rekeying or a move adds one line to the log, with no number, key or token" {
-  with_relay(() => {
-    _ = set_up()
+  with_rescue(["INTRODUCE ann rex"], _ => {
     since = checkpoint()
-    key = send("desk", "REKEY di +19998887777").strip_prefix("OK ") else panic("no key")
-    expect send("desk", "MOVE rex ed\nMOVE rex ed") == "OK 1\nann kept +15550100\nOK 0"
+    key = send("desk", "REKEY fay +19998887777").strip_prefix("OK ") else panic("no key")
+    expect send("desk", "MOVE rex gus\nMOVE rex gus") == "OK 1\nann kept +15550100\nOK 0"
     expect send("desk", "REKEY zed +19998886666\nMOVE rex zed") == "ERR no_person\nERR no_person"
     expect send("desk", "REKEY ann +19998887777\nREKEY ann 5") == "ERR taken\nERR bad"
     expect since.log_lines() == [
-      "coordinator cora sent REKEY di and got OK",
-      "coordinator cora sent MOVE rex ed and got OK",
-      "coordinator cora sent MOVE rex ed and got OK",
+      "coordinator cora sent REKEY fay and got OK",
+      "coordinator cora sent MOVE rex gus and got OK",
+      "coordinator cora sent MOVE rex gus and got OK",
     ]
 
     for hidden in ["9998887777", "9998886666", key, token] { expect not since.was_logged(hidden) }
@@ -37,15 +30,14 @@ test "a rekeying or a move adds one line to the log, with no number, key or toke
 }
 
 test "a rekeying or a move that gets ERR down is logged, since it may have been saved" {
-  with_relay(() => {
-    _ = set_up()
+  with_rescue(["INTRODUCE ann rex"], _ => {
     since = checkpoint()
     set_disk_fault(each(:full, :error))
-    expect send("desk", "REKEY di +19998887777") == "ERR down"
-    expect send("desk", "MOVE rex ed") == "ERR down"
+    expect send("desk", "REKEY fay +19998887777") == "ERR down"
+    expect send("desk", "MOVE rex gus") == "ERR down"
     expect trail(since) == [
-      "coordinator cora sent REKEY di and got ERR down",
-      "coordinator cora sent MOVE rex ed and got ERR down",
+      "coordinator cora sent REKEY fay and got ERR down",
+      "coordinator cora sent MOVE rex gus and got ERR down",
     ]
 
     expect not since.was_logged("9998887777")
@@ -53,16 +45,19 @@ test "a rekeying or a move that gets ERR down is logged, since it may have been 
 }
 
 test "the log names the coordinator who sent it, even if they leave before it's saved" {
-  with_relay(["COORDINATORS=cora:{token},dana:another-long-test-token"], () => {
-    _ = set_up()
-    since = checkpoint()
-    expect send("other", "COORDINATOR another-long-test-token") == "OK"
-    set_disk_fault(:slow(3s))
-    expect write_bytes("other", "MOVE rex ed\n", 1s).bytes() == ""
-    close("other")
-    wait(1m)
-    expect trail(since) == ["coordinator dana sent MOVE rex ed and got OK"]
-  })
+  with_rescue(
+    ["INTRODUCE ann rex"],
+    ["COORDINATORS=cora:{token},dana:another-long-test-token"],
+    _ => {
+      since = checkpoint()
+      expect send("other", "COORDINATOR another-long-test-token") == "OK"
+      set_disk_fault(:slow(3s))
+      expect write_bytes("other", "MOVE rex gus\n", 1s).bytes() == ""
+      close("other")
+      wait(1m)
+      expect trail(since) == ["coordinator dana sent MOVE rex gus and got OK"]
+    },
+  )
 }
 
 test "on random histories, the log has each rekeying and move that was accepted, and no more" (

@@ -1,20 +1,15 @@
 // What people type, and how slowly, through the real main.
 import sim
 import server/scenarios { checkpoint, close, send_sigterm, wait, write_bytes }
-import ./clients { Clients, own_number }
+import ./rescue { connect_call, with_rescue }
 import ./scene { receive, send, sign_in_coordinator, with_relay }
 
 with scenarios
 
-// Ann is talking to di on +15550100.
+// Ann is talking to fay on +15550100.
 fn with_call(scenario: fn()) {
-  with_relay(() => {
-    clients = Clients.new(own_number)
-    expect send("desk", "PLACE rex di\nINTRODUCE ann rex") == "OK\nOK +15550100"
-    for person in ["ann", "di"] { expect send(person, clients.sign_in_line(person)) == "OK" }
-    expect send("ann", "DIAL +15550100") == "OK"
-    expect send("di", "ANSWER +15550100") == "RING +15550100 rex\nOK"
-    expect receive("ann") == "ANSWERED +15550100"
+  with_rescue(["INTRODUCE ann rex"], _ => {
+    connect_call("ann", "+15550100", "fay")
     scenario()
   })
 }
@@ -32,8 +27,8 @@ test "words that aren't UTF-8 are refused, and the call goes on" {
       expect type_in("ann", concat([start, [0xE9], "\n"])) == "ERR bad\n"
     }
 
-    expect receive("di") == ""
-    expect send("ann", "SAY hello") == "OK" and receive("di") == "HEAR hello"
+    expect receive("fay") == ""
+    expect send("ann", "SAY hello") == "OK" and receive("fay") == "HEAR hello"
   })
 }
 
@@ -48,9 +43,9 @@ test "a phone may take as long as it likes over a line, and gets its notices mea
   with_call(() => {
     expect type_in("ann", "SAY Is Rex go") == ""
     wait(each(1m, 2h), jumps: 10)
-    expect send("di", "SAY hello?") == "OK" and receive("ann") == "HEAR hello?"
+    expect send("fay", "SAY hello?") == "OK" and receive("ann") == "HEAR hello?"
     expect send("ann", "od with cats?") == "OK"
-    expect receive("di") == "HEAR Is Rex good with cats?"
+    expect receive("fay") == "HEAR Is Rex good with cats?"
   })
 }
 
@@ -67,7 +62,7 @@ test "a sign-in and a coordinator's line have 30 seconds, even if they keep comi
 }
 
 // Ann sends these bytes in pieces, which may cut a character or a line's end in two. Between them
-// she pauses, and hears di. Returns her replies.
+// she pauses, and hears fay. Returns her replies.
 fn type_slowly(bytes: [u8]) -> Text {
   var at = 0, replies = ""
   while at < bytes.size {
@@ -79,7 +74,7 @@ fn type_slowly(bytes: [u8]) -> Text {
     at = end
     wait(sim.one_of([0s, 0s, 31s, 11m]), jumps: 2)
     if Sim.below(4) == 0 {
-      expect type_in("di", "SAY hm\n").ends_with("OK\n") and receive("ann") == "HEAR hm"
+      expect type_in("fay", "SAY hm\n").ends_with("OK\n") and receive("ann") == "HEAR hm"
     }
   }
 
@@ -95,11 +90,11 @@ test "no words end a call, whatever their bytes are and however they arrive" (dr
     // It's answered just as it is when it comes all at once.
     reply = type_in("ann", concat([line, "\n"]))
     expect reply == "ERR bad\n" or (reply == "OK\n" and line.utf8() is not none)
-    notice = receive("di")
+    notice = receive("fay")
     expect (notice == "") == (reply == "ERR bad\n")
     expect type_slowly(concat([line, ending[..ending.size - 1]])) == ""
-    expect type_in("ann", "\n") == reply and receive("di") == notice
-    expect send("ann", "SAY bye") == "OK" and receive("di") == "HEAR bye"
+    expect type_in("ann", "\n") == reply and receive("fay") == notice
+    expect send("ann", "SAY bye") == "OK" and receive("fay") == "HEAR bye"
   })
 }
 
@@ -108,7 +103,7 @@ test "a phone's line has room for 4,096 bytes and its end, however it's cut" {
     (line, cut) = ("SAY {"w".repeat(4_092)}{each("\n", "\r\n")}", each(0, 2_000, 4_096))
     expect type_in("ann", line[..cut]) == "" and type_in("ann", line[cut..line.size - 1]) == ""
     expect type_in("ann", "\nHANGUP +15550101\n" + line[..cut]) == "OK\nERR no_call\n"
-    expect receive("di") == "HEAR {line[4..4_096]}"
+    expect receive("fay") == "HEAR {line[4..4_096]}"
     expect type_in("ann", line[cut..4_096] + each("ww", "w\n", "\r\r\n"))
       == "BYE too_long\n(closed)"
   })
@@ -128,7 +123,7 @@ test "half of a line is never carried out, and holds up neither a sign-out nor a
       }
     }
 
-    expect not receive("di").contains("HEAR")
+    expect not receive("fay").contains("HEAR")
   })
 }
 
@@ -139,10 +134,10 @@ test "a tab and the marks of direction are passed on unchanged" {
     written = ["שלום\u{200F}", "\u{2068}Rex\u{2069}", "a\tb"]
     for words in written {
       expect send("ann", "SAY {words}\nTEXT +15550100 {words}") == "OK\nOK"
-      expect type_in("di", "") == "HEAR {words}\nMAIL +15550100 rex\n"
+      expect type_in("fay", "") == "HEAR {words}\nMAIL +15550100 rex\n"
     }
 
-    rows = send("di", "INBOX").lines()
+    rows = send("fay", "INBOX").lines()
     expect rows.size == 4
     for i, words in written { expect rows[i + 1].ends_with("Z {words}") }
   })
@@ -162,6 +157,6 @@ test "words that show nothing, or that could begin a new line, are refused" {
       expect send("ann", "SAY {words}\nTEXT +15550100 {words}") == "ERR bad\nERR bad"
     }
 
-    expect receive("di") == ""
+    expect receive("fay") == ""
   })
 }
