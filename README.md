@@ -351,7 +351,7 @@ messages when their time is over. privacy.stet is only proofs.
 
 The plain models are in model.tests and call_model.tests, and calls.tests, races.tests and
 privacy.tests run the real main by them. trail.tests reads the log, typing.tests sends odd words and
-slow lines, stalls.tests has phones that stop reading, and folder.tests starts on old_folder/, which
+slow lines, stalls.tests has phones that stop reading, and folder.tests starts on folder_before_secret/, which
 the relay wrote before it had a secret. messages.tests does the same with folder_before_messages/,
 and removals.tests with folder_before_removals/ and folder_before_kept_rests/. test/largest.py runs
 the built relay at its limits, and test/stalled.py tries to use up its connections.

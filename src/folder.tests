@@ -1,23 +1,16 @@
 // What a copy of the data folder gives away, and how a folder is tied to its secret.
-import sha256
 import server/scenarios {
-  checkpoint, close, count_writes_containing, kill, main_host, power_loss, read_file_bytes,
-  remove_file, run_command, send_sigterm, set_disk_fault, start, start_command, stored_rows, wait,
-  write_file,
+  checkpoint, close, count_writes_containing, kill, power_loss, read_file_bytes, run_command,
+  send_sigterm, set_disk_fault, start, start_command, stored_rows, wait, write_file,
 }
+import ./old_folders { before_secret, with_old_folder }
+import ./rescue { Rescue }
 import ./scene {
-  other_secret, receive, secret, send, set_free_bytes, sign_in_coordinator, with_relay,
+  files_with_hash_of, other_secret, receive, secret, send, set_free_bytes, sign_in_coordinator,
+  with_relay,
 }
 
 with scenarios
-
-// The files that hold the plain hash of this text. The store escapes a few bytes, so a part counts.
-fn files_with_hash_of(text: Str) -> List<Text> {
-  hash = sha256.sha256(text)
-  main_host().edit_disk(disk => {
-    disk.files.keys().filter(path => hash.chunks(8).any(part => disk.files[path].contains(part)))
-  })
-}
 
 test "the folder and the log have no secret, no number and no plain hash of one" {
   with_relay(() => {
@@ -67,31 +60,21 @@ test "a new folder takes its secret before anyone is enrolled, and never a short
 }
 
 // ## A folder from before there was a secret
-// The relay of that time made old_folder/, with `--rest-days 3650`. Ann and bo were introduced to
-// rex at fay's, and then came `END bo rex` and `REKEY ann +15559004`. A crash had earlier cut short
-// a rekeying of bo, which the store put in state.torn.
 
-const old_folder: [(Str, [u8])] = embed "old_folder/"
-
-fn with_old_folder(scenario: fn()) {
-  with_relay(() => {
-    // `simulate` can only start a program that has already run as a server.
-    send_sigterm()
-    for name in ["state.0", "state.1", "state.end", "state.room"] { remove_file("data/{name}") }
-    for (name, contents) in old_folder { write_file("data/{name}", contents) }
-    write_file("data/state.before.1", old_folder[0].1)  // A forced rollback leaves such a copy.
-    scenario()
+// The folder also has a copy of its first file, such as a forced rollback leaves.
+fn with_plain_hashes(scenario: fn(Rescue)) {
+  with_old_folder(before_secret, rescue => {
+    write_file("data/state.before.1", before_secret.files[0].1)
+    scenario(rescue)
   })
 }
 
 const old_numbers: [Str] = ["+15559001", "+15559002", "+15559003", "+15559004"]
 
-fn expect_old_rescue() {
+fn expect_old_rescue(rescue: Rescue) {
   for number in old_numbers { expect files_with_hash_of(number) == [] }
 
-  expect send("ann", "PHONE +15559004 0ddd301c320d396a36d9b6d0f449d5b4") == "OK"
-  expect send("fay", "PHONE +15559002 6d81b8f64a17a5f35a1bc5612f8af7c2") == "OK"
-  expect send("bo", "PHONE +15559003 1f09f7ba56927dc44808affdeda18540") == "OK"
+  for person, sign_in in rescue.sign_ins { expect send(person, sign_in) == "OK" }
   expect send("lost", "PHONE +15559001 2ad43c350f80204bf1c66eeb537008e1") == "ERR denied"
   expect send("ann", "DIAL +15550100") == "OK" and receive("fay") == "RING +15550100 rex"
   expect send("bo", "DIAL +15550101") == "ERR resting"
@@ -104,35 +87,38 @@ fn expect_old_rescue() {
 }
 
 test "an old folder takes the secret at its first start, and everything is as it was" {
-  with_old_folder(() => {
+  with_plain_hashes(rescue => {
     expect_refusal("")
-    for (name, contents) in old_folder { expect read_file_bytes("data/{name}") == contents }
+    for (name, contents) in before_secret.files {
+      expect read_file_bytes("data/{name}") == contents
+    }
+
     for number in old_numbers { expect files_with_hash_of(number) != [] }
 
     start([])
-    expect_old_rescue()
+    expect_old_rescue(rescue)
 
     power_loss()
     expect_refusal(other_secret)
     start([])
-    expect_old_rescue()
+    expect_old_rescue(rescue)
   })
 }
 
 test "whatever fails in an old folder's first start, the next one finishes the job" {
-  with_old_folder(() => {
+  with_plain_hashes(rescue => {
     simulate(() => start([]))
 
-    expect_old_rescue()
+    expect_old_rescue(rescue)
 
     power_loss()
     start([])
-    expect_old_rescue()
+    expect_old_rescue(rescue)
   })
 }
 
 test "a first start that was cut short has taken its secret for good, or not at all" {
-  with_old_folder(() => {
+  with_plain_hashes(rescue => {
     set_disk_fault(:error_after(each(0..12)), optional: true)
     first = start_command("--listen 127.0.0.1:8090")
     wait(1s)
@@ -145,19 +131,19 @@ test "a first start that was cut short has taken its secret for good, or not at 
       start([])
     }
 
-    expect_old_rescue()
+    expect_old_rescue(rescue)
   })
 }
 
 test "an old folder isn't served from a full disk until its plain hashes can be erased" {
-  with_old_folder(() => {
+  with_plain_hashes(rescue => {
     set_free_bytes(0)
     result = run_command("--listen 127.0.0.1:8090")
     expect result.exit_code == 1 and result.stdout == ""
 
     set_free_bytes(1 << 30)
     start([])
-    expect_old_rescue()
+    expect_old_rescue(rescue)
 
     // The store has its reserve again.
     set_free_bytes(0)

@@ -1,12 +1,12 @@
 // Messages, through the real main on a simulated network, disk and clock.
-import sha256
 import tasks
 import server/scenarios {
-  checkpoint, close, count_writes_containing, day, kill, main_host, move_clock, power_loss,
-  remove_file, send_sigterm, write_bytes, write_file, set_disk_fault, start, stored_rows, wait,
+  checkpoint, close, count_writes_containing, day, kill, move_clock, power_loss, set_disk_fault,
+  stored_rows, wait, write_bytes,
 }
-import ./rescue { everyone, give_key, Rescue, run, text, with_rescue }
-import ./scene { ask, is_time, receive, send, set_free_bytes, with_relay }
+import ./old_folders { before_messages, with_old_folder }
+import ./rescue { everyone, give_key, run, text, with_rescue }
+import ./scene { ask, files_with_hash_of, is_time, receive, send, set_free_bytes }
 
 with scenarios
 
@@ -23,13 +23,6 @@ fn listing(connection: Str, request: Str) -> List<Text> {
 fn inbox(person: Str) -> List<Text> { listing(person, "INBOX") }
 
 // ## Sending and reading
-
-// The store escapes a few bytes, so a part of a hash counts.
-fn is_in_a_file(bytes: [u8]) -> Bool {
-  main_host().edit_disk(disk => {
-    disk.files.any((_, contents) => bytes.chunks(8).any(part => contents.contains(part)))
-  })
-}
 
 test "messages wait for a phone that's off, through a crash, and no file or log gives them away" {
   with_rescue(introductions, rescue => {
@@ -48,10 +41,10 @@ test "messages wait for a phone that's off, through a crash, and no file or log 
     expect inbox("ann") == []
     expect listing("desk", "UNREAD") == ["fay +15550100 rex 1 TIME", "fay +15550101 rex 1 TIME"]
 
-    expect is_in_a_file(sha256.sha256(rescue.key_of("bo")))  // The search works.
+    expect files_with_hash_of(rescue.key_of("bo")) != []  // The search works.
     for words in ["Is Rex good with cats?", "Ring me on +15559002", "+15559002"] {
       expect count_writes_containing(words) == 0 and since.places_reached(words) == []
-      expect not is_in_a_file(sha256.sha256(words))
+      expect files_with_hash_of(words) == []
     }
   })
 }
@@ -340,28 +333,8 @@ test "a move that takes up a resting number deletes what was left on it" {
 
 // ## Saving
 
-// The relay from before there were messages made this, with ann and bo introduced to rex. The
-// zeros that padded state.0 have been cut off.
-const earlier_folder: [(Str, [u8])] = embed "folder_before_messages/"
-
-fn earlier_rescue() -> Rescue {
-  Rescue {
-    sign_ins: Map.of_pairs([
-      ("ann", "PHONE +15559001 09f131c39d71366867f7668c3fbb17c5"),
-      ("fay", "PHONE +15559002 38463f578e47a5b25e3a086477796743"),
-      ("bo", "PHONE +15559003 83e8b4871fc1b7c82b8e654ee3801597"),
-      ("cy", "PHONE +15559004 4856d8b541d52faceef093ea4febf279"),
-      ("gus", "PHONE +15559005 8d7c864421f4c37973101adf76d32858"),
-    ]),
-  }
-}
-
 test "a folder from before messages opens, and when its disk fills they can be read and deleted" {
-  with_relay(() => {
-    send_sigterm()
-    for name in ["state.0", "state.1", "state.end", "state.room"] { remove_file("data/{name}") }
-    for (name, contents) in earlier_folder { write_file("data/{name}", contents) }
-    rescue = earlier_rescue()
+  with_old_folder(before_messages, rescue => {
     rescue.start_again()
     text("ann", "+15550100", "a")
     text("bo", "+15550101", "b")

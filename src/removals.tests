@@ -1,10 +1,10 @@
 // Removing a person, through the real main on a simulated network, disk and clock.
 import server/scenarios {
-  close, day, kill, move_clock, power_loss, remove_file, send_sigterm, set_disk_fault, start,
-  stored_rows, wait, write_bytes, write_file,
+  close, day, kill, move_clock, power_loss, set_disk_fault, stored_rows, wait, write_bytes,
 }
+import ./old_folders { before_kept_rests, before_removals, with_old_folder }
 import ./rescue { give_key, Rescue, run, text, with_rescue }
-import ./scene { ask, receive, send, set_free_bytes, sign_in_coordinator, with_relay }
+import ./scene { ask, receive, send, set_free_bytes }
 
 with scenarios
 
@@ -419,33 +419,10 @@ test "no row is left under a removed person's name" {
   })
 }
 
-// The relay from before there were removals made this, with `--rest-days 3650`. After the requests
-// in `with_rescue` came `END bo rex` and `END ann tom`, and then ann and fay each texted the other.
-// The zeros that padded state.0 have been cut off.
-const earlier_folder: [(Str, [u8])] = embed "folder_before_removals/"
-
-fn earlier_rescue() -> Rescue {
-  Rescue {
-    sign_ins: Map.of_pairs([
-      ("ann", "PHONE +15559001 8215d3dd061146d9ac300418b230a612"),
-      ("bo", "PHONE +15559002 31d8366f8c3ff5f092a9bf2159a10fe6"),
-      ("cy", "PHONE +15559003 e70fe59f12cde08bfbab86b66d4fa311"),
-      ("fay", "PHONE +15559004 41f59421057ecc3adcd4569596645350"),
-      ("gus", "PHONE +15559005 53ffa2097ba80c9a8452ed9bce7f14fb"),
-    ]),
-  }
-}
-
-fn replace_folder(files: [(Str, [u8])]) {
-  send_sigterm()
-  for name in ["state.0", "state.1", "state.end", "state.room"] { remove_file("data/{name}") }
-  for (name, contents) in files { write_file("data/{name}", contents) }
-}
+// ## Earlier relays' folders
 
 test "in a folder from before removals, a resting number is still just for its own two people" {
-  with_relay(() => {
-    replace_folder(earlier_folder)
-    rescue = earlier_rescue()
+  with_old_folder(before_removals, rescue => {
     rescue.start_again(except: ["ann"])
     expect ask("desk", "UNREAD") == "OK 2\nfay +15550100 rex 1 TIME\nann +15550100 rex 1 TIME"
     expect send("desk", "REMOVE fay\nREMOVE ann\nUNREAD") == "ERR has_animals\nOK 1\nOK 0"
@@ -460,16 +437,9 @@ test "in a folder from before removals, a resting number is still just for its o
   })
 }
 
-// The relay from before rests were kept made this in the same way. After the requests in
-// `with_rescue`, bo texted fay, and then came `REMOVE ann`.
-const folder_with_a_removal: [(Str, [u8])] = embed "folder_before_kept_rests/"
-
 test "a folder from before rests were kept loses nothing, and its removals have left none" {
-  with_relay(() => {
-    replace_folder(folder_with_a_removal)
-    start([])
-    sign_in_coordinator("desk")
-    expect send("fay", "PHONE +15559004 6fa4cc5f0a740b89ba071f290df0ad48") == "OK"
+  with_old_folder(before_kept_rests, rescue => {
+    rescue.start_again()
 
     // The simulated relay's fake cipher can't read the message's words.
     expect ask("desk", "UNREAD") == "OK 1\nfay +15550101 rex 1 TIME"

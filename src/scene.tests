@@ -1,4 +1,5 @@
 // Helpers for the tests that run the real main on a simulated network, disk and clock.
+import sha256
 import time
 import server/scenarios { main_host, write_bytes }
 import ./main
@@ -40,6 +41,14 @@ pub fn sign_in_coordinator(connection: Str) {
 // Unlike `set_disk_fault(:full)`, this leaves the store the use of its reserve.
 pub fn set_free_bytes(bytes: Int) {
   main_host().edit_disk(disk => { disk.free_bytes = bytes })
+}
+
+// The files that hold the plain hash of this text. The store escapes a few bytes, so a part counts.
+pub fn files_with_hash_of(text: Str) -> List<Text> {
+  hash = sha256.sha256(text)
+  main_host().edit_disk(disk => {
+    disk.files.keys().filter(path => hash.chunks(8).any(part => disk.files[path].contains(part)))
+  })
 }
 
 pub fn is_time(word: Str) -> Bool {
