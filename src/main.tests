@@ -1,10 +1,10 @@
 // These tests run the real main on a simulated network, disk and clock.
 import tasks
 import server/scenarios {
-  checkpoint, close, count_writes_containing, day, kill, move_clock, power_loss, run_command,
-  send_sigterm, set_disk_fault, start, wait, write_bytes,
+  checkpoint, close, count_writes_containing, day, kill, main_host, move_clock, power_loss,
+  run_command, send_sigterm, set_disk_fault, start, wait, write_bytes,
 }
-import ./rescue { connect_call, give_key, run, set_up_rescue, with_rescue }
+import ./rescue { connect_call, give_key, run, set_up_rescue, with_kit, with_rescue }
 import ./scene { receive, send, set_free_bytes, sign_in_coordinator, with_relay }
 
 with scenarios
@@ -46,6 +46,15 @@ test "the pool survives a power failure" {
     sign_in_coordinator("after")
     expect send("after", "ADD +15550100") == "ERR taken"
     expect send("after", "POOL") == "OK 2\n+15550100\n+15550101"
+  })
+}
+
+test "numbers are compared digit by digit, whatever their length" {
+  with_kit(_ => {
+    run(["ADD +9999999", "ADD +100000000000000"])
+    expect send("desk", "POOL").lines()
+      == ["OK 5", "+100000000000000", "+15550100", "+15550101", "+15550102", "+9999999"]
+    expect send("desk", "INTRODUCE bo kit") == "OK +100000000000000"
   })
 }
 
@@ -105,6 +114,20 @@ test "a rest lasts 30 days, even through a restart with a shorter one" {
     expect send("after", "INTRODUCE ann rex") == "OK +15550100"
   })
 }
+
+test "the relay starts only with a rest of 1 to 3,650 days, and otherwise makes no folder" {
+  with_relay(autostart: false, () => {
+    result = run_command("--listen 127.0.0.1:8090 --data new --rest-days {each(0, 3_651)}")
+    expect result.exit_code == 2 and result.stderr.contains("--rest-days")
+    expect not has_folder("new")
+
+    start(["--listen", "127.0.0.1:8090", "--data", "new", "--rest-days", "3650"])
+    sign_in_coordinator("desk")
+    expect has_folder("new")
+  })
+}
+
+fn has_folder(path: Str) -> Bool { main_host().edit_disk(disk => disk.folders.has(path)) }
 
 fn check_move_is_whole(replay: Str = "") {
   with_relay(() => {
@@ -314,6 +337,19 @@ test "an adopter who was renumbered learns the new number by dialing the old one
   with_rescue(["INTRODUCE ann rex", "INTRODUCE bo tom", "MOVE rex gus"], _ => {
     expect send("ann", "DIAL +15550100") == "ERR moved +15550101"
     connect_call("ann", "+15550101", "gus")
+  })
+}
+
+test "an animal that's placed under a discharged one's name counts as the same animal" {
+  with_kit(_ => {
+    expect send("desk", "DISCHARGE rex\nPLACE rex cy\nINTRODUCE ann rex")
+      == "OK 2\nOK\nOK +15550102"
+    expect send("ann", "DIAL +15550100") == "ERR moved +15550102"
+    expect send("bo", "DIAL +15550101") == "ERR resting"
+
+    move_clock(day * 31)
+    expect send("ann", "DIAL +15550100") == "ERR not_in_service"
+    expect send("bo", "DIAL +15550101") == "ERR not_in_service"
   })
 }
 

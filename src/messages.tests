@@ -384,6 +384,22 @@ test "an introduction that deletes messages works on a full disk" {
   })
 }
 
+test "a TEXT on a number that isn't live is told why on a full disk, but not after a failed sync" {
+  with_rescue(introductions, _ => {
+    run(["ADD +15550102", "INTRODUCE cy tom", "MOVE rex gus"])
+    has_room = each(false, true)
+    set_disk_fault(if has_room { :error } else { :full })
+    expect send("ann", "TEXT +15550102 hi") == "ERR down"
+    for (writer, number, refusal) in [
+      ("ann", "+15550100", "ERR moved +15550102"),
+      ("fay", "+15550100", "ERR resting"),
+      ("ann", "+15550101", "ERR not_in_service"),
+    ] {
+      expect send(writer, "TEXT {number} hi") == if has_room { "ERR down" } else { refusal }
+    }
+  })
+}
+
 test "whatever fails, messages change whole or not at all, and a confirmed change is kept" {
   with_rescue(introductions, rescue => {
     text("ann", "+15550100", "a")
@@ -447,5 +463,16 @@ test "a message isn't refused for an ending or a rekeying until that has been sa
     expect write_bytes("ann", "TEXT +15550100 hi\n", 1s).bytes() == ""
     wait(10s)
     expect receive("ann") == reply and inbox("fay") == []
+  })
+}
+
+test "a writer isn't told of a new number until its move has been saved" {
+  with_rescue(introductions, _ => {
+    run(["ADD +15550102", "INTRODUCE cy tom"])
+    set_disk_fault(:slow(3s))
+    expect write_bytes("desk", "MOVE rex gus\n", 1s).bytes() == ""
+    expect write_bytes("ann", "TEXT +15550100 hi\n", 1s).bytes() == ""
+    wait(10s)
+    expect receive("ann") == "ERR moved +15550102" and inbox("gus") == []
   })
 }

@@ -3,13 +3,10 @@ import server/scenarios {
   close, day, kill, move_clock, power_loss, set_disk_fault, stored_rows, wait, write_bytes,
 }
 import ./old_folders { before_kept_rests, before_removals, with_old_folder }
-import ./rescue { give_key, Rescue, run, text, with_rescue }
+import ./rescue { give_key, Rescue, run, text, three_introductions, with_kit, with_rescue }
 import ./scene { ask, receive, send, set_free_bytes }
 
 with scenarios
-
-// Ann gets +15550100 for rex and +15550101 for tom, and bo gets +15550101.
-const introductions: [Str] = ["INTRODUCE ann rex", "INTRODUCE bo rex", "INTRODUCE ann tom"]
 
 // Enrolls a person, and signs them in on this connection.
 fn enroll(person: Str, number: Str, connection: Str) {
@@ -19,7 +16,7 @@ fn enroll(person: Str, number: Str, connection: Str) {
 // ## What a removal does
 
 test "a removed person's phone is signed out for good, and their numbers rest for the others" {
-  with_rescue(introductions, rescue => {
+  with_rescue(three_introductions, rescue => {
     expect send("desk", "REMOVE ann") == "OK 2"
     expect receive("ann") == "BYE signed_out"
     if each(false, true) {
@@ -52,7 +49,7 @@ test "a removed person's phone is signed out for good, and their numbers rest fo
 }
 
 test "a removed person's call is cut, and its other end is free" {
-  with_rescue(introductions, rescue => {
+  with_rescue(three_introductions, rescue => {
     // Which of the two phones signed in first makes no difference.
     if each(false, true) {
       for connection in ["other", "ann"] {
@@ -74,7 +71,7 @@ test "a removed person's call is cut, and its other end is free" {
 }
 
 test "a removal leaves other people's call alone" {
-  with_rescue(introductions, _ => {
+  with_rescue(three_introductions, _ => {
     expect send("bo", "DIAL +15550101") == "OK"
     expect send("fay", "ANSWER +15550101") == "RING +15550101 rex\nOK"
     run(["REMOVE ann"])
@@ -84,7 +81,7 @@ test "a removal leaves other people's call alone" {
 }
 
 test "a removal that's refused changes nothing" {
-  with_rescue(introductions, _ => {
+  with_rescue(three_introductions, _ => {
     for request in ["REMOVE", "REMOVE Ann", "REMOVE ann bo"] {
       expect send("desk", request) == "ERR bad"
     }
@@ -101,7 +98,7 @@ test "a removal that's refused changes nothing" {
 }
 
 test "removing a former home leaves its adopters their messages and their introductions" {
-  with_rescue(introductions, _ => {
+  with_rescue(three_introductions, _ => {
     text("fay", "+15550100", "Saturday?")
     expect send("desk", "MOVE rex cy") == "OK 2\nann kept +15550100\nbo kept +15550101"
     expect send("desk", "REMOVE fay") == "OK 0"
@@ -111,7 +108,7 @@ test "removing a former home leaves its adopters their messages and their introd
 }
 
 test "others lose a removed person's messages on live numbers, and keep those on resting ones" {
-  with_rescue(introductions, _ => {
+  with_rescue(three_introductions, _ => {
     text("ann", "+15550100", "a")
     text("bo", "+15550101", "b")
     text("fay", "+15550100", "f")
@@ -133,7 +130,7 @@ test "others lose a removed person's messages on live numbers, and keep those on
 // ## Whoever has the name next
 
 test "a removed person's name and number are free at once, and bring no key or message" {
-  with_rescue(introductions, rescue => {
+  with_rescue(three_introductions, rescue => {
     text("fay", "+15550100", "f")
     run(["REMOVE ann"])
     enroll("ann", "+15559008", "new")
@@ -150,7 +147,7 @@ test "a removed person's name and number are free at once, and bring no key or m
 }
 
 test "a new adopter of the same name can't take up a number that rests for the old one's home" {
-  with_rescue(introductions, rescue => {
+  with_rescue(three_introductions, rescue => {
     if each(false, true) { run(["END ann rex"]) }
     run(["REMOVE ann"])
     if each(false, true) {
@@ -169,7 +166,7 @@ test "a new adopter of the same name can't take up a number that rests for the o
 }
 
 test "a move doesn't give a new adopter of the same name a number that rests at a former home" {
-  with_rescue(introductions, _ => {
+  with_rescue(three_introductions, _ => {
     run(["MOVE rex cy", "REMOVE ann"])
     enroll("ann", "+15559008", "new")
     run(["DISCHARGE rex", "ENROLL di +15559009", "PLACE rex di"])
@@ -180,7 +177,7 @@ test "a move doesn't give a new adopter of the same name a number that rests at 
 }
 
 test "a new home of the same name can't take up a number that rests for the old one's adopter" {
-  with_rescue(introductions, _ => {
+  with_rescue(three_introductions, _ => {
     text("fay", "+15550101", "f")
     run(["DISCHARGE rex", "REMOVE fay"])
     enroll("fay", "+15559008", "new")
@@ -192,9 +189,8 @@ test "a new home of the same name can't take up a number that rests for the old 
 
 // ## Whoever has the own number next
 
-// The pool also has +15550102, and kit is at cy's.
-fn with_kit(scenario: fn(Rescue)) {
-  with_rescue(introductions + ["ADD +15550102", "PLACE kit cy"], scenario)
+fn end_of_last_rest(person: Str) -> Text {
+  send("desk", "LINES {person}").cut_last(' ').1 else panic("it has a time")
 }
 
 const anns_rests = """
@@ -218,8 +214,7 @@ test "the numbers of someone who is removed and enrolled again go on resting for
     expect send("desk", "USAGE").lines().has("ann live=0 resting=2 free=1")
 
     // They end when gus's does, which is 30 days from the removal.
-    end = send("desk", "LINES gus").cut_last(' ').1 else panic("it has a time")
-    expect send("desk", "LINES ann").count(" resting {end}") == 2
+    expect send("desk", "LINES ann").count(" resting {end_of_last_rest("gus")}") == 2
     expect send("desk", "INTRODUCE ann kit\nINTRODUCE ann rex") == "OK +15550102\nERR exhausted"
     move_clock(day * 29 - 1m)
     expect send("desk", "INTRODUCE ann rex") == "ERR exhausted"
@@ -253,6 +248,32 @@ test "a rekeying takes on a removed person's rests, except on numbers that are h
       == "OK 2\n+15550100 adopter rex fay resting TIME\n+15550101 adopter rex fay live"
     expect send("new", "{sign_in}\nDIAL +15550101") == "OK\nOK"
     expect receive("fay") == "RING +15550101 rex"
+  })
+}
+
+test "a person's own rest stands, even if the removed person's would end later" {
+  with_kit(_ => {
+    run(["END bo rex"])
+    bos_end = end_of_last_rest("bo")
+    move_clock(day * 10)
+    expect send("desk", "REMOVE ann") == "OK 2"
+    _ = give_key("REKEY", "bo", "+15559001")
+    expect send("desk", "LINES bo").lines() == [
+      "OK 2",
+      "+15550100 adopter rex fay resting {end_of_last_rest("gus")}",
+      "+15550101 adopter rex fay resting {bos_end}",
+    ]
+
+    move_clock(day * 21)
+    expect send("desk", "INTRODUCE bo kit") == "OK +15550101"
+  })
+}
+
+test "a removed person's own number can become a stand-in, and then can't be enrolled" {
+  with_kit(_ => {
+    expect send("desk", "ADD +15559001") == "ERR taken"
+    expect send("desk", "REMOVE ann\nADD +15559001") == "OK 2\nOK"
+    expect send("desk", "ENROLL ann +15559001\nLINES ann") == "ERR taken\nERR no_person"
   })
 }
 
@@ -333,7 +354,7 @@ const after_removal = """
   """
 
 test "whatever fails, a removal happens whole or not at all, and a confirmed one is kept" {
-  with_rescue(introductions, rescue => {
+  with_rescue(three_introductions, rescue => {
     text("ann", "+15550100", "a")
     text("fay", "+15550100", "f")
     reply = simulate(() => send("desk", "REMOVE ann"))
@@ -346,7 +367,7 @@ test "whatever fails, a removal happens whole or not at all, and a confirmed one
 }
 
 test "whatever fails, a removal's rests are saved with it, and so is taking them on" {
-  with_rescue(introductions, rescue => {
+  with_rescue(three_introductions, rescue => {
     _ = simulate(() => send("desk", "REMOVE ann\nENROLL ann +15559001"))
     power_loss()
     rescue.start_again(except: ["ann"])
@@ -361,7 +382,7 @@ test "whatever fails, a removal's rests are saved with it, and so is taking them
 fn count_kept_rests() -> Int { stored_rows().count(row => row.value.contains(`"until"`)) }
 
 test "a kept rest leaves the store once it's over, and setting the clock back doesn't revive it" {
-  with_rescue(introductions, _ => {
+  with_rescue(three_introductions, _ => {
     run(["END ann tom"])
     move_clock(day)
     run(["REMOVE ann"])
@@ -380,7 +401,7 @@ test "a kept rest leaves the store once it's over, and setting the clock back do
 }
 
 test "a removal that the disk refuses changes nothing, and a small one can use the reserve" {
-  with_rescue(introductions, rescue => {
+  with_rescue(three_introductions, rescue => {
     text("ann", "+15550100", "a")
     text("fay", "+15550100", "f")
     if each(false, true) {
@@ -396,7 +417,7 @@ test "a removal that the disk refuses changes nothing, and a small one can use t
 }
 
 test "a removal signs its phone out even if its coordinator leaves before it's saved" {
-  with_rescue(introductions, _ => {
+  with_rescue(three_introductions, _ => {
     expect send("ann", "DIAL +15550100") == "OK"
     set_disk_fault(:slow(10s))
     expect write_bytes("desk", "REMOVE ann\n", 1s).bytes() == ""
@@ -410,7 +431,7 @@ test "a removal signs its phone out even if its coordinator leaves before it's s
 }
 
 test "no row is left under a removed person's name" {
-  with_rescue(introductions, _ => {
+  with_rescue(three_introductions, _ => {
     text("fay", "+15550100", "f")
     run(["DISCHARGE tom"])
     expect stored_rows().count(row => row.key.contains("ann")) == 6

@@ -36,6 +36,16 @@ pub fn with_rescue(requests: [Str], flags: [Str] = [], scenario: fn(Rescue)) {
   })
 }
 
+// Ann gets +15550100 for rex and +15550101 for tom, and bo gets +15550101.
+pub const three_introductions: [Str] = [
+  "INTRODUCE ann rex", "INTRODUCE bo rex", "INTRODUCE ann tom",
+]
+
+// After those, the pool also has +15550102, and kit is at cy's.
+pub fn with_kit(scenario: fn(Rescue)) {
+  with_rescue(three_introductions + ["ADD +15550102", "PLACE kit cy"], scenario)
+}
+
 // Starts a relay that has stopped, and signs in the desk and the phones again.
 pub fn Rescue.start_again(self, except: [Str] = []) {
   start([])

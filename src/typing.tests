@@ -1,7 +1,7 @@
 // What people type, and how slowly, through the real main.
 import sim
 import server/scenarios { checkpoint, close, send_sigterm, wait, write_bytes }
-import ./rescue { connect_call, with_rescue }
+import ./rescue { connect_call, with_kit, with_rescue }
 import ./scene { receive, send, sign_in_coordinator, with_relay }
 
 with scenarios
@@ -58,6 +58,34 @@ test "a sign-in and a coordinator's line have 30 seconds, even if they keep comi
     expect type_in(connection, each("", "5")) == ""
     wait(2.5s)
     expect type_in(connection, "") == "(closed)"
+  })
+}
+
+test "ten minutes of silence close any connection but a signed-in phone's, with no BYE" {
+  with_kit(_ => {
+    expect type_in("new", "") == ""
+    wait(9m + 50s)
+    for connection in ["new", "desk"] { expect type_in(connection, "") == "" }
+    wait(10s)
+    for connection in ["new", "desk"] { expect type_in(connection, "") == "(closed)" }
+
+    wait(1m)
+    expect send("ann", "DIAL +15550100") == "OK" and receive("fay") == "RING +15550100 rex"
+  })
+}
+
+test "a name is 1 to 64 lower-case letters and hyphens" {
+  with_kit(_ => {
+    for name in ["a".repeat(64), "-"] { expect send("desk", "PLACE {name} cy") == "OK" }
+    for name in ["a".repeat(65), "zoë"] { expect send("desk", "PLACE {name} cy") == "ERR bad" }
+  })
+}
+
+test "extra spaces are passed over, but not before the number of a TEXT" {
+  with_kit(_ => {
+    expect type_in("desk", "INTRODUCE  bo  kit \r\n") == "OK +15550100\n"
+    expect send("ann", "TEXT  +15550100 hi") == "ERR bad"
+    expect send("ann", "DIAL  +15550100") == "OK"
   })
 }
 
