@@ -1,4 +1,6 @@
 // All that the relay saves.
+part state/rules, state/specs
+
 import server/saved_state
 import server/store
 import ./kept_rests { KeptRests }
@@ -36,103 +38,31 @@ pub const database = saved_state.Database<State>.new()
 
 pub fn State.new() -> State { State {} }
 
-// ## What every change has to keep
-// Nothing is saved if one of these is broken. They read the rows themselves, and not through the
-// functions that the commands use, so that one slip can't be in both.
+// ## Numbers and people
 
-pub State is saved_state.Stored {
-  fn rules(before: State, after: State, edit tx: saved_state.Tx) {
-    (rows, old_rows) = (after.lines.rows, before.lines.rows)
-    are_paired = rows.all_changes(old_rows, (key, was, _) => {
-      after.is_answered(key.0, key.1)
-        and (was is not some(line) or after.is_answered(line.other, key.1))
-    })
-
-    tx.guard_rule("the two lines of an introduction lead to each other", are_paired)
-
-    no_stranger = rows.all_changes(old_rows, (key, was, line) => {
-      (line is none and not after.people.has(key.0)) or after.may_become(was, line, tx.now)
-    })
-
-    tx.guard_rule("a number that's live or resting isn't given to a stranger", no_stranger)
-
-    lines_lead_home = rows.all_changes(old_rows, (key, _, line) => {
-      line is not some(new) or after.is_at_home(key.0, new)
-    })
-
-    old_homes_are_clear = after.animals.all_old_rows(before.animals, animal => {
-      rows.all().under(animal.home).all(row => after.is_at_home(animal.home, row.value()))
-    })
-
-    tx.guard_rule("calls about an animal go to its home", lines_lead_home and old_homes_are_clear)
-
-    if not tx.skips_proof {
-      proved require if before.is_valid() { after.is_valid() }
-      proved require if before.is_valid() { before.spares_strangers(after, tx.now) }
-      proved require if before.is_valid() and before.has_sound_mail() { after.has_sound_mail() }
-      proved require if before.has_sound_mail() { after.never_reuses_ids(before) }
-      proved require if before.is_valid() and before.has_no_leftovers() { after.has_no_leftovers() }
-      proved require after.keeps_serials(before)
-      proved require before.kept_rests.spares(after.kept_rests, tx.now)
-      proved require if before.is_valid() { after.keeps_rests_of_the_removed(before, tx.now) }
-    }
+// It's all one change, so a crash leaves every number keyed with this secret, or none of them.
+pub fn State.take_secret(edit self, secret: Secret) {
+  claim @fingerprint == secret.fingerprint() and @people.has_keyed(old @people, secret)
+  claim identical(self, State { ..old self, people: @people, fingerprint: @fingerprint })
+  claim if (old self).hides_own_numbers(secret) and every person: Name {
+    (old @people).unkeyed_number_of(person) is not some(own) or not (old self).is_stand_in(own)
+  } {
+    @hides_own_numbers(secret)
   }
+
+  @people.key_old_numbers(secret)
+  @fingerprint = secret.fingerprint()
 }
 
-// Lines are paired, no introduction is there twice, and the foster in each is its animal's home.
-pub spec fn State.is_valid(self) -> Bool {
-  @lines.is_sound() and every person: Name, number: StandIn, animal: Name {
-    if @lines.is_live_on(number, person, :foster, animal) { @animals.row(animal)?.home == person }
-  }
+pub fn State.note_plain_hashes_erased(edit self) {
+  claim identical(self, State { ..old self, are_plain_hashes_erased: true })
+
+  @are_plain_hashes_erased = true
 }
 
-pub spec fn State.has_sound_mail(self) -> Bool { @mail.is_sound(@lines) }
-
-pub spec fn State.has_removed(self, before: State, person: Name) -> Bool {
-  before.people.has(person) and not @people.has(person)
-}
-
-// Only a person's own removal takes away their lines, or starts their name's ids again.
-pub spec fn State.spares_strangers(self, after: State, now: Moment) -> Bool {
-  every person: Name {
-    after.has_removed(self, person) or @lines.spares(after.lines, person, now)
-  }
-}
-
-pub spec fn State.never_reuses_ids(self, before: State) -> Bool {
-  every person: Name {
-    @has_removed(before, person) or @mail.reuses_no_id_of(before.mail, person)
-  }
-}
-
-// Somebody who stays enrolled is still the person that others' lines rest for.
-pub spec fn State.keeps_serials(self, before: State) -> Bool {
-  every person: Name {
-    if before.people.has(person) and @people.has(person) {
-      @lines.serial_of(person) == before.lines.serial_of(person)
-    }
-  }
-}
-
-// Each number that was live or resting for a person who has been removed now rests for their own
-// number, for no shorter a time and for nobody else.
-pub spec fn State.keeps_rests_of_the_removed(self, before: State, now: Moment) -> Bool {
-  every person: Name, number: StandIn {
-    if @has_removed(before, person)
-        and before.people.number_of(person) is some(own)
-        and before.lines.rows.row((person, number)) is some(was) {
-      match was.rests_until {
-        none => @kept_rests.row(own, number) is some(rest)
-          and now < rest.until
-          and rest.covers(Line {
-            ..was,
-            rests_until: now,
-            other_serial: before.lines.serial_of(was.other),
-          })
-        some(end) => end <= now or (@kept_rests.row(own, number) is some(rest) and rest.covers(was))
-      }
-    }
-  }
+pub fn State.add_number(edit self, number: StandIn, secret: Secret) {
+  if @people.owner_of(as_real(number).keyed(secret)) is not none { fail Refusal.taken }
+  @lines.add_number(number)
 }
 
 // This person has each rest that's kept for that own number, unless it's over or they held its
@@ -161,112 +91,6 @@ spec fn State.loses_only_expired(self, before: State, name: Name, now: Moment) -
       person == name and not was.is_kept(before.lines, person, now)
     }
   }
-}
-
-// Nothing is waiting for the next person to be enrolled by any name.
-pub spec fn State.has_no_leftovers(self) -> Bool {
-  @lines.counts_serials()
-    and @kept_rests.counts_serials(@lines.last_serial)
-    and every person: Name { @people.has(person) or @has_nothing(person) }
-}
-
-// This person has no line, no animal and no count of ids.
-spec fn State.has_nothing(self, person: Name) -> Bool {
-  every number: StandIn { @lines.rows.row((person, number)) is none }
-    and every animal: Name { @animals.row(animal)?.home != person }
-    and @mail.last_id(person) == 0
-}
-
-// Stand-ins are shown to everyone, so none may be a person's own number. The rules above aren't
-// given the secret, so this is claimed of each change where it's made.
-pub spec fn State.hides_own_numbers(self, secret: Secret) -> Bool {
-  every person: Name {
-    if @people.number_of(person) is some(saved) {
-      any own: RealNumber { own.keyed(secret) == saved and not @is_stand_in(own) }
-    }
-  }
-}
-
-spec fn State.is_stand_in(self, number: RealNumber) -> Bool {
-  any stand_in: StandIn {
-    @lines.is_in_pool(stand_in) and RealNumber.read(stand_in) == number
-  }
-}
-
-// This number is neither a stand-in nor anyone's own.
-pub spec fn State.is_unused(self, number: RealNumber, secret: Secret) -> Bool {
-  not @is_stand_in(number)
-    and every person: Name { @people.number_of(person) != number.keyed(secret) }
-}
-
-pub proof fn new_state_is_valid(secret: Secret) {
-  claim State.new().is_valid() and State.new().hides_own_numbers(secret)
-  claim State.new().has_sound_mail() and State.new().has_no_leftovers()
-}
-
-// The people, their serials, the pool and every other animal's home are as they were.
-spec fn State.keeps_all_but(self, before: State, animal: Name) -> Bool {
-  identical(@people, before.people)
-    and @lines.differs_only_in_rows(before.lines)
-    and every other: Name {
-      other == animal or @animals.row(other) == before.animals.row(other)
-    }
-}
-
-// If this line is live, the other person's line on that number leads back.
-fn State.is_answered(self, person: Name, number: StandIn) -> Bool {
-  line = @lines.rows.get((person, number)) else return true
-  if line.rests_until is not none { return true }
-  back = @lines.rows.get((line.other, number)) else return false
-  back.rests_until is none
-    and back.other == person
-    and back.animal == line.animal
-    and back.side != line.side
-}
-
-fn State.may_become(self, before: Line?, after: Line?, now: Moment) -> Bool {
-  was = before else return true
-  if was.rests_until is some(end) and end <= now { return true }
-  line = after else return false
-  if line.animal != was.animal { return false }
-  match (was.rests_until, line.rests_until) {
-    (none, none) => line.side == was.side and (line.other == was.other or was.side is :adopter)
-    (none, some(end)) => line.other == was.other and now < end
-    (some(_), none) => line.other == was.other and was.other_serial == @lines.serial(line.other)
-    (some(old_end), some(end)) => line.other == was.other and old_end <= end
-  }
-}
-
-// If this is a foster's live line, its animal lives with them.
-fn State.is_at_home(self, person: Name, line: Line) -> Bool {
-  line.side is :adopter or line.rests_until is not none or @animals.get(line.animal)?.home == person
-}
-
-// ## Numbers and people
-
-// It's all one change, so a crash leaves every number keyed with this secret, or none of them.
-pub fn State.take_secret(edit self, secret: Secret) {
-  claim @fingerprint == secret.fingerprint() and @people.has_keyed(old @people, secret)
-  claim identical(self, State { ..old self, people: @people, fingerprint: @fingerprint })
-  claim if (old self).hides_own_numbers(secret) and every person: Name {
-    (old @people).unkeyed_number_of(person) is not some(own) or not (old self).is_stand_in(own)
-  } {
-    @hides_own_numbers(secret)
-  }
-
-  @people.key_old_numbers(secret)
-  @fingerprint = secret.fingerprint()
-}
-
-pub fn State.note_plain_hashes_erased(edit self) {
-  claim identical(self, State { ..old self, are_plain_hashes_erased: true })
-
-  @are_plain_hashes_erased = true
-}
-
-pub fn State.add_number(edit self, number: StandIn, secret: Secret) {
-  if @people.owner_of(as_real(number).keyed(secret)) is not none { fail Refusal.taken }
-  @lines.add_number(number)
 }
 
 pub fn State.enroll(
@@ -579,6 +403,15 @@ pub fn State.check_enrolled(self, person: Name) {
 }
 
 // ## Animals and introductions
+
+// The people, their serials, the pool and every other animal's home are as they were.
+spec fn State.keeps_all_but(self, before: State, animal: Name) -> Bool {
+  identical(@people, before.people)
+    and @lines.differs_only_in_rows(before.lines)
+    and every other: Name {
+      other == animal or @animals.row(other) == before.animals.row(other)
+    }
+}
 
 fn State.home_of(self, animal: Name) -> Name {
   @animals.get(animal)?.home else fail Refusal.no_animal
