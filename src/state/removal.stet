@@ -1,0 +1,196 @@
+// Removing a person.
+part of state
+
+// Each other person's live line to this one now rests, and the rest of theirs are as they were.
+spec fn State.has_ended_with(self, before: State, person: Name, rests_until: Moment) -> Bool {
+  every other: Name, number: StandIn {
+    other == person
+      or if before.lines.connects(other, number, person) {
+        @lines.has_rested(before.lines, other, number, rests_until)
+      } else {
+        @lines.rows.row((other, number)) == before.lines.rows.row((other, number))
+      }
+  }
+}
+
+// This person's messages are gone, and so are those on a live line to them. Any other is as it was.
+spec fn State.has_deleted_with(self, before: State, person: Name) -> Bool {
+  every anyone: Name, id: Int {
+    if before.mail.row(anyone, id) is some(was)
+        and (anyone == person or before.lines.connects(anyone, was.number, person)) {
+      @mail.row(anyone, id) is none
+    } else {
+      @mail.row(anyone, id) == before.mail.row(anyone, id)
+    }
+  }
+}
+
+// Ends a person's introductions, and forgets all but their rests. Returns how many introductions
+// that ended.
+pub fn State.remove(edit self, person: Name, now: Moment, rests_until: Moment) -> Size {
+  spec was_valid = (old self).is_valid()
+
+  claim succeeds
+    == ((old @people).has(person)
+      and every animal: Name { (old @animals).row(animal)?.home != person })
+
+  claim if fails { identical(self, old self) }
+  claim identical(@animals, old @animals) and @fingerprint == old @fingerprint
+  claim @are_plain_hashes_erased == old @are_plain_hashes_erased
+  claim @lines.keeps_serials_but(old @lines, person) and @mail.keeps_ids_but(old @mail, person)
+  claim if succeeds {
+    @people.has_lost(old @people, person) and @has_nothing(person)
+  }
+
+  // Each line that led to them begins to rest, and nobody else's changes.
+  claim if was_valid and succeeds { @has_ended_with(old self, person, rests_until) }
+  claim if was_valid and succeeds { @has_deleted_with(old self, person) }
+
+  // So no introduction between two other people ends.
+  claim if was_valid {
+    every one: Name, number: StandIn, another: Name {
+      if one != person and another != person and (old @lines).connects(one, number, another) {
+        @lines.connects(one, number, another)
+      }
+    }
+  }
+
+  // And nobody else loses what a former home wrote.
+  claim if was_valid and (old self).has_sound_mail() {
+    every other: Name, id: Int {
+      if other != person and (old @mail).row(other, id) is some(was) and was.from is :former {
+        @mail.row(other, id) == was
+      }
+    }
+  }
+
+  // Their own lines go on resting for their own number.
+  claim (old @kept_rests).spares(@kept_rests, now)
+  claim if was_valid and now < rests_until { @keeps_rests_of_the_removed(old self, now) }
+  claim if was_valid
+      and now < rests_until
+      and succeeds
+      and (old @people).number_of(person) is some(own) {
+    every number: StandIn {
+      if (old @lines.rows).row((person, number)) is some(was) and was.rests_until is none {
+        @kept_rests.row(own, number) is some(rest) and rests_until <= rest.until
+      }
+    }
+  }
+
+  claim if was_valid and succeeds { @is_valid() }
+  claim if was_valid and (old self).has_sound_mail() and succeeds { @has_sound_mail() }
+  claim if was_valid and (old self).has_no_leftovers() and succeeds { @has_no_leftovers() }
+
+  @check_enrolled(person)
+  if not @animals_at(person).is_empty() { fail Refusal.has_animals }
+
+  // With no animals, they're the adopter in each of their introductions.
+  prove if was_valid {
+    every number: StandIn {
+      if @lines.rows.row((person, number)) is some(line) {
+        not @lines.is_live_on(number, person, :foster, line.animal)
+      }
+    }
+  }
+
+  numbers = @lines.all_live_numbers(person)
+  @end_each(person, numbers, rests_until)
+  own = @people.remove(person)
+  @kept_rests.keep(own, @lines.of_person(person), now)
+  @lines.forget(person)
+  @mail.forget(person)
+  numbers.size
+}
+
+// Somebody who is removed, and enrolled again with their own number under any name, finds that each
+// number which was live or resting for them is resting, and for nobody new. Nothing calls this:
+// `stet prove` proves it.
+pub fn State.come_back(
+  edit self,
+  person: Name,
+  name: Name,
+  own: RealNumber,
+  key: KeyDigest,
+  secret: Secret,
+  now: Moment,
+  rests_until: Moment,
+) {
+  require now < rests_until
+
+  claim if (old self).is_valid()
+      and (old self).has_no_leftovers()
+      and (old @people).number_of(person) == own.keyed(secret)
+      and succeeds {
+    every number: StandIn {
+      if (old @lines.rows).row((person, number)) is some(was)
+          and now < (was.rests_until else rests_until) {
+        @lines.rows.row((name, number)) is some(line)
+          and line.rests_until is some(end)
+          and (was.rests_until else rests_until) <= end
+          and (line.other_serial < 0 or (line.other == was.other and line.animal == was.animal))
+      }
+    }
+  }
+
+  _ = @remove(person, now, rests_until)
+  @enroll(name, own, key, secret, now)
+}
+
+fn State.animals_at(self, home: Name) -> List<Name> {
+  claim every animal: Name { result.has(animal) == (@animals.row(animal)?.home == home) }
+
+  @animals.all_with_key(it => it.home, home).keys()
+}
+
+// Ends a person's introductions on these numbers, and deletes the messages at their other ends.
+fn State.end_each(edit self, person: Name, numbers: [StandIn], rests_until: Moment) {
+  spec was_valid = (old self).is_valid()
+
+  claim identical(self, State { ..old self, lines: @lines, mail: @mail })
+  claim @lines.differs_only_in_rows(old @lines)
+  claim @mail.has_only_lost(old @mail)
+  claim if was_valid {
+    @is_valid() and @has_ended_on(old self, person, numbers, rests_until)
+  }
+
+  for at, number in numbers {
+    invariant @mail.has_only_lost(old @mail)
+    invariant if was_valid { @is_valid() }
+    invariant if was_valid { @has_ended_on(old self, person, numbers[..at], rests_until) }
+
+    other = @lines.live_line(person, number).other
+    @lines.end(person, number, rests_until)
+    @mail.delete_on(other, number)
+  }
+}
+
+// The lines of this person's introductions on these numbers rest, and the messages at their other
+// ends are gone. Every other line and message is as it was.
+spec fn State.has_ended_on(
+  self,
+  before: State,
+  person: Name,
+  numbers: [StandIn],
+  rests_until: Moment,
+) -> Bool {
+  every anyone: Name, number: StandIn {
+    if before.lines.rows.row((anyone, number)) is some(was)
+        and was.rests_until is none
+        and (anyone == person or was.other == person)
+        and numbers.has(number) {
+      @lines.has_rested(before.lines, anyone, number, rests_until)
+    } else {
+      @lines.rows.row((anyone, number)) == before.lines.rows.row((anyone, number))
+    }
+  }
+    and every anyone: Name, id: Int {
+      if before.mail.row(anyone, id) is some(was)
+          and before.lines.connects(anyone, was.number, person)
+          and numbers.has(was.number) {
+        @mail.row(anyone, id) is none
+      } else {
+        @mail.row(anyone, id) == before.mail.row(anyone, id)
+      }
+    }
+}
