@@ -1,7 +1,7 @@
 // The rests that removed people leave behind. Their phones still know those stand-ins, so each is
 // kept under its person's own number, for whoever is given that before the rest is over.
 import server/store
-import ./lines { Line, Side }
+import ./lines { is_nobody, Line, Side }
 import ./names { Name, StandIn }
 import ./people { KeyedNumber }
 
@@ -44,11 +44,12 @@ pub spec fn KeptRests.row(self, own: KeyedNumber, number: StandIn) -> KeptRest? 
   @rows.row((own.digest, number))
 }
 
-// This rest lasts as long as that line's, and can be taken up only for the same person and animal.
+// This rest lasts as long as that line's, and can be taken up only for the same person and animal,
+// if at all.
 pub spec fn KeptRest.covers(self, line: Line) -> Bool {
   line.rests_until is some(end)
     and end <= @until
-    and (@other_serial < 0
+    and (is_nobody(@other_serial)
       or (@other == line.other and @other_serial == line.other_serial and @animal == line.animal))
 }
 
@@ -101,7 +102,7 @@ spec fn KeptRests.has_kept(self, own: KeyedNumber, lines: [(StandIn, Line)], now
 spec fn KeptRests.adds_only(self, before: KeptRests, lines: [(StandIn, Line)]) -> Bool {
   every key: Key {
     if @rows.row(key) is some(rest) {
-      rest.other_serial < 0
+      is_nobody(rest.other_serial)
         or before.rows.row(key)?.other_serial == rest.other_serial
         or any (_, line) in lines {
           line.rests_until is not none and line.other_serial == rest.other_serial

@@ -93,6 +93,10 @@ pub spec fn Lines.is_sound(self) -> Bool { @are_paired() and @has_no_duplicates(
 
 pub spec fn Lines.serial_of(self, person: Name) -> Int { @serials.row(person)?.value else 0 }
 
+// No person has a negative serial (`counts_serials`), so a line that rests for one can't be taken
+// up.
+pub spec fn is_nobody(serial: Int) -> Bool { serial < 0 }
+
 // This line is as it was `before`, except that it now rests until then, and knows who it led to.
 pub spec fn Lines.has_rested(
   self,

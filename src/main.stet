@@ -10,6 +10,7 @@ import tasks
 import server/config
 import server/listener
 import server/saved_state
+import ./coming_back
 import ./commands
 import ./coordinator
 import ./expiry

@@ -103,40 +103,6 @@ pub fn State.remove(edit self, person: Name, now: Moment, rests_until: Moment) -
   numbers.size
 }
 
-// Somebody who is removed, and enrolled again with their own number under any name, finds that each
-// number which was live or resting for them is resting, and for nobody new. Nothing calls this:
-// `stet prove` proves it.
-pub fn State.come_back(
-  edit self,
-  person: Name,
-  name: Name,
-  own: RealNumber,
-  key: KeyDigest,
-  secret: Secret,
-  now: Moment,
-  rests_until: Moment,
-) {
-  require now < rests_until
-
-  claim if (old self).is_valid()
-      and (old self).has_no_leftovers()
-      and (old @people).number_of(person) == own.keyed(secret)
-      and succeeds {
-    every number: StandIn {
-      if (old @lines.rows).row((person, number)) is some(was)
-          and now < (was.rests_until else rests_until) {
-        @lines.rows.row((name, number)) is some(line)
-          and line.rests_until is some(end)
-          and (was.rests_until else rests_until) <= end
-          and (line.other_serial < 0 or (line.other == was.other and line.animal == was.animal))
-      }
-    }
-  }
-
-  _ = @remove(person, now, rests_until)
-  @enroll(name, own, key, secret, now)
-}
-
 fn State.animals_at(self, home: Name) -> List<Name> {
   claim every animal: Name { result.has(animal) == (@animals.row(animal)?.home == home) }
 
