@@ -1,28 +1,36 @@
 // Removing a person.
 part of state
 
-// Each other person's live line to this one now rests, and the rest of theirs are as they were.
-spec fn State.has_ended_with(self, before: State, person: Name, rests_until: Moment) -> Bool {
-  every other: Name, number: StandIn {
-    other == person
-      or if before.lines.connects(other, number, person) {
-        @lines.has_rested(before.lines, other, number, rests_until)
-      } else {
-        @lines.rows.row((other, number)) == before.lines.rows.row((other, number))
-      }
-  }
-}
-
-// This person's messages are gone, and so are those on a live line to them. Any other is as it was.
-spec fn State.has_deleted_with(self, before: State, person: Name) -> Bool {
-  every anyone: Name, id: Int {
-    if before.mail.row(anyone, id) is some(was)
-        and (anyone == person or before.lines.connects(anyone, was.number, person)) {
-      @mail.row(anyone, id) is none
+// Whatever `anyone` had of this person's introductions has ended, apart from those on the numbers
+// that are `left`. Each such line rests, and if it led to this person, its messages are gone. All
+// of anyone's other lines and messages are as they were.
+spec fn State.has_ended_for(
+  self,
+  before: State,
+  anyone: Name,
+  person: Name,
+  left: [StandIn],
+  rests_until: Moment,
+) -> Bool {
+  every number: StandIn {
+    if before.lines.rows.row((anyone, number)) is some(was)
+        and was.rests_until is none
+        and (anyone == person or was.other == person)
+        and not left.has(number) {
+      @lines.has_rested(before.lines, anyone, number, rests_until)
     } else {
-      @mail.row(anyone, id) == before.mail.row(anyone, id)
+      @lines.rows.row((anyone, number)) == before.lines.rows.row((anyone, number))
     }
   }
+    and every id: Int {
+      if before.mail.row(anyone, id) is some(was)
+          and before.lines.connects(anyone, was.number, person)
+          and not left.has(was.number) {
+        @mail.row(anyone, id) is none
+      } else {
+        @mail.row(anyone, id) == before.mail.row(anyone, id)
+      }
+    }
 }
 
 // Ends a person's introductions, and forgets all but their rests. Returns how many introductions
@@ -42,9 +50,17 @@ pub fn State.remove(edit self, person: Name, now: Moment, rests_until: Moment) -
     @people.has_lost(old @people, person) and @has_nothing(person)
   }
 
-  // Each line that led to them begins to rest, and nobody else's changes.
-  claim if was_valid and succeeds { @has_ended_with(old self, person, rests_until) }
-  claim if was_valid and succeeds { @has_deleted_with(old self, person) }
+  // Their messages are gone. Each live line that led to them begins to rest and loses its messages,
+  // and nothing else of anybody else's changes.
+  claim if succeeds {
+    every id: Int { @mail.row(person, id) is none }
+  }
+
+  claim if was_valid and succeeds {
+    every other: Name {
+      other == person or @has_ended_for(old self, other, person, [], rests_until)
+    }
+  }
 
   // So no introduction between two other people ends.
   claim if was_valid {
@@ -94,13 +110,12 @@ pub fn State.remove(edit self, person: Name, now: Moment, rests_until: Moment) -
     }
   }
 
-  numbers = @lines.all_live_numbers(person)
-  @end_each(person, numbers, rests_until)
+  count = @end_all(person, rests_until)
   own = @people.remove(person)
   @kept_rests.keep(own, @lines.of_person(person), now)
   @lines.forget(person)
   @mail.forget(person)
-  numbers.size
+  count
 }
 
 fn State.animals_at(self, home: Name) -> List<Name> {
@@ -109,54 +124,30 @@ fn State.animals_at(self, home: Name) -> List<Name> {
   @animals.all_with_key(it => it.home, home).keys()
 }
 
-// Ends a person's introductions on these numbers, and deletes the messages at their other ends.
-fn State.end_each(edit self, person: Name, numbers: [StandIn], rests_until: Moment) {
+// Ends a person's introductions, and deletes the messages at their other ends. Returns how many.
+fn State.end_all(edit self, person: Name, rests_until: Moment) -> Size {
   spec was_valid = (old self).is_valid()
 
   claim identical(self, State { ..old self, lines: @lines, mail: @mail })
   claim @lines.differs_only_in_rows(old @lines)
   claim @mail.has_only_lost(old @mail)
   claim if was_valid {
-    @is_valid() and @has_ended_on(old self, person, numbers, rests_until)
+    @is_valid() and every anyone: Name { @has_ended_for(old self, anyone, person, [], rests_until) }
   }
 
+  numbers = @lines.all_live_numbers(person)
   for at, number in numbers {
     invariant @mail.has_only_lost(old @mail)
     invariant if was_valid { @is_valid() }
-    invariant if was_valid { @has_ended_on(old self, person, numbers[..at], rests_until) }
+    invariant if was_valid {
+      left = numbers.filter(n => not numbers[..at].has(n))
+      every anyone: Name { @has_ended_for(old self, anyone, person, left, rests_until) }
+    }
 
     other = @lines.live_line(person, number).other
     @lines.end(person, number, rests_until)
     @mail.delete_on(other, number)
   }
-}
 
-// The lines of this person's introductions on these numbers rest, and the messages at their other
-// ends are gone. Every other line and message is as it was.
-spec fn State.has_ended_on(
-  self,
-  before: State,
-  person: Name,
-  numbers: [StandIn],
-  rests_until: Moment,
-) -> Bool {
-  every anyone: Name, number: StandIn {
-    if before.lines.rows.row((anyone, number)) is some(was)
-        and was.rests_until is none
-        and (anyone == person or was.other == person)
-        and numbers.has(number) {
-      @lines.has_rested(before.lines, anyone, number, rests_until)
-    } else {
-      @lines.rows.row((anyone, number)) == before.lines.rows.row((anyone, number))
-    }
-  }
-    and every anyone: Name, id: Int {
-      if before.mail.row(anyone, id) is some(was)
-          and before.lines.connects(anyone, was.number, person)
-          and numbers.has(was.number) {
-        @mail.row(anyone, id) is none
-      } else {
-        @mail.row(anyone, id) == before.mail.row(anyone, id)
-      }
-    }
+  numbers.size
 }
