@@ -89,26 +89,9 @@ pub fn State.rekey(
   claim if (old self).has_sound_mail() { @has_sound_mail() }
   claim if (old self).hides_own_numbers(secret) { @hides_own_numbers(secret) }
 
-  @set_credentials(name, number, key, secret)
-  @take_on_rests(name, number.keyed(secret), now)
-}
-
-// This is the half of a rekeying that privacy.stet uses to swap a number.
-pub fn State.set_credentials(
-  edit self,
-  name: Name,
-  number: RealNumber,
-  key: KeyDigest,
-  secret: Secret,
-) {
-  spec credentials = Credentials { number: number.keyed(secret), key }
-
-  claim if (old @people).has(name) and (old self).is_unused(number, secret) { succeeds }
-  claim if succeeds { @people.has_given(old @people, name, credentials) }
-  claim identical(self, State { ..old self, people: @people })
-
   @check_not_in_pool(number)
   @people.rekey(name, Credentials { number: number.keyed(secret), key })
+  @take_on_rests(name, number.keyed(secret), now)
 }
 
 // The rests stay kept as well, since the number may pass on again before they're over.

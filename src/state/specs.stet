@@ -87,6 +87,10 @@ spec fn State.is_stand_in(self, number: RealNumber) -> Bool {
   }
 }
 
+pub spec fn State.differs_only_in_people(self, other: State) -> Bool {
+  identical(self, State { ..other, people: @people })
+}
+
 // This number is neither a stand-in nor anyone's own.
 pub spec fn State.is_unused(self, number: RealNumber, secret: Secret) -> Bool {
   not @is_stand_in(number)
