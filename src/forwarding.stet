@@ -162,12 +162,6 @@ fn adopters_numbers(lines: Lines, home: Name, animal: Name) -> Map<Name, StandIn
   found
 }
 
-pub spec fn Mail.has_only_lost(self, earlier: Mail) -> Bool {
-  identical(self, Mail { ..earlier, rows: @rows }) and every person: Name, id: Int {
-    @row(person, id) is none or @row(person, id) == earlier.row(person, id)
-  }
-}
-
 // Deletes what was left from earlier on each line that the move has opened.
 fn Mail.delete_taken_up(edit self, move: Move, before: Lines, after: Lines) {
   spec is_due = has_moved(move, before, after)

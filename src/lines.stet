@@ -25,7 +25,7 @@ pub data Line {
 }
 
 // Tells apart the people who have had one name. Each enrollment gets a new one.
-data Serial { value: Int }
+pub data Serial { value: Int }
 
 pub fn Line.is_live(self) -> Bool { @rests_until is none }
 
@@ -37,7 +37,7 @@ pub type Lines {
   // until its number is used again, so a person never has more rows than the pool has numbers.
   pub readonly rows: store.Table<(Name, StandIn), Line> = store.Table(),
   // Those who were enrolled before there were serials have no row, and their serial is 0.
-  serials: store.Table<Name, Serial> = store.Table(),
+  pub readonly serials: store.Table<Name, Serial> = store.Table(),
   pub readonly last_serial: Int = 0,
 }
 
@@ -235,7 +235,7 @@ pub fn Lines.add_number(edit self, number: StandIn) {
 
 // ## Reading
 
-pub fn Lines.serial(self, person: Name) -> Int { @serials.get(person)?.value else 0 }
+fn Lines.serial(self, person: Name) -> Int { @serials.get(person)?.value else 0 }
 
 // A person's lines, in the order of their numbers.
 pub fn Lines.of_person(self, person: Name) -> List<(StandIn, Line)> {

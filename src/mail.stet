@@ -57,7 +57,8 @@ pub Mail is store.Tables { may edit }
 pub fn Mail.new() -> Mail { Mail {} }
 
 // ## What the claims say
-// These are written from the ticket's words, and share nothing with the code below.
+// These are written from the rules in README.md and NOTES.md, and share nothing with the code
+// below.
 
 pub spec fn Mail.row(self, person: Name, id: Int) -> Message? { @rows.row((person, id)) }
 
@@ -110,6 +111,13 @@ pub spec fn Mail.never_reuses_ids(self, before: Mail) -> Bool {
 // Nobody else's count of ids has changed.
 pub spec fn Mail.keeps_ids_but(self, before: Mail, person: Name) -> Bool {
   every other: Name { other == person or @last_id(other) == before.last_id(other) }
+}
+
+// Some messages may be gone, and nothing else has changed.
+pub spec fn Mail.has_only_lost(self, earlier: Mail) -> Bool {
+  identical(self, Mail { ..earlier, rows: @rows }) and every person: Name, id: Int {
+    @row(person, id) is none or @row(person, id) == earlier.row(person, id)
+  }
 }
 
 // These people's messages on this number are gone, and every other is as it was.

@@ -1,6 +1,7 @@
-// Who is enrolled. A person's own number and their phone's key are hashed as they're read, so the
-// rest of the relay never holds either, and can't send, log or save one. A number is short enough
-// to guess from its hash, so that's keyed with the secret before it's saved.
+// Who is enrolled. A person's own number and their phone's key are hashed as soon as they're read,
+// and only hashes are saved. `commands.apply` also holds a new key for long enough to put it in the
+// coordinator's reply. A number is short enough to guess from its hash, so that's keyed with the
+// secret before it's saved.
 import codec
 import sha256
 import server/store
@@ -51,7 +52,10 @@ data Unkeyed { number: PlainHash, key: KeyDigest }
 
 pub type People {
   keyed: store.Table<Name, Credentials, store.InMemory, Indexes> = store.Table(),
-  rows: store.Table<Name, Unkeyed> = store.Table(),  // This is empty after a folder's first start.
+  // This is not the table in use. Folders from before the secret have their people under this name,
+  // so it has to stay, and their first start empties it into `keyed`. Stet's check of saved data
+  // refuses `unkeyed as "rows"` too.
+  rows: store.Table<Name, Unkeyed> = store.Table(),
 }
 
 pub People is store.Tables { may edit }

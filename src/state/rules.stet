@@ -1,6 +1,6 @@
 // What every change has to keep. Nothing is saved if one of these is broken. They read the rows
 // themselves, and not through the functions that the commands use, so that one slip can't be in
-// both.
+// both. The exception is `People.has`, whose rows are private and whose answer is proved.
 part of state
 
 pub State is saved_state.Stored {
@@ -61,7 +61,10 @@ fn State.may_become(self, before: Line?, after: Line?, now: Moment) -> Bool {
   match (was.rests_until, line.rests_until) {
     (none, none) => line.side == was.side and (line.other == was.other or was.side is :adopter)
     (none, some(end)) => line.other == was.other and now < end
-    (some(_), none) => line.other == was.other and was.other_serial == @lines.serial(line.other)
+    (some(_), none) => {
+      serial = @lines.serials.get(line.other)?.value else 0
+      line.other == was.other and was.other_serial == serial
+    }
     (some(old_end), some(end)) => line.other == was.other and old_end <= end
   }
 }
