@@ -343,7 +343,7 @@ first three proved rules, in separate code. That it never refuses a fair change 
 ## The code
 In src/, lines.stet assigns numbers, moves.stet carries them to a new home, state.stet has the rules
 for every change, routing.stet looks up a dialed number, and switchboard.stet holds the calls.
-mail.stet holds the messages, and forwarding.stet takes them along in a move. talk.stet signs a
+mail.stet holds the messages, and forwarding.stet takes them along in a move. sign_in.stet signs a
 connection in, and hands it to coordinator.stet (with commands.stet) or phone.stet (with
 messages.stet). secret.stet reads the secret and encrypts with it, and folder.stet ties the data
 folder to it. kept_rests.stet holds removed people's rests, and expiry.stet deletes those and

@@ -20,9 +20,9 @@ import ./people
 import ./phone
 import ./privacy
 import ./secret { Secret }
+import ./sign_in
 import ./state { database }
 import ./switchboard { Board }
-import ./talk
 import ./wire
 
 // Every ring, answer and word goes through the one function that's proved to send it to the right
@@ -66,9 +66,9 @@ fn run_listener(options: Options, coordinators: config.Tokens, number_secret: Se
   has_listened = listener.serve(
     options.listen.host,
     options.listen.port,
-    talk.options,
+    sign_in.options,
     port => Console.line("listening on {options.listen.line_with_port(port)}"),
-    connection => talk.handle_connection(
+    connection => sign_in.handle_connection(
       edit connection,
       coordinators,
       number_secret,
@@ -76,7 +76,7 @@ fn run_listener(options: Options, coordinators: config.Tokens, number_secret: Se
       rest,
       ring_time,
     ),
-    talk.send_goodbye,
+    sign_in.send_goodbye,
     background: expiry.keep_deleting,
   )
   if not has_listened { tasks.quit(1) }

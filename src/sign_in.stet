@@ -34,7 +34,7 @@ pub fn handle_connection(
 ) {
   connection.mark_idle()
   line = connection.read_line(wire.max_line_size)
-  client = sign_in(connection.socket, line, coordinators, secret) catch reason {
+  client = identify(connection.socket, line, coordinators, secret) catch reason {
     return wire.send_line(edit connection, wire.refused(reason))
   }
 
@@ -44,7 +44,7 @@ pub fn handle_connection(
   }
 }
 
-fn sign_in(socket: net.Conn, line: [u8], coordinators: config.Tokens, secret: Secret) -> Client {
+fn identify(socket: net.Conn, line: [u8], coordinators: config.Tokens, secret: Secret) -> Client {
   match wire.decode(line).words().list() {
     ["COORDINATOR", token] => match auth_throttle.verify_token_text(socket, token, coordinators) {
       :valid(name) => :coordinator(name)
