@@ -1,54 +1,119 @@
-// Compares all that the real relay sends, to every phone and desk, with the model of calls.
-import sim
-import server/scenarios { move_clock, wait }
-import ./call_model { Exchange, Step }
-import ./clients { Clients, own_number }
-import ./desk { rest }
-import ./model { people }
-import ./scene { send, with_relay }
+// A change is saved a moment before its coordinator reviews the switchboard. These tests stop the
+// relay in that moment, which a scene can't do.
+import keys { FakeKeys }
+import ./desk { Desk }
+import ./mail { Delivery }
+import ./people { KeyDigest }
+import ./phone_requests { parse }
 
-with scenarios
+with Keys, KeyChecks = FakeKeys.new()
 
-// The model's steps take no time, and the relay's take under a minute in all. So for both, a ring
-// outlasts one pause and ends in its second.
-const ring_time = 150s
-const pause = 80s
+const number = "+15550100"
 
-fn take_step(edit clients: Clients, edit exchange: Exchange, step: Step) {
-  expect clients.take_together([step]) == exchange.play([step])
-}
+// Ann has been introduced to rex, at fay's, and both of their phones are signed in.
+type Relay { desk: Desk, board: Switchboard, sessions: Map<Text, Session> = Map() }
 
-// Signs in everyone's phone on a connection that's named after them, and makes these requests.
-fn set_up(edit clients: Clients, edit exchange: Exchange, requests: [Str]) {
-  for person in people {
-    take_step(edit clients, edit exchange, Step { connection: person, line: "PHONE {person} 1" })
+fn Relay.new() -> Relay {
+  var relay = Relay { desk: Desk.after(["ADD {number}"]), board: Switchboard.new() }
+  var tx = Tx.for_test()
+  for i, person in ["ann", "fay", "gus"] {
+    key = KeyDigest.of(relay.desk.send("ENROLL {person} +1555900{i}").trim_prefix("OK "))
+    relay.sessions[person] = relay.board.sign_in(edit tx, person, key)
   }
 
-  for line in requests {
-    take_step(edit clients, edit exchange, Step { connection: "desk", line })
+  relay.desk.run(["PLACE rex fay", "INTRODUCE ann rex"])
+  relay
+}
+
+fn Relay.send(edit self, person: Str, line: Str) -> Text {
+  var tx = Tx.for_test()
+  ring_until = MonotonicTime.distant_future()
+  :calls(request) = parse(line) else panic("a message needs a store")
+  session = @sessions[person]
+  handle(edit @board, edit tx, @desk.state, session, request, @desk.now, ring_until)
+  @receive(person)
+}
+
+fn Relay.receive(edit self, person: Str) -> Text {
+  (@board.take_outbox(@sessions[person]) else "BYE signed_out").trim_end()
+}
+
+fn in_a_call() -> Relay {
+  var relay = Relay.new()
+  expect relay.send("ann", "DIAL {number}") == "OK"
+  expect relay.send("fay", "ANSWER {number}") == "RING {number} rex\nOK"
+  expect relay.receive("ann") == "ANSWERED {number}"
+  relay
+}
+
+test "nothing is heard once an ending or a move has been saved" {
+  var relay = in_a_call()
+  relay.desk.run([each("END ann rex", "DISCHARGE rex", "MOVE rex gus")])
+  (speaker, listener) = each(("ann", "fay"), ("fay", "ann"))
+  expect relay.send(speaker, "SAY Hello?") == "CUT {number}\nERR no_call"
+  expect relay.receive(listener) == "CUT {number}"
+}
+
+test "a lost phone can't speak once its rekeying has been saved" {
+  var relay = in_a_call()
+  relay.desk.run(["REKEY fay +15559777"])
+  expect relay.send("fay", "SAY Hello?") == "BYE signed_out"
+  expect relay.receive("ann") == "HUNGUP {number}"
+}
+
+test "a lost phone hears nothing once its rekeying has been saved" {
+  var relay = in_a_call()
+  relay.desk.run(["REKEY fay +15559777"])
+  expect relay.send("ann", "SAY Hello?") == "HUNGUP {number}\nERR no_call"
+  expect relay.receive("fay") == "BYE signed_out"
+}
+
+test "a lost phone isn't rung once its rekeying has been saved" {
+  var relay = Relay.new()
+  relay.desk.run(["REKEY fay +15559777"])
+  expect relay.send("ann", "DIAL {number}") == "ERR unreachable"
+  expect relay.receive("fay") == "BYE signed_out"
+}
+
+test "a lost phone is told of no message once its rekeying has been saved" {
+  var relay = Relay.new(), tx = Tx.for_test()
+  relay.desk.run(["REKEY fay +15559777"])
+  delivery = Delivery { to: "fay", animal: "rex", numbers: [number] }
+  relay.board.announce(edit tx, relay.desk.state, delivery)
+  expect relay.receive("fay") == ""
+}
+
+test "a lost phone can't leave, read or clear a message once its rekeying has been saved" {
+  var desk = Relay.new().desk
+  lost = desk.send("REKEY fay +15559777").trim_prefix("OK ")
+  key = desk.send("REKEY fay +15559777").trim_prefix("OK ")
+  line = each("TEXT {number} hi", "INBOX", "CLEAR 1")
+  expect desk.send_from_phone("fay", lost, line) == "ERR denied"
+  expect desk.send_from_phone("fay", key, line) != "ERR denied"
+}
+
+test "a removed phone neither speaks nor hears, even if its name has been enrolled again" {
+  var relay = in_a_call()
+  relay.desk.run(["REMOVE ann"])
+  if each(false, true) { relay.desk.run(["ENROLL ann +15559000"]) }
+  if each(false, true) {
+    expect relay.send("ann", "SAY Hello?") == "BYE signed_out"
+    expect relay.receive("fay") == "CUT {number}"
+  } else {
+    expect relay.send("fay", "SAY Hello?") == "CUT {number}\nERR no_call"
+    expect relay.receive("ann") == "CUT {number}"
+    expect relay.send("ann", "LINES") == "BYE signed_out"
   }
 }
 
-test "every phone is sent just what the model says, on random histories" (_run: u32) {
-  with_relay(["--rest-days", "1", "--ring-seconds", "{ring_time.seconds()}"], () => {
-    var clients = Clients.new(own_number), exchange = Exchange.new()
-    set_up(edit clients, edit exchange, [
-      "PLACE rex di", "PLACE kit ed", "INTRODUCE ann rex", "INTRODUCE bo rex", "INTRODUCE cy kit",
-    ])
+test "a removed phone isn't rung for whoever has its name now, and can't use their messages" {
+  var relay = Relay.new()
+  old_key = relay.desk.send("REKEY gus +15559002").trim_prefix("OK ")
+  relay.desk.run(["REMOVE ann", "REMOVE gus", "ENROLL ann +15559000", "ENROLL gus +15559002"])
+  relay.desk.run(["ADD +15550101", "ADD +15550102", "INTRODUCE ann rex", "INTRODUCE gus rex"])
+  expect relay.send("fay", "DIAL +15550101") == "ERR unreachable"
+  expect relay.receive("ann") == "BYE signed_out"
 
-    for n in 0..120 {
-      if Sim.below(20) == 0 {
-        move_clock(rest / 2)
-        exchange.pass(rest / 2)
-      }
-
-      if Sim.below(8) == 0 {
-        expect send("desk", "POOL").starts_with("OK")  // A silent desk would be disconnected.
-        wait(pause)
-        expect clients.take_together([]) == exchange.wait(pause, ring_time)
-      }
-
-      take_step(edit clients, edit exchange, exchange.random_step("phone-{n}"))
-    }
-  })
+  line = each("TEXT +15550102 hi", "INBOX", "CLEAR 1")
+  expect relay.desk.send_from_phone("gus", old_key, line) == "ERR denied"
 }

@@ -4,7 +4,7 @@ import ./commands
 import ./messages
 import ./names { Name }
 import ./people { KeyDigest }
-import ./phone
+import ./phone_requests
 import ./secret { Secret }
 import ./state { State }
 import ./wire
@@ -52,7 +52,7 @@ pub fn Desk.send_from_phone(edit self, person: Name, key: Str, line: Str) -> Tex
 
 fn Desk.respond_to_phone(edit self, person: Name, key: Str, line: Str) -> Text {
   (digest, cipher) = (KeyDigest.of(key), desk_secret().cipher())
-  change: messages.Change = match phone.parse(line) {
+  change: messages.Change = match phone_requests.parse(line) {
     :calls(_) => panic("a call needs a switchboard")
     :messages(:inbox) => return messages.list_inbox(@state, person, digest, @now, cipher)
     :messages(:text(number, words)) => :text(number, cipher.encrypt(words))

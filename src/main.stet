@@ -10,6 +10,7 @@ import tasks
 import server/config
 import server/listener
 import server/saved_state
+import ./calls
 import ./coming_back
 import ./commands
 import ./coordinator
@@ -27,9 +28,9 @@ import ./wire
 
 // Every ring, answer and word goes through the one function that's proved to send it to the right
 // phone.
-claim never uses switchboard.Switchboard.ring except [phone.respond]
-claim never uses switchboard.Switchboard.answer except [phone.respond]
-claim never uses switchboard.Switchboard.say except [phone.respond]
+claim never uses switchboard.Switchboard.ring except [calls.respond]
+claim never uses switchboard.Switchboard.answer except [calls.respond]
+claim never uses switchboard.Switchboard.say except [calls.respond]
 
 // Only a coordinator's change may search for a person's number. Even a search whose answer is kept
 // back shows whether the number is enrolled, by how long it takes.

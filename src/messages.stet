@@ -14,10 +14,10 @@ const max_inbox_rows = 100
 
 pub type Words = Text where it.size <= 500
 
-pub type Request = inbox | text(StandIn, Words) | clear(id: Int)
+pub type MessageRequest = inbox | text(StandIn, Words) | clear(id: Int)
 pub type Change = text(StandIn, Encrypted) | clear(id: Int)
 
-pub fn respond(person: Name, key: KeyDigest, request: Request, cipher: Cipher) -> Outcome {
+pub fn respond(person: Name, key: KeyDigest, request: MessageRequest, cipher: Cipher) -> Outcome {
   match request {
     :inbox => Outcome { reply: list_inbox(database.state(), person, key, Clock.now(), cipher) }
     :text(number, words) => save(person, key, :text(number, cipher.encrypt(words)))

@@ -2,10 +2,10 @@
 // in two States whose people may have different numbers, and compares the results. Nothing calls
 // this code: `stet prove` proves it.
 import shared_state { Tx }
+import ./calls { CallRequest }
 import ./commands { Query }
 import ./names { Name }
 import ./people { Credentials, People }
-import ./phone { Request }
 import ./state { State }
 import ./switchboard { Session, Switchboard }
 import ./wire
@@ -38,7 +38,7 @@ pub fn no_phone_request_shows_a_number(
   board: Switchboard,
   edit tx: Tx,
   session: Session,
-  request: Request,
+  request: CallRequest,
   now: Moment,
   ring_until: MonotonicTime,
 ) -> ProofOnly<Bool> fails nothing {
@@ -47,8 +47,8 @@ pub fn no_phone_request_shows_a_number(
   claim result
 
   var first = copy board, second = copy board, other_tx = copy tx
-  phone.handle(edit first, edit tx, state, session, request, now, ring_until)
-  phone.handle(edit second, edit other_tx, swapped, session, request, now, ring_until)
+  calls.handle(edit first, edit tx, state, session, request, now, ring_until)
+  calls.handle(edit second, edit other_tx, swapped, session, request, now, ring_until)
   proof_only(identical(first, second))
 }
 
