@@ -2,7 +2,6 @@
 import shared_state { Tx }
 import ./lines { Lines }
 import ./names { Name, StandIn }
-import ./refusal { Refusal }
 import ./routing
 import ./state { State }
 import ./switchboard { Call, Session, Switchboard }
@@ -127,11 +126,9 @@ fn respond(
 
   match request {
     :lines => return list_lines(state.lines, session.person)
-    :dial(number) => match routing.route(state.lines, session.person, number, now) {
-      :to(callee, animal) => board.ring(edit tx, session.person, number, callee, animal, ring_until)
-      :moved(new_number) => return "ERR moved {new_number}"
-      :resting => fail refusal.Refusal.resting
-      :nowhere => fail refusal.Refusal.not_in_service
+    :dial(number) => {
+      (callee, animal) = routing.route(state.lines, session.person, number, now).destination()
+      board.ring(edit tx, session.person, number, callee, animal, ring_until)
     }
     :answer(number) => board.answer(edit tx, session.person, number)
     :say(words) => board.say(edit tx, session.person, words)

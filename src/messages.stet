@@ -42,22 +42,18 @@ pub fn apply(
   change: Change,
   now: Moment,
 ) -> Outcome {
-  // Only a person's present key changes anything, and then only messages.
-  claim if succeeds { state.people.key_of(person) == key }
+  // Only a person's present key learns a new number or changes anything, and then only messages.
+  claim if succeeds or fails :moved(_) { state.people.key_of(person) == key }
   claim state.differs_only_in_mail(old state)
 
   // A rekeying or a removal may have just come, and not have reached the switchboard yet.
   if not state.people.has_key(person, key) { fail Refusal.denied }
 
   match change {
-    :text(number, words) => match routing.route(state.lines, person, number, now) {
-      :to(to, animal) => {
-        state.leave_message(person, number, words, now)
-        Outcome { reply: "OK", delivery: Delivery { to, animal, numbers: [number] } }
-      }
-      :moved(new_number) => Outcome { reply: "ERR moved {new_number}" }
-      :resting => fail Refusal.resting
-      :nowhere => fail Refusal.not_in_service
+    :text(number, words) => {
+      (to, animal) = routing.route(state.lines, person, number, now).destination()
+      state.leave_message(person, number, words, now)
+      Outcome { reply: "OK", delivery: Delivery { to, animal, numbers: [number] } }
     }
     :clear(id) => {
       state.clear_message(person, id, now)

@@ -1,4 +1,6 @@
 // Why a request was refused. The client gets "ERR" and the case's name, and none of what it sent.
+import ./names { StandIn }
+
 pub type Refusal =
   | unknown         // There's no such command.
   | bad             // An argument is missing, extra or malformed.
@@ -11,6 +13,7 @@ pub type Refusal =
   | exhausted       // No number is free for both people.
   | not_in_service  // The number means nothing to this caller.
   | resting         // The caller's introduction on this number has ended.
+  | moved(StandIn)  // The adopter now reaches that animal on this number, which follows the name.
   | unreachable     // The other person's phone isn't connected.
   | busy            // The other person is in a call, or has fallen behind in reading.
   | in_call         // The caller is in a call already.

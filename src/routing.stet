@@ -1,12 +1,23 @@
 // Where a call goes, given who is calling and which number they dialed.
 import ./lines { Lines }
 import ./names { Name, StandIn }
+import ./refusal { Refusal }
 
 pub type Route =
   | to(person: Name, animal: Name)
   | moved(StandIn)  // The number rests, and the caller now reaches that animal's home on this one.
   | resting
   | nowhere
+
+// The person whom a call or a message reaches, and the animal that it's about.
+pub fn Route.destination(take self) -> (Name, Name) {
+  match take self {
+    :to(person, animal) => (person, animal)
+    :moved(number) => fail Refusal.moved(number)
+    :resting => fail Refusal.resting
+    :nowhere => fail Refusal.not_in_service
+  }
+}
 
 pub fn route(lines: Lines, caller: Name, dialed: StandIn, now: Moment) -> Route {
   // A call is put through exactly when the caller's line is live, and to the person at its end.

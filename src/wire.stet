@@ -17,7 +17,9 @@ pub fn name(word: Str) -> Name { Name.of(word) else fail Refusal.bad }
 pub fn real_number(word: Str) -> RealNumber { RealNumber.read(word) else fail Refusal.bad }
 pub fn stand_in(word: Str) -> StandIn { StandIn.of(word) else fail Refusal.bad }
 
-pub fn refused(reason: Refusal) -> Text { "ERR {reason.name}" }
+pub fn refused(reason: Refusal) -> Text {
+  if reason is :moved(number) { "ERR {reason.name} {number}" } else { "ERR {reason.name}" }
+}
 
 // A reply of several lines, which begins by saying how many follow.
 pub fn listing(rows: [Text]) -> Text {
