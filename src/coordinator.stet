@@ -29,7 +29,7 @@ pub fn serve(edit connection: listener.Connection, name: Str, rest: Rest, secret
 fn respond(name: Str, line: [u8], rest: Rest, secret: Secret) -> Text {
   match commands.parse(wire.decode(line)) {
     :query(query) => answer(query)
-    :change(change) => save(name, change, rest, secret)
+    :change(change) => carry_out(name, change, rest, secret)
   }
 }
 
@@ -39,24 +39,29 @@ fn answer(query: commands.Query) -> Text {
   cores.compute(() => commands.answer(state, query, now)) else fail Refusal.down
 }
 
-fn save(name: Str, change: commands.Change, rest: Rest, secret: Secret) -> Text {
-  outcome = database.change(rules.no_caller(), (state, tx) => {
+fn carry_out(name: Str, change: commands.Change, rest: Rest, secret: Secret) -> Text {
+  outcome = save(change, rest, secret)
+
+  // Even a change that wasn't confirmed may have been saved.
+  log_change(name, change, is_confirmed: outcome is not none)
+  switchboard.change((board, tx, saved) => {
+    board.review_all(edit tx, saved)
+    if outcome?.delivery is some(delivery) { board.announce(edit tx, saved, delivery) }
+  })
+
+  (outcome else fail Refusal.down).reply
+}
+
+// Returns none if the store didn't confirm the change.
+fn save(change: commands.Change, rest: Rest, secret: Secret) -> Outcome? {
+  database.change(rules.no_caller(), (state, tx) => {
     // These are how a coordinator stops calls or a lost phone, so they may use the reserve.
     if change is :end(_, _) | :discharge(_) | :rekey(_, _) { tx.allow_when_full() }
     commands.apply(edit state, change, tx.now, rest, secret)
   }) catch error.Error(failure) {
     Log.line("can't save a change: {failure}")
-    Outcome { reply: wire.refused(:down) }
+    return none
   }
-
-  // Even a change that failed may have been saved.
-  log_change(name, change, is_confirmed: outcome.reply.starts_with("OK"))
-  switchboard.change((board, tx, saved) => {
-    board.review_all(edit tx, saved)
-    if outcome.delivery is some(delivery) { board.announce(edit tx, saved, delivery) }
-  })
-
-  outcome.reply
 }
 
 // A coordinator could use either of these to read somebody's messages.
@@ -67,6 +72,6 @@ fn log_change(name: Str, change: commands.Change, is_confirmed: Bool) {
     else => return
   }
 
-  reply: LogLine = if is_confirmed { "OK" } else { "ERR down" }
+  reply: LogLine = if is_confirmed { "OK" } else { "{Refusal.down}" }
   Log.line("coordinator {name} sent {request} and got {reply}")
 }

@@ -22,3 +22,9 @@ pub type Refusal =
   | taken           // The name or the number is already in use.
   | full            // The relay has no room for another.
   | down            // The relay can't do it now. A change may or may not have been saved.
+
+// A reply and the log both word a refusal by this. `wire.refused` adds a number, which a LogLine
+// would put in quotes.
+pub Refusal is Shown {
+  fn text(self) -> LogLine { "ERR {@name}" }
+}

@@ -18,7 +18,7 @@ pub fn real_number(word: Str) -> RealNumber { RealNumber.read(word) else fail Re
 pub fn stand_in(word: Str) -> StandIn { StandIn.of(word) else fail Refusal.bad }
 
 pub fn refused(reason: Refusal) -> Text {
-  if reason is :moved(number) { "ERR {reason.name} {number}" } else { "ERR {reason.name}" }
+  if reason is :moved(number) { "{reason} {number}" } else { "{reason}" }
 }
 
 // A reply of several lines, which begins by saying how many follow.
