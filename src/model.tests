@@ -18,26 +18,31 @@ data Spell {
   animal: Text,
   number: Text,
   ended: Moment? = none,
-  heir: Text? = none,  // If it's set, only they remember this copy, in the place of "the leaver".
+  leavers: List<Text> = [],  // Those of the two who have been removed since.
 }
 
+// Whoever has a leaver's name next is somebody else.
 fn Spell.has(self, person: Str) -> Bool {
-  if @heir is some(heir) { person == heir } else { person == @adopter or person == @foster }
+  (person == @adopter or person == @foster) and not @leavers.has(person)
 }
 
-fn Spell.is_adopter(self, person: Str) -> Bool {
-  if @heir is none { @adopter == person } else { @adopter == "the leaver" }
+// What one of a spell's two people knows of it. A leaver's passes on with their own number.
+data Memory {
+  is_adopter: Bool,
+  other: Text?,  // This is none if it can't be taken up for anyone, as when they've been removed.
+  animal: Text,
+  ended: Moment?,
 }
 
-fn Spell.other(self, person: Str) -> Text {
-  if @is_adopter(person) { @foster } else { @adopter }
+fn Spell.memory_of(self, person: Str) -> Memory {
+  is_adopter = person == @adopter
+  name = if is_adopter { @foster } else { @adopter }
+  other = if @has(name) { some(name) } else { none }
+  Memory { is_adopter, other, animal: @animal, ended: @ended }
 }
 
-// Whoever has the name next is somebody else.
-fn Spell.forget(edit self, person: Str) {
-  if @adopter == person { @adopter = "someone who left" }
-  if @foster == person { @foster = "someone who left" }
-  if @heir == person { @heir = "someone who left" }
+fn Memory.forget(edit self, person: Str) {
+  if @other == person { @other = none }
 }
 
 // A message that hasn't been deleted.
@@ -48,7 +53,8 @@ fn Note.is_on(self, person: Str, number: Str) -> Bool { @to == person and @numbe
 pub type Model {
   removed: Set<Text> = Set(),  // Everyone else is enrolled.
   own_numbers: Map<Text, Text> = Map.of(people, person => (person, "{person}-0")),
-  left_behind: Map<(Text, Text), Spell> = Map(),  // By the leaver's own number and the stand-in.
+  left_behind: Map<(Text, Text), Memory> = Map(),  // By the leaver's own number and the stand-in.
+  inherited: Map<(Text, Text), Memory> = Map(),    // By the person and the stand-in.
   homes: Map<Text, Text> = Map(),
   history: List<Spell> = [],
   now: Moment = Moment.epoch(),
@@ -63,18 +69,19 @@ pub fn Model.pass(edit self, time: Duration) {
   @now += time
   @notes = @notes.filter(note => @remembered(note.to, note.number) is not none)
   now = @now
-  @left_behind.retain((_, spell) => spell.ended is some(ended) and now - ended < rest)
+  @left_behind.retain((_, memory) => memory.ended is some(ended) and now - ended < rest)
 }
 
-// The spell that a person still connects with this number.
-fn Model.remembered(self, person: Str, number: Str) -> Spell? {
-  spell = try @history.last_where(spell => spell.has(person) and spell.number == number)
-  if spell.ended is some(ended) and @now - ended >= rest { none } else { spell }
+// What a person still connects with this number.
+fn Model.remembered(self, person: Str, number: Str) -> Memory? {
+  last = @history.last_where(spell => spell.has(person) and spell.number == number)
+  memory = @inherited.get((person, number)) else (try last).memory_of(person)
+  if memory.ended is some(ended) and @now - ended >= rest { none } else { memory }
 }
 
 fn Model.can_use(self, person: Str, number: Str, other: Str, animal: Str) -> Bool {
-  spell = @remembered(person, number) else return true
-  spell.ended is not none and spell.other(person) == other and spell.animal == animal
+  memory = @remembered(person, number) else return true
+  memory.ended is not none and memory.other == other and memory.animal == animal
 }
 
 fn Model.live(self, animal: Str) -> List<Spell> {
@@ -87,13 +94,19 @@ fn Model.number_of(self, adopter: Str, animal: Str) -> Text? {
   @live(animal).first_where(spell => spell.adopter == adopter)?.number
 }
 
+// A new spell takes the place of anything that its two people inherited on its number.
+fn Model.record(edit self, spell: Spell) {
+  @inherited.retain(((person, number), _) => not (spell.has(person) and number == spell.number))
+  @history.push(spell)
+}
+
 fn Model.begin(edit self, adopter: Str, animal: Str) -> Text? {
   foster = copy @homes[animal]
   number = try pool.first_where(
     number => @can_use(adopter, number, foster, animal)
       and @can_use(foster, number, adopter, animal)
   )
-  @history.push(Spell { adopter, foster, animal, number })
+  @record(Spell { adopter, foster, animal, number })
   @notes.retain(note => not note.is_on(adopter, number) and not note.is_on(foster, number))
   number
 }
@@ -119,31 +132,33 @@ fn Model.remove(edit self, person: Str) -> Text {
   @removed.add(person)
 
   own = @own_numbers.swap_remove(person) else panic("they were enrolled")
-  for spell in pool.filter_map(number => @remembered(person, number)) {
-    @leave_behind(own, person, spell)
+  for number in pool {
+    if @remembered(person, number) is some(memory) { @leave_behind(own, number, memory) }
   }
 
-  for edit spell in @history { spell.forget(person) }
-  for _, edit spell in @left_behind { spell.forget(person) }
+  for edit spell in @history {
+    if spell.has(person) { spell.leavers.push(person) }
+  }
+
+  @inherited.retain(((heir, _), _) => heir != person)
+  for _, edit memory in @inherited { memory.forget(person) }
+  for _, edit memory in @left_behind { memory.forget(person) }
   "OK {live.size}"
 }
 
 // If two owners of one number leave rests on a stand-in, the later one counts. Nobody can take it
 // up unless both were for the same person and animal.
-fn Model.leave_behind(edit self, own: Text, person: Str, spell: Spell) {
-  var last = copy spell, other = spell.other(person), is_adopter = spell.is_adopter(person)
-  if @left_behind.get((own, spell.number)) is some(earlier) {
-    if (earlier.other(""), earlier.animal) != (other, spell.animal) { other = "two people" }
-    if earlier.ended is some(first) and spell.ended is some(second) and first > second {
+fn Model.leave_behind(edit self, own: Text, number: Text, memory: Memory) {
+  var last = copy memory
+  if @left_behind.get((own, number)) is some(earlier) {
+    if earlier.ended is some(first) and memory.ended is some(second) and first > second {
       last = copy earlier
-      is_adopter = earlier.is_adopter("")
     }
+
+    if (earlier.other, earlier.animal) != (memory.other, memory.animal) { last.other = none }
   }
 
-  last.adopter = if is_adopter { "the leaver" } else { other }
-  last.foster = if is_adopter { other } else { "the leaver" }
-  last.heir = "nobody yet"
-  @left_behind[(own, spell.number)] = last
+  @left_behind[(own, number)] = last
 }
 
 fn Model.enroll(edit self, person: Str, own: Str) -> Text {
@@ -157,8 +172,8 @@ fn Model.give_number(edit self, person: Str, own: Text) -> Text {
   if @own_numbers.any((owner, number) => number == own and owner != person) { return "ERR taken" }
   @own_numbers[person] = own
   for number in pool {
-    if @remembered(person, number) is none and @left_behind.get((own, number)) is some(spell) {
-      @history.push(Spell { ..spell, heir: person })
+    if @remembered(person, number) is none and @left_behind.get((own, number)) is some(memory) {
+      @inherited[(person, number)] = memory
     }
   }
 
@@ -210,7 +225,7 @@ fn Model.move(edit self, animal: Str, to: Str) -> Text {
 
   var reply = "OK {spells.size}"
   for spell in keepers {
-    @history.push(Spell { ..spell, foster: to })
+    @record(Spell { ..spell, foster: to })
     @notes.retain(note => not note.is_on(to, spell.number))
     reply.add("\n{spell.adopter} kept {spell.number}")
   }
@@ -309,7 +324,7 @@ pub fn Model.usage(self) -> Text {
   var rows = List<(Int, Text)>()
   for person in people {
     held = pool.filter_map(number => @remembered(person, number))
-    (live, free) = (held.count(spell => spell.ended is none), pool.size - held.size)
+    (live, free) = (held.count(memory => memory.ended is none), pool.size - held.size)
     if held.size > 0 {
       rows.push((free, "\n{person} live={live} resting={held.size - live} free={free}"))
     }
@@ -319,9 +334,12 @@ pub fn Model.usage(self) -> Text {
 }
 
 pub fn Model.dial(self, caller: Str, number: Str) -> Route {
-  spell = @remembered(caller, number) else return :nowhere
-  if spell.ended is none { return :to(spell.other(caller), spell.animal) }
-  if spell.is_adopter(caller) and @number_of(caller, spell.animal) is some(current) {
+  memory = @remembered(caller, number) else return :nowhere
+  if memory.ended is none {
+    return :to(memory.other else panic("a removal ends its person's spells"), memory.animal)
+  }
+
+  if memory.is_adopter and @number_of(caller, memory.animal) is some(current) {
     return :moved(current)
   }
 
