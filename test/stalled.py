@@ -1,69 +1,34 @@
 #!/usr/bin/env python3
 """One phone signs in again and again, and leaves each connection stuck with replies unread.
 
-That mustn't use up the relay's connections. PROGRAM is the relay and PORT is a free port.
+That mustn't use up the relay's connections. PROGRAM is the relay.
 """
 import os
-import resource
-import socket
-import subprocess
 import time
 
-PORT = int(os.environ["PORT"])
-TOKEN = "a-token-for-this-script"
-SECRET = "a-32-byte-secret-for-this-script"
+from harness import Client, animal, listening, person, stand_in
+
 FILES = 256  # The relay has room for fewer connections than this.
+TIMEOUT = 30
 
 
-def connect():
-    client = socket.socket()
-    client.setsockopt(socket.SOL_SOCKET, socket.SO_RCVBUF, 1_024)
-    client.settimeout(30)
-    client.connect(("127.0.0.1", PORT))
-    return client
-
-
-def ask(client, line):
-    """Returns what follows the OK."""
-    client.sendall(f"{line}\n".encode())
-    reply = client.makefile("r").readline().rstrip("\n")
-    assert reply.startswith("OK"), (line, reply)
-    return reply[3:]
-
-
-def set_up():
-    """Gives ann a long list of lines. Returns her sign-in and fay's."""
-    desk = connect()
-    ask(desk, f"COORDINATOR {TOKEN}")
-    sign_ins = [
-        f"PHONE {number} " + ask(desk, f"ENROLL {name} {number}")
-        for name, number in [("ann", "+15559000"), ("fay", "+15559001")]
-    ]
+def set_up(relay):
+    """Gives an adopter a long list of lines. Returns their sign-in and the foster's."""
+    sign_ins, desk = relay.enroll(2), relay.desk()
     for n in range(64):
-        animal = ("a" * n).ljust(64, "z")
-        for line in [f"ADD +1555{n:07}", f"PLACE {animal} fay", f"INTRODUCE ann {animal}"]:
-            ask(desk, line)
+        desk.run(f"ADD {stand_in(n)}")
+        desk.run(f"PLACE {animal(n)} {person(1)}")
+        desk.run(f"INTRODUCE {person(0)} {animal(n)}")
     return sign_ins
 
 
-relay = subprocess.Popen(
-    [os.environ["PROGRAM"], "--listen", f"127.0.0.1:{PORT}"],
-    env={**os.environ, "COORDINATORS": f"cora:{TOKEN}", "NUMBER_SECRET": SECRET},
-    stdout=subprocess.PIPE,
-    preexec_fn=lambda: resource.setrlimit(resource.RLIMIT_NOFILE, (FILES, FILES)),
-)
-try:
-    assert relay.stdout.readline().startswith(b"listening")
-    ann, fay = set_up()
+with listening(os.environ["PROGRAM"], max_files=FILES) as relay:
+    adopter, foster = set_up(relay)
     stuck = []
     for _ in range(FILES):
-        stuck.append(connect())
-        ask(stuck[-1], ann)
-        stuck[-1].sendall(b"LINES\n" * 1_000)
+        stuck.append(Client(relay, adopter, timeout=TIMEOUT, receive_buffer=1_024))
+        stuck[-1].send(*["LINES"] * 1_000)
         time.sleep(0.08)
 
-    ask(connect(), fay)
-    ask(connect(), f"COORDINATOR {TOKEN}")
-finally:
-    relay.kill()
-    relay.wait()
+    Client(relay, foster, timeout=TIMEOUT)
+    relay.desk(timeout=TIMEOUT)
