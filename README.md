@@ -324,7 +324,7 @@ first three proved rules, in separate code. That it never refuses a fair change 
 - Signing in and out, each reply to a phone, and that queued lines reach the right connection. All
   that the running relay sends is compared with a plain model of calls on random histories.
 - That no query delays a ring. test/ring_beside_many_queries.py sends each from 200 coordinators at once.
-  slow/late_ring.py sends ten `USAGE`s at 1,800,000 introductions, and is run by hand.
+  slow/ring_in_large_rescue.py sends ten `USAGE`s at 1,800,000 introductions, and is run by hand.
 - That no words end a call, whatever their bytes are and however slowly they come, and that other
   clients' lines have 30 seconds.
 - That a phone which stops reading keeps its connection while it's signed in, and loses it once it's

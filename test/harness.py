@@ -1,6 +1,6 @@
 """What the scripts in test/ and slow/ share: starting a built relay, its clients and made-up names.
 
-It has no #! line, so `stet test --scripts` doesn't run it.
+It has no #! line, so `stet test --scripts` doesn't run it. slow/harness.py is a link to it.
 """
 import contextlib
 import os
@@ -13,6 +13,7 @@ from concurrent.futures import ThreadPoolExecutor
 TOKEN = "a-token-for-this-script"
 SECRET = "a-32-byte-secret-for-this-script"
 WORKERS = 64
+NAMED = ["ann", "bo", "cy", "fay", "gus"]
 
 
 def spelled(n):
@@ -120,6 +121,18 @@ class Relay:
         """Enrolls this many people, from person(0) on. Returns the lines that they sign in with."""
         keys = self.in_bulk([f"ENROLL {person(n)} {own_number(n)}" for n in range(count)])
         return [f"PHONE {own_number(n)} {key}" for n, key in enumerate(keys)]
+
+    def set_up_rescue(self):
+        """Sets up src/rescue.tests' rescue, with its three introductions. Returns the sign-ins."""
+        desk, sign_ins = self.desk(), {}
+        for i, name in enumerate(NAMED, start=1):
+            sign_ins[name] = f"PHONE +1555900{i} " + desk.run(f"ENROLL {name} +1555900{i}")
+        for request in [
+            "ADD +15550100", "ADD +15550101", "PLACE rex fay", "PLACE tom gus",
+            "INTRODUCE ann rex", "INTRODUCE bo rex", "INTRODUCE ann tom",
+        ]:
+            desk.run(request)
+        return sign_ins
 
 
 @contextlib.contextmanager

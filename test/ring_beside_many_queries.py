@@ -1,7 +1,7 @@
 #!/usr/bin/env python3
 """A crowd of coordinators sends each query just before a ring's time is up. That mustn't delay it.
 
-PROGRAM is the relay. The crowd stands in for a larger rescue, which slow/late_ring.py has.
+PROGRAM is the relay. The crowd stands in for the size of slow/ring_in_large_rescue.py.
 """
 import os
 import time
