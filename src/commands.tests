@@ -165,7 +165,7 @@ test "an adopter who can keep their number doesn't lose it to one who can't" {
   expect desk.send("END ann rex") == "ERR not_introduced"
 }
 
-// The fourth number for ann and the third for bo would have carried both (NOTES.md).
+// The fourth number for ann and the third for bo would have carried both (README.md).
 test "a move renumbers in order, even if another choice would have carried everyone" {
   var desk = rescue()
   desk.run(["ADD +15550102", "ADD +15550103", "ENROLL di +15559005", "ENROLL ed +15559006"])

@@ -374,7 +374,7 @@ test "on a full disk, full inboxes don't stop an ending, a discharge or their ow
   })
 }
 
-// The store lets any small change that removes more rows than it adds use its reserve (NOTES.md).
+// The store lets any small change that removes more rows than it adds use its reserve (README.md).
 test "an introduction that deletes messages works on a full disk" {
   with_rescue(introductions, _ => {
     text("ann", "+15550100", "a")
@@ -427,7 +427,7 @@ test "whatever fails, messages change whole or not at all, and a confirmed chang
 
 // ## Races
 
-// The order of the lines that one phone is sent isn't fixed here (NOTES.md).
+// The order of the lines that one phone is sent isn't fixed here (README.md).
 test "a message that races the end of its call's introduction is wholly before it or wholly after" {
   with_rescue(introductions, _ => {
     expect send("ann", "DIAL +15550100") == "OK"

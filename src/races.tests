@@ -44,7 +44,7 @@ fn orders(steps: [Step]) -> List<List<Step>> {
   steps.flat_map(first => orders(steps.filter(other => other != first)).map(rest => [first] + rest))
 }
 
-// A phone that's signed out loses the lines that were still waiting for it (NOTES.md).
+// A phone that's signed out loses the lines that were still waiting for it (README.md).
 fn agrees(sent: Transcript, expected: Transcript) -> Bool {
   bye = "BYE signed_out\n"
   sent.size == expected.size and sent.all((connection, text) => {
