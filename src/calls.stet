@@ -7,19 +7,14 @@ import ./state { State }
 import ./switchboard { Call, Session, Switchboard }
 import ./wire
 
-pub type CallRequest =
-  | lines
-  | dial(names.StandIn)
-  | answer(names.StandIn)
-  | say(Text)
-  | hang_up(names.StandIn?)
+pub type CallRequest = lines | dial(StandIn) | answer(StandIn) | say(Text) | hang_up(StandIn?)
 
 // It's inline so that the proof in privacy.stet can see all that it does.
 pub inline fn handle(
-  edit board: switchboard.Switchboard,
-  edit tx: shared_state.Tx,
-  state: state.State,
-  session: switchboard.Session,
+  edit board: Switchboard,
+  edit tx: Tx,
+  state: State,
+  session: Session,
   request: CallRequest,
   now: Moment,
   ring_until: MonotonicTime,  // When a call that this request dials stops ringing.
@@ -42,11 +37,7 @@ pub inline fn handle(
   board.reply(edit tx, session, reply)
 }
 
-spec fn number_used(
-  board: switchboard.Switchboard,
-  person: names.Name,
-  request: CallRequest,
-) -> names.StandIn? {
+spec fn number_used(board: Switchboard, person: Name, request: CallRequest) -> StandIn? {
   match request {
     :lines => none
     :dial(number) | :answer(number) | :hang_up(some(number)) => number
@@ -55,12 +46,7 @@ spec fn number_used(
 }
 
 // What the other party is sent for a request, as README.md gives it.
-spec fn notice(
-  state: state.State,
-  person: names.Name,
-  number: names.StandIn,
-  request: CallRequest,
-) -> [u8] {
+spec fn notice(state: State, person: Name, number: StandIn, request: CallRequest) -> [u8] {
   line = state.lines.rows.row((person, number)) else return []
   match request {
     :lines => []
@@ -72,10 +58,10 @@ spec fn notice(
 }
 
 fn respond(
-  edit board: switchboard.Switchboard,
-  edit tx: shared_state.Tx,
-  state: state.State,
-  session: switchboard.Session,
+  edit board: Switchboard,
+  edit tx: Tx,
+  state: State,
+  session: Session,
   request: CallRequest,
   now: Moment,
   ring_until: MonotonicTime,
@@ -92,7 +78,7 @@ fn respond(
 
   // A request reaches nobody else, or just one phone. That's at the other end of the sender's live
   // line, it has its person's present key, and it's sent the one notice that the request calls for.
-  claim every other: names.Name {
+  claim every other: Name {
     other == person
       or board.is_unchanged(old board, other)
       or (number_used(old board, person, request) is some(number)
@@ -113,13 +99,12 @@ fn respond(
       and (old board).end_of(person) is none
       and (old board).can_be_rung(line.other) {
     succeeds
-      and board.end_of(line.other)
-        == switchboard.Call { number, other: person, stage: :ringing(ring_until) }
+      and board.end_of(line.other) == Call { number, other: person, stage: :ringing(ring_until) }
   }
 
   // A hang-up that names a number ends the sender's call on it, and leaves alone any on another.
   claim if request is :hang_up(some(number)) {
-    board.end_of(person)?.number != number and every anyone: names.Name {
+    board.end_of(person)?.number != number and every anyone: Name {
       (old board).end_of(anyone)?.number == number or board.is_unchanged(old board, anyone)
     }
   }
@@ -139,7 +124,7 @@ fn respond(
 }
 
 // A phone is told which animal each number is about, but not who is at the other end.
-fn list_lines(lines: lines.Lines, person: names.Name) -> Text {
+fn list_lines(lines: Lines, person: Name) -> Text {
   live = lines.of_person(person).filter(((_, line)) => line.is_live())
   wire.listing(live.map(((number, line)) => "{number} {line.side.name} {line.animal}"))
 }
