@@ -8,6 +8,7 @@ OLD is a build from before REMOVE, such as commit 7bcfbb8's, so the gate doesn't
 import sys
 import tempfile
 
+sys.path.append(f"{sys.path[0]}/../test")
 from harness import NAMED, listening
 
 OLD, NEW = sys.argv[1:]

@@ -9,6 +9,7 @@ import sys
 import tempfile
 import time
 
+sys.path.append(f"{sys.path[0]}/../test")
 from harness import NAMED, Client, animal, listening, person
 
 OTHERS, BATCH = 100_000 - len(NAMED), 200

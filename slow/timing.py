@@ -14,6 +14,7 @@ import sys
 import tempfile
 import time
 
+sys.path.append(f"{sys.path[0]}/../test")
 from harness import listening, own_number
 
 PEOPLE, SUSPECTS, TRIES = 2_000, 12, 3_000

@@ -11,6 +11,7 @@ import sys
 import tempfile
 import time
 
+sys.path.append(f"{sys.path[0]}/../test")
 from harness import Client, listening, own_number, saved_bytes, started
 
 OLD, NEW = sys.argv[1:]

@@ -1,6 +1,6 @@
 """What the scripts in test/ and slow/ share: starting a built relay, its clients and made-up names.
 
-It has no #! line, so `stet test --scripts` doesn't run it. slow/harness.py is a link to it.
+It has no #! line, so `stet test --scripts` doesn't run it.
 """
 import contextlib
 import os
